@@ -1,0 +1,16 @@
+# Notes
+
+## Open questions
+- **A step that's larger than the whole budget.** The spec says to stay within the budget, so the step is dropped with all before it, and can't be undone. Keeping it would break the budget instead.
+- **Restoring where the earlier grid had no cell,** because it has grown since. Those cells are left as they are, rather than cleared.
+- **Redo.** The spec doesn't mention it. It's offered, and a version that was undone counts as retained until the next step replaces it.
+
+## Rules that must always hold
+1. Undo gives me back every cell exactly, even those that a resize cut off.
+2. Restoring through a mask changes nothing outside it, and I can undo it.
+3. A version that I restore from gives me the cells as they were then. If it has been dropped, I'm refused, and never given another.
+4. A stroke that leaves a tile as it was stores no copy of that tile.
+5. The history stays within my budget, and loses only its oldest steps, and no more of them than it must.
+6. If I redraw the areas that are reported, my screen matches the grid.
+
+## Other rules
