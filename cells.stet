@@ -1,0 +1,237 @@
+// What a grid needs to know about its cell type: when two cells are the same, and how much memory
+// one takes. Most types get both from their parts.
+
+import type_parts { Array }
+
+pub trait Cell: Copy + Owned reads {
+  // True only if either value could stand in for the other, since the grid may then keep just one.
+  // `==` won't do, because it takes -0.0 for 0.0, and says that a NaN isn't itself.
+  is_same(self, other: Self) -> Bool
+
+  // The room that any value takes in a list.
+  slot() -> Slot
+
+  // The memory that this value owns outside its slot.
+  heap_bytes(self) -> Int { 0 }
+}
+
+pub data Slot { bytes: Int, alignment: Int } where bytes >= 0, alignment >= 1
+
+const no_fields = Slot { bytes: 0, alignment: 1 }
+const list_slot = Slot { bytes: 24, alignment: 8 }
+
+// What the allocator needs for each block, beyond its contents.
+const block_overhead = 16
+
+fn scalar(bytes: Int) -> Slot { Slot { bytes, alignment: bytes } }
+
+fn Slot.followed_by(self, field: Slot) -> Slot {
+  Slot {
+    bytes: @bytes.round_up(field.alignment) + field.bytes,
+    alignment: max(@alignment, field.alignment),
+  }
+}
+
+fn Slot.padded(self) -> Slot { Slot { ..self, bytes: @bytes.round_up(@alignment) } }
+
+// The memory of a block that holds these items, and all that they own.
+pub fn block_bytes<T: Cell>(items: [T]) -> Int {
+  block_overhead + items.size * T.slot().bytes + items.sum(item => item.heap_bytes())
+}
+
+fn boxed_bytes<T: Cell>(value: T) -> Int { block_overhead + T.slot().bytes + value.heap_bytes() }
+
+fn are_same<T: Cell>(these: [T], those: [T]) -> Bool {
+  if these.size != those.size { return false }
+  for at, item in these {
+    if not item.is_same(those[at]) { return false }
+  }
+
+  true
+}
+
+Bool is Cell {
+  fn is_same(self, other: Self) -> Bool { self == other }
+  fn slot() -> Slot { scalar(1) }
+}
+
+Char is Cell {
+  fn is_same(self, other: Self) -> Bool { self == other }
+  fn slot() -> Slot { scalar(4) }
+}
+
+u8 is Cell {
+  fn is_same(self, other: Self) -> Bool { self == other }
+  fn slot() -> Slot { scalar(1) }
+}
+
+u16 is Cell {
+  fn is_same(self, other: Self) -> Bool { self == other }
+  fn slot() -> Slot { scalar(2) }
+}
+
+u32 is Cell {
+  fn is_same(self, other: Self) -> Bool { self == other }
+  fn slot() -> Slot { scalar(4) }
+}
+
+u64 is Cell {
+  fn is_same(self, other: Self) -> Bool { self == other }
+  fn slot() -> Slot { scalar(8) }
+}
+
+i8 is Cell {
+  fn is_same(self, other: Self) -> Bool { self == other }
+  fn slot() -> Slot { scalar(1) }
+}
+
+i16 is Cell {
+  fn is_same(self, other: Self) -> Bool { self == other }
+  fn slot() -> Slot { scalar(2) }
+}
+
+i32 is Cell {
+  fn is_same(self, other: Self) -> Bool { self == other }
+  fn slot() -> Slot { scalar(4) }
+}
+
+Int is Cell {
+  fn is_same(self, other: Self) -> Bool { self == other }
+  fn slot() -> Slot { scalar(8) }
+}
+
+i128 is Cell {
+  fn is_same(self, other: Self) -> Bool { self == other }
+  fn slot() -> Slot { scalar(16) }
+}
+
+F32 is Cell {
+  fn is_same(self, other: Self) -> Bool { @bits() == other.bits() }
+  fn slot() -> Slot { scalar(4) }
+}
+
+F64 is Cell {
+  fn is_same(self, other: Self) -> Bool { @bits() == other.bits() }
+  fn slot() -> Slot { scalar(8) }
+}
+
+Text is Cell {
+  fn is_same(self, other: Self) -> Bool { self == other }
+  fn slot() -> Slot { list_slot }
+  fn heap_bytes(self) -> Int { block_overhead + @size }
+}
+
+List<T: Cell> is Cell {
+  fn is_same(self, other: Self) -> Bool { are_same(self, other) }
+  fn slot() -> Slot { list_slot }
+  fn heap_bytes(self) -> Int { block_bytes(self) }
+}
+
+Array<T: Cell, n> is Cell {
+  fn is_same(self, other: Self) -> Bool { are_same(self, other) }
+  fn slot() -> Slot { Slot { ..T.slot(), bytes: n * T.slot().bytes } }
+  fn heap_bytes(self) -> Int { @sum(item => item.heap_bytes()) }
+}
+
+Box<T: Cell> is Cell {
+  fn is_same(self, other: Self) -> Bool { Cell.is_same(@value, other.value) }
+  fn slot() -> Slot { scalar(8) }
+  fn heap_bytes(self) -> Int { boxed_bytes<T>(@value) }
+}
+
+// The value is counted for each cell that shares it, since the history may be its last owner.
+Frozen<T: Cell> is Cell {
+  fn is_same(self, other: Self) -> Bool { Cell.is_same(@value, other.value) }
+  fn slot() -> Slot { scalar(8) }
+  fn heap_bytes(self) -> Int { boxed_bytes<T>(@value) }
+}
+
+every record of Cell is Cell {
+  fn is_same(self, other: Self) -> Bool {
+    for part in Self {
+      if not self[part].is_same(other[part]) { return false }
+    }
+
+    true
+  }
+
+  fn slot() -> Slot {
+    var fields = no_fields
+    for part<F> in Self { fields = fields.followed_by(F.slot()) }
+    fields.padded()
+  }
+
+  fn heap_bytes(self) -> Int {
+    var total = 0
+    for part in Self { total += self[part].heap_bytes() }
+    total
+  }
+}
+
+// A refined or distinct type, which has one part.
+every wrapper of Cell is Cell {
+  fn is_same(self, other: Self) -> Bool {
+    for part in Self {
+      if not self[part].is_same(other[part]) { return false }
+    }
+
+    true
+  }
+
+  fn slot() -> Slot {
+    var inner = no_fields
+    for part<F> in Self { inner = F.slot() }
+    inner
+  }
+
+  fn heap_bytes(self) -> Int {
+    var total = 0
+    for part in Self { total += self[part].heap_bytes() }
+    total
+  }
+}
+
+// The parts of a variant that holds itself have no end, so they're counted as if each were boxed.
+every variant of Cell is Cell {
+  fn is_same(self, other: Self) -> Bool {
+    match self {
+      for case(mine) => {
+        case(theirs) = other else return false
+        for part in case {
+          if not mine[part].is_same(theirs[part]) { return false }
+        }
+
+        true
+      }
+    }
+  }
+
+  fn slot() -> Slot {
+    if Self.facts.nests { return Slot { bytes: 32, alignment: 8 } }
+    var largest = no_fields
+    for case in Self {
+      var fields = no_fields
+      for part<F> in case { fields = fields.followed_by(F.slot()) }
+      largest.bytes = max(largest.bytes, fields.bytes)
+      largest.alignment = max(largest.alignment, fields.alignment)
+    }
+
+    tag = scalar(if Self.facts.size <= 256 { 1 } else { 2 })
+    tag.followed_by(largest).padded()
+  }
+
+  fn heap_bytes(self) -> Int {
+    var total = 0
+    match self {
+      for case(values) => for part in case {
+        total += if Self.facts.nests {
+          boxed_bytes(values[part])
+        } else {
+          values[part].heap_bytes()
+        }
+      }
+    }
+
+    total
+  }
+}

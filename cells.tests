@@ -1,0 +1,71 @@
+import bytes
+
+data Pixel { color: [F32; 3], alpha: u8 }
+data Padded { flag: Bool, id: Int, kind: u8 }
+type Terrain = grass | water | sign(Text) | hill(F64)
+type Direction = north | south
+type Stack = bare | on(u8, Stack)
+type Layer = distinct u16
+type Level = Int where 0 <= it < 10
+
+data Mixture {
+  terrain: Terrain,
+  items: List<(Char, Layer)>,
+  level: Level?,
+  stack: Stack,
+  note: Frozen<Text>,
+  extra: Box<i32>,
+}
+
+test "floats are the same only if their bits are" {
+  nan = 0.0 / 0.0
+  expect nan.is_same(nan) and not F64(0).is_same(-0.0)
+  expect not Cell.is_same(Terrain.hill(0.0), :hill(-0.0))
+
+  black = Pixel { color: [0.0, 0.0, 0.0], alpha: 1 }
+  expect Cell.is_same(black, black)
+  expect not Cell.is_same(black, Pixel { ..black, color: [0.0, 0.0, -0.0] })
+}
+
+test "a difference in any one part is noticed" (a: Mixture, b: Mixture) {
+  first = Mixture { ..a, terrain: :sign("north") }
+  second = each(
+    first,
+    Mixture { ..first, terrain: :sign("south") },
+    Mixture { ..first, terrain: :grass },
+    Mixture { ..first, items: b.items },
+    Mixture { ..first, level: b.level },
+    Mixture { ..first, stack: b.stack },
+    Mixture { ..first, note: b.note },
+    Mixture { ..first, extra: b.extra },
+  )
+
+  expect Cell.is_same(first, second) == (first == second)
+}
+
+// What a thousand copies take, by std's own measure, for each copy.
+fn measured<T: Cell>(value: T) -> Int {
+  (bytes.memory_size(List.filled(1000, value)) else panic("a cell can be measured")) / 1000
+}
+
+fn estimated<T: Cell>(value: T) -> Int { T.slot().bytes + value.heap_bytes() }
+
+test "a plain value's size is exact, with its padding" {
+  pixel = Pixel { color: [0.0, 0.0, 0.0], alpha: 1 }
+  padded = Padded { flag: true, id: 1, kind: 2 }
+  expect estimated(pixel) == measured(pixel)
+  expect estimated(padded) == measured(padded)
+  expect estimated(Terrain.grass) == measured(Terrain.grass)
+  expect estimated(Direction.north) == measured(Direction.north)
+  expect estimated(Layer(1)) == measured(Layer(1))
+  expect estimated(some(u32(1))) == measured(some(u32(1)))
+}
+
+test "the memory that a value owns is counted" {
+  sign = Terrain.sign("x".repeat(1000))
+  signs: List<Terrain> = [sign, sign, :grass]
+  stack = Stack.on(1, :on(2, :on(3, :bare)))
+  expect measured(sign) - 16 <= estimated(sign) <= measured(sign) + 16
+  expect measured(signs) - 48 <= estimated(signs) <= measured(signs) + 48
+  expect measured(stack) <= estimated(stack) <= 3 * measured(stack)
+}
