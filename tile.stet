@@ -1,0 +1,118 @@
+// A square of cells, and where it lies in a grid.
+//
+// A tile's functions take the grid's own coordinates, so a tile doesn't have to know its place.
+
+import ./area { Area, Coordinate }
+import ./cells { Cell, block_bytes }
+
+const side = 64
+
+type TileIndex = Int where -(1 << 55) <= it < 1 << 55
+pub data TileKey { column: TileIndex, row: TileIndex }
+
+// The tile that has the cell at (x, y).
+pub fn TileKey.at(x: Coordinate, y: Coordinate) -> TileKey {
+  require x < 1 << 61, y < 1 << 61
+
+  TileKey { column: x.floor_div(side), row: y.floor_div(side) }
+}
+
+pub fn TileKey.area(self) -> Area { Area(@column * side, @row * side, side, side) }
+
+// The tiles that an area touches, row by row.
+pub fn keys_in(area: Area) -> List<TileKey> {
+  var keys = List<TileKey>()
+  if area.is_empty() { return keys }
+  first = TileKey.at(area.left, area.top)
+  last = TileKey.at(area.right - 1, area.bottom - 1)
+  for row in first.row..last.row + 1 {
+    for column in first.column..last.column + 1 { keys.push(TileKey { column, row }) }
+  }
+
+  keys
+}
+
+type Cells<T> = List<T> where it.size == side * side
+
+// Copies of a mixed tile share its cells, until one of them is changed.
+pub type Tile<T: Cell> = uniform(T) | mixed(Frozen<Cells<T>>)
+
+fn index_of(x: Int, y: Int) -> Int { y.floor_mod(side) * side + x.floor_mod(side) }
+
+pub fn Tile.cell(self, x: Int, y: Int) -> read T {
+  match self {
+    :uniform(value) => value
+    :mixed(cells) => cells[index_of(x, y)]
+  }
+}
+
+fn Tile.set(edit self, x: Int, y: Int, take value: T) {
+  if self is :uniform(all) { self = :mixed(Frozen.of(List.filled(side * side, all))) }
+  if edit self is :mixed(shared) { shared.edit_value(cells => cells[index_of(x, y)] = value) }
+}
+
+// Gives each cell of `part` the brush's value for it. Returns the smallest area around the cells
+// that changed. If none did, the tile hasn't been expanded or copied.
+pub fn Tile.paint(edit self, part: Area, brush: fn(Int, Int, T) -> T) -> Area? {
+  var changed: Area? = none
+  for y in part.top..part.bottom {
+    for x in part.left..part.right {
+      value = brush(x, y, @cell(x, y))
+      if value.is_same(@cell(x, y)) { continue }
+      @set(x, y, value)
+      changed = grown(changed, x, y)
+    }
+  }
+
+  changed
+}
+
+// The smallest area around the cells of `part` in which two tiles differ, if there are any.
+pub fn Tile.differences(self, other: Tile<T>, part: Area) -> Area? {
+  if self is :uniform(mine) and other is :uniform(theirs) {
+    return if mine.is_same(theirs) or part.is_empty() { none } else { part }
+  }
+
+  var found: Area? = none
+  for y in part.top..part.bottom {
+    // Only a row's first and last differences matter, so each is looked for from its own end.
+    var first = part.left, last = part.right - 1
+    while first <= last and @cell(first, y).is_same(other.cell(first, y)) { first += 1 }
+    while first < last and @cell(last, y).is_same(other.cell(last, y)) { last -= 1 }
+    if first <= last { found = grown(grown(found, first, y), last, y) }
+  }
+
+  found
+}
+
+fn grown(area: Area?, x: Coordinate, y: Coordinate) -> Area {
+  so_far = area else return Area(x, y, 1, 1)
+  Area {
+    left: min(so_far.left, x),
+    top: min(so_far.top, y),
+    right: max(so_far.right, x + 1),
+    bottom: max(so_far.bottom, y + 1),
+  }
+}
+
+// Keeps just one value if all the visible cells are the same. The other cells then get it too.
+pub fn Tile.compact(edit self, visible: Area) {
+  if self is :uniform(_) { return }
+  corner = @cell(visible.left, visible.top)
+  for y in visible.top..visible.bottom {
+    for x in visible.left..visible.right {
+      if not @cell(x, y).is_same(corner) { return }
+    }
+  }
+
+  self = :uniform(corner)
+}
+
+// The memory that a tile holds outside its slot, counting shared cells in full.
+pub fn Tile.owned_bytes(self) -> Int {
+  counted_pointer_bytes = 48
+  match self {
+    :uniform(value) => value.heap_bytes()
+    :mixed(cells) => counted_pointer_bytes + block_bytes(cells.value)
+  }
+}
