@@ -14,3 +14,4 @@
 6. If I redraw the areas that are reported, my screen matches the grid.
 
 ## Other rules
+- Edits ignore cells that are out of bounds, and a cell that is given the value it has doesn't count as changed.

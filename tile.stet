@@ -32,6 +32,21 @@ pub fn keys_in(area: Area) -> List<TileKey> {
   keys
 }
 
+// The keys of a map whose tiles an area touches. It goes through the smaller of the two, so a huge
+// area costs no more than the map's size.
+pub fn keys_among<V>(tiles: Map<TileKey, V>, area: Area) -> List<TileKey> {
+  if tile_count(area) <= tiles.size { return keys_in(area).filter(key => tiles.has(key)) }
+  tiles.filter_map((key, _) => if key.area().overlap(area) is none { none } else { key })
+}
+
+// How many tiles an area touches.
+pub fn tile_count(area: Area) -> i128 {
+  if area.is_empty() { return 0 }
+  first = TileKey.at(area.left, area.top)
+  last = TileKey.at(area.right - 1, area.bottom - 1)
+  i128(last.column - first.column + 1) * i128(last.row - first.row + 1)
+}
+
 type Cells<T> = List<T> where it.size == side * side
 
 // Copies of a mixed tile share its cells, until one of them is changed.
@@ -64,6 +79,15 @@ pub fn Tile.paint(edit self, part: Area, brush: fn(Int, Int, T) -> T) -> Area? {
     }
   }
 
+  changed
+}
+
+// Gives each cell of `part` the value that it has in `source`, and returns what `paint` would. If
+// that's all of the tile that's visible, the two then share their cells.
+pub fn Tile.copy_part(edit self, source: Tile<T>, part: Area, visible: Area) -> Area? {
+  if part != visible { return @paint(part, (x, y, _) => source.cell(x, y)) }
+  changed = try @differences(source, part)
+  self = source
   changed
 }
 

@@ -3,9 +3,41 @@
 pub module
 
 import ./area
+import ./canvas { Canvas }
 import ./cells
 
 pub type Area = area.Area
 pub type Coordinate = area.Coordinate
 pub trait Cell = cells.Cell
 pub type Slot = cells.Slot
+
+// Edits ignore whatever is out of bounds. They return the areas that they changed: for each tile,
+// the smallest one around its changed cells.
+pub type Grid<T: Cell> { canvas: Canvas<T> }
+
+// Every cell starts as the background, which takes no memory however large the grid is.
+pub fn Grid.new(bounds: Area, take background: T) -> Grid<T> {
+  Grid { canvas: Canvas(bounds, background) }
+}
+
+pub fn Grid.bounds(self) -> Area { @canvas.bounds }
+
+// Returns none if (x, y) is out of bounds.
+pub fn Grid.get(self, x: Int, y: Int) -> read T? { @canvas.get(x, y) }
+
+// Calls `visit` with the x, y and value of each cell in an area, a tile at a time. It's much faster
+// than a `get` for each.
+pub fn Grid.each(self, area: Area, visit: fn(Int, Int, T)) { @canvas.each(area, visit) }
+
+// Returns whether the cell changed.
+pub fn Grid.set(edit self, x: Int, y: Int, value: T) -> ignorable Bool { @canvas.set(x, y, value) }
+
+pub fn Grid.fill(edit self, area: Area, value: T) -> ignorable List<Area> {
+  @canvas.fill(area, value)
+}
+
+// Calls `brush` once with the x, y and value of each cell in an area, a tile at a time, and gives
+// the cell the value that it returns.
+pub fn Grid.paint(edit self, area: Area, brush: fn(Int, Int, T) -> T) -> ignorable List<Area> {
+  @canvas.paint(area, brush)
+}

@@ -1,0 +1,145 @@
+// Runs generated actions on a Grid and on a plain model, and compares the two after each.
+
+import ../tilegrid { Area, Grid }
+
+// The model, which knows nothing of tiles.
+
+data Picture { bounds: Area, cells: List<u8> }
+
+fn is_in(area: Area, x: Int, y: Int) -> Bool {
+  area.left <= x < area.right and area.top <= y < area.bottom
+}
+
+fn picture_of(bounds: Area, color_at: fn(Int, Int) -> u8) -> Picture {
+  var cells = List<u8>()
+  for y in bounds.top..bounds.bottom {
+    for x in bounds.left..bounds.right { cells.push(color_at(x, y)) }
+  }
+
+  Picture { bounds, cells }
+}
+
+fn Picture.get(self, x: Int, y: Int) -> u8? {
+  if not is_in(@bounds, x, y) { return none }
+  @cells[(y - @bounds.top) * (@bounds.right - @bounds.left) + x - @bounds.left]
+}
+
+data Model { now: Picture }
+
+fn Model.paint(edit self, area: Area, brush: fn(Int, Int, u8) -> u8) {
+  @now = picture_of(@now.bounds, (x, y) => {
+    color = @now.get(x, y) else panic("it's in bounds")
+    if is_in(area, x, y) { brush(x, y, color) } else { color }
+  })
+}
+
+// The actions. With few colors and edges, they often cover or cancel each other.
+
+const background: u8 = 1
+
+type Color = u8 where it <= 2
+type Edge = Int where 0 <= it <= 5
+data Corners { x1: Edge, y1: Edge, x2: Edge, y2: Edge }
+
+type Action = set(Edge, Edge, Color) | fill(Corners, Color) | stripe(Corners)
+
+// The coordinates that the six edges stand for.
+data World { xs: [Int; 6], ys: [Int; 6] }
+
+fn World.area(self, corners: Corners) -> Area {
+  Area {
+    left: @xs[min(corners.x1, corners.x2)],
+    top: @ys[min(corners.y1, corners.y2)],
+    right: @xs[max(corners.x1, corners.x2)],
+    bottom: @ys[max(corners.y1, corners.y2)],
+  }
+}
+
+fn World.whole(self) -> Area { @area(Corners { x1: 0, y1: 0, x2: 5, y2: 5 }) }
+
+fn striped(x: Int, y: Int, color: u8) -> u8 {
+  if (x + y) % 3 == 0 { 2 - color } else { color }
+}
+
+data Trial { world: World, grid: Grid<u8>, model: Model }
+
+// Takes an action in both, and returns the areas that the grid reported.
+fn Trial.act(edit self, action: Action) -> List<Area> {
+  match action {
+    :set(column, row, color) => {
+      cell = Area(@world.xs[column], @world.ys[row], 1, 1)
+      @model.paint(cell, (_, _, _) => color)
+      if @grid.set(cell.left, cell.top, color) { [cell] } else { [] }
+    }
+    :fill(corners, color) => {
+      @model.paint(@world.area(corners), (_, _, _) => color)
+      @grid.fill(@world.area(corners), color)
+    }
+    :stripe(corners) => {
+      @model.paint(@world.area(corners), striped)
+      @grid.paint(@world.area(corners), striped)
+    }
+  }
+}
+
+fn Trial.expect_same_cells(self) {
+  expect @grid.bounds() == @model.now.bounds
+  var visits = 0
+  @grid.each(@world.whole(), (x, y, color) => {
+    expect color == @model.now.get(x, y)
+    visits += 1
+  })
+
+  expect visits == @model.now.cells.size
+  for y in @world.ys {
+    for x in @world.xs { expect @grid.get(x, y) == @model.now.get(x, y) }
+  }
+}
+
+// Each changed cell is in one area, and each area has a changed cell on all four of its edges.
+fn expect_exact_report(areas: [Area], before: Picture, after: Picture, whole: Area) {
+  var changed = List<(Int, Int)>()
+  for y in whole.top..whole.bottom {
+    for x in whole.left..whole.right {
+      if before.get(x, y) != after.get(x, y) { changed.push((x, y)) }
+    }
+  }
+
+  expect changed.all(((x, y)) => areas.count(area => is_in(area, x, y)) == 1)
+  for area in areas {
+    inside = changed.filter(((x, y)) => is_in(area, x, y))
+    expect inside.any(((x, _)) => x == area.left) and inside.any(((x, _)) => x == area.right - 1)
+    expect inside.any(((_, y)) => y == area.top) and inside.any(((_, y)) => y == area.bottom - 1)
+  }
+}
+
+fn run(world: World, actions: [Action]) {
+  bounds = world.area(Corners { x1: 0, y1: 0, x2: 4, y2: 4 })
+  var trial = Trial {
+    world,
+    grid: Grid(bounds, background),
+    model: Model { now: picture_of(bounds, (_, _) => background) },
+  }
+
+  for action in actions {
+    before = trial.model.now
+    areas = trial.act(action)
+    trial.expect_same_cells()
+    expect_exact_report(areas, before, trial.model.now, world.whole())
+  }
+}
+
+const around_origin = [-3, -1, 0, 1, 2, 4]
+const across_tiles = [-1, 0, 1, 63, 64, 66]
+
+test "it agrees with the model where four tiles meet" (actions: List<Action>) {
+  run(World { xs: around_origin, ys: around_origin }, actions)
+}
+
+test "it agrees with the model across a tile's width" (actions: List<Action>) {
+  run(World { xs: across_tiles, ys: around_origin }, actions)
+}
+
+test "it agrees with the model across a tile's height" (actions: List<Action>) {
+  run(World { xs: around_origin, ys: across_tiles }, actions)
+}

@@ -1,0 +1,27 @@
+const everywhere = Area(-(1 << 61), -(1 << 61), 1 << 62, 1 << 62)
+
+test "edits are clipped to the grid, and report what they changed in each tile" {
+  var grid = Grid<Text>.new(Area(0, 0, 100, 10), "sea")
+  expect grid.fill(Area(60, 8, 500, 500), "sand") == [Area(60, 8, 4, 2), Area(64, 8, 36, 2)]
+  expect grid.fill(Area(59, 8, 9, 1), "sand") == [Area(59, 8, 1, 1)]
+  expect grid.set(0, 0, "ship") and not grid.set(0, 0, "ship") and not grid.set(-1, 0, "ship")
+  expect grid.get(99, 9) == "sand" and grid.get(99, 7) == "sea" and grid.get(100, 9) is none
+  expect grid.get(Int.max_value(), Int.min_value()) is none
+}
+
+test "a brush is called once for each cell" {
+  var grid = Grid<Int>.new(Area(0, 0, 70, 70), 0), calls = 0
+  grid.paint(everywhere, (_, _, cell) => {
+    calls += 1
+    cell + 1
+  })
+
+  expect calls == 70 * 70 and grid.get(69, 69) == 1
+}
+
+test "the largest grid can be painted at its corners, and cleared" {
+  far = 1 << 61
+  var grid = Grid<u8>.new(everywhere, 0)
+  expect grid.set(-far, -far, 1) and grid.set(far - 1, far - 1, 2) and not grid.set(far, far, 3)
+  expect grid.fill(everywhere, 0) == [Area(-far, -far, 1, 1), Area(far - 1, far - 1, 1, 1)]
+}
