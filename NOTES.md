@@ -15,3 +15,5 @@
 
 ## Other rules
 - Edits ignore cells that are out of bounds, and a cell that is given the value it has doesn't count as changed.
+- A stroke that leaves every cell as it was isn't a step, and doesn't stop a redo.
+- Undo and redo first end an open stroke. So undo takes that stroke back, and redo finds nothing to do if it changed anything.

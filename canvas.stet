@@ -1,4 +1,4 @@
-// A grid's cells as they are now.
+// A grid's cells as they are now, and the stroke that's changing them.
 
 import ./area { Area }
 import ./cells { Cell }
@@ -8,10 +8,20 @@ pub type Tiles<T: Cell> = Map<TileKey, Tile<T>>
 
 // A tile that isn't stored is all background. A tile on the edge may hold anything in the cells
 // that are out of bounds, so that it can be one value whatever the grid's size.
-pub type Canvas<T: Cell> { pub readonly bounds: Area, background: T, pub readonly tiles: Tiles<T> }
+pub type Canvas<T: Cell> {
+  pub readonly bounds: Area,
+  background: T,
+  pub readonly tiles: Tiles<T>,
+
+  // The tiles that the open stroke has changed, as they were before it.
+  pub readonly saved: Tiles<T>,
+}
+
+// What a canvas needs to cross one step: the tiles that are different on the other side.
+pub data Patch<T: Cell> { tiles: Tiles<T> }
 
 pub fn Canvas.new(bounds: Area, take background: T) -> Canvas<T> {
-  Canvas { bounds, background, tiles: Map() }
+  Canvas { bounds, background, tiles: Map(), saved: Map() }
 }
 
 pub fn Canvas.get(self, x: Int, y: Int) -> read T? {
@@ -69,14 +79,67 @@ fn Canvas.copy_part(edit self, key: TileKey, source: Tile<T>, part: Area) -> Are
 
 // Every edit of a cell goes through here. `change` returns the area that it changed, if any.
 fn Canvas.edit_tile(edit self, key: TileKey, change: fn(edit Tile<T>) -> Area?) -> Area? {
-  if edit @tiles.get(key) is some(tile) { return change(edit tile) }
+  if @saved.has(key) and edit @tiles.get(key) is some(tile) { return change(edit tile) }
+
+  // This shares its cells with the stored tile, so they're only copied if one is changed.
   var tile = @tile(key)
   changed = try change(edit tile)
-  @tiles[key] = tile
+  before = @put(key, tile)
+  if not @saved.has(key) { @saved[key] = before }
   changed
 }
 
+// Returns the patch that undoes the open stroke, or none if it left every cell as it was.
+pub fn Canvas.end_stroke(edit self) -> Patch<T>? {
+  var changed = Tiles<T>()
+  for (key, before) in replace(edit @saved, Map()).into_list() {
+    visible = part_in(key, @bounds)
+    var after = @tile(key)
+    if after.differences(before, visible) is none {
+      // The earlier tile goes back, since an older step may share it or need its hidden cells.
+      @put(key, before)
+    } else {
+      after.compact(visible)
+      @put(key, after)
+      changed[key] = before
+    }
+  }
+
+  if changed.is_empty() { none } else { Patch { tiles: changed } }
+}
+
+// Puts back what the open stroke changed.
+pub fn Canvas.cancel_stroke(edit self) -> List<Area> {
+  var patch = Patch { tiles: replace(edit @saved, Map()) }
+  @exchange(edit patch)
+}
+
+// Trades tiles with a patch, which then leads back again. Returns the areas that changed.
+pub fn Canvas.exchange(edit self, edit patch: Patch<T>) -> List<Area> {
+  require @saved.is_empty()
+
+  var changes = List<Area>()
+  for at in 0..patch.tiles.size {
+    key = patch.tiles.key_at(at)
+    edit tile = patch.tiles.value_at(at)
+    if tile.differences(@tile(key), part_in(key, @bounds)) is some(changed) {
+      changes.push(changed)
+    }
+
+    tile = @put(key, tile)
+  }
+
+  changes
+}
+
 fn Canvas.tile(self, key: TileKey) -> Tile<T> { @tiles.get(key) else :uniform(@background) }
+
+// Returns the tile that was there.
+fn Canvas.put(edit self, key: TileKey, take tile: Tile<T>) -> ignorable Tile<T> {
+  is_blank = tile is :uniform(value) and value.is_same(@background)
+  previous = if is_blank { @tiles.swap_remove(key) } else { @tiles.put(key, tile) }
+  previous else :uniform(@background)
+}
 
 fn part_in(key: TileKey, area: Area) -> Area {
   key.area().overlap(area) else panic("the key is of a tile that the area touches")

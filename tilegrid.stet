@@ -5,6 +5,7 @@ pub module
 import ./area
 import ./canvas { Canvas }
 import ./cells
+import ./history { History }
 
 pub type Area = area.Area
 pub type Coordinate = area.Coordinate
@@ -12,12 +13,13 @@ pub trait Cell = cells.Cell
 pub type Slot = cells.Slot
 
 // Edits ignore whatever is out of bounds. They return the areas that they changed: for each tile,
-// the smallest one around its changed cells.
-pub type Grid<T: Cell> { canvas: Canvas<T> }
+// the smallest one around its changed cells. All the edits up to the next `end_stroke` are one
+// stroke, which is undone as one step.
+pub type Grid<T: Cell> { canvas: Canvas<T>, history: History<T> }
 
 // Every cell starts as the background, which takes no memory however large the grid is.
 pub fn Grid.new(bounds: Area, take background: T) -> Grid<T> {
-  Grid { canvas: Canvas(bounds, background) }
+  Grid { canvas: Canvas(bounds, background), history: History() }
 }
 
 pub fn Grid.bounds(self) -> Area { @canvas.bounds }
@@ -41,3 +43,28 @@ pub fn Grid.fill(edit self, area: Area, value: T) -> ignorable List<Area> {
 pub fn Grid.paint(edit self, area: Area, brush: fn(Int, Int, T) -> T) -> ignorable List<Area> {
   @canvas.paint(area, brush)
 }
+
+// Makes one step of the edits since the last one, in place of any steps that were undone. If the
+// edits left every cell as it was, the history stays as it was too.
+pub fn Grid.end_stroke(edit self) {
+  if @canvas.end_stroke() is some(patch) { @history.record(patch) }
+}
+
+// Takes back the edits since the last step, and leaves the history alone.
+pub fn Grid.cancel_stroke(edit self) -> ignorable List<Area> { @canvas.cancel_stroke() }
+
+// Ends any open stroke, and takes back the latest step. Returns none if there isn't one.
+pub fn Grid.undo(edit self) -> ignorable List<Area>? {
+  @end_stroke()
+  @history.undo(edit @canvas)
+}
+
+// Ends any open stroke, and repeats the step that was last undone. Returns none if there isn't one.
+pub fn Grid.redo(edit self) -> ignorable List<Area>? {
+  @end_stroke()
+  @history.redo(edit @canvas)
+}
+
+// How many steps can be undone or redone. An open stroke isn't a step yet.
+pub fn Grid.undo_count(self) -> Size { @history.undo_count() }
+pub fn Grid.redo_count(self) -> Size { @history.redo_count() }

@@ -25,3 +25,28 @@ test "the largest grid can be painted at its corners, and cleared" {
   expect grid.set(-far, -far, 1) and grid.set(far - 1, far - 1, 2) and not grid.set(far, far, 3)
   expect grid.fill(everywhere, 0) == [Area(-far, -far, 1, 1), Area(far - 1, far - 1, 1, 1)]
 }
+
+test "a stroke is undone and redone as one step" {
+  var grid = Grid<u8>.new(Area(0, 0, 200, 200), 0)
+  grid.set(1, 1, 5)
+  grid.set(1, 1, 6)
+  grid.set(199, 199, 7)
+  grid.end_stroke()
+  expect grid.undo() == [Area(1, 1, 1, 1), Area(199, 199, 1, 1)]
+  expect grid.get(1, 1) == 0 and grid.undo() is none
+  expect grid.redo() == [Area(1, 1, 1, 1), Area(199, 199, 1, 1)]
+  expect grid.get(1, 1) == 6 and grid.redo() is none
+}
+
+test "undo keeps the sign of a zero, and a NaN doesn't count as a change" {
+  nan = 0.0 / 0.0
+  var grid = Grid<F64>.new(Area(0, 0, 3, 1), 0.0)
+  grid.set(1, 0, -0.0)
+  grid.end_stroke()
+  grid.fill(grid.bounds(), nan)
+  grid.end_stroke()
+  expect grid.fill(grid.bounds(), nan).is_empty()
+
+  grid.undo()
+  expect grid.get(0, 0)?.bits() == 0 and grid.get(1, 0)?.bits() == 1 << 63
+}

@@ -2,7 +2,7 @@
 
 import ../tilegrid { Area, Grid }
 
-// The model, which knows nothing of tiles.
+// The model, which knows nothing of tiles, and keeps a whole picture for each step.
 
 data Picture { bounds: Area, cells: List<u8> }
 
@@ -24,13 +24,27 @@ fn Picture.get(self, x: Int, y: Int) -> u8? {
   @cells[(y - @bounds.top) * (@bounds.right - @bounds.left) + x - @bounds.left]
 }
 
-data Model { now: Picture }
+data Model { now: Picture, pictures: List<Picture>, at: Int = 0 }
 
 fn Model.paint(edit self, area: Area, brush: fn(Int, Int, u8) -> u8) {
   @now = picture_of(@now.bounds, (x, y) => {
     color = @now.get(x, y) else panic("it's in bounds")
     if is_in(area, x, y) { brush(x, y, color) } else { color }
   })
+}
+
+fn Model.end_stroke(edit self) {
+  if @now == @pictures[@at] { return }
+  @pictures.truncate(@at + 1)
+  @pictures.push(@now)
+  @at += 1
+}
+
+// Returns false if there's no picture that far away.
+fn Model.move(edit self, steps: Int) -> Bool {
+  @now = @pictures.get(@at + steps) else return false
+  @at += steps
+  true
 }
 
 // The actions. With few colors and edges, they often cover or cancel each other.
@@ -41,7 +55,14 @@ type Color = u8 where it <= 2
 type Edge = Int where 0 <= it <= 5
 data Corners { x1: Edge, y1: Edge, x2: Edge, y2: Edge }
 
-type Action = set(Edge, Edge, Color) | fill(Corners, Color) | stripe(Corners)
+type Action =
+  | set(Edge, Edge, Color)
+  | fill(Corners, Color)
+  | stripe(Corners)
+  | end_stroke
+  | cancel_stroke
+  | undo
+  | redo
 
 // The coordinates that the six edges stand for.
 data World { xs: [Int; 6], ys: [Int; 6] }
@@ -79,6 +100,22 @@ fn Trial.act(edit self, action: Action) -> List<Area> {
       @model.paint(@world.area(corners), striped)
       @grid.paint(@world.area(corners), striped)
     }
+    :end_stroke => {
+      @model.end_stroke()
+      @grid.end_stroke()
+      []
+    }
+    :cancel_stroke => {
+      expect @model.move(0)
+      @grid.cancel_stroke()
+    }
+    :undo | :redo => {
+      @model.end_stroke()
+      has_moved = @model.move(if action is :undo { -1 } else { 1 })
+      areas = if action is :undo { @grid.undo() } else { @grid.redo() }
+      expect (areas is not none) == has_moved
+      areas else []
+    }
   }
 }
 
@@ -113,20 +150,30 @@ fn expect_exact_report(areas: [Area], before: Picture, after: Picture, whole: Ar
   }
 }
 
+fn Trial.check(edit self, action: Action) {
+  before = @model.now
+  areas = @act(action)
+  @expect_same_cells()
+  expect_exact_report(areas, before, @model.now, @world.whole())
+  expect @grid.undo_count() == @model.at
+  expect @grid.redo_count() == @model.pictures.size - 1 - @model.at
+}
+
 fn run(world: World, actions: [Action]) {
   bounds = world.area(Corners { x1: 0, y1: 0, x2: 4, y2: 4 })
+  blank = picture_of(bounds, (_, _) => background)
   var trial = Trial {
     world,
     grid: Grid(bounds, background),
-    model: Model { now: picture_of(bounds, (_, _) => background) },
+    model: Model { now: blank, pictures: [blank] },
   }
 
-  for action in actions {
-    before = trial.model.now
-    areas = trial.act(action)
-    trial.expect_same_cells()
-    expect_exact_report(areas, before, trial.model.now, world.whole())
-  }
+  for action in actions { trial.check(action) }
+
+  // Then go through all of the history, in both directions.
+  trial.check(:end_stroke)
+  for _ in 0..trial.model.pictures.size { trial.check(:undo) }
+  for _ in 0..trial.model.pictures.size { trial.check(:redo) }
 }
 
 const around_origin = [-3, -1, 0, 1, 2, 4]

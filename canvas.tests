@@ -1,0 +1,37 @@
+const second = TileKey { column: 1, row: 0 }
+
+fn speckled() -> Canvas<u8> {
+  var canvas = Canvas<u8>.new(Area(0, 0, 150, 64), 0)
+  _ = canvas.paint(canvas.bounds, (x, y, _) => u8((x + y) % 2))
+  _ = canvas.end_stroke()
+  canvas
+}
+
+test "a tile is saved only when a stroke first changes it" {
+  var canvas = speckled()
+  _ = canvas.paint(canvas.bounds, (_, _, cell) => cell)
+  expect canvas.saved.is_empty()
+
+  expect canvas.set(64, 0, 8) and canvas.set(64, 0, 9)
+  expect canvas.saved.keys() == [second] and canvas.saved[second].cell(64, 0) == 0
+}
+
+test "a tile that's changed and changed back isn't kept" {
+  var canvas = speckled()
+  expect canvas.set(0, 0, 9) and canvas.set(64, 0, 9) and canvas.set(0, 0, 0)
+  expect canvas.end_stroke()?.tiles.keys() == [second]
+
+  expect canvas.set(0, 0, 9) and canvas.set(0, 0, 0)
+  expect canvas.end_stroke() is none
+}
+
+test "tiles that a stroke makes uniform are one value, even on the edge" {
+  var canvas = speckled()
+  _ = canvas.paint(canvas.bounds, (x, _, _) => if x < 64 { 0 } else { 4 })
+  _ = canvas.end_stroke()
+  expect canvas.tiles.size == 2 and canvas.tiles.all((_, tile) => tile is :uniform(4))
+
+  _ = canvas.set(149, 0, 9)
+  patch = canvas.end_stroke() else panic("a cell changed")
+  expect patch.tiles.values() is [:uniform(4)]
+}
