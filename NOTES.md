@@ -17,3 +17,4 @@
 - Edits ignore cells that are out of bounds, and a cell that is given the value it has doesn't count as changed.
 - A stroke that leaves every cell as it was isn't a step, and doesn't stop a redo.
 - Undo and redo first end an open stroke. So undo takes that stroke back, and redo finds nothing to do if it changed anything.
+- A resize to the same bounds isn't a step, though it ends an open stroke.

@@ -17,8 +17,9 @@ pub type Canvas<T: Cell> {
   pub readonly saved: Tiles<T>,
 }
 
-// What a canvas needs to cross one step: the tiles that are different on the other side.
-pub data Patch<T: Cell> { tiles: Tiles<T> }
+// What a canvas needs to cross one step: the bounds on the other side, and the tiles that are
+// different there.
+pub data Patch<T: Cell> { bounds: Area, tiles: Tiles<T> }
 
 pub fn Canvas.new(bounds: Area, take background: T) -> Canvas<T> {
   Canvas { bounds, background, tiles: Map(), saved: Map() }
@@ -105,24 +106,53 @@ pub fn Canvas.end_stroke(edit self) -> Patch<T>? {
     }
   }
 
-  if changed.is_empty() { none } else { Patch { tiles: changed } }
+  if changed.is_empty() { none } else { Patch { bounds: @bounds, tiles: changed } }
 }
 
 // Puts back what the open stroke changed.
 pub fn Canvas.cancel_stroke(edit self) -> List<Area> {
-  var patch = Patch { tiles: replace(edit @saved, Map()) }
+  var patch = Patch { bounds: @bounds, tiles: replace(edit @saved, Map()) }
   @exchange(edit patch)
 }
 
-// Trades tiles with a patch, which then leads back again. Returns the areas that changed.
+// Returns the patch that leads to other bounds.
+pub fn Canvas.patch_to_resize(self, bounds: Area) -> Patch<T> {
+  var tiles = Tiles<T>()
+  for key, tile in @tiles {
+    if @refitted(key, tile, bounds) is some(new_tile) { tiles[key] = new_tile }
+  }
+
+  Patch { bounds, tiles }
+}
+
+// What a tile has to become for other bounds, or none if it can stay as it is.
+fn Canvas.refitted(self, key: TileKey, tile: Tile<T>, bounds: Area) -> Tile<T>? {
+  blank = Tile.uniform(@background)
+  visible = key.area().overlap(bounds) else return blank
+  if visible == part_in(key, @bounds) { return none }
+
+  var fitted = copy tile, was_cleared = false
+  for uncovered in visible.without(@bounds) {
+    if fitted.copy_part(blank, uncovered, visible) is not none { was_cleared = true }
+  }
+
+  fitted.compact(visible)
+  if was_cleared or (tile is :mixed(_) and fitted is :uniform(_)) { fitted } else { none }
+}
+
+// Trades bounds and tiles with a patch, which then leads back again. Returns the areas that
+// changed.
 pub fn Canvas.exchange(edit self, edit patch: Patch<T>) -> List<Area> {
   require @saved.is_empty()
 
-  var changes = List<Area>()
+  var changes = @bounds.without(patch.bounds) + patch.bounds.without(@bounds)
+  common = @bounds.overlap(patch.bounds)
+  swap(edit @bounds, edit patch.bounds)
   for at in 0..patch.tiles.size {
     key = patch.tiles.key_at(at)
     edit tile = patch.tiles.value_at(at)
-    if tile.differences(@tile(key), part_in(key, @bounds)) is some(changed) {
+    if common?.overlap(key.area()) is some(part)
+        and tile.differences(@tile(key), part) is some(changed) {
       changes.push(changed)
     }
 

@@ -35,3 +35,11 @@ test "tiles that a stroke makes uniform are one value, even on the edge" {
   patch = canvas.end_stroke() else panic("a cell changed")
   expect patch.tiles.values() is [:uniform(4)]
 }
+
+test "a resize keeps only the tiles that it cuts off, clears or makes uniform" {
+  canvas = speckled()
+  third = TileKey { column: 2, row: 0 }
+  expect canvas.patch_to_resize(Area(0, 0, 100, 64)).tiles.keys() == [third]
+  expect canvas.patch_to_resize(Area(0, 0, 9000, 9000)).tiles.is_empty()
+  expect canvas.patch_to_resize(Area(1, 0, 1, 1)).tiles.all((_, tile) => tile is :uniform(_))
+}

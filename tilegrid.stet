@@ -53,6 +53,17 @@ pub fn Grid.end_stroke(edit self) {
 // Takes back the edits since the last step, and leaves the history alone.
 pub fn Grid.cancel_stroke(edit self) -> ignorable List<Area> { @canvas.cancel_stroke() }
 
+// Ends any open stroke, and moves the grid's edges, as a step of its own. Cells keep their
+// coordinates, and new ones are background. Returns the areas that were cut off or added.
+pub fn Grid.resize(edit self, bounds: Area) -> ignorable List<Area> {
+  @end_stroke()
+  if bounds == @canvas.bounds { return [] }
+  var patch = @canvas.patch_to_resize(bounds)
+  changes = @canvas.exchange(edit patch)
+  @history.record(patch)
+  changes
+}
+
 // Ends any open stroke, and takes back the latest step. Returns none if there isn't one.
 pub fn Grid.undo(edit self) -> ignorable List<Area>? {
   @end_stroke()

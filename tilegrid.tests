@@ -50,3 +50,26 @@ test "undo keeps the sign of a zero, and a NaN doesn't count as a change" {
   grid.undo()
   expect grid.get(0, 0)?.bits() == 0 and grid.get(1, 0)?.bits() == 1 << 63
 }
+
+test "undo brings back what a resize cut off, and growing again doesn't" {
+  var grid = Grid<u8>.new(Area(0, 0, 200, 10), 0)
+  grid.fill(grid.bounds(), 3)
+  grid.set(20, 5, 4)
+  expect grid.resize(Area(0, 0, 10, 10)) == [Area(10, 0, 190, 10)]
+  expect grid.get(20, 5) is none
+
+  expect grid.resize(Area(-5, 0, 205, 10)) == [Area(-5, 0, 5, 10), Area(10, 0, 190, 10)]
+  expect [-1, 9, 10, 20, 199].map(x => grid.get(x, 5) else 99) == [0, 3, 0, 0, 0]
+
+  grid.undo()
+  grid.undo()
+  expect [-1, 9, 10, 20, 199].map(x => grid.get(x, 5) else 99) == [99, 3, 3, 4, 3]
+}
+
+test "a grid can shrink to nothing from the largest size" {
+  var grid = Grid<u8>.new(everywhere, 0)
+  grid.set(-7, 1 << 60, 1)
+  expect grid.resize(Area(0, 0, 0, 0)) == [everywhere]
+  expect grid.fill(everywhere, 2).is_empty()
+  expect grid.undo() == [everywhere] and grid.get(-7, 1 << 60) == 1
+}

@@ -4,6 +4,8 @@ import ../tilegrid { Area, Grid }
 
 // The model, which knows nothing of tiles, and keeps a whole picture for each step.
 
+const background: u8 = 1
+
 data Picture { bounds: Area, cells: List<u8> }
 
 fn is_in(area: Area, x: Int, y: Int) -> Bool {
@@ -40,6 +42,12 @@ fn Model.end_stroke(edit self) {
   @at += 1
 }
 
+fn Model.resize(edit self, bounds: Area) {
+  @end_stroke()
+  @now = picture_of(bounds, (x, y) => @now.get(x, y) else background)
+  @end_stroke()
+}
+
 // Returns false if there's no picture that far away.
 fn Model.move(edit self, steps: Int) -> Bool {
   @now = @pictures.get(@at + steps) else return false
@@ -48,8 +56,6 @@ fn Model.move(edit self, steps: Int) -> Bool {
 }
 
 // The actions. With few colors and edges, they often cover or cancel each other.
-
-const background: u8 = 1
 
 type Color = u8 where it <= 2
 type Edge = Int where 0 <= it <= 5
@@ -61,6 +67,7 @@ type Action =
   | stripe(Corners)
   | end_stroke
   | cancel_stroke
+  | resize(Corners)
   | undo
   | redo
 
@@ -108,6 +115,10 @@ fn Trial.act(edit self, action: Action) -> List<Area> {
     :cancel_stroke => {
       expect @model.move(0)
       @grid.cancel_stroke()
+    }
+    :resize(corners) => {
+      @model.resize(@world.area(corners))
+      @grid.resize(@world.area(corners))
     }
     :undo | :redo => {
       @model.end_stroke()
