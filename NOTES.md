@@ -16,5 +16,7 @@
 ## Other rules
 - Edits ignore cells that are out of bounds, and a cell that is given the value it has doesn't count as changed.
 - A stroke that leaves every cell as it was isn't a step, and doesn't stop a redo.
-- Undo and redo first end an open stroke. So undo takes that stroke back, and redo finds nothing to do if it changed anything.
+- Undo and redo first end an open stroke. So undo takes that stroke back, and redo finds nothing to do if it changed anything. If the stroke is larger than the whole budget, undo cancels it, so it can't be redone and the history is left alone.
 - A resize to the same bounds isn't a step, though it ends an open stroke.
+- The budget covers what the history adds to the newest version's cells. Undo and redo only move tiles between the two, so they drop no steps. An open stroke is counted when it ends.
+- A budget that's lowered after an undo takes the oldest steps first, and then the undone ones, from the newest back.

@@ -18,8 +18,9 @@ pub type Slot = cells.Slot
 pub type Grid<T: Cell> { canvas: Canvas<T>, history: History<T> }
 
 // Every cell starts as the background, which takes no memory however large the grid is.
-pub fn Grid.new(bounds: Area, take background: T) -> Grid<T> {
-  Grid { canvas: Canvas(bounds, background), history: History() }
+// `budget` is the most bytes that the history may take.
+pub fn Grid.new(bounds: Area, take background: T, budget: Size) -> Grid<T> {
+  Grid { canvas: Canvas(bounds, background), history: History(budget) }
 }
 
 pub fn Grid.bounds(self) -> Area { @canvas.bounds }
@@ -45,7 +46,8 @@ pub fn Grid.paint(edit self, area: Area, brush: fn(Int, Int, T) -> T) -> ignorab
 }
 
 // Makes one step of the edits since the last one, in place of any steps that were undone. If the
-// edits left every cell as it was, the history stays as it was too.
+// edits left every cell as it was, the history stays as it was too. The oldest steps are then
+// dropped until the rest fit the budget, and so is this one if it doesn't fit alone.
 pub fn Grid.end_stroke(edit self) {
   if @canvas.end_stroke() is some(patch) { @history.record(patch) }
 }
@@ -66,7 +68,13 @@ pub fn Grid.resize(edit self, bounds: Area) -> ignorable List<Area> {
 
 // Ends any open stroke, and takes back the latest step. Returns none if there isn't one.
 pub fn Grid.undo(edit self) -> ignorable List<Area>? {
-  @end_stroke()
+  if @canvas.end_stroke() is some(stroke) {
+    // Recording a stroke that's over the budget would lose it, and every step before it.
+    var patch = stroke
+    if not @history.could_hold(patch) { return @canvas.exchange(edit patch) }
+    @history.record(patch)
+  }
+
   @history.undo(edit @canvas)
 }
 
@@ -79,3 +87,13 @@ pub fn Grid.redo(edit self) -> ignorable List<Area>? {
 // How many steps can be undone or redone. An open stroke isn't a step yet.
 pub fn Grid.undo_count(self) -> Size { @history.undo_count() }
 pub fn Grid.redo_count(self) -> Size { @history.redo_count() }
+
+// The memory that the history adds to that of the newest version's cells. It leaves out an open
+// stroke, and is never over the budget.
+pub fn Grid.history_bytes(self) -> Size { @history.bytes }
+
+pub fn Grid.budget(self) -> Size { @history.budget }
+
+// Drops the oldest steps until the rest fit. If that isn't enough, it drops steps that were undone,
+// starting with the one that redo would reach last.
+pub fn Grid.set_budget(edit self, budget: Size) { @history.set_budget(budget) }

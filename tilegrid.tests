@@ -1,7 +1,8 @@
 const everywhere = Area(-(1 << 61), -(1 << 61), 1 << 62, 1 << 62)
+const plenty = 1 << 30
 
 test "edits are clipped to the grid, and report what they changed in each tile" {
-  var grid = Grid<Text>.new(Area(0, 0, 100, 10), "sea")
+  var grid = Grid<Text>.new(Area(0, 0, 100, 10), "sea", plenty)
   expect grid.fill(Area(60, 8, 500, 500), "sand") == [Area(60, 8, 4, 2), Area(64, 8, 36, 2)]
   expect grid.fill(Area(59, 8, 9, 1), "sand") == [Area(59, 8, 1, 1)]
   expect grid.set(0, 0, "ship") and not grid.set(0, 0, "ship") and not grid.set(-1, 0, "ship")
@@ -10,7 +11,7 @@ test "edits are clipped to the grid, and report what they changed in each tile" 
 }
 
 test "a brush is called once for each cell" {
-  var grid = Grid<Int>.new(Area(0, 0, 70, 70), 0), calls = 0
+  var grid = Grid<Int>.new(Area(0, 0, 70, 70), 0, plenty), calls = 0
   grid.paint(everywhere, (_, _, cell) => {
     calls += 1
     cell + 1
@@ -21,13 +22,13 @@ test "a brush is called once for each cell" {
 
 test "the largest grid can be painted at its corners, and cleared" {
   far = 1 << 61
-  var grid = Grid<u8>.new(everywhere, 0)
+  var grid = Grid<u8>.new(everywhere, 0, plenty)
   expect grid.set(-far, -far, 1) and grid.set(far - 1, far - 1, 2) and not grid.set(far, far, 3)
   expect grid.fill(everywhere, 0) == [Area(-far, -far, 1, 1), Area(far - 1, far - 1, 1, 1)]
 }
 
 test "a stroke is undone and redone as one step" {
-  var grid = Grid<u8>.new(Area(0, 0, 200, 200), 0)
+  var grid = Grid<u8>.new(Area(0, 0, 200, 200), 0, plenty)
   grid.set(1, 1, 5)
   grid.set(1, 1, 6)
   grid.set(199, 199, 7)
@@ -40,7 +41,7 @@ test "a stroke is undone and redone as one step" {
 
 test "undo keeps the sign of a zero, and a NaN doesn't count as a change" {
   nan = 0.0 / 0.0
-  var grid = Grid<F64>.new(Area(0, 0, 3, 1), 0.0)
+  var grid = Grid<F64>.new(Area(0, 0, 3, 1), 0.0, plenty)
   grid.set(1, 0, -0.0)
   grid.end_stroke()
   grid.fill(grid.bounds(), nan)
@@ -52,7 +53,7 @@ test "undo keeps the sign of a zero, and a NaN doesn't count as a change" {
 }
 
 test "undo brings back what a resize cut off, and growing again doesn't" {
-  var grid = Grid<u8>.new(Area(0, 0, 200, 10), 0)
+  var grid = Grid<u8>.new(Area(0, 0, 200, 10), 0, plenty)
   grid.fill(grid.bounds(), 3)
   grid.set(20, 5, 4)
   expect grid.resize(Area(0, 0, 10, 10)) == [Area(10, 0, 190, 10)]
@@ -67,9 +68,73 @@ test "undo brings back what a resize cut off, and growing again doesn't" {
 }
 
 test "a grid can shrink to nothing from the largest size" {
-  var grid = Grid<u8>.new(everywhere, 0)
+  var grid = Grid<u8>.new(everywhere, 0, plenty)
   grid.set(-7, 1 << 60, 1)
   expect grid.resize(Area(0, 0, 0, 0)) == [everywhere]
   expect grid.fill(everywhere, 2).is_empty()
   expect grid.undo() == [everywhere] and grid.get(-7, 1 << 60) == 1
+}
+
+// Each stroke after the first saves one tile of 16 KiB.
+fn scribbled(strokes: Int, budget: Size) -> Grid<u32> {
+  var grid = Grid<u32>.new(Area(0, 0, 640, 640), 0, budget)
+  for stroke in 1..=strokes {
+    grid.set(0, 0, u32(stroke))
+    grid.end_stroke()
+  }
+
+  grid
+}
+
+test "the oldest steps are dropped to stay within the budget" {
+  var grid = scribbled(10, 60_000)
+  expect grid.undo_count() == 3 and 3 * 16_384 < grid.history_bytes() <= 60_000
+  while grid.undo() is not none {}
+  expect grid.get(0, 0) == 7 and grid.redo_count() == 3
+}
+
+test "a step that doesn't fit alone is made, but can't be undone" {
+  var grid = scribbled(2, 10_000)
+  expect grid.history_bytes() == 0 and grid.undo() is none and grid.get(0, 0) == 2
+}
+
+test "a smaller budget takes old steps first, and then the far end of redo" {
+  var grid = scribbled(6, plenty)
+  for _ in 0..3 { grid.undo() }
+  grid.set_budget(70_000)
+  expect grid.undo_count() == 1 and grid.redo_count() == 3
+  grid.set_budget(40_000)
+  expect grid.undo_count() == 0 and grid.redo_count() == 2 and grid.budget() == 40_000
+  while grid.redo() is not none {}
+  expect grid.get(0, 0) == 5
+}
+
+test "a stroke costs only the tiles that it changed, and little for uniform ones" {
+  var grid = scribbled(1, plenty)
+  before = grid.history_bytes()
+  grid.paint(grid.bounds(), (_, _, cell) => cell)
+  grid.set(0, 0, 9)
+  grid.set(0, 0, 1)
+  grid.end_stroke()
+  expect grid.history_bytes() == before
+
+  grid.fill(Area(64, 0, 576, 640), 5)
+  grid.end_stroke()
+  expect before < grid.history_bytes() < before + 90 * 100
+}
+
+test "what cells own counts against the budget" {
+  var grid = Grid<Text>.new(Area(0, 0, 2, 1), "", plenty)
+  grid.set(0, 0, "x".repeat(1_000_000))
+  grid.end_stroke()
+  grid.set(0, 0, "")
+  grid.end_stroke()
+  expect grid.history_bytes() > 1_000_000
+}
+
+test "an open stroke can be undone even if it's over the budget, and older steps survive" {
+  var grid = scribbled(1, 10_000)
+  grid.set(0, 0, 2)
+  expect grid.undo() == [Area(0, 0, 1, 1)] and grid.get(0, 0) == 1
+  expect grid.undo_count() == 1 and grid.redo_count() == 0
 }

@@ -26,7 +26,7 @@ fn Picture.get(self, x: Int, y: Int) -> u8? {
   @cells[(y - @bounds.top) * (@bounds.right - @bounds.left) + x - @bounds.left]
 }
 
-data Model { now: Picture, pictures: List<Picture>, at: Int = 0 }
+data Model { now: Picture, pictures: List<Picture>, at: Int = 0, budget: Size = 1 << 30 }
 
 fn Model.paint(edit self, area: Area, brush: fn(Int, Int, u8) -> u8) {
   @now = picture_of(@now.bounds, (x, y) => {
@@ -55,10 +55,23 @@ fn Model.move(edit self, steps: Int) -> Bool {
   true
 }
 
+// The model doesn't know what a step costs, so it's told how many pictures to forget.
+fn Model.forget(edit self, count: Int) {
+  for _ in 0..count {
+    if @at == 0 {
+      @pictures.pop()
+    } else {
+      @pictures.remove(0)
+      @at -= 1
+    }
+  }
+}
+
 // The actions. With few colors and edges, they often cover or cancel each other.
 
 type Color = u8 where it <= 2
 type Edge = Int where 0 <= it <= 5
+type Budget = Int where 0 <= it <= 40  // In thousands of bytes, and a mixed tile takes four.
 data Corners { x1: Edge, y1: Edge, x2: Edge, y2: Edge }
 
 type Action =
@@ -68,6 +81,7 @@ type Action =
   | end_stroke
   | cancel_stroke
   | resize(Corners)
+  | set_budget(Budget)
   | undo
   | redo
 
@@ -90,6 +104,12 @@ fn striped(x: Int, y: Int, color: u8) -> u8 {
 }
 
 data Trial { world: World, grid: Grid<u8>, model: Model }
+
+fn Trial.is_stroke_over_budget(self) -> Bool {
+  var ended = copy @grid
+  ended.end_stroke()
+  @model.now != @model.pictures[@model.at] and ended.undo_count() == 0
+}
 
 // Takes an action in both, and returns the areas that the grid reported.
 fn Trial.act(edit self, action: Action) -> List<Area> {
@@ -119,6 +139,15 @@ fn Trial.act(edit self, action: Action) -> List<Area> {
     :resize(corners) => {
       @model.resize(@world.area(corners))
       @grid.resize(@world.area(corners))
+    }
+    :set_budget(thousands) => {
+      @model.budget = thousands * 1000
+      @grid.set_budget(@model.budget)
+      []
+    }
+    :undo if @is_stroke_over_budget() => {
+      expect @model.move(0)
+      @grid.undo() else panic("an open stroke can always be undone")
     }
     :undo | :redo => {
       @model.end_stroke()
@@ -166,6 +195,13 @@ fn Trial.check(edit self, action: Action) {
   areas = @act(action)
   @expect_same_cells()
   expect_exact_report(areas, before, @model.now, @world.whole())
+
+  // No step in these worlds saves more than six tiles, so none is dropped while that many would
+  // fit.
+  dropped = @model.pictures.size - 1 - @grid.undo_count() - @grid.redo_count()
+  expect @grid.history_bytes() <= @model.budget
+  expect dropped == 0 or (dropped > 0 and @grid.history_bytes() + 6 * 4400 > @model.budget)
+  @model.forget(dropped)
   expect @grid.undo_count() == @model.at
   expect @grid.redo_count() == @model.pictures.size - 1 - @model.at
 }
@@ -175,7 +211,7 @@ fn run(world: World, actions: [Action]) {
   blank = picture_of(bounds, (_, _) => background)
   var trial = Trial {
     world,
-    grid: Grid(bounds, background),
+    grid: Grid(bounds, background, 1 << 30),
     model: Model { now: blank, pictures: [blank] },
   }
 
