@@ -43,19 +43,14 @@ pub fn Canvas.each(self, area: Area, visit: fn(Int, Int, T)) {
 
 pub fn Canvas.set(edit self, x: Int, y: Int, value: T) -> Bool {
   if not @bounds.has(x, y) { return false }
-  changed =
-    @edit_tile(TileKey.at(x, y), (edit tile) => tile.paint(Area(x, y, 1, 1), (_, _, _) => value))
-  changed is not none
+  @paint_part(TileKey.at(x, y), Area(x, y, 1, 1), (_, _, _) => value) is not none
 }
 
 pub fn Canvas.paint(edit self, area: Area, brush: fn(Int, Int, T) -> T) -> List<Area> {
   var changes = List<Area>()
   inside = area.overlap(@bounds) else return changes
   for key in keys_in(inside) {
-    part = part_in(key, inside)
-    if @edit_tile(key, (edit tile) => tile.paint(part, brush)) is some(changed) {
-      changes.push(changed)
-    }
+    if @paint_part(key, part_in(key, inside), brush) is some(changed) { changes.push(changed) }
   }
 
   changes
@@ -71,6 +66,40 @@ pub fn Canvas.fill(edit self, area: Area, value: T) -> List<Area> {
   }
 
   changes
+}
+
+// Copies an area's cells from a patch, where both have them.
+pub fn Canvas.restore(edit self, from: Patch<T>, area: Area) -> List<Area> {
+  var changes = List<Area>()
+  inside = area.overlap(@bounds)?.overlap(from.bounds) else return changes
+  for key, source in from.tiles {
+    part = key.area().overlap(inside) else continue
+    if @copy_part(key, source, part) is some(changed) { changes.push(changed) }
+  }
+
+  changes
+}
+
+pub fn Canvas.restore_through(
+  edit self,
+  from: Patch<T>,
+  area: Area,
+  mask: pure fn(Int, Int) -> Bool,
+) -> List<Area> {
+  var changes = List<Area>()
+  inside = area.overlap(@bounds)?.overlap(from.bounds) else return changes
+  for key, source in from.tiles {
+    part = key.area().overlap(inside) else continue
+    changed =
+      @paint_part(key, part, (x, y, cell) => if mask(x, y) { source.cell(x, y) } else { cell })
+    if changed is some(found) { changes.push(found) }
+  }
+
+  changes
+}
+
+fn Canvas.paint_part(edit self, key: TileKey, part: Area, brush: fn(Int, Int, T) -> T) -> Area? {
+  @edit_tile(key, (edit tile) => tile.paint(part, brush))
 }
 
 fn Canvas.copy_part(edit self, key: TileKey, source: Tile<T>, part: Area) -> Area? {

@@ -1,24 +1,33 @@
 // The steps that can be undone and redone, within a budget of memory.
 
 import ./area { Area }
-import ./canvas { Canvas, Patch }
+import ./canvas { Canvas, Patch, Tiles }
 import ./cells { Cell }
+import ./tile { keys_among, tile_count }
+
+// A moment between two steps. A grid never uses a number twice, so a version that it has dropped
+// can't be taken for another. Nothing ties it to one grid, so use it only with its own.
+pub type Version { number: Int }
+Version is Equal
 
 // `bytes` is what the patch took when it was recorded. Undo and redo only trade its tiles with the
 // canvas, so the two together never take more than they did then, and the figure isn't updated.
-type Step<T: Cell> { patch: Patch<T>, bytes: Size }
+type Step<T: Cell> { patch: Patch<T>, bytes: Size, leads_to: Version }
 
 // The steps are oldest first. The first `done` of them hold what undo needs, and the rest hold what
 // redo needs.
 pub type History<T: Cell> {
   steps: Deque<Step<T>>,
   done: Size,
+  oldest: Version,
+  last_issued: Version,
   pub readonly bytes: Size,
   pub readonly budget: Size,
 } where done <= steps.size
 
 pub fn History.new(budget: Size) -> History<T> {
-  History { steps: Deque(), done: 0, bytes: 0, budget }
+  first = Version { number: 0 }
+  History { steps: Deque(), done: 0, oldest: first, last_issued: first, bytes: 0, budget }
 }
 
 pub fn History.undo_count(self) -> Size { @done }
@@ -29,7 +38,8 @@ pub fn History.could_hold(self, patch: Patch<T>) -> Bool { step_bytes(patch) <= 
 // Adds a step in place of those that were undone, and drops the oldest until the rest fit.
 pub fn History.record(edit self, take patch: Patch<T>) {
   while @steps.size > @done { @drop_newest() }
-  var step = Step { bytes: step_bytes(patch), patch }
+  @last_issued.number += 1
+  var step = Step { bytes: step_bytes(patch), patch, leads_to: @last_issued }
   step.patch.tiles.shrink_to_fit()
   @bytes += step.bytes
   @steps.push_back(step)
@@ -54,6 +64,7 @@ fn History.drop_oldest(edit self) {
 
   @done -= 1
   @bytes -= @steps[0].bytes
+  @oldest = @steps[0].leads_to
   @steps.pop_front()
 }
 
@@ -86,4 +97,51 @@ pub fn History.redo(edit self, edit canvas: Canvas<T>) -> List<Area>? {
   if @done == @steps.size { return none }
   @done += 1
   canvas.exchange(edit @steps[@done - 1].patch)
+}
+
+pub fn History.version(self) -> Version { @version_after(@done) }
+
+pub fn History.versions(self) -> List<Version> {
+  List.filled_by(@steps.size + 1, count => @version_after(count))
+}
+
+fn History.version_after(self, step_count: Int) -> Version {
+  if step_count == 0 { @oldest } else { @steps[step_count - 1].leads_to }
+}
+
+// How many steps come before a version, or none if it isn't retained. Their numbers rise.
+fn History.position_of(self, version: Version) -> Int? {
+  var low = 0, high = @steps.size
+  while low < high {
+    middle = (low + high) / 2
+    if @version_after(middle).number < version.number { low = middle + 1 } else { high = middle }
+  }
+
+  if @version_after(low) == version { low } else { none }
+}
+
+// Returns a patch that leads from the canvas to a version, as far as an area's tiles go, or none if
+// the version isn't retained. The patch shares its cells with the history.
+pub fn History.patch_to(self, version: Version, canvas: Canvas<T>, area: Area) -> Patch<T>? {
+  position = try @position_of(version)
+
+  // Each step holds its tiles as they are on the side that's further from the canvas. So on the way
+  // from the version to the canvas, the first to have a tile has it as it was in that version.
+  var tiles = Tiles<T>(), bounds = canvas.bounds
+  for distance in 0..(position - @done).abs() {
+    patch =
+      @steps[if position < @done { position + distance } else { position - 1 - distance }].patch
+    if distance == 0 { bounds = patch.bounds }
+    add_missing(edit tiles, patch.tiles, area)
+    if tiles.size == tile_count(area) { break }
+  }
+
+  add_missing(edit tiles, canvas.saved, area)
+  Patch { bounds, tiles }
+}
+
+fn add_missing<T: Cell>(edit found: Tiles<T>, tiles: Tiles<T>, area: Area) {
+  for key in keys_among(tiles, area) {
+    if not found.has(key) { found[key] = tiles[key] }
+  }
 }

@@ -11,6 +11,14 @@ pub type Area = area.Area
 pub type Coordinate = area.Coordinate
 pub trait Cell = cells.Cell
 pub type Slot = cells.Slot
+pub type Version = history.Version
+
+// The version was dropped to keep the budget, or was undone and then replaced by a new step.
+pub data NotRetained {}
+
+NotRetained is Shown {
+  fn text(self) -> Text { "that version of the grid is no longer in its history" }
+}
 
 // Edits ignore whatever is out of bounds. They return the areas that they changed: for each tile,
 // the smallest one around its changed cells. All the edits up to the next `end_stroke` are one
@@ -45,11 +53,33 @@ pub fn Grid.paint(edit self, area: Area, brush: fn(Int, Int, T) -> T) -> ignorab
   @canvas.paint(area, brush)
 }
 
+// Gives an area's cells the values that they had in a version. It's part of the open stroke, like
+// any edit, so it can be undone. Cells that the version didn't have are left alone.
+pub fn Grid.restore(edit self, version: Version, area: Area) -> ignorable List<Area>
+    fails NotRetained {
+  patch = @history.patch_to(version, @canvas, area) else fail NotRetained {}
+  @canvas.restore(patch, area)
+}
+
+// As `restore`, but only for the cells of the area whose x and y the mask accepts. The mask isn't
+// asked about tiles that haven't changed since that version.
+pub fn Grid.restore_through(
+  edit self,
+  version: Version,
+  area: Area,
+  mask: pure fn(Int, Int) -> Bool,
+) -> ignorable List<Area> fails NotRetained {
+  patch = @history.patch_to(version, @canvas, area) else fail NotRetained {}
+  @canvas.restore_through(patch, area, mask)
+}
+
 // Makes one step of the edits since the last one, in place of any steps that were undone. If the
 // edits left every cell as it was, the history stays as it was too. The oldest steps are then
 // dropped until the rest fit the budget, and so is this one if it doesn't fit alone.
-pub fn Grid.end_stroke(edit self) {
+// Returns the version that the grid is then at.
+pub fn Grid.end_stroke(edit self) -> ignorable Version {
   if @canvas.end_stroke() is some(patch) { @history.record(patch) }
+  @version()
 }
 
 // Takes back the edits since the last step, and leaves the history alone.
@@ -83,6 +113,12 @@ pub fn Grid.redo(edit self) -> ignorable List<Area>? {
   @end_stroke()
   @history.redo(edit @canvas)
 }
+
+// The version that the grid is at, without any open stroke.
+pub fn Grid.version(self) -> Version { @history.version() }
+
+// Every version that can be restored from, oldest first, including those that redo leads to.
+pub fn Grid.versions(self) -> List<Version> { @history.versions() }
 
 // How many steps can be undone or redone. An open stroke isn't a step yet.
 pub fn Grid.undo_count(self) -> Size { @history.undo_count() }

@@ -138,3 +138,51 @@ test "an open stroke can be undone even if it's over the budget, and older steps
   expect grid.undo() == [Area(0, 0, 1, 1)] and grid.get(0, 0) == 1
   expect grid.undo_count() == 1 and grid.redo_count() == 0
 }
+
+test "restoring through a mask changes only what it accepts, and can be undone" {
+  var grid = Grid<Char>.new(Area(62, 0, 5, 1), 'a', plenty)
+  grid.fill(grid.bounds(), 'b')
+  earlier = grid.end_stroke()
+  grid.fill(grid.bounds(), 'c')
+  grid.end_stroke()
+
+  changes = grid.restore_through(earlier, Area(63, 0, 9, 1), (x, _) => x % 2 == 0)
+  expect changes == [Area(64, 0, 3, 1)] and first_row(grid) == "ccbcb"
+  grid.undo()
+  expect first_row(grid) == "ccccc"
+}
+
+fn first_row(grid: Grid<Char>) -> Text {
+  var row = ""
+  grid.each(Area(0, 0, 1000, 1), (_, _, cell) => row.push_char(cell))
+  row
+}
+
+test "restoring leaves alone the cells that the version didn't have" {
+  var grid = Grid<Char>.new(Area(0, 0, 2, 1), 'a', plenty)
+  narrow = grid.version()
+  grid.resize(everywhere)
+  grid.fill(Area(0, 0, 4, 1), 'b')
+  grid.restore(narrow, everywhere)
+  expect first_row(grid).starts_with("aabba")
+}
+
+test "a version can be restored from while it's undone, but not once it's replaced" {
+  var grid = scribbled(2, plenty)
+  newest = grid.version()
+  grid.undo()
+  grid.restore(newest, everywhere)
+  expect grid.get(0, 0) == 2 and grid.end_stroke() != newest
+  expect grid.restore(newest, everywhere) fails NotRetained {}
+}
+
+test "a version that the budget dropped is refused" {
+  var grid = scribbled(5, plenty)
+  versions = grid.versions()
+  grid.set_budget(40_000)
+  expect grid.versions() == versions[3..]
+  expect grid.restore_through(versions[2], everywhere, (_, _) => true) fails NotRetained {}
+  expect grid.get(0, 0) == 5
+  grid.restore(versions[3], everywhere)
+  expect grid.get(0, 0) == 3
+}

@@ -1,6 +1,6 @@
 // Runs generated actions on a Grid and on a plain model, and compares the two after each.
 
-import ../tilegrid { Area, Grid }
+import ../tilegrid { Area, Grid, NotRetained, Version }
 
 // The model, which knows nothing of tiles, and keeps a whole picture for each step.
 
@@ -33,6 +33,11 @@ fn Model.paint(edit self, area: Area, brush: fn(Int, Int, u8) -> u8) {
     color = @now.get(x, y) else panic("it's in bounds")
     if is_in(area, x, y) { brush(x, y, color) } else { color }
   })
+}
+
+fn Model.restore(edit self, position: Int, area: Area, mask: fn(Int, Int) -> Bool) {
+  earlier = copy @pictures[position]
+  @paint(area, (x, y, color) => if mask(x, y) { earlier.get(x, y) else color } else { color })
 }
 
 fn Model.end_stroke(edit self) {
@@ -78,6 +83,8 @@ type Action =
   | set(Edge, Edge, Color)
   | fill(Corners, Color)
   | stripe(Corners)
+  | restore(u8, Corners)
+  | restore_through(u8, Corners)
   | end_stroke
   | cancel_stroke
   | resize(Corners)
@@ -103,7 +110,35 @@ fn striped(x: Int, y: Int, color: u8) -> u8 {
   if (x + y) % 3 == 0 { 2 - color } else { color }
 }
 
-data Trial { world: World, grid: Grid<u8>, model: Model }
+fn is_checkered(x: Int, y: Int) -> Bool { (x + y) % 2 == 0 }
+
+// `seen` has every version that the grid has listed, with the picture that it stood for.
+data Trial { world: World, grid: Grid<u8>, model: Model, seen: Map<Version, Picture> = Map() }
+
+fn Trial.restore(edit self, pick: u8, area: Area, is_masked: Bool) -> List<Area> {
+  version = @seen.key_at(@seen.size - 1 - Int(pick) % @seen.size)
+  position = @grid.versions().find(version) else {
+    expect @grid.restore(version, area) fails NotRetained {}
+    expect @grid.restore_through(version, area, is_checkered) fails NotRetained {}
+    return []
+  }
+
+  @model.restore(position, area, (x, y) => not is_masked or is_checkered(x, y))
+  if is_masked {
+    @grid.restore_through(version, area, is_checkered)
+  } else {
+    @grid.restore(version, area)
+  }
+}
+
+// A version stands for one picture for good.
+fn Trial.expect_steady_versions(edit self) {
+  versions = @grid.versions()
+  expect versions.size == @model.pictures.size and @grid.version() == versions[@model.at]
+  for at, version in versions {
+    expect @seen.get_or_insert(version, @model.pictures[at]) == @model.pictures[at]
+  }
+}
 
 fn Trial.is_stroke_over_budget(self) -> Bool {
   var ended = copy @grid
@@ -127,6 +162,8 @@ fn Trial.act(edit self, action: Action) -> List<Area> {
       @model.paint(@world.area(corners), striped)
       @grid.paint(@world.area(corners), striped)
     }
+    :restore(pick, corners) => @restore(pick, @world.area(corners), false)
+    :restore_through(pick, corners) => @restore(pick, @world.area(corners), true)
     :end_stroke => {
       @model.end_stroke()
       @grid.end_stroke()
@@ -204,6 +241,7 @@ fn Trial.check(edit self, action: Action) {
   @model.forget(dropped)
   expect @grid.undo_count() == @model.at
   expect @grid.redo_count() == @model.pictures.size - 1 - @model.at
+  @expect_steady_versions()
 }
 
 fn run(world: World, actions: [Action]) {
@@ -215,9 +253,15 @@ fn run(world: World, actions: [Action]) {
     model: Model { now: blank, pictures: [blank] },
   }
 
+  trial.expect_steady_versions()
   for action in actions { trial.check(action) }
 
-  // Then go through all of the history, in both directions.
+  // Then try every version, and go through all of the history in both directions.
+  trial.check(:end_stroke)
+  for pick in 0..min(trial.seen.size, 256) {
+    trial.check(:restore(u8(pick), Corners { x1: 0, y1: 0, x2: 5, y2: 5 }))
+  }
+
   trial.check(:end_stroke)
   for _ in 0..trial.model.pictures.size { trial.check(:undo) }
   for _ in 0..trial.model.pictures.size { trial.check(:redo) }
