@@ -1,0 +1,108 @@
+// Takes large grids through each call, checks their cells, and prints how long each part took.
+
+import tilegrid { Area, Grid }
+
+fn timed(name: Str, work: fn()) {
+  start = Clock.monotonic()
+  work()
+  Console.print("{name.pad_end(52)} {Clock.monotonic() - start}")
+}
+
+fn check(holds: Bool, rule: Str) {
+  if not holds { panic("broken: {rule}") }
+}
+
+fn noise(x: Int, y: Int) -> u32 { u32.wrap(x * 7919 + y * 104_729) }
+
+fn has_cells(grid: Grid<u32>, expected: fn(Int, Int) -> u32) -> Bool {
+  var right = 0
+  grid.each(grid.bounds(), (x, y, cell) => right += Int(cell == expected(x, y)))
+  right == grid.bounds().width() * grid.bounds().height()
+}
+
+// No two neighbors are alike, so every tile is stored in full.
+fn photograph() {
+  whole = Area(0, 0, 8000, 8000)
+  var grid = Grid<u32>.new(whole, 0, 1 << 30)
+  timed("paint 8,000 x 8,000 cells of noise", () => grid.paint(whole, (x, y, _) => noise(x, y)))
+  original = grid.end_stroke()
+  timed("read them", () => check(has_cells(grid, noise), "paint"))
+
+  bytes = grid.history_bytes()
+  timed("paint them as they are", () => grid.paint(whole, (_, _, cell) => cell))
+  check(grid.end_stroke() == original and grid.history_bytes() == bytes, "nothing is saved")
+
+  timed("invert them", () => grid.paint(whole, (_, _, cell) => ~cell))
+  grid.end_stroke()
+  timed("restore every other row", () => {
+    grid.restore_through(original, whole, (_, y) => y % 2 == 0) catch e { panic("{e}") }
+  })
+
+  check(has_cells(grid, (x, y) => if y % 2 == 0 { noise(x, y) } else { ~noise(x, y) }), "mask")
+  timed("crop to 100 x 100", () => grid.resize(Area(4000, 4000, 100, 100)))
+  timed("undo those three steps", () => for _ in 0..3 { grid.undo() })
+  check(has_cells(grid, noise), "undo")
+}
+
+fn long_session() {
+  budget = 256 << 20
+  var grid = Grid<u32>.new(Area(0, 0, 1_000_000, 1_000_000), 0, budget)
+  timed(
+    "20,000 strokes of 50 dabs, each 16 x 16",
+    () => for stroke in 0..20_000 {
+      for dab in 0..50 {
+        grid.fill(
+          Area(stroke * 37 % 4000 + dab * 4, stroke * 91 % 4000 + dab, 16, 16),
+          u32(stroke + 1),
+        )
+      }
+
+      grid.end_stroke()
+      check(grid.history_bytes() <= budget, "budget")
+    },
+  )
+
+  oldest = grid.versions()[0]
+  timed(
+    "1,000 dabs from {grid.undo_count()} steps ago",
+    () => for dab in 0..1000 {
+      grid.restore_through(
+        oldest,
+        Area(dab * 4, dab * 4, 32, 32),
+        (x, y) => (x + y) % 2 == 0,
+      ) catch e {
+        panic("{e}")
+      }
+    },
+  )
+
+  timed(
+    "set 4,000,000 cells one at a time",
+    () => for y in 0..2000 {
+      for x in 0..2000 { grid.set(x, y, noise(x, y)) }
+    },
+  )
+
+  grid.cancel_stroke()
+  timed("undo all that's retained", () => while grid.undo() is not none {})
+  check(grid.version() == oldest, "undo stops at the oldest version")
+}
+
+fn flat_map() {
+  whole = Area(0, 0, 65_000, 65_000)
+  var grid = Grid<u32>.new(whole, 0, 128 << 20)
+  timed("fill 65,000 x 65,000 cells", () => {
+    grid.fill(whole, 7)
+    grid.end_stroke()
+  })
+
+  check(grid.get(64_999, 64_999) == 7, "fill")
+  timed("undo that", () => check(grid.undo() is not none, "uniform tiles are small"))
+  check(grid.get(64_999, 64_999) == 0, "undo")
+}
+
+fn main() {
+  photograph()
+  long_session()
+  flat_map()
+}
