@@ -46,7 +46,7 @@ pub fn Canvas.set(edit self, x: Int, y: Int, value: T) -> Bool {
   @paint_part(TileKey.at(x, y), Area(x, y, 1, 1), (_, _, _) => value) is not none
 }
 
-pub fn Canvas.paint(edit self, area: Area, brush: fn(Int, Int, T) -> T) -> List<Area> {
+pub fn Canvas.paint(edit self, area: Area, brush: nonblocking fn(Int, Int, T) -> T) -> List<Area> {
   var changes = List<Area>()
   inside = area.overlap(@bounds) else return changes
   for key in keys_in(inside) {
@@ -98,7 +98,12 @@ pub fn Canvas.restore_through(
   changes
 }
 
-fn Canvas.paint_part(edit self, key: TileKey, part: Area, brush: fn(Int, Int, T) -> T) -> Area? {
+fn Canvas.paint_part(
+  edit self,
+  key: TileKey,
+  part: Area,
+  brush: nonblocking fn(Int, Int, T) -> T,
+) -> Area? {
   @edit_tile(key, (edit tile) => tile.paint(part, brush))
 }
 

@@ -6,13 +6,13 @@ import type_parts { Array }
 pub trait Cell: Copy + Owned reads {
   // True only if either value could stand in for the other, since the grid may then keep just one.
   // `==` won't do, because it takes -0.0 for 0.0, and says that a NaN isn't itself.
-  is_same(self, other: Self) -> Bool
+  is_same(self, other: Self) -> Bool uses nothing
 
   // The room that any value takes in a list.
-  slot() -> Slot
+  slot() -> Slot uses nothing
 
   // The memory that this value owns outside its slot.
-  heap_bytes(self) -> Int { 0 }
+  heap_bytes(self) -> Int uses nothing { 0 }
 }
 
 pub data Slot { bytes: Int, alignment: Int } where bytes >= 0, alignment >= 1

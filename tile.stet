@@ -61,25 +61,54 @@ pub fn Tile.cell(self, x: Int, y: Int) -> read T {
   }
 }
 
-fn Tile.set(edit self, x: Int, y: Int, take value: T) {
-  if self is :uniform(all) { self = :mixed(Frozen.of(List.filled(side * side, all))) }
-  if edit self is :mixed(shared) { shared.edit_value(cells => cells[index_of(x, y)] = value) }
-}
-
 // Gives each cell of `part` the brush's value for it. Returns the smallest area around the cells
 // that changed. If none did, the tile hasn't been expanded or copied.
-pub fn Tile.paint(edit self, part: Area, brush: fn(Int, Int, T) -> T) -> Area? {
+pub fn Tile.paint(edit self, part: Area, brush: nonblocking fn(Int, Int, T) -> T) -> Area? {
   var changed: Area? = none
   for y in part.top..part.bottom {
-    for x in part.left..part.right {
-      value = brush(x, y, @cell(x, y))
-      if value.is_same(@cell(x, y)) { continue }
-      @set(x, y, value)
-      changed = grown(changed, x, y)
+    if @paint_row(y, part.left, part.right, brush) is some((first, last)) {
+      changed = grown(grown(changed, first, y), last, y)
     }
   }
 
   changed
+}
+
+// Returns the x of the first and last cells that changed. It only reads until the first, and then
+// takes hold of the cells once for the rest of the row, which is much faster than once for each.
+fn Tile.paint_row(
+  edit self,
+  y: Int,
+  left: Int,
+  right: Int,
+  brush: nonblocking fn(Int, Int, T) -> T,
+) -> (Int, Int)? {
+  for first in left..right {
+    first_value = brush(first, y, @cell(first, y))
+    if first_value.is_same(@cell(first, y)) { continue }
+
+    var last = first
+    @edit_cells((edit cells) => {
+      cells[index_of(first, y)] = first_value
+      for x in first + 1..right {
+        edit cell = cells[index_of(x, y)]
+        value = brush(x, y, cell)
+        if not value.is_same(cell) {
+          cell = value
+          last = x
+        }
+      }
+    })
+
+    return (first, last)
+  }
+
+  none
+}
+
+fn Tile.edit_cells(edit self, change: nonblocking fn(edit Cells<T>)) {
+  if self is :uniform(value) { self = :mixed(Frozen.of(List.filled(side * side, value))) }
+  if edit self is :mixed(shared) { shared.edit_value(change) }
 }
 
 // Gives each cell of `part` the value that it has in `source`, and returns what `paint` would. If

@@ -1,5 +1,9 @@
 const whole = Area(-64, 64, 64, 64)
 
+fn Tile.set(edit self, x: Int, y: Int, value: T) {
+  _ = @paint(Area(x, y, 1, 1), (_, _, _) => value)
+}
+
 test "negative coordinates belong to the tiles before the origin" {
   expect TileKey.at(-1, 64) == TileKey { column: -1, row: 1 }
   expect TileKey.at(-64, 127).area() == whole

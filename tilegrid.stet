@@ -49,7 +49,11 @@ pub fn Grid.fill(edit self, area: Area, value: T) -> ignorable List<Area> {
 
 // Calls `brush` once with the x, y and value of each cell in an area, a tile at a time, and gives
 // the cell the value that it returns.
-pub fn Grid.paint(edit self, area: Area, brush: fn(Int, Int, T) -> T) -> ignorable List<Area> {
+pub fn Grid.paint(
+  edit self,
+  area: Area,
+  brush: nonblocking fn(Int, Int, T) -> T,
+) -> ignorable List<Area> {
   @canvas.paint(area, brush)
 }
 
