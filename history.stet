@@ -79,7 +79,7 @@ fn History.drop_newest(edit self) {
 const step_overhead = 320
 
 // A tile's key, its tag or pointer, and its share of the map's index.
-const tile_overhead = 64
+const tile_overhead = 80
 
 fn step_bytes<T: Cell>(patch: Patch<T>) -> Size {
   var total = step_overhead
