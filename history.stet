@@ -24,6 +24,7 @@ pub type History<T: Cell> {
   pub readonly bytes: Size,
   pub readonly budget: Size,
 } where done <= steps.size
+  claim @bytes == @steps.map(step => step.bytes).sum()
 
 pub fn History.new(budget: Size) -> History<T> {
   first = Version { number: 0 }
@@ -37,6 +38,8 @@ pub fn History.could_hold(self, patch: Patch<T>) -> Bool { step_bytes(patch) <= 
 
 // Adds a step in place of those that were undone, and drops the oldest until the rest fit.
 pub fn History.record(edit self, take patch: Patch<T>) {
+  claim @budget == old @budget and @bytes <= @budget
+
   while @steps.size > @done { @drop_newest() }
   @last_issued.number += 1
   var step = Step { bytes: step_bytes(patch), patch, leads_to: @last_issued }
@@ -48,13 +51,20 @@ pub fn History.record(edit self, take patch: Patch<T>) {
 }
 
 pub fn History.set_budget(edit self, budget: Size) {
+  claim @budget == budget and @bytes <= @budget
+
   @budget = budget
   @fit_budget()
 }
 
 // Redo has to start from the step that was last undone, so undone steps go from the far end.
 fn History.fit_budget(edit self) {
+  claim @budget == old @budget and @bytes <= @budget
+  claim @is_trimmed_from(old self)
+
   while @bytes > @budget {
+    invariant @budget == old @budget and @is_trimmed_from(old self)
+
     if @done > 0 { @drop_oldest() } else { @drop_newest() }
   }
 }
@@ -144,4 +154,20 @@ fn add_missing<T: Cell>(edit found: Tiles<T>, tiles: Tiles<T>, area: Area) {
   for key in keys_among(tiles, area) {
     if not found.has(key) { found[key] = tiles[key] }
   }
+}
+
+// Whether this is an earlier history, less only what had to go to fit the budget.
+spec fn History.is_trimmed_from(self, earlier: History<T>) -> Bool {
+  oldest_dropped = earlier.done - @done
+  newest_dropped = earlier.redo_count() - @redo_count()
+
+  // The steps that are left are an unbroken run, and the last one to be dropped didn't fit.
+  oldest_dropped >= 0
+    and newest_dropped >= 0
+    and (every at in 0..@steps.size { identical(@steps[at], earlier.steps[oldest_dropped + at]) })
+    and if newest_dropped > 0 {
+      @done == 0 and @bytes + earlier.steps[oldest_dropped + @steps.size].bytes > @budget
+    } else {
+      oldest_dropped == 0 or @bytes + earlier.steps[oldest_dropped - 1].bytes > @budget
+    }
 }

@@ -24,6 +24,7 @@ NotRetained is Shown {
 // the smallest one around its changed cells. All the edits up to the next `end_stroke` are one
 // stroke, which is undone as one step.
 pub type Grid<T: Cell> { canvas: Canvas<T>, history: History<T> }
+  claim @history.bytes <= @history.budget
 
 // Every cell starts as the background, which takes no memory however large the grid is.
 // `budget` is the most bytes that the history may take.
