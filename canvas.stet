@@ -42,11 +42,15 @@ pub fn Canvas.each(self, area: Area, visit: fn(Int, Int, T)) {
 }
 
 pub fn Canvas.set(edit self, x: Int, y: Int, value: T) -> Bool {
+  claim @has_same_start(old self)
+
   if not @bounds.has(x, y) { return false }
   @paint_part(TileKey.at(x, y), Area(x, y, 1, 1), (_, _, _) => value) is not none
 }
 
 pub fn Canvas.paint(edit self, area: Area, brush: nonblocking fn(Int, Int, T) -> T) -> List<Area> {
+  claim @has_same_start(old self)
+
   var changes = List<Area>()
   inside = area.overlap(@bounds) else return changes
   for key in keys_in(inside) {
@@ -57,6 +61,8 @@ pub fn Canvas.paint(edit self, area: Area, brush: nonblocking fn(Int, Int, T) ->
 }
 
 pub fn Canvas.fill(edit self, area: Area, value: T) -> List<Area> {
+  claim @has_same_start(old self)
+
   var changes = List<Area>()
   inside = area.overlap(@bounds) else return changes
   source = Tile.uniform(value)
@@ -70,6 +76,11 @@ pub fn Canvas.fill(edit self, area: Area, value: T) -> List<Area> {
 
 // Copies an area's cells from a patch, where both have them.
 pub fn Canvas.restore(edit self, from: Patch<T>, area: Area) -> List<Area> {
+  claim @has_same_start(old self)
+  claim every x: Int, y: Int {
+    area.has(x, y) or identical(@get(x, y), (old self).get(x, y))
+  }
+
   var changes = List<Area>()
   inside = area.overlap(@bounds)?.overlap(from.bounds) else return changes
   for key, source in from.tiles {
@@ -86,6 +97,11 @@ pub fn Canvas.restore_through(
   area: Area,
   mask: pure fn(Int, Int) -> Bool,
 ) -> List<Area> {
+  claim @has_same_start(old self)
+  claim every x: Int, y: Int {
+    (area.has(x, y) and mask(x, y)) or identical(@get(x, y), (old self).get(x, y))
+  }
+
   var changes = List<Area>()
   inside = area.overlap(@bounds)?.overlap(from.bounds) else return changes
   for key, source in from.tiles {
@@ -104,10 +120,26 @@ fn Canvas.paint_part(
   part: Area,
   brush: nonblocking fn(Int, Int, T) -> T,
 ) -> Area? {
+  require key.area().overlap(part) == part
+  claim @has_same_start(old self)
+  claim every x: Int, y: Int {
+    if (old self).get(x, y) is some(before) {
+      identical(@get(x, y), some(if part.has(x, y) { brush(x, y, before) } else { before }))
+    }
+  }
+
   @edit_tile(key, (edit tile) => tile.paint(part, brush))
 }
 
 fn Canvas.copy_part(edit self, key: TileKey, source: Tile<T>, part: Area) -> Area? {
+  require key.area().overlap(part) == part, @bounds.overlap(part) == part
+  claim @has_same_start(old self)
+  claim every x: Int, y: Int {
+    if (old self).get(x, y) is some(before) {
+      identical(@get(x, y), some(if part.has(x, y) { source.cell(x, y) } else { before }))
+    }
+  }
+
   visible = part_in(key, @bounds)
   @edit_tile(key, (edit tile) => tile.copy_part(source, part, visible))
 }
@@ -126,8 +158,33 @@ fn Canvas.edit_tile(edit self, key: TileKey, change: fn(edit Tile<T>) -> Area?) 
 
 // Returns the patch that undoes the open stroke, or none if it left every cell as it was.
 pub fn Canvas.end_stroke(edit self) -> Patch<T>? {
+  claim @saved.is_empty() and @bounds == old @bounds
+  claim every x: Int, y: Int { identical(@get(x, y), (old self).get(x, y)) }
+  claim if result is some(patch) { patch.bounds == @bounds and not old @saved.is_empty() }
+  claim every key: TileKey {
+    identical(result?.tiles.get(key) else @tile(key), (old self).start_tile(key))
+  }
+
+  // No tile is kept that the stroke left as it was.
+  claim if result is some(patch) {
+    every key, before in patch.tiles { @tile(key).differs(before, part_in(key, @bounds)) }
+  }
+
+  saved = replace(edit @saved, Map())
   var changed = Tiles<T>()
-  for (key, before) in replace(edit @saved, Map()).into_list() {
+  for key, before in saved {
+    invariant @saved.is_empty() and @bounds == old @bounds
+    invariant every x: Int, y: Int { identical(@get(x, y), (old self).get(x, y)) }
+    invariant every other: TileKey {
+      if _rest.has(other) {
+        not changed.has(other)
+      } else {
+        identical(changed.get(other) else @tile(other), (old self).start_tile(other))
+      }
+    }
+
+    invariant every other, kept in changed { @tile(other).differs(kept, part_in(other, @bounds)) }
+
     visible = part_in(key, @bounds)
     var after = @tile(key)
     if after.differences(before, visible) is none {
@@ -145,12 +202,17 @@ pub fn Canvas.end_stroke(edit self) -> Patch<T>? {
 
 // Puts back what the open stroke changed.
 pub fn Canvas.cancel_stroke(edit self) -> List<Area> {
+  claim @saved.is_empty() and @bounds == old @bounds
+  claim every key: TileKey { identical(@tile(key), (old self).start_tile(key)) }
+
   var patch = Patch { bounds: @bounds, tiles: replace(edit @saved, Map()) }
   @exchange(edit patch)
 }
 
 // Returns the patch that leads to other bounds.
 pub fn Canvas.patch_to_resize(self, bounds: Area) -> Patch<T> {
+  claim result.bounds == bounds
+
   var tiles = Tiles<T>()
   for key, tile in @tiles {
     if @refitted(key, tile, bounds) is some(new_tile) { tiles[key] = new_tile }
@@ -178,11 +240,32 @@ fn Canvas.refitted(self, key: TileKey, tile: Tile<T>, bounds: Area) -> Tile<T>? 
 // changed.
 pub fn Canvas.exchange(edit self, edit patch: Patch<T>) -> List<Area> {
   require @saved.is_empty()
+  claim @saved.is_empty() and @bounds == old patch.bounds and patch.bounds == old @bounds
+  claim every key: TileKey {
+    identical(@tile(key), (old self).tile_across(old patch, key))
+  }
+
+  claim every key: TileKey { identical(@tile_across(patch, key), (old self).tile(key)) }
 
   var changes = @bounds.without(patch.bounds) + patch.bounds.without(@bounds)
   common = @bounds.overlap(patch.bounds)
   swap(edit @bounds, edit patch.bounds)
   for at in 0..patch.tiles.size {
+    invariant patch.tiles.size == old patch.tiles.size
+    invariant every other: TileKey {
+      patch.tiles.position(other) == (old patch.tiles).position(other)
+    }
+
+    invariant every other: TileKey {
+      if patch.tiles.position(other) is some(position) and position < at {
+        identical(@tile(other), (old patch.tiles)[other])
+          and identical(patch.tiles[other], (old self).tile(other))
+      } else {
+        identical(@tile(other), (old self).tile(other))
+          and identical(patch.tiles.get(other), (old patch.tiles).get(other))
+      }
+    }
+
     key = patch.tiles.key_at(at)
     edit tile = patch.tiles.value_at(at)
     if common?.overlap(key.area()) is some(part)
@@ -200,6 +283,13 @@ fn Canvas.tile(self, key: TileKey) -> Tile<T> { @tiles.get(key) else :uniform(@b
 
 // Returns the tile that was there.
 fn Canvas.put(edit self, key: TileKey, take tile: Tile<T>) -> ignorable Tile<T> {
+  claim identical(result, (old self).tile(key)) and identical(@tile(key), old tile)
+  claim every other: TileKey {
+    other == key or identical(@tile(other), (old self).tile(other))
+  }
+
+  claim identical(self, Canvas { ..old self, tiles: @tiles })
+
   is_blank = tile is :uniform(value) and value.is_same(@background)
   previous = if is_blank { @tiles.swap_remove(key) } else { @tiles.put(key, tile) }
   previous else :uniform(@background)
@@ -207,4 +297,29 @@ fn Canvas.put(edit self, key: TileKey, take tile: Tile<T>) -> ignorable Tile<T> 
 
 fn part_in(key: TileKey, area: Area) -> Area {
   key.area().overlap(area) else panic("the key is of a tile that the area touches")
+}
+
+// The claims above are written in these terms, which are never compiled.
+
+// A tile as it was before the open stroke.
+pub spec fn Canvas.start_tile(self, key: TileKey) -> Tile<T> { @saved.get(key) else @tile(key) }
+
+// A tile as it would be after an exchange with the patch.
+pub spec fn Canvas.tile_across(self, patch: Patch<T>, key: TileKey) -> Tile<T> {
+  patch.tiles.get(key) else @tile(key)
+}
+
+pub spec fn Canvas.has_same_start(self, other: Canvas<T>) -> Bool {
+  @bounds == other.bounds
+    and every key: TileKey { identical(@start_tile(key), other.start_tile(key)) }
+}
+
+pub spec fn Canvas.get_across(self, patch: Patch<T>, x: Int, y: Int) -> T? {
+  if patch.bounds.has(x, y) { @tile_across(patch, TileKey.at(x, y)).cell(x, y) } else { none }
+}
+
+// Whether two patches are the same, apart from their maps' spare room.
+pub spec fn Patch.is_like(self, other: Patch<T>) -> Bool {
+  @bounds == other.bounds
+    and every key: TileKey { identical(@tiles.get(key), other.tiles.get(key)) }
 }

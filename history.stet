@@ -39,6 +39,8 @@ pub fn History.could_hold(self, patch: Patch<T>) -> Bool { step_bytes(patch) <= 
 // Adds a step in place of those that were undone, and drops the oldest until the rest fit.
 pub fn History.record(edit self, take patch: Patch<T>) {
   claim @budget == old @budget and @bytes <= @budget
+  claim @redo_count() == 0 and (@done == 0 or @patch_at(@done - 1).is_like(old patch))
+  claim @last_issued.number == old @last_issued.number + 1
 
   while @steps.size > @done { @drop_newest() }
   @last_issued.number += 1
@@ -98,12 +100,16 @@ fn step_bytes<T: Cell>(patch: Patch<T>) -> Size {
 }
 
 pub fn History.undo(edit self, edit canvas: Canvas<T>) -> List<Area>? {
+  claim (result is none) == (old @done == 0)
+
   if @done == 0 { return none }
   @done -= 1
   canvas.exchange(edit @steps[@done].patch)
 }
 
 pub fn History.redo(edit self, edit canvas: Canvas<T>) -> List<Area>? {
+  claim (result is none) == ((old self).redo_count() == 0)
+
   if @done == @steps.size { return none }
   @done += 1
   canvas.exchange(edit @steps[@done - 1].patch)
@@ -156,6 +162,8 @@ fn add_missing<T: Cell>(edit found: Tiles<T>, tiles: Tiles<T>, area: Area) {
   }
 }
 
+// The claims above are written in these terms, which are never compiled.
+
 // Whether this is an earlier history, less only what had to go to fit the budget.
 spec fn History.is_trimmed_from(self, earlier: History<T>) -> Bool {
   oldest_dropped = earlier.done - @done
@@ -170,4 +178,10 @@ spec fn History.is_trimmed_from(self, earlier: History<T>) -> Bool {
     } else {
       oldest_dropped == 0 or @bytes + earlier.steps[oldest_dropped - 1].bytes > @budget
     }
+}
+
+pub spec fn History.patch_at(self, at: Int) -> Patch<T> {
+  require 0 <= at < @steps.size
+
+  @steps[at].patch
 }

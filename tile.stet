@@ -64,8 +64,41 @@ pub fn Tile.cell(self, x: Int, y: Int) -> read T {
 // Gives each cell of `part` the brush's value for it. Returns the smallest area around the cells
 // that changed. If none did, the tile hasn't been expanded or copied.
 pub fn Tile.paint(edit self, part: Area, brush: nonblocking fn(Int, Int, T) -> T) -> Area? {
+  require is_in_one_tile(part)
+  claim every x: Int, y: Int {
+    if is_near(part, x, y) and not (result is some(changed) and changed.has(x, y)) {
+      identical(@cell(x, y), (old self).cell(x, y))
+    }
+  }
+
+  claim every x: Int, y: Int {
+    if is_near(part, x, y) {
+      before = (old self).cell(x, y)
+      identical(@cell(x, y), if part.has(x, y) { brush(x, y, before) } else { before })
+    }
+  }
+
   var changed: Area? = none
   for y in part.top..part.bottom {
+    invariant if changed is some(so_far) {
+      part.left <= so_far.left
+        and so_far.right <= part.right
+        and part.top <= so_far.top
+        and so_far.bottom <= y
+    }
+
+    invariant every x: Int, row: Int {
+      if is_near(part, x, row) and not (changed is some(so_far) and so_far.has(x, row)) {
+        identical(@cell(x, row), (old self).cell(x, row))
+      }
+    }
+
+    invariant every x: Int, row: Int {
+      if part.has(x, row) and row < y {
+        identical(@cell(x, row), brush(x, row, (old self).cell(x, row)))
+      }
+    }
+
     if @paint_row(y, part.left, part.right, brush) is some((first, last)) {
       changed = grown(grown(changed, first, y), last, y)
     }
@@ -83,14 +116,39 @@ fn Tile.paint_row(
   right: Int,
   brush: nonblocking fn(Int, Int, T) -> T,
 ) -> (Int, Int)? {
+  require left <= right, left == right or left.floor_div(side) == (right - 1).floor_div(side)
+  claim if result is some((first, last)) { left <= first <= last < right }
+  claim every x: Int, row: Int {
+    if x.floor_div(side) == left.floor_div(side)
+        and row.floor_div(side) == y.floor_div(side)
+        and not (row == y and result is some((first, last)) and first <= x <= last) {
+      identical(@cell(x, row), (old self).cell(x, row))
+    }
+  }
+
+  claim every x in left..right { identical(@cell(x, y), brush(x, y, (old self).cell(x, y))) }
+
   for first in left..right {
+    invariant identical(self, old self)
+    invariant every x in left..first { identical(@cell(x, y), brush(x, y, @cell(x, y))) }
+
     first_value = brush(first, y, @cell(first, y))
     if first_value.is_same(@cell(first, y)) { continue }
 
     var last = first
     @edit_cells((edit cells) => {
+      spec before = cells
       cells[index_of(first, y)] = first_value
       for x in first + 1..right {
+        invariant first <= last < x
+        invariant every at in 0..side * side {
+          index_of(first, y) <= at <= index_of(last, y) or identical(cells[at], before[at])
+        }
+
+        invariant every done in first..x {
+          identical(cells[index_of(done, y)], brush(done, y, before[index_of(done, y)]))
+        }
+
         edit cell = cells[index_of(x, y)]
         value = brush(x, y, cell)
         if not value.is_same(cell) {
@@ -114,6 +172,19 @@ fn Tile.edit_cells(edit self, change: nonblocking fn(edit Cells<T>)) {
 // Gives each cell of `part` the value that it has in `source`, and returns what `paint` would. If
 // that's all of the tile that's visible, the two then share their cells.
 pub fn Tile.copy_part(edit self, source: Tile<T>, part: Area, visible: Area) -> Area? {
+  require is_in_one_tile(visible), visible.overlap(part) == part
+  claim every x: Int, y: Int {
+    if visible.has(x, y) {
+      identical(@cell(x, y), if part.has(x, y) { source.cell(x, y) } else { (old self).cell(x, y) })
+    }
+  }
+
+  claim every x: Int, y: Int {
+    if visible.has(x, y) and not (result is some(changed) and changed.has(x, y)) {
+      identical(@cell(x, y), (old self).cell(x, y))
+    }
+  }
+
   if part != visible { return @paint(part, (x, y, _) => source.cell(x, y)) }
   changed = try @differences(source, part)
   self = source
@@ -122,12 +193,30 @@ pub fn Tile.copy_part(edit self, source: Tile<T>, part: Area, visible: Area) -> 
 
 // The smallest area around the cells of `part` in which two tiles differ, if there are any.
 pub fn Tile.differences(self, other: Tile<T>, part: Area) -> Area? {
+  claim every x: Int, y: Int {
+    if part.has(x, y) and not (result is some(found) and found.has(x, y)) {
+      identical(@cell(x, y), other.cell(x, y))
+    }
+  }
+
+  claim if result is not none { @differs(other, part) }
+
   if self is :uniform(mine) and other is :uniform(theirs) {
+    prove part.is_empty() or part.has(part.left, part.top)
+    prove identical(@cell(part.left, part.top), mine)
+      and identical(other.cell(part.left, part.top), theirs)
     return if mine.is_same(theirs) or part.is_empty() { none } else { part }
   }
 
   var found: Area? = none
   for y in part.top..part.bottom {
+    invariant found is none or @differs(other, part)
+    invariant every x: Int, row: Int {
+      if part.has(x, row) and row < y and not (found is some(so_far) and so_far.has(x, row)) {
+        identical(@cell(x, row), other.cell(x, row))
+      }
+    }
+
     // Only a row's first and last differences matter, so each is looked for from its own end.
     var first = part.left, last = part.right - 1
     while first <= last and @cell(first, y).is_same(other.cell(first, y)) { first += 1 }
@@ -150,6 +239,10 @@ fn grown(area: Area?, x: Coordinate, y: Coordinate) -> Area {
 
 // Keeps just one value if all the visible cells are the same. The other cells then get it too.
 pub fn Tile.compact(edit self, visible: Area) {
+  require not visible.is_empty()
+  claim not @differs(old self, visible)
+  claim self is :uniform(_) or @differs(:uniform(@cell(visible.left, visible.top)), visible)
+
   if self is :uniform(_) { return }
   corner = @cell(visible.left, visible.top)
   for y in visible.top..visible.bottom {
@@ -167,5 +260,23 @@ pub fn Tile.owned_bytes(self) -> Int {
   match self {
     :uniform(value) => value.heap_bytes()
     :mixed(cells) => counted_pointer_bytes + block_bytes(cells.value)
+  }
+}
+
+fn is_in_one_tile(area: Area) -> Bool {
+  not area.is_empty()
+    and TileKey.at(area.left, area.top) == TileKey.at(area.right - 1, area.bottom - 1)
+}
+
+// The claims above are written in these terms, which are never compiled.
+
+// Whether (x, y) is in the same tile as the part's first cell.
+pub spec fn is_near(part: Area, x: Int, y: Int) -> Bool {
+  x.floor_div(side) == part.left.floor_div(side) and y.floor_div(side) == part.top.floor_div(side)
+}
+
+pub spec fn Tile.differs(self, other: Tile<T>, part: Area) -> Bool {
+  any x: Int, y: Int {
+    part.has(x, y) and not identical(@cell(x, y), other.cell(x, y))
   }
 }

@@ -3,7 +3,7 @@
 pub module
 
 import ./area
-import ./canvas { Canvas }
+import ./canvas { Canvas, Patch }
 import ./cells
 import ./history { History }
 
@@ -42,9 +42,15 @@ pub fn Grid.get(self, x: Int, y: Int) -> read T? { @canvas.get(x, y) }
 pub fn Grid.each(self, area: Area, visit: fn(Int, Int, T)) { @canvas.each(area, visit) }
 
 // Returns whether the cell changed.
-pub fn Grid.set(edit self, x: Int, y: Int, value: T) -> ignorable Bool { @canvas.set(x, y, value) }
+pub fn Grid.set(edit self, x: Int, y: Int, value: T) -> ignorable Bool {
+  claim @has_same_past(old self)
+
+  @canvas.set(x, y, value)
+}
 
 pub fn Grid.fill(edit self, area: Area, value: T) -> ignorable List<Area> {
+  claim @has_same_past(old self)
+
   @canvas.fill(area, value)
 }
 
@@ -55,6 +61,8 @@ pub fn Grid.paint(
   area: Area,
   brush: nonblocking fn(Int, Int, T) -> T,
 ) -> ignorable List<Area> {
+  claim @has_same_past(old self)
+
   @canvas.paint(area, brush)
 }
 
@@ -62,6 +70,12 @@ pub fn Grid.paint(
 // any edit, so it can be undone. Cells that the version didn't have are left alone.
 pub fn Grid.restore(edit self, version: Version, area: Area) -> ignorable List<Area>
     fails NotRetained {
+  claim @has_same_past(old self)
+  claim if fails { identical(self, old self) }
+  claim every x: Int, y: Int {
+    area.has(x, y) or identical(@get(x, y), (old self).get(x, y))
+  }
+
   patch = @history.patch_to(version, @canvas, area) else fail NotRetained {}
   @canvas.restore(patch, area)
 }
@@ -74,6 +88,12 @@ pub fn Grid.restore_through(
   area: Area,
   mask: pure fn(Int, Int) -> Bool,
 ) -> ignorable List<Area> fails NotRetained {
+  claim @has_same_past(old self)
+  claim if fails { identical(self, old self) }
+  claim every x: Int, y: Int {
+    (area.has(x, y) and mask(x, y)) or identical(@get(x, y), (old self).get(x, y))
+  }
+
   patch = @history.patch_to(version, @canvas, area) else fail NotRetained {}
   @canvas.restore_through(patch, area, mask)
 }
@@ -83,16 +103,35 @@ pub fn Grid.restore_through(
 // dropped until the rest fit the budget, and so is this one if it doesn't fit alone.
 // Returns the version that the grid is then at.
 pub fn Grid.end_stroke(edit self) -> ignorable Version {
+  claim @is_between_strokes() and @has_same_cells(old self)
+  claim if identical(@history, old @history) {
+    every x: Int, y: Int { identical(@get(x, y), (old self).get_before_stroke(x, y)) }
+  } else {
+    @undo_count() == 0 or every x: Int, y: Int {
+      identical(@get_after_undo(x, y), (old self).get_before_stroke(x, y))
+    }
+  }
+
   if @canvas.end_stroke() is some(patch) { @history.record(patch) }
   @version()
 }
 
 // Takes back the edits since the last step, and leaves the history alone.
-pub fn Grid.cancel_stroke(edit self) -> ignorable List<Area> { @canvas.cancel_stroke() }
+pub fn Grid.cancel_stroke(edit self) -> ignorable List<Area> {
+  claim @is_between_strokes() and identical(@history, old @history)
+  claim every x: Int, y: Int { identical(@get(x, y), (old self).get_before_stroke(x, y)) }
+
+  @canvas.cancel_stroke()
+}
 
 // Ends any open stroke, and moves the grid's edges, as a step of its own. Cells keep their
 // coordinates, and new ones are background. Returns the areas that were cut off or added.
 pub fn Grid.resize(edit self, bounds: Area) -> ignorable List<Area> {
+  claim @is_between_strokes() and @bounds() == bounds
+  claim if bounds != (old self).bounds() and @undo_count() > 0 {
+    every x: Int, y: Int { identical(@get_after_undo(x, y), (old self).get(x, y)) }
+  }
+
   @end_stroke()
   if bounds == @canvas.bounds { return [] }
   var patch = @canvas.patch_to_resize(bounds)
@@ -103,6 +142,15 @@ pub fn Grid.resize(edit self, bounds: Area) -> ignorable List<Area> {
 
 // Ends any open stroke, and takes back the latest step. Returns none if there isn't one.
 pub fn Grid.undo(edit self) -> ignorable List<Area>? {
+  claim @is_between_strokes()
+  claim if (old self).is_between_strokes() { (result is none) == ((old self).undo_count() == 0) }
+  claim if (old self).is_between_strokes() and result is not none {
+    @redo_count() > 0 and every x: Int, y: Int {
+      identical(@get(x, y), (old self).get_after_undo(x, y))
+        and identical(@get_after_redo(x, y), (old self).get(x, y))
+    }
+  }
+
   if @canvas.end_stroke() is some(stroke) {
     // Recording a stroke that's over the budget would lose it, and every step before it.
     var patch = stroke
@@ -115,6 +163,15 @@ pub fn Grid.undo(edit self) -> ignorable List<Area>? {
 
 // Ends any open stroke, and repeats the step that was last undone. Returns none if there isn't one.
 pub fn Grid.redo(edit self) -> ignorable List<Area>? {
+  claim @is_between_strokes()
+  claim if (old self).is_between_strokes() { (result is none) == ((old self).redo_count() == 0) }
+  claim if (old self).is_between_strokes() and result is not none {
+    @undo_count() > 0 and every x: Int, y: Int {
+      identical(@get(x, y), (old self).get_after_redo(x, y))
+        and identical(@get_after_undo(x, y), (old self).get(x, y))
+    }
+  }
+
   @end_stroke()
   @history.redo(edit @canvas)
 }
@@ -138,3 +195,32 @@ pub fn Grid.budget(self) -> Size { @history.budget }
 // Drops the oldest steps until the rest fit. If that isn't enough, it drops steps that were undone,
 // starting with the one that redo would reach last.
 pub fn Grid.set_budget(edit self, budget: Size) { @history.set_budget(budget) }
+
+// The claims above are written in these terms, which are never compiled.
+
+pub spec fn Grid.is_between_strokes(self) -> Bool { @canvas.saved.is_empty() }
+
+pub spec fn Grid.has_same_cells(self, other: Grid<T>) -> Bool {
+  @bounds() == other.bounds() and every x: Int, y: Int { identical(@get(x, y), other.get(x, y)) }
+}
+
+// Whether two grids differ only in their open strokes.
+pub spec fn Grid.has_same_past(self, other: Grid<T>) -> Bool {
+  identical(@history, other.history) and @canvas.has_same_start(other.canvas)
+}
+
+pub spec fn Grid.get_before_stroke(self, x: Int, y: Int) -> T? {
+  @canvas.get_across(Patch { bounds: @bounds(), tiles: @canvas.saved }, x, y)
+}
+
+pub spec fn Grid.get_after_undo(self, x: Int, y: Int) -> T? {
+  require @undo_count() > 0
+
+  @canvas.get_across(@history.patch_at(@undo_count() - 1), x, y)
+}
+
+pub spec fn Grid.get_after_redo(self, x: Int, y: Int) -> T? {
+  require @redo_count() > 0
+
+  @canvas.get_across(@history.patch_at(@undo_count()), x, y)
+}
