@@ -314,6 +314,11 @@ pub spec fn Canvas.has_same_start(self, other: Canvas<T>) -> Bool {
     and every key: TileKey { identical(@start_tile(key), other.start_tile(key)) }
 }
 
+pub spec fn Canvas.leads_to_start(self, patch: Patch<T>, other: Canvas<T>) -> Bool {
+  patch.bounds == other.bounds
+    and every key: TileKey { identical(@tile_across(patch, key), other.start_tile(key)) }
+}
+
 pub spec fn Canvas.get_across(self, patch: Patch<T>, x: Int, y: Int) -> T? {
   if patch.bounds.has(x, y) { @tile_across(patch, TileKey.at(x, y)).cell(x, y) } else { none }
 }

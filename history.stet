@@ -26,6 +26,13 @@ pub type History<T: Cell> {
 } where done <= steps.size
   claim @bytes == @steps.map(step => step.bytes).sum()
 
+  // Versions' numbers never fall, which lets a binary search find one.
+  claim @oldest.number <= @last_issued.number
+  claim every step in @steps {
+    @oldest.number <= step.leads_to.number <= @last_issued.number
+  }
+  claim @steps.map(step => step.leads_to.number).is_sorted()
+
 pub fn History.new(budget: Size) -> History<T> {
   first = Version { number: 0 }
   History { steps: Deque(), done: 0, oldest: first, last_issued: first, bytes: 0, budget }
@@ -40,9 +47,19 @@ pub fn History.could_hold(self, patch: Patch<T>) -> Bool { step_bytes(patch) <= 
 pub fn History.record(edit self, take patch: Patch<T>) {
   claim @budget == old @budget and @bytes <= @budget
   claim @redo_count() == 0 and (@done == 0 or @patch_at(@done - 1).is_like(old patch))
-  claim @last_issued.number == old @last_issued.number + 1
+  claim (@done > 0) == (old self).could_hold(old patch)
+  claim @done == 0 or @shares_past(old self, @done - 1, old @done)
 
-  while @steps.size > @done { @drop_newest() }
+  // The new version is none that there has ever been.
+  claim @version().number > old @last_issued.number
+
+  while @steps.size > @done {
+    invariant @done == old @done and @shares_past(old self, @done, @done)
+    invariant @budget == old @budget and @last_issued == old @last_issued
+
+    @drop_newest()
+  }
+
   @last_issued.number += 1
   var step = Step { bytes: step_bytes(patch), patch, leads_to: @last_issued }
   step.patch.tiles.shrink_to_fit()
@@ -78,6 +95,7 @@ fn History.drop_oldest(edit self) {
   @bytes -= @steps[0].bytes
   @oldest = @steps[0].leads_to
   @steps.pop_front()
+  prove every at in 0..@steps.size { identical(@steps[at], (old @steps)[at + 1]) }
 }
 
 fn History.drop_newest(edit self) {
@@ -101,6 +119,9 @@ fn step_bytes<T: Cell>(patch: Patch<T>) -> Size {
 
 pub fn History.undo(edit self, edit canvas: Canvas<T>) -> List<Area>? {
   claim (result is none) == (old @done == 0)
+  claim if result is not none {
+    @done == old @done - 1 and @shares_past(old self, @done, @done)
+  }
 
   if @done == 0 { return none }
   @done -= 1
@@ -127,8 +148,21 @@ fn History.version_after(self, step_count: Int) -> Version {
 
 // How many steps come before a version, or none if it isn't retained. Their numbers rise.
 fn History.position_of(self, version: Version) -> Int? {
+  claim if result is some(position) {
+    0 <= position <= @steps.size and @version_after(position) == version
+  }
+
+  claim if result is none {
+    every position in 0..=@steps.size { @version_after(position) != version }
+  }
+
   var low = 0, high = @steps.size
   while low < high {
+    invariant high == @steps.size or @version_after(high).number >= version.number
+    invariant every position in 0..=@steps.size {
+      position >= low or @version_after(position).number < version.number
+    }
+
     middle = (low + high) / 2
     if @version_after(middle).number < version.number { low = middle + 1 } else { high = middle }
   }
@@ -172,6 +206,7 @@ spec fn History.is_trimmed_from(self, earlier: History<T>) -> Bool {
   // The steps that are left are an unbroken run, and the last one to be dropped didn't fit.
   oldest_dropped >= 0
     and newest_dropped >= 0
+    and @version() == earlier.version()
     and (every at in 0..@steps.size { identical(@steps[at], earlier.steps[oldest_dropped + at]) })
     and if newest_dropped > 0 {
       @done == 0 and @bytes + earlier.steps[oldest_dropped + @steps.size].bytes > @budget
@@ -184,4 +219,11 @@ pub spec fn History.patch_at(self, at: Int) -> Patch<T> {
   require 0 <= at < @steps.size
 
   @steps[at].patch
+}
+
+// Whether this history's first `count` patches are the last of the other's first `other_count`.
+pub spec fn History.shares_past(self, other: History<T>, count: Int, other_count: Int) -> Bool {
+  0 <= count <= @steps.size and count <= other_count <= other.steps.size and every at in 0..count {
+    identical(@patch_at(at), other.patch_at(at + other_count - count))
+  }
 }

@@ -49,3 +49,45 @@ pub fn any_session(bounds: Area, background: u32, budget: Size, calls: [Call]) -
 
   grid
 }
+
+pub type Step = stroke(List<Edit>) | resize(Area)
+
+// Takes any steps, and then undoes them all. Returns false if the budget has dropped one.
+// allow(deep-input): it's only proved, and never run
+pub fn do_and_undo(edit grid: Grid<u32>, steps: [Step]) -> Bool {
+  proved require grid.is_between_strokes()
+  claim if result { grid.has_same_cells(old grid) }
+  claim if result { grid.is_back_at(old grid) }
+
+  decreases steps.size
+
+  [first, ..] = steps else return true
+  is_recorded = take_step(edit grid, first)
+  if not do_and_undo(edit grid, steps[1..]) { return false }
+  not is_recorded or grid.undo() is not none
+}
+
+// Returns whether it added a step to the history.
+fn take_step(edit grid: Grid<u32>, step: Step) -> Bool {
+  proved require grid.is_between_strokes()
+  claim grid.is_between_strokes()
+  claim if result { grid.is_step_after(old grid) } else { grid.is_back_at(old grid) }
+
+  match step {
+    :stroke(edits) => {
+      for change in edits {
+        invariant grid.has_same_past(old grid)
+
+        make_edit(edit grid, change)
+      }
+
+      before = grid.version()
+      grid.end_stroke() != before
+    }
+    :resize(bounds) => {
+      before = grid.bounds()
+      grid.resize(bounds)
+      bounds != before
+    }
+  }
+}

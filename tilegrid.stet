@@ -104,12 +104,10 @@ pub fn Grid.restore_through(
 // Returns the version that the grid is then at.
 pub fn Grid.end_stroke(edit self) -> ignorable Version {
   claim @is_between_strokes() and @has_same_cells(old self)
-  claim if identical(@history, old @history) {
-    every x: Int, y: Int { identical(@get(x, y), (old self).get_before_stroke(x, y)) }
+  claim if result == (old self).version() {
+    @is_back_at(old self)
   } else {
-    @undo_count() == 0 or every x: Int, y: Int {
-      identical(@get_after_undo(x, y), (old self).get_before_stroke(x, y))
-    }
+    @is_step_after(old self)
   }
 
   if @canvas.end_stroke() is some(patch) { @history.record(patch) }
@@ -128,8 +126,8 @@ pub fn Grid.cancel_stroke(edit self) -> ignorable List<Area> {
 // coordinates, and new ones are background. Returns the areas that were cut off or added.
 pub fn Grid.resize(edit self, bounds: Area) -> ignorable List<Area> {
   claim @is_between_strokes() and @bounds() == bounds
-  claim if bounds != (old self).bounds() and @undo_count() > 0 {
-    every x: Int, y: Int { identical(@get_after_undo(x, y), (old self).get(x, y)) }
+  claim if (old self).is_between_strokes() {
+    if bounds == (old self).bounds() { @is_back_at(old self) } else { @is_step_after(old self) }
   }
 
   @end_stroke()
@@ -149,6 +147,10 @@ pub fn Grid.undo(edit self) -> ignorable List<Area>? {
       identical(@get(x, y), (old self).get_after_undo(x, y))
         and identical(@get_after_redo(x, y), (old self).get(x, y))
     }
+  }
+
+  claim if (old self).is_between_strokes() and result is not none {
+    (old self).is_step_after(self) and @undo_count() == (old self).undo_count() - 1
   }
 
   if @canvas.end_stroke() is some(stroke) {
@@ -207,6 +209,22 @@ pub spec fn Grid.has_same_cells(self, other: Grid<T>) -> Bool {
 // Whether two grids differ only in their open strokes.
 pub spec fn Grid.has_same_past(self, other: Grid<T>) -> Bool {
   identical(@history, other.history) and @canvas.has_same_start(other.canvas)
+}
+
+// Whether this has the tiles that another grid had before its open stroke, and the same steps to
+// undo, apart from any of the oldest that it has dropped.
+pub spec fn Grid.is_back_at(self, earlier: Grid<T>) -> Bool {
+  @is_between_strokes()
+    and @canvas.has_same_start(earlier.canvas)
+    and @history.shares_past(earlier.history, @undo_count(), earlier.undo_count())
+}
+
+// Whether an undo, if there's a step to undo, would lead back to another grid in that way.
+pub spec fn Grid.is_step_after(self, earlier: Grid<T>) -> Bool {
+  if @undo_count() == 0 { return true }
+  last = @undo_count() - 1
+  @canvas.leads_to_start(@history.patch_at(last), earlier.canvas)
+    and @history.shares_past(earlier.history, last, earlier.undo_count())
 }
 
 pub spec fn Grid.get_before_stroke(self, x: Int, y: Int) -> T? {
