@@ -36,6 +36,10 @@ pub fn Area.overlap(self, other: Area) -> Area? {
 
 // Returns the cells that aren't in the other area, as up to four areas that don't overlap.
 pub fn Area.without(self, other: Area) -> List<Area> {
+  claim every x: Int, y: Int {
+    is_in_any(result, x, y) == (@has(x, y) and not other.has(x, y))
+  }
+
   hole = @overlap(other) else return if @is_empty() { [] } else { [self] }
   sides = [
     Area { ..self, bottom: hole.top },
@@ -46,3 +50,5 @@ pub fn Area.without(self, other: Area) -> List<Area> {
 
   sides.filter(side => not side.is_empty())
 }
+
+pub spec fn is_in_any(areas: [Area], x: Int, y: Int) -> Bool { areas.any(area => area.has(x, y)) }

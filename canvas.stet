@@ -1,6 +1,6 @@
 // A grid's cells as they are now, and the stroke that's changing them.
 
-import ./area { Area }
+import ./area { Area, is_in_any }
 import ./cells { Cell }
 import ./tile { Tile, TileKey, keys_among, keys_in }
 
@@ -42,6 +42,7 @@ pub fn Canvas.each(self, area: Area, visit: fn(Int, Int, T)) {
 }
 
 pub fn Canvas.set(edit self, x: Int, y: Int, value: T) -> Bool {
+  claim @differs_only_in(if result { [Area(x, y, 1, 1)] } else { [] }, old self)
   claim @has_same_start(old self)
 
   if not @bounds.has(x, y) { return false }
@@ -50,10 +51,13 @@ pub fn Canvas.set(edit self, x: Int, y: Int, value: T) -> Bool {
 
 pub fn Canvas.paint(edit self, area: Area, brush: nonblocking fn(Int, Int, T) -> T) -> List<Area> {
   claim @has_same_start(old self)
+  claim @differs_only_in(result, old self)
 
   var changes = List<Area>()
   inside = area.overlap(@bounds) else return changes
   for key in keys_in(inside) {
+    invariant @differs_only_in(changes, old self)
+
     if @paint_part(key, part_in(key, inside), brush) is some(changed) { changes.push(changed) }
   }
 
@@ -62,12 +66,15 @@ pub fn Canvas.paint(edit self, area: Area, brush: nonblocking fn(Int, Int, T) ->
 
 pub fn Canvas.fill(edit self, area: Area, value: T) -> List<Area> {
   claim @has_same_start(old self)
+  claim @differs_only_in(result, old self)
 
   var changes = List<Area>()
   inside = area.overlap(@bounds) else return changes
   source = Tile.uniform(value)
   keys = if value.is_same(@background) { keys_among(@tiles, inside) } else { keys_in(inside) }
   for key in keys {
+    invariant @differs_only_in(changes, old self)
+
     if @copy_part(key, source, part_in(key, inside)) is some(changed) { changes.push(changed) }
   }
 
@@ -77,6 +84,7 @@ pub fn Canvas.fill(edit self, area: Area, value: T) -> List<Area> {
 // Copies an area's cells from a patch, where both have them.
 pub fn Canvas.restore(edit self, from: Patch<T>, area: Area) -> List<Area> {
   claim @has_same_start(old self)
+  claim @differs_only_in(result, old self)
   claim every x: Int, y: Int {
     area.has(x, y) or identical(@get(x, y), (old self).get(x, y))
   }
@@ -84,6 +92,8 @@ pub fn Canvas.restore(edit self, from: Patch<T>, area: Area) -> List<Area> {
   var changes = List<Area>()
   inside = area.overlap(@bounds)?.overlap(from.bounds) else return changes
   for key, source in from.tiles {
+    invariant @differs_only_in(changes, old self)
+
     part = key.area().overlap(inside) else continue
     if @copy_part(key, source, part) is some(changed) { changes.push(changed) }
   }
@@ -98,6 +108,7 @@ pub fn Canvas.restore_through(
   mask: pure fn(Int, Int) -> Bool,
 ) -> List<Area> {
   claim @has_same_start(old self)
+  claim @differs_only_in(result, old self)
   claim every x: Int, y: Int {
     (area.has(x, y) and mask(x, y)) or identical(@get(x, y), (old self).get(x, y))
   }
@@ -105,6 +116,8 @@ pub fn Canvas.restore_through(
   var changes = List<Area>()
   inside = area.overlap(@bounds)?.overlap(from.bounds) else return changes
   for key, source in from.tiles {
+    invariant @differs_only_in(changes, old self)
+
     part = key.area().overlap(inside) else continue
     changed =
       @paint_part(key, part, (x, y, cell) => if mask(x, y) { source.cell(x, y) } else { cell })
@@ -122,6 +135,7 @@ fn Canvas.paint_part(
 ) -> Area? {
   require key.area().overlap(part) == part
   claim @has_same_start(old self)
+  claim @differs_only_in(if result is some(changed) { [changed] } else { [] }, old self)
   claim every x: Int, y: Int {
     if (old self).get(x, y) is some(before) {
       identical(@get(x, y), some(if part.has(x, y) { brush(x, y, before) } else { before }))
@@ -134,6 +148,7 @@ fn Canvas.paint_part(
 fn Canvas.copy_part(edit self, key: TileKey, source: Tile<T>, part: Area) -> Area? {
   require key.area().overlap(part) == part, @bounds.overlap(part) == part
   claim @has_same_start(old self)
+  claim @differs_only_in(if result is some(changed) { [changed] } else { [] }, old self)
   claim every x: Int, y: Int {
     if (old self).get(x, y) is some(before) {
       identical(@get(x, y), some(if part.has(x, y) { source.cell(x, y) } else { before }))
@@ -203,6 +218,7 @@ pub fn Canvas.end_stroke(edit self) -> Patch<T>? {
 // Puts back what the open stroke changed.
 pub fn Canvas.cancel_stroke(edit self) -> List<Area> {
   claim @saved.is_empty() and @bounds == old @bounds
+  claim @differs_only_in(result, old self)
   claim every key: TileKey { identical(@tile(key), (old self).start_tile(key)) }
 
   var patch = Patch { bounds: @bounds, tiles: replace(edit @saved, Map()) }
@@ -241,6 +257,7 @@ fn Canvas.refitted(self, key: TileKey, tile: Tile<T>, bounds: Area) -> Tile<T>? 
 pub fn Canvas.exchange(edit self, edit patch: Patch<T>) -> List<Area> {
   require @saved.is_empty()
   claim @saved.is_empty() and @bounds == old patch.bounds and patch.bounds == old @bounds
+  claim @differs_only_in(result, old self)
   claim every key: TileKey {
     identical(@tile(key), (old self).tile_across(old patch, key))
   }
@@ -251,6 +268,14 @@ pub fn Canvas.exchange(edit self, edit patch: Patch<T>) -> List<Area> {
   common = @bounds.overlap(patch.bounds)
   swap(edit @bounds, edit patch.bounds)
   for at in 0..patch.tiles.size {
+    invariant every x: Int, y: Int {
+      identical(@get(x, y), (old self).get(x, y)) or is_in_any(changes, x, y)
+    }
+
+    invariant every x: Int, y: Int {
+      @bounds.has(x, y) == patch.bounds.has(x, y) or is_in_any(changes, x, y)
+    }
+
     invariant patch.tiles.size == old patch.tiles.size
     invariant every other: TileKey {
       patch.tiles.position(other) == (old patch.tiles).position(other)
@@ -327,4 +352,10 @@ pub spec fn Canvas.get_across(self, patch: Patch<T>, x: Int, y: Int) -> T? {
 pub spec fn Patch.is_like(self, other: Patch<T>) -> Bool {
   @bounds == other.bounds
     and every key: TileKey { identical(@tiles.get(key), other.tiles.get(key)) }
+}
+
+pub spec fn Canvas.differs_only_in(self, areas: [Area], other: Canvas<T>) -> Bool {
+  every x: Int, y: Int {
+    identical(@get(x, y), other.get(x, y)) or is_in_any(areas, x, y)
+  }
 }

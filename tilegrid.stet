@@ -44,12 +44,14 @@ pub fn Grid.each(self, area: Area, visit: fn(Int, Int, T)) { @canvas.each(area, 
 // Returns whether the cell changed.
 pub fn Grid.set(edit self, x: Int, y: Int, value: T) -> ignorable Bool {
   claim @has_same_past(old self)
+  claim @differs_only_in(if result { [Area(x, y, 1, 1)] } else { [] }, old self)
 
   @canvas.set(x, y, value)
 }
 
 pub fn Grid.fill(edit self, area: Area, value: T) -> ignorable List<Area> {
   claim @has_same_past(old self)
+  claim @differs_only_in(result, old self)
 
   @canvas.fill(area, value)
 }
@@ -62,6 +64,7 @@ pub fn Grid.paint(
   brush: nonblocking fn(Int, Int, T) -> T,
 ) -> ignorable List<Area> {
   claim @has_same_past(old self)
+  claim @differs_only_in(result, old self)
 
   @canvas.paint(area, brush)
 }
@@ -71,7 +74,7 @@ pub fn Grid.paint(
 pub fn Grid.restore(edit self, version: Version, area: Area) -> ignorable List<Area>
     fails NotRetained {
   claim @has_same_past(old self)
-  claim if fails { identical(self, old self) }
+  claim if succeeds { @differs_only_in(result, old self) } else { identical(self, old self) }
   claim every x: Int, y: Int {
     area.has(x, y) or identical(@get(x, y), (old self).get(x, y))
   }
@@ -89,7 +92,7 @@ pub fn Grid.restore_through(
   mask: pure fn(Int, Int) -> Bool,
 ) -> ignorable List<Area> fails NotRetained {
   claim @has_same_past(old self)
-  claim if fails { identical(self, old self) }
+  claim if succeeds { @differs_only_in(result, old self) } else { identical(self, old self) }
   claim every x: Int, y: Int {
     (area.has(x, y) and mask(x, y)) or identical(@get(x, y), (old self).get(x, y))
   }
@@ -117,6 +120,7 @@ pub fn Grid.end_stroke(edit self) -> ignorable Version {
 // Takes back the edits since the last step, and leaves the history alone.
 pub fn Grid.cancel_stroke(edit self) -> ignorable List<Area> {
   claim @is_between_strokes() and identical(@history, old @history)
+  claim @differs_only_in(result, old self)
   claim every x: Int, y: Int { identical(@get(x, y), (old self).get_before_stroke(x, y)) }
 
   @canvas.cancel_stroke()
@@ -126,6 +130,7 @@ pub fn Grid.cancel_stroke(edit self) -> ignorable List<Area> {
 // coordinates, and new ones are background. Returns the areas that were cut off or added.
 pub fn Grid.resize(edit self, bounds: Area) -> ignorable List<Area> {
   claim @is_between_strokes() and @bounds() == bounds
+  claim @differs_only_in(result, old self)
   claim if (old self).is_between_strokes() {
     if bounds == (old self).bounds() { @is_back_at(old self) } else { @is_step_after(old self) }
   }
@@ -141,6 +146,7 @@ pub fn Grid.resize(edit self, bounds: Area) -> ignorable List<Area> {
 // Ends any open stroke, and takes back the latest step. Returns none if there isn't one.
 pub fn Grid.undo(edit self) -> ignorable List<Area>? {
   claim @is_between_strokes()
+  claim @differs_only_in(result else [], old self)
   claim if (old self).is_between_strokes() { (result is none) == ((old self).undo_count() == 0) }
   claim if (old self).is_between_strokes() and result is not none {
     @redo_count() > 0 and every x: Int, y: Int {
@@ -166,6 +172,7 @@ pub fn Grid.undo(edit self) -> ignorable List<Area>? {
 // Ends any open stroke, and repeats the step that was last undone. Returns none if there isn't one.
 pub fn Grid.redo(edit self) -> ignorable List<Area>? {
   claim @is_between_strokes()
+  claim @differs_only_in(result else [], old self)
   claim if (old self).is_between_strokes() { (result is none) == ((old self).redo_count() == 0) }
   claim if (old self).is_between_strokes() and result is not none {
     @undo_count() > 0 and every x: Int, y: Int {
@@ -204,6 +211,10 @@ pub spec fn Grid.is_between_strokes(self) -> Bool { @canvas.saved.is_empty() }
 
 pub spec fn Grid.has_same_cells(self, other: Grid<T>) -> Bool {
   @bounds() == other.bounds() and every x: Int, y: Int { identical(@get(x, y), other.get(x, y)) }
+}
+
+pub spec fn Grid.differs_only_in(self, areas: [Area], other: Grid<T>) -> Bool {
+  @canvas.differs_only_in(areas, other.canvas)
 }
 
 // Whether two grids differ only in their open strokes.
