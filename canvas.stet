@@ -56,8 +56,6 @@ pub fn Canvas.paint(edit self, area: Area, brush: nonblocking fn(Int, Int, T) ->
   var changes = List<Area>()
   inside = area.overlap(@bounds) else return changes
   for key in keys_in(inside) {
-    invariant @differs_only_in(changes, old self)
-
     if @paint_part(key, part_in(key, inside), brush) is some(changed) { changes.push(changed) }
   }
 
@@ -73,8 +71,6 @@ pub fn Canvas.fill(edit self, area: Area, value: T) -> List<Area> {
   source = Tile.uniform(value)
   keys = if value.is_same(@background) { keys_among(@tiles, inside) } else { keys_in(inside) }
   for key in keys {
-    invariant @differs_only_in(changes, old self)
-
     if @copy_part(key, source, part_in(key, inside)) is some(changed) { changes.push(changed) }
   }
 

@@ -55,7 +55,6 @@ pub fn History.record(edit self, take patch: Patch<T>) {
 
   while @steps.size > @done {
     invariant @done == old @done and @shares_past(old self, @done, @done)
-    invariant @budget == old @budget and @last_issued == old @last_issued
 
     @drop_newest()
   }
@@ -82,8 +81,6 @@ fn History.fit_budget(edit self) {
   claim @is_trimmed_from(old self)
 
   while @bytes > @budget {
-    invariant @budget == old @budget and @is_trimmed_from(old self)
-
     if @done > 0 { @drop_oldest() } else { @drop_newest() }
   }
 }

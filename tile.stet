@@ -202,7 +202,6 @@ pub fn Tile.differences(self, other: Tile<T>, part: Area) -> Area? {
   claim if result is not none { @differs(other, part) }
 
   if self is :uniform(mine) and other is :uniform(theirs) {
-    prove part.is_empty() or part.has(part.left, part.top)
     prove identical(@cell(part.left, part.top), mine)
       and identical(other.cell(part.left, part.top), theirs)
     return if mine.is_same(theirs) or part.is_empty() { none } else { part }
@@ -210,7 +209,6 @@ pub fn Tile.differences(self, other: Tile<T>, part: Area) -> Area? {
 
   var found: Area? = none
   for y in part.top..part.bottom {
-    invariant found is none or @differs(other, part)
     invariant every x: Int, row: Int {
       if part.has(x, row) and row < y and not (found is some(so_far) and so_far.has(x, row)) {
         identical(@cell(x, row), other.cell(x, row))
