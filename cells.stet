@@ -19,9 +19,13 @@ pub data Slot { bytes: Int, alignment: Int } where bytes >= 0, alignment >= 1
 
 const no_fields = Slot { bytes: 0, alignment: 1 }
 const list_slot = Slot { bytes: 24, alignment: 8 }
+const hash_table_slot = Slot { bytes: 56, alignment: 8 }
 
 // What the allocator needs for each block, beyond its contents.
 const block_overhead = 16
+
+// An entry's hash and its share of a hash table's index, just after the index has grown.
+const entry_overhead = 56
 
 fn scalar(bytes: Int) -> Slot { Slot { bytes, alignment: bytes } }
 
@@ -39,7 +43,8 @@ pub fn block_bytes<T: Cell>(items: [T]) -> Int {
   block_overhead + items.size * T.slot().bytes + items.sum(item => item.heap_bytes())
 }
 
-fn boxed_bytes<T: Cell>(value: T) -> Int { block_overhead + T.slot().bytes + value.heap_bytes() }
+fn full_bytes<T: Cell>(value: T) -> Int { T.slot().bytes + value.heap_bytes() }
+fn boxed_bytes<T: Cell>(value: T) -> Int { block_overhead + full_bytes(value) }
 
 fn are_same<T: Cell>(these: [T], those: [T]) -> Bool {
   if these.size != those.size { return false }
@@ -115,6 +120,21 @@ F64 is Cell {
   fn slot() -> Slot { scalar(8) }
 }
 
+every Decimal is Cell {
+  fn is_same(self, other: Self) -> Bool { self == other }
+  fn slot() -> Slot { scalar(8) }
+}
+
+Duration is Cell {
+  fn is_same(self, other: Self) -> Bool { self == other }
+  fn slot() -> Slot { scalar(8) }
+}
+
+Moment is Cell {
+  fn is_same(self, other: Self) -> Bool { self == other }
+  fn slot() -> Slot { scalar(8) }
+}
+
 Text is Cell {
   fn is_same(self, other: Self) -> Bool { self == other }
   fn slot() -> Slot { list_slot }
@@ -131,6 +151,41 @@ Array<T: Cell, n> is Cell {
   fn is_same(self, other: Self) -> Bool { are_same(self, other) }
   fn slot() -> Slot { Slot { ..T.slot(), bytes: n * T.slot().bytes } }
   fn heap_bytes(self) -> Int { @sum(item => item.heap_bytes()) }
+}
+
+// A loop sees the order of a Map or a Set, so that has to be the same too, unlike with `==`.
+Map<K: Cell + Key, V: Cell> is Cell {
+  fn is_same(self, other: Self) -> Bool {
+    if @size != other.size { return false }
+    for at in 0..@size {
+      if not @key_at(at).is_same(other.key_at(at)) { return false }
+      if not @value_at(at).is_same(other.value_at(at)) { return false }
+    }
+
+    true
+  }
+
+  fn slot() -> Slot { hash_table_slot }
+
+  fn heap_bytes(self) -> Int {
+    var total = block_overhead
+    for key, value in self {
+      total += entry_overhead + full_bytes(key) + full_bytes(value)
+    }
+
+    total
+  }
+}
+
+Set<T: Cell + Key> is Cell {
+  fn is_same(self, other: Self) -> Bool { are_same(@keys(), other.keys()) }
+  fn slot() -> Slot { hash_table_slot }
+
+  fn heap_bytes(self) -> Int {
+    var total = block_overhead
+    for item in self { total += entry_overhead + full_bytes(item) }
+    total
+  }
 }
 
 Box<T: Cell> is Cell {

@@ -6,6 +6,7 @@ type Terrain = grass | water | sign(Text) | hill(F64)
 type Direction = north | south
 type Stack = bare | on(u8, Stack)
 type Layer = distinct u16
+type Price = Decimal(2)
 type Level = Int where 0 <= it < 10
 
 data Mixture {
@@ -15,6 +16,8 @@ data Mixture {
   stack: Stack,
   note: Frozen<Text>,
   extra: Box<i32>,
+  price: Price,
+  timing: (Moment, Duration),
 }
 
 test "floats are the same only if their bits are" {
@@ -38,6 +41,8 @@ test "a difference in any one part is noticed" (a: Mixture, b: Mixture) {
     Mixture { ..first, stack: b.stack },
     Mixture { ..first, note: b.note },
     Mixture { ..first, extra: b.extra },
+    Mixture { ..first, price: b.price },
+    Mixture { ..first, timing: b.timing },
   )
 
   expect Cell.is_same(first, second) == (first == second)
@@ -58,6 +63,8 @@ test "a plain value's size is exact, with its padding" {
   expect estimated(Terrain.grass) == measured(Terrain.grass)
   expect estimated(Direction.north) == measured(Direction.north)
   expect estimated(Layer(1)) == measured(Layer(1))
+  expect estimated<Price>(1) == measured<Price>(1)
+  expect estimated((Moment.epoch(), 1s)) == measured((Moment.epoch(), 1s))
   expect estimated(some(u32(1))) == measured(some(u32(1)))
 }
 
@@ -68,4 +75,22 @@ test "the memory that a value owns is counted" {
   expect measured(sign) - 16 <= estimated(sign) <= measured(sign) + 16
   expect measured(signs) - 48 <= estimated(signs) <= measured(signs) + 48
   expect measured(stack) <= estimated(stack) <= 3 * measured(stack)
+}
+
+test "maps and sets are the same only with the same entries in the same order" {
+  map = Map.of_pairs([(1, 0.0), (2, 0.0)])
+  expect Cell.is_same(map, map)
+  expect not Cell.is_same(map, Map.of_pairs([(2, 0.0), (1, 0.0)]))
+  expect not Cell.is_same(map, Map.of_pairs([(1, 0.0), (2, -0.0)]))
+  expect not Cell.is_same(map, Map.of_pairs([(1, 0.0)]))
+  expect Cell.is_same(Set.of([1, 2]), Set.of([1, 2]))
+  expect not Cell.is_same(Set.of([1, 2]), Set.of([2, 1]))
+}
+
+test "a map's or a set's size errs on the high side" {
+  numbers = List.filled_by(each(0, 1, 9, 100), n => n)
+  map = Map.of(numbers, n => (n, n))
+  set = Set.of(numbers)
+  expect measured(map) <= estimated(map) <= 3 * measured(map)
+  expect measured(set) <= estimated(set) <= 3 * measured(set)
 }
