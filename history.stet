@@ -50,11 +50,17 @@ pub fn History.record(edit self, take patch: Patch<T>) {
   claim (@done > 0) == (old self).could_hold(old patch)
   claim @done == 0 or @shares_past(old self, @done - 1, old @done)
 
+  // If any older step was dropped, the newest of those didn't fit.
+  claim @done == 0
+    or @done == old @done + 1
+    or @bytes + (old @steps)[old @done - @done].bytes > @budget
+
   // The new version is none that there has ever been.
   claim @version().number > old @last_issued.number
 
   while @steps.size > @done {
-    invariant @done == old @done and @shares_past(old self, @done, @done)
+    invariant @done == old @done
+      and every at in 0..@done { identical(@steps[at], (old @steps)[at]) }
 
     @drop_newest()
   }
@@ -65,11 +71,13 @@ pub fn History.record(edit self, take patch: Patch<T>) {
   @bytes += step.bytes
   @steps.push_back(step)
   @done += 1
+  prove every at in 0..old @done { @steps[at].bytes == (old @steps)[at].bytes }
   @fit_budget()
 }
 
 pub fn History.set_budget(edit self, budget: Size) {
   claim @budget == budget and @bytes <= @budget
+  claim @is_trimmed_from(old self)
 
   @budget = budget
   @fit_budget()
