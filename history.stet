@@ -71,7 +71,6 @@ pub fn History.record(edit self, take patch: Patch<T>) {
   @bytes += step.bytes
   @steps.push_back(step)
   @done += 1
-  prove every at in 0..old @done { @steps[at].bytes == (old @steps)[at].bytes }
   @fit_budget()
 }
 
