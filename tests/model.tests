@@ -256,15 +256,16 @@ fn run(world: World, actions: [Action]) {
   trial.expect_steady_versions()
   for action in actions { trial.check(action) }
 
-  // Then try every version, and go through all of the history in both directions.
+  // Then go through all of the history in both directions, and try every version from each end.
   trial.check(:end_stroke)
-  for pick in 0..min(trial.seen.size, 256) {
-    trial.check(:restore(u8(pick), Corners { x1: 0, y1: 0, x2: 5, y2: 5 }))
-  }
+  for move in [Action.undo, :redo] {
+    for _ in 0..trial.model.pictures.size { trial.check(move) }
+    for pick in 0..min(trial.seen.size, 256) {
+      trial.check(:restore(u8(pick), Corners { x1: 0, y1: 0, x2: 5, y2: 5 }))
+    }
 
-  trial.check(:end_stroke)
-  for _ in 0..trial.model.pictures.size { trial.check(:undo) }
-  for _ in 0..trial.model.pictures.size { trial.check(:redo) }
+    trial.check(:cancel_stroke)
+  }
 }
 
 const around_origin = [-3, -1, 0, 1, 2, 4]
