@@ -10,7 +10,7 @@
 2. Restoring through a mask changes nothing outside it, and I can undo it.
 3. A version that I restore from gives me the cells as they were then. If it has been dropped, I'm refused, and never given another.
 4. A stroke that leaves a tile as it was stores no copy of that tile.
-5. The history stays within my budget, and loses only its oldest steps, and no more of them than it must.
+5. The history stays within my budget, and loses only its oldest steps, and no more of them than it must. Steps that I've undone go last.
 6. If I redraw the areas that are reported, my screen matches the grid.
 
 ## Other rules
@@ -18,5 +18,3 @@
 - A stroke that leaves every cell as it was isn't a step, and doesn't stop a redo.
 - Undo and redo first end an open stroke. So undo takes that stroke back, and redo finds nothing to do if it changed anything. If the stroke is larger than the whole budget, undo cancels it, so it can't be redone and the history is left alone.
 - A resize to the same bounds isn't a step, though it ends an open stroke.
-- The budget covers what the history adds to the newest version's cells. Undo and redo only move tiles between the two, so they drop no steps. An open stroke is counted when it ends.
-- A budget that's lowered after an undo takes the oldest steps first, and then the undone ones, from the newest back.
