@@ -43,3 +43,22 @@ test "a resize keeps only the tiles that it cuts off, clears or makes uniform" {
   expect canvas.patch_to_resize(Area(0, 0, 9000, 9000)).tiles.is_empty()
   expect canvas.patch_to_resize(Area(1, 0, 1, 1)).tiles.all((_, tile) => tile is :uniform(_))
 }
+
+test "a tile that a crop leaves with one color is stored as one value" {
+  var canvas = speckled()
+  _ = canvas.fill(Area(64, 0, 10, 64), 4)
+  _ = canvas.end_stroke()
+  expect canvas.tiles[second] is :mixed(_)
+  expect canvas.patch_to_resize(Area(0, 0, 74, 64)).tiles.get(second) is :uniform(4)
+}
+
+test "a tile that's all background once it has grown isn't stored" {
+  var canvas = Canvas<u8>.new(Area(0, 0, 64, 64), 0)
+  _ = canvas.set(0, 0, 4)
+  _ = canvas.end_stroke()
+
+  // This cuts off the only cell that isn't background, and uncovers others.
+  var patch = canvas.patch_to_resize(Area(1, 0, 100, 64))
+  _ = canvas.exchange(edit patch)
+  expect canvas.tiles.is_empty()
+}
