@@ -4,7 +4,7 @@ Undo for very large grids of any cell type, for painting programs and map editor
 
 A grid is divided into tiles of 64 x 64 cells. A stroke saves a tile only when it first changes it, a uniform tile is stored as one value, and background takes no memory. You can undo strokes and resizes, or brush an earlier version back through a mask. The oldest steps are dropped to stay within a memory budget.
 
-Add it to your project with `stet add PATH/TO/THIS/FOLDER local/tilegrid`.
+Add it to your project with `stet add PATH/TO/THIS/FOLDER local/tilegrid`, and write `may use Random` below its entry in your package.stet. It draws a random tag for each version, so that it can refuse another grid's.
 
 ```stet
 import local/tilegrid { Area, Grid }
@@ -40,11 +40,11 @@ demo/main.stet shows a map editor's session. Build it with `stet build demo/main
 | `Grid.new(bounds, background, budget)` | Makes a grid. `Area(x, y, width, height)` gives its bounds, and coordinates run from -2^61 to 2^61. |
 | `get(x, y)`, `each(area, visit)`, `bounds()` | Read it. |
 | `set(x, y, value)`, `fill(area, value)`, `paint(area, brush)` | Edit it, as part of the open stroke. |
-| `restore(version, area)`, `restore_through(version, area, mask)` | Bring back a version's cells, as part of the open stroke. They fail with `NotRetained` if it has been dropped. |
+| `restore(version, area)`, `restore_through(version, area, mask)` | Bring back a version's cells, as part of the open stroke. They fail with `NotRetained` if it has been dropped, or is another grid's. |
 | `end_stroke()`, `cancel_stroke()` | Make one step of the open stroke and return the new version, or take the stroke back. |
 | `resize(bounds)` | Moves any of the edges, as one step. Cells keep their coordinates, so growing to the left makes negative ones. New cells are background. |
 | `undo()`, `redo()`, `undo_count()`, `redo_count()` | Move through the history. The first two return none if there's no step to take. |
-| `version()`, `versions()` | Return the current version, and all that are retained. Use a version only with the grid that it came from. |
+| `version()`, `versions()` | Return the current version, and all that are retained. |
 | `history_bytes()`, `budget()`, `set_budget(bytes)` | Report and limit the history's memory. |
 
 A call that changes cells returns the areas to redraw: for each tile, the smallest one around its changed cells, and for a resize, the strips that were cut off or added. `set` just returns whether its cell changed. A brush takes a cell's x, y and value, and returns its new value. A mask takes x and y, returns whether to restore that cell, and can't have effects.

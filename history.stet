@@ -6,9 +6,12 @@ import ./cells { Cell }
 import ./tile { keys_among, tile_count }
 
 // A moment between two steps. A grid never uses a number twice, so a version that it has dropped
-// can't be taken for another. Nothing ties it to one grid, so use it only with its own.
-pub type Version { number: Int }
+// can't be taken for another. Other grids use the same numbers, so a random tag tells theirs apart.
+// Each version has its own tag, since a copy of a grid goes on to make different versions.
+pub type Version { number: Int, tag: Int }
 Version is Equal
+
+fn Version.issue(number: Int) -> Version { Version { number, tag: Random.below(Int.max_value()) } }
 
 // `bytes` is what the patch took when it was recorded. Undo and redo only trade its tiles with the
 // canvas, so the two together never take more than they did then, and the figure isn't updated.
@@ -26,15 +29,15 @@ pub type History<T: Cell> {
 } where done <= steps.size
   claim @bytes == @steps.map(step => step.bytes).sum()
 
-  // Versions' numbers never fall, which lets a binary search find one.
+  // Versions' numbers rise, which lets a binary search find one.
   claim @oldest.number <= @last_issued.number
-  claim every step in @steps {
-    @oldest.number <= step.leads_to.number <= @last_issued.number
+  claim every step in @steps { @oldest.number < step.leads_to.number <= @last_issued.number }
+  claim every later in 0..@steps.size {
+    every at in 0..later { @steps[at].leads_to.number < @steps[later].leads_to.number }
   }
-  claim @steps.map(step => step.leads_to.number).is_sorted()
 
 pub fn History.new(budget: Size) -> History<T> {
-  first = Version { number: 0 }
+  first = Version.issue(0)
   History { steps: Deque(), done: 0, oldest: first, last_issued: first, bytes: 0, budget }
 }
 
@@ -65,7 +68,7 @@ pub fn History.record(edit self, take patch: Patch<T>) {
     @drop_newest()
   }
 
-  @last_issued.number += 1
+  @last_issued = Version.issue(@last_issued.number + 1)
   var step = Step { bytes: step_bytes(patch), patch, leads_to: @last_issued }
   step.patch.tiles.shrink_to_fit()
   @bytes += step.bytes

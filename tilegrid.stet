@@ -13,7 +13,8 @@ pub trait Cell = cells.Cell
 pub type Slot = cells.Slot
 pub type Version = history.Version
 
-// The version was dropped to keep the budget, or was undone and then replaced by a new step.
+// The version was dropped to keep the budget, was undone and then replaced by a new step, or is
+// another grid's.
 pub data NotRetained {}
 
 NotRetained is Shown {
@@ -28,7 +29,7 @@ pub type Grid<T: Cell> { canvas: Canvas<T>, history: History<T> }
 
 // Every cell starts as the background, which takes no memory however large the grid is.
 // `budget` is the most bytes that the history may take.
-pub fn Grid.new(bounds: Area, take background: T, budget: Size) -> Grid<T> {
+pub fn Grid.new(bounds: Area, take background: T, budget: Size) -> Grid<T> uses Random {
   Grid { canvas: Canvas(bounds, background), history: History(budget) }
 }
 
@@ -105,7 +106,7 @@ pub fn Grid.restore_through(
 // edits left every cell as it was, the history stays as it was too. The oldest steps are then
 // dropped until the rest fit the budget, and so is this one if it doesn't fit alone.
 // Returns the version that the grid is then at.
-pub fn Grid.end_stroke(edit self) -> ignorable Version {
+pub fn Grid.end_stroke(edit self) -> ignorable Version uses Random {
   claim @is_between_strokes() and @has_same_cells(old self)
   claim if result == (old self).version() {
     @is_back_at(old self)
@@ -128,7 +129,7 @@ pub fn Grid.cancel_stroke(edit self) -> ignorable List<Area> {
 
 // Ends any open stroke, and moves the grid's edges, as a step of its own. Cells keep their
 // coordinates, and new ones are background. Returns the areas that were cut off or added.
-pub fn Grid.resize(edit self, bounds: Area) -> ignorable List<Area> {
+pub fn Grid.resize(edit self, bounds: Area) -> ignorable List<Area> uses Random {
   claim @is_between_strokes() and @bounds() == bounds
   claim @differs_only_in(result, old self)
   claim if (old self).is_between_strokes() {
@@ -144,7 +145,7 @@ pub fn Grid.resize(edit self, bounds: Area) -> ignorable List<Area> {
 }
 
 // Ends any open stroke, and takes back the latest step. Returns none if there isn't one.
-pub fn Grid.undo(edit self) -> ignorable List<Area>? {
+pub fn Grid.undo(edit self) -> ignorable List<Area>? uses Random {
   claim @is_between_strokes()
   claim @differs_only_in(result else [], old self)
   claim if (old self).is_between_strokes() { (result is none) == ((old self).undo_count() == 0) }
@@ -170,7 +171,7 @@ pub fn Grid.undo(edit self) -> ignorable List<Area>? {
 }
 
 // Ends any open stroke, and repeats the step that was last undone. Returns none if there isn't one.
-pub fn Grid.redo(edit self) -> ignorable List<Area>? {
+pub fn Grid.redo(edit self) -> ignorable List<Area>? uses Random {
   claim @is_between_strokes()
   claim @differs_only_in(result else [], old self)
   claim if (old self).is_between_strokes() { (result is none) == ((old self).redo_count() == 0) }

@@ -186,3 +186,28 @@ test "a version that the budget dropped is refused" {
   grid.restore(versions[3], everywhere)
   expect grid.get(0, 0) == 3
 }
+
+test "another grid's versions are refused, even if it was made in the same way" {
+  var grid = scribbled(3, plenty)
+  for foreign in scribbled(3, plenty).versions() {
+    expect grid.restore(foreign, everywhere) fails NotRetained {}
+    expect grid.restore_through(foreign, everywhere, (_, _) => true) fails NotRetained {}
+  }
+
+  expect grid.get(0, 0) == 3
+}
+
+test "a copy of a grid accepts the versions that it was copied with, and no later ones" {
+  var grid = scribbled(1, plenty)
+  common = grid.version()
+  var twin = copy grid
+  grid.set(0, 0, 2)
+  twin.set(0, 0, 3)
+  mine = grid.end_stroke()
+  theirs = twin.end_stroke()
+  expect grid.restore(theirs, everywhere) fails NotRetained {}
+  expect twin.restore(mine, everywhere) fails NotRetained {}
+
+  twin.restore(common, everywhere)
+  expect twin.get(0, 0) == 1 and grid.get(0, 0) == 2
+}
