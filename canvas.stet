@@ -168,7 +168,8 @@ fn Canvas.edit_tile(edit self, key: TileKey, change: fn(edit Tile<T>) -> Area?) 
 }
 
 // Returns the patch that undoes the open stroke, or none if it left every cell as it was.
-pub fn Canvas.end_stroke(edit self) -> Patch<T>? {
+// `origin` is the number of the version that it makes.
+pub fn Canvas.end_stroke(edit self, origin: Int) -> Patch<T>? {
   claim @saved.is_empty() and @bounds == old @bounds
   claim every x: Int, y: Int { identical(@get(x, y), (old self).get(x, y)) }
   claim if result is some(patch) { patch.bounds == @bounds and not old @saved.is_empty() }
@@ -204,6 +205,9 @@ pub fn Canvas.end_stroke(edit self) -> Patch<T>? {
     } else {
       after.compact(visible)
       @put(key, after)
+
+      // Only now is the stored tile its block's sole owner, so that stamping it copies nothing.
+      if edit @tiles.get(key) is some(stored) { stored.stamp(origin) }
       changed[key] = before
     }
   }
@@ -221,13 +225,15 @@ pub fn Canvas.cancel_stroke(edit self) -> List<Area> {
   @exchange(edit patch)
 }
 
-// Returns the patch that leads to other bounds.
-pub fn Canvas.patch_to_resize(self, bounds: Area) -> Patch<T> {
+// Returns the patch that leads to other bounds, in the version whose number is `origin`.
+pub fn Canvas.patch_to_resize(self, bounds: Area, origin: Int) -> Patch<T> {
   claim result.bounds == bounds
 
   var tiles = Tiles<T>()
   for key, tile in @tiles {
-    if @refitted(key, tile, bounds) is some(new_tile) { tiles[key] = new_tile }
+    var fitted = @refitted(key, tile, bounds) else continue
+    fitted.stamp(origin)
+    tiles[key] = fitted
   }
 
   Patch { bounds, tiles }

@@ -1,6 +1,7 @@
 // The steps that can be undone and redone, within a budget of memory.
 
 import ./area { Area }
+import ./blocks { Blocks }
 import ./canvas { Canvas, Patch, Tiles }
 import ./cells { Cell }
 import ./tile { keys_among, tile_count }
@@ -13,8 +14,9 @@ Version is Equal
 
 fn Version.issue(number: Int) -> Version { Version { number, tag: Random.below(Int.max_value()) } }
 
-// `bytes` is what the patch took when it was recorded. Undo and redo only trade its tiles with the
-// canvas, so the two together never take more than they did then, and the figure isn't updated.
+// `bytes` is what the patch took when it was recorded, as if it shared nothing. Undo and redo only
+// trade its tiles with the canvas, so the two together never take more than they did then, and the
+// figure isn't updated.
 type Step<T: Cell> { patch: Patch<T>, bytes: Size, leads_to: Version }
 
 // The steps are oldest first. The first `done` of them hold what undo needs, and the rest hold what
@@ -24,10 +26,11 @@ pub type History<T: Cell> {
   done: Size,
   oldest: Version,
   last_issued: Version,
+  blocks: Blocks,
   pub readonly bytes: Size,
   pub readonly budget: Size,
 } where done <= steps.size
-  claim @bytes == @steps.map(step => step.bytes).sum()
+  claim @bytes == @steps.map(step => step.bytes).sum() - @blocks.repeated_bytes
 
   // Versions' numbers rise, which lets a binary search find one.
   claim @oldest.number <= @last_issued.number
@@ -38,16 +41,28 @@ pub type History<T: Cell> {
 
 pub fn History.new(budget: Size) -> History<T> {
   first = Version.issue(0)
-  History { steps: Deque(), done: 0, oldest: first, last_issued: first, bytes: 0, budget }
+  History {
+    steps: Deque(),
+    done: 0,
+    oldest: first,
+    last_issued: first,
+    blocks: Blocks(),
+    bytes: 0,
+    budget,
+  }
 }
 
 pub fn History.undo_count(self) -> Size { @done }
 pub fn History.redo_count(self) -> Size { @steps.size - @done }
 
+// The number that the next step's version will have.
+pub fn History.next_number(self) -> Int { @last_issued.number + 1 }
+
 pub fn History.could_hold(self, patch: Patch<T>) -> Bool { step_bytes(patch) <= @budget }
 
-// Adds a step in place of those that were undone, and drops the oldest until the rest fit.
-pub fn History.record(edit self, take patch: Patch<T>) {
+// Adds a step in place of those that were undone, and drops the oldest until the rest fit. The
+// canvas is as the step left it.
+pub fn History.record(edit self, take patch: Patch<T>, canvas: Canvas<T>) {
   claim @budget == old @budget and @bytes <= @budget
   claim @redo_count() == 0 and (@done == 0 or @patch_at(@done - 1).is_like(old patch))
   claim (@done > 0) == (old self).could_hold(old patch)
@@ -68,12 +83,17 @@ pub fn History.record(edit self, take patch: Patch<T>) {
     @drop_newest()
   }
 
-  @last_issued = Version.issue(@last_issued.number + 1)
+  @last_issued = Version.issue(@next_number())
   var step = Step { bytes: step_bytes(patch), patch, leads_to: @last_issued }
   step.patch.tiles.shrink_to_fit()
-  @bytes += step.bytes
+  @bytes += step.bytes - @blocks.hold(step.patch.tiles, canvas.tiles)
+  is_too_large = step.bytes > @budget
   @steps.push_back(step)
   @done += 1
+
+  // Sharing can't make room for a step that doesn't fit alone, since it differs from the canvas in
+  // every tile.
+  if is_too_large { @drop_done() }
   @fit_budget()
 }
 
@@ -95,20 +115,30 @@ fn History.fit_budget(edit self) {
   }
 }
 
+fn History.drop_done(edit self) {
+  claim @done == 0 and @redo_count() == (old self).redo_count()
+  claim @budget == old @budget and @version() == (old self).version()
+
+  while @done > 0 { @drop_oldest() }
+}
+
 fn History.drop_oldest(edit self) {
   require @done > 0
 
   @done -= 1
-  @bytes -= @steps[0].bytes
+  @bytes -= @steps[0].bytes - @blocks.release(@steps[0].patch.tiles)
   @oldest = @steps[0].leads_to
   @steps.pop_front()
   prove every at in 0..@steps.size { identical(@steps[at], (old @steps)[at + 1]) }
 }
 
+// This can add to `bytes`, since the history then pays for any blocks that it shared with the
+// newest version.
 fn History.drop_newest(edit self) {
   require @done < @steps.size
 
-  @bytes -= @steps[@steps.size - 1].bytes
+  newest = @steps[@steps.size - 1]
+  @bytes -= newest.bytes - @blocks.release(newest.patch.tiles)
   @steps.pop_back()
 }
 

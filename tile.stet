@@ -49,15 +49,23 @@ pub fn tile_count(area: Area) -> i128 {
 
 type Cells<T> = List<T> where it.size == side * side
 
-// Copies of a mixed tile share its cells, until one of them is changed.
-pub type Tile<T: Cell> = uniform(T) | mixed(Frozen<Cells<T>>)
+// `origin` is the number of the version that a block was made for. It's none from when a cell is
+// changed until that step ends.
+type Block<T> { cells: Cells<T>, origin: Int? }
+
+// A step makes at most one block for each place, and a block never moves to another. So tiles with
+// the same id share their memory, which Frozen has no way to ask.
+pub data BlockId { key: TileKey, origin: Int }
+
+// Copies of a mixed tile share its block, until one of them is changed.
+pub type Tile<T: Cell> = uniform(T) | mixed(Frozen<Block<T>>)
 
 fn index_of(x: Int, y: Int) -> Int { y.floor_mod(side) * side + x.floor_mod(side) }
 
 pub fn Tile.cell(self, x: Int, y: Int) -> read T {
   match self {
     :uniform(value) => value
-    :mixed(cells) => cells[index_of(x, y)]
+    :mixed(block) => block.cells[index_of(x, y)]
   }
 }
 
@@ -165,8 +173,30 @@ fn Tile.paint_row(
 }
 
 fn Tile.edit_cells(edit self, change: nonblocking fn(edit Cells<T>)) {
-  if self is :uniform(value) { self = :mixed(Frozen.of(List.filled(side * side, value))) }
-  if edit self is :mixed(shared) { shared.edit_value(change) }
+  if self is :uniform(value) {
+    self = :mixed(Frozen.of(Block { cells: List.filled(side * side, value), origin: none }))
+  }
+
+  if edit self is :mixed(shared) {
+    shared.edit_value((edit block) => {
+      block.origin = none
+      change(edit block.cells)
+    })
+  }
+}
+
+// Gives a new block its origin. One that a restore has brought back keeps the one that it has.
+pub fn Tile.stamp(edit self, origin: Int) {
+  claim every x: Int, y: Int { identical(@cell(x, y), (old self).cell(x, y)) }
+
+  if edit self is :mixed(shared) and shared.origin is none {
+    shared.edit_value((edit block) => block.origin = origin)
+  }
+}
+
+pub fn Tile.block_id(self, key: TileKey) -> BlockId? {
+  :mixed(block) = self else return none
+  BlockId { key, origin: try block.origin }
 }
 
 // Gives each cell of `part` the value that it has in `source`, and returns what `paint` would. If
@@ -252,12 +282,14 @@ pub fn Tile.compact(edit self, visible: Area) {
   self = :uniform(corner)
 }
 
-// The memory that a tile holds outside its slot, counting shared cells in full.
+// A block's record and its count of owners, and its entry in the history's table of blocks.
+const mixed_overhead = 192
+
+// The memory that a tile holds outside its slot, whether or not it shares it.
 pub fn Tile.owned_bytes(self) -> Int {
-  counted_pointer_bytes = 48
   match self {
     :uniform(value) => value.heap_bytes()
-    :mixed(cells) => counted_pointer_bytes + block_bytes(cells.value)
+    :mixed(block) => mixed_overhead + block_bytes(block.cells)
   }
 }
 

@@ -114,7 +114,7 @@ pub fn Grid.end_stroke(edit self) -> ignorable Version uses Random {
     @is_step_after(old self)
   }
 
-  if @canvas.end_stroke() is some(patch) { @history.record(patch) }
+  if @canvas.end_stroke(@history.next_number()) is some(patch) { @history.record(patch, @canvas) }
   @version()
 }
 
@@ -138,9 +138,9 @@ pub fn Grid.resize(edit self, bounds: Area) -> ignorable List<Area> uses Random 
 
   @end_stroke()
   if bounds == @canvas.bounds { return [] }
-  var patch = @canvas.patch_to_resize(bounds)
+  var patch = @canvas.patch_to_resize(bounds, @history.next_number())
   changes = @canvas.exchange(edit patch)
-  @history.record(patch)
+  @history.record(patch, @canvas)
   changes
 }
 
@@ -160,11 +160,11 @@ pub fn Grid.undo(edit self) -> ignorable List<Area>? uses Random {
     (old self).is_step_after(self) and @undo_count() == (old self).undo_count() - 1
   }
 
-  if @canvas.end_stroke() is some(stroke) {
+  if @canvas.end_stroke(@history.next_number()) is some(stroke) {
     // Recording a stroke that's over the budget would lose it, and every step before it.
     var patch = stroke
     if not @history.could_hold(patch) { return @canvas.exchange(edit patch) }
-    @history.record(patch)
+    @history.record(patch, @canvas)
   }
 
   @history.undo(edit @canvas)
@@ -196,8 +196,9 @@ pub fn Grid.versions(self) -> List<Version> { @history.versions() }
 pub fn Grid.undo_count(self) -> Size { @history.undo_count() }
 pub fn Grid.redo_count(self) -> Size { @history.redo_count() }
 
-// The memory that the history adds to that of the newest version's cells. It leaves out an open
-// stroke, and is never over the budget.
+// The memory that the history adds to that of the newest version's cells. Tiles that a restore has
+// made several versions share are counted once. It leaves out an open stroke, and is never over the
+// budget.
 pub fn Grid.history_bytes(self) -> Size { @history.bytes }
 
 pub fn Grid.budget(self) -> Size { @history.budget }
