@@ -132,6 +132,15 @@ test "what cells own counts against the budget" {
   expect grid.history_bytes() > 1_000_000
 }
 
+test "what a uniform tile's value owns counts too, once for each tile" {
+  var grid = Grid<Text>.new(Area(0, 0, 128, 64), "", plenty)
+  grid.fill(everywhere, "x".repeat(1_000_000))
+  grid.end_stroke()
+  grid.fill(everywhere, "")
+  grid.end_stroke()
+  expect 2_000_000 < grid.history_bytes() < 2_200_000
+}
+
 test "an open stroke can be undone even if it's over the budget, and older steps survive" {
   var grid = scribbled(1, 10_000)
   grid.set(0, 0, 2)

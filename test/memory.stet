@@ -1,0 +1,100 @@
+// Compares the bytes that the history counts with what the process's heap really holds.
+
+import runtime
+import tilegrid { Area, Cell, Grid }
+
+const budget = 50_000_000
+
+// The heap is measured in whole pages, and some of those are partly empty.
+const tolerance = budget / 10
+
+fn heap_bytes() -> Int {
+  _ = Timer.sleep(30ms)  // The runtime's figure is a sample, which is up to 10 ms old.
+  runtime.read(:memory) else panic("a native program knows its memory")
+}
+
+// Runs a session on a new grid, whose own cells have to end up taking next to nothing. The heap
+// mustn't grow by more than was counted, or by less than `least_percent` of that.
+fn measure<T: Cell>(name: Str, take background: T, least_percent: Int, session: fn(edit Grid<T>)) {
+  var grid = Grid(Area(0, 0, 100_000, 100_000), background, budget)
+  before = heap_bytes()
+  session(edit grid)
+  real = heap_bytes() - before
+  counted = grid.history_bytes()
+  Console.print("{name.pad_end(44)} {counted.with_commas()} counted, {real.with_commas()} real")
+  if real > counted + tolerance { panic("{name}: the history takes more than it counts") }
+  if real < counted * least_percent / 100 - tolerance { panic("{name}: it counts far too much") }
+}
+
+// Each stroke saves one whole tile.
+fn scribble<T: Cell>(edit grid: Grid<T>, strokes: Int, value: fn(Int) -> T) {
+  for stroke in 1..=strokes {
+    grid.set(0, 0, value(stroke))
+    grid.end_stroke()
+  }
+}
+
+// Each stroke saves a row of uniform tiles.
+fn recolor<T: Cell>(edit grid: Grid<T>, strokes: Int, tiles: Int, value: fn(Int) -> T) {
+  for stroke in 1..=strokes {
+    grid.fill(Area(0, 0, 64 * tiles, 64), value(stroke))
+    grid.end_stroke()
+  }
+}
+
+fn clear_and_restore(edit grid: Grid<u32>) {
+  picture = Area(0, 0, 3200, 3200)
+  grid.paint(picture, (x, y, _) => u32(x + y))
+  for _ in 0..4 {
+    painted = grid.end_stroke()
+    grid.fill(picture, 0)
+    grid.end_stroke()
+    grid.restore(painted, picture) catch e { panic("{e}") }
+  }
+
+  grid.end_stroke()
+  grid.fill(picture, 0)
+  grid.end_stroke()
+  if grid.undo_count() != 10 { panic("a step was dropped, though the picture fits once") }
+}
+
+fn main() {
+  measure("tiles of u8", u8(0), 100, (edit grid) => scribble(edit grid, 12_000, n => u8.wrap(n)))
+  measure("tiles of u32", u32(0), 100, (edit grid) => scribble(edit grid, 4000, n => u32(n)))
+  measure<Text>(
+    "tiles of short texts",
+    "sea",
+    90,
+    (edit grid) => scribble(edit grid, 300, n => "{n}"),
+  )
+  measure(
+    "a picture that's cleared and restored",
+    u32(0),
+    100,
+    (edit grid) => clear_and_restore(edit grid),
+  )
+
+  // A step is counted as if the deque and its own map had as much spare room as they can. A map
+  // has the most just after it has grown, as it does at 1,025 tiles.
+  measure(
+    "resizes",
+    u32(0),
+    30,
+    (edit grid) => for width in 0..200_000 { grid.resize(Area(0, 0, width, 1)) },
+  )
+  for tiles in [1, 9, 129, 1025] {
+    measure(
+      "strokes of {tiles.with_noun("uniform tile", "uniform tiles")}",
+      u32(0),
+      40,
+      (edit grid) => recolor(edit grid, 700_000 / (tiles + 4), tiles, n => u32(n)),
+    )
+  }
+
+  measure<Text>(
+    "fills with a long text",
+    "",
+    100,
+    (edit grid) => recolor(edit grid, 500, 1, n => "x".repeat(130_000 + n)),
+  )
+}
