@@ -9,7 +9,11 @@ data Share { holders: Size, bytes: Size } where holders >= 1
 
 // The blocks that are held by a history's steps, and by its canvas apart from an open stroke. Undo
 // and redo only trade tiles between those, so they change nothing here.
-pub type Blocks { shares: Map<BlockId, Share>, pub readonly repeated_bytes: Size }
+pub type Blocks {
+  shares: Map<BlockId, Share>,
+  most_shares: Size = 0,  // Since the map was last shrunk.
+  pub readonly repeated_bytes: Size,
+}
   claim @repeated_bytes == @shares.values().sum(share => (share.holders - 1) * share.bytes)
 
 pub fn Blocks.new() -> Blocks { Blocks { shares: Map(), repeated_bytes: 0 } }
@@ -39,6 +43,7 @@ pub fn Blocks.hold<T: Cell>(edit self, saved: Tiles<T>, current: Tiles<T>) -> Si
 pub fn Blocks.release<T: Cell>(edit self, tiles: Tiles<T>) -> Size {
   claim @repeated_bytes == old @repeated_bytes - result
 
+  @most_shares = max(@most_shares, @shares.size)
   before = @repeated_bytes
   for key, tile in tiles {
     id = tile.block_id(key) else continue
@@ -49,6 +54,11 @@ pub fn Blocks.release<T: Cell>(edit self, tiles: Tiles<T>) -> Size {
       share.holders -= 1
       @repeated_bytes -= share.bytes
     }
+  }
+
+  if 2 * @shares.size < @most_shares {
+    @shares.shrink_to_fit()
+    @most_shares = @shares.size
   }
 
   before - @repeated_bytes

@@ -24,6 +24,7 @@ type Step<T: Cell> { patch: Patch<T>, bytes: Size, leads_to: Version }
 pub type History<T: Cell> {
   steps: Deque<Step<T>>,
   done: Size,
+  most_steps: Size = 0,  // Since the deque was last shrunk.
   oldest: Version,
   last_issued: Version,
   blocks: Blocks,
@@ -113,6 +114,18 @@ fn History.fit_budget(edit self) {
   while @bytes > @budget {
     if @done > 0 { @drop_oldest() } else { @drop_newest() }
   }
+
+  @free_spare_room()
+}
+
+// A deque keeps the room of the steps that it has dropped, which nothing would count. This waits
+// for a quarter of them to go, so that it takes constant time for each.
+fn History.free_spare_room(edit self) {
+  @most_steps = max(@most_steps, @steps.size)
+  if 4 * @steps.size < 3 * @most_steps {
+    @steps.shrink_to_fit()
+    @most_steps = @steps.size
+  }
 }
 
 fn History.drop_done(edit self) {
@@ -142,7 +155,7 @@ fn History.drop_newest(edit self) {
   @steps.pop_back()
 }
 
-// A step's own record and blocks, with as much again for the deque's spare room.
+// A step's own record and blocks, and its share of the deque's spare room.
 const step_overhead = 320
 
 // A tile's key, its tag or pointer, and its share of the map's index.

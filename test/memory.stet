@@ -97,4 +97,17 @@ fn main() {
     100,
     (edit grid) => recolor(edit grid, 500, 1, n => "x".repeat(130_000 + n)),
   )
+
+  measure("small steps that a large one pushes out", u32(0), 100, (edit grid) => {
+    recolor(edit grid, 200_000, 1, n => u32(n))
+    grid.paint(Area(0, 0, 3392, 3392), (x, y, _) => u32(x + y))
+    grid.end_stroke()
+    grid.fill(grid.bounds(), 0)
+    grid.end_stroke()
+  })
+
+  measure("small steps, and then a small budget", u32(0), 100, (edit grid) => {
+    recolor(edit grid, 200_000, 1, n => u32(n))
+    grid.set_budget(1000)
+  })
 }
