@@ -146,7 +146,9 @@ fn Tile.paint_row(
     var last = first
     @edit_cells((edit cells) => {
       spec before = cells
-      cells[index_of(first, y)] = first_value
+
+      // A copy leaves behind any spare room in the brush's value, which `heap_bytes` can't see.
+      cells[index_of(first, y)] = copy first_value
       for x in first + 1..right {
         invariant first <= last < x
         invariant every at in 0..side * side {
@@ -160,7 +162,7 @@ fn Tile.paint_row(
         edit cell = cells[index_of(x, y)]
         value = brush(x, y, cell)
         if not value.is_same(cell) {
-          cell = value
+          cell = copy value
           last = x
         }
       }

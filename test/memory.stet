@@ -58,6 +58,12 @@ fn clear_and_restore(edit grid: Grid<u32>) {
   if grid.undo_count() != 10 { panic("a step was dropped, though the picture fits once") }
 }
 
+fn with_spare_room(size: Int) -> Text {
+  var text = "x".repeat(20_000)
+  text.truncate(size)
+  text
+}
+
 fn main() {
   measure("tiles of u8", u8(0), 100, (edit grid) => scribble(edit grid, 12_000, n => u8.wrap(n)))
   measure("tiles of u32", u32(0), 100, (edit grid) => scribble(edit grid, 4000, n => u32(n)))
@@ -110,4 +116,14 @@ fn main() {
     recolor(edit grid, 200_000, 1, n => u32(n))
     grid.set_budget(1000)
   })
+
+  measure<Text>(
+    "texts that a brush has shortened",
+    "sea",
+    90,
+    (edit grid) => for n in 1..=400 {
+      grid.paint(Area(0, 0, 10, 1), (_, _, _) => with_spare_room(n))
+      grid.end_stroke()
+    },
+  )
 }
