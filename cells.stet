@@ -21,8 +21,15 @@ const no_fields = Slot { bytes: 0, alignment: 1 }
 const list_slot = Slot { bytes: 24, alignment: 8 }
 const hash_table_slot = Slot { bytes: 56, alignment: 8 }
 
-// What the allocator needs for each block, beyond its contents.
+// The least that's allowed for each block, beyond its contents.
 const block_overhead = 16
+
+// What the allocator takes for a block. Up to a megabyte, it has four sizes for each doubling.
+fn allocated(bytes: Size) -> Int {
+  if bytes == 0 { return 0 }
+  step = if bytes > 1 << 20 { 4096 } else { 1 << max((bytes - 1).bit_width() - 3, 0) }
+  max(bytes.round_up(step), bytes + block_overhead)
+}
 
 // An entry's hash and its share of a hash table's index, just after the index has grown.
 const entry_overhead = 56
@@ -40,11 +47,11 @@ fn Slot.padded(self) -> Slot { Slot { ..self, bytes: @bytes.round_up(@alignment)
 
 // The memory of a block that holds these items, and all that they own.
 pub fn block_bytes<T: Cell>(items: [T]) -> Int {
-  block_overhead + items.size * T.slot().bytes + items.sum(item => item.heap_bytes())
+  allocated(items.size * T.slot().bytes) + items.sum(item => item.heap_bytes())
 }
 
 fn full_bytes<T: Cell>(value: T) -> Int { T.slot().bytes + value.heap_bytes() }
-fn boxed_bytes<T: Cell>(value: T) -> Int { block_overhead + full_bytes(value) }
+fn boxed_bytes<T: Cell>(value: T) -> Int { allocated(T.slot().bytes) + value.heap_bytes() }
 
 fn are_same<T: Cell>(these: [T], those: [T]) -> Bool {
   if these.size != those.size { return false }
@@ -138,7 +145,7 @@ Moment is Cell {
 Text is Cell {
   fn is_same(self, other: Self) -> Bool { self == other }
   fn slot() -> Slot { list_slot }
-  fn heap_bytes(self) -> Int { block_overhead + @size }
+  fn heap_bytes(self) -> Int { allocated(@size) }
 }
 
 List<T: Cell> is Cell {

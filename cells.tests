@@ -94,3 +94,13 @@ test "a map's or a set's size errs on the high side" {
   expect measured(map) <= estimated(map) <= 3 * measured(map)
   expect measured(set) <= estimated(set) <= 3 * measured(set)
 }
+
+test allocated {
+  0         => 0
+  3         => 19
+  1025      => 1280
+  16_384    => 16_400
+  16_385    => 20_480
+  100_000   => 114_688
+  1_048_577 => 1_052_672
+}

@@ -104,6 +104,19 @@ fn main() {
     (edit grid) => recolor(edit grid, 500, 1, n => "x".repeat(130_000 + n)),
   )
 
+  measure<Text>(
+    "fills with a text just over a round size",
+    "",
+    100,
+    (edit grid) => recolor(edit grid, 2000, 1, n => "x".repeat(32_768 + n)),
+  )
+  measure<Text>(
+    "tiles of texts that are mostly empty",
+    "",
+    100,
+    (edit grid) => scribble(edit grid, 600, n => "{n}"),
+  )
+
   measure("small steps that a large one pushes out", u32(0), 100, (edit grid) => {
     recolor(edit grid, 200_000, 1, n => u32(n))
     grid.paint(Area(0, 0, 3392, 3392), (x, y, _) => u32(x + y))
