@@ -1,3 +1,5 @@
+import ./tile { BlockId, Tile, keys_in }
+
 const everywhere = Area(-(1 << 61), -(1 << 61), 1 << 62, 1 << 62)
 const plenty = 1 << 30
 
@@ -120,7 +122,7 @@ test "a stroke costs only the tiles that it changed, and little for uniform ones
 
   grid.fill(Area(64, 0, 576, 640), 5)
   grid.end_stroke()
-  expect before < grid.history_bytes() < before + 90 * 100
+  expect before + 90 * 64 < grid.history_bytes() < before + 90 * 100
 }
 
 test "what cells own counts against the budget" {
@@ -294,4 +296,64 @@ test "redo loses every step that's over the budget once the newest has gone" {
   while grid.undo() is not none {}
   grid.set_budget(grid.history_bytes() - 1)
   expect grid.redo_count() == 0 and grid.history_bytes() == 0 and grid.get(9, 0) == 9
+}
+
+type Column = Int where 0 <= it <= 4  // In half tiles.
+
+type Change =
+  | set(Column, Bool)
+  | fill(Column, Column)
+  | restore(u8)
+  | resize(Column)
+  | undo
+  | redo
+  | drop_one
+
+type Stroke = List<Change> where it.size <= 2
+
+fn make_changes(edit grid: Grid<u32>, stroke: Stroke) {
+  for change in stroke {
+    match change {
+      :set(column, is_set) => grid.set(32 * column, 0, u32(is_set))
+      :fill(column, width) => grid.fill(Area(32 * column, 0, 32 * width, 64), 1)
+      :restore(pick) => grid.restore(grid.versions()[Int(pick) % grid.versions().size], everywhere)
+      :resize(width) => grid.resize(Area(0, 0, 32 * width, 2))
+      :undo => grid.undo()
+      :redo => grid.redo()
+      :drop_one => {
+        grid.set_budget(max(grid.history_bytes() - 1, 0))
+        grid.set_budget(plenty)
+      }
+    }
+  }
+
+  grid.end_stroke()
+}
+
+test "the history counts each block once that the newest version doesn't have" (
+  strokes: List<Stroke>,
+) {
+  var grid = Grid<u32>.new(Area(0, 0, 128, 2), 0, plenty)
+  grid.paint(everywhere, (x, _, _) => u32(x))
+  for stroke in strokes {
+    make_changes(edit grid, stroke)
+
+    var blocks = Map<BlockId, Tile<u32>>(), in_newest = 0
+    for version in grid.versions() {
+      patch = grid.history.patch_to(version, grid.canvas, everywhere) else panic("it's retained")
+      in_newest = 0
+      for key in keys_in(Area(0, 0, 128, 2)) {
+        tile = patch.tiles.get(key) else grid.canvas.tiles.get(key) else continue
+        if tile is :uniform(_) { continue }
+        id = tile.block_id(key) else panic("a finished step stamps its blocks")
+        expect blocks.get_or_insert(id, tile).differences(tile, key.area()) is none
+        in_newest += 1
+      }
+    }
+
+    // Beside those, a step takes a few hundred bytes for itself and its one or two tiles.
+    steps = grid.versions().size - 1
+    overhead = grid.history_bytes() - (blocks.size - in_newest) * (block + 208)
+    expect 320 * steps <= overhead <= 488 * steps
+  }
 }

@@ -227,17 +227,48 @@ fn expect_exact_report(areas: [Area], before: Picture, after: Picture, whole: Ar
   }
 }
 
+// How many steps an action should drop, and what the rest should take. This takes it on a copy that
+// has room for everything, and then drops one step at a time until the rest would have fitted.
+fn Trial.expected_history(self, action: Action) -> (Int, Int) {
+  var grid = copy @grid, budget = @model.budget, dropped = 0
+  grid.set_budget(1 << 30)
+  match action {
+    :set_budget(thousands) => budget = thousands * 1000
+    :undo if @is_stroke_over_budget() => {}
+    :end_stroke | :undo | :redo => grid.end_stroke()
+    :resize(corners) => {
+      grid.end_stroke()
+      dropped += drop_to_fit(edit grid, budget)
+      grid.resize(@world.area(corners))
+    }
+    else => {}
+  }
+
+  dropped += drop_to_fit(edit grid, budget)
+  (dropped, grid.history_bytes())
+}
+
+// Returns how many steps it dropped.
+fn drop_to_fit(edit grid: Grid<u8>, budget: Size) -> Int {
+  versions = grid.versions().size
+  while grid.history_bytes() > budget {
+    done = grid.undo_count()
+    grid.set_budget(grid.history_bytes() - 1)
+    expect grid.undo_count() == max(done - 1, 0)
+  }
+
+  grid.set_budget(1 << 30)
+  versions - grid.versions().size
+}
+
 fn Trial.check(edit self, action: Action) {
   before = @model.now
+  (dropped, bytes) = @expected_history(action)
   areas = @act(action)
   @expect_same_cells()
   expect_exact_report(areas, before, @model.now, @world.whole())
 
-  // No step in these worlds saves more than six tiles, so none is dropped while that many would
-  // fit.
-  dropped = @model.pictures.size - 1 - @grid.undo_count() - @grid.redo_count()
-  expect @grid.history_bytes() <= @model.budget
-  expect dropped == 0 or (dropped > 0 and @grid.history_bytes() + 6 * 4400 > @model.budget)
+  expect @grid.history_bytes() == bytes and bytes <= @model.budget
   @model.forget(dropped)
   expect @grid.undo_count() == @model.at
   expect @grid.redo_count() == @model.pictures.size - 1 - @model.at
@@ -281,4 +312,27 @@ test "it agrees with the model across a tile's width" (actions: List<Action>) {
 
 test "it agrees with the model across a tile's height" (actions: List<Action>) {
   run(World { xs: around_origin, ys: across_tiles }, actions)
+}
+
+// Most areas here cover the whole of the middle tile or none of it, so that it's often replaced or
+// shared as a whole. A picture has over 4,000 cells, so these runs are shorter.
+const around_tile = [-1, 0, 0, 64, 64, 65]
+const over_tile = [-1, 0, 0, 63, 64, 65]
+
+type FewActions = List<Action> where it.size <= 20
+
+test "it agrees with the model on a whole tile" (actions: FewActions) {
+  set_time_limit(120s)
+  run(World { xs: around_tile, ys: over_tile }, actions)
+}
+
+test "it agrees with the model when a whole tile is restored within a tight budget" {
+  tile = Corners { x1: 1, y1: 1, x2: 4, y2: 4 }
+  cleared_and_restored = [Action.fill(tile, 1), :end_stroke, :restore(1, tile), :end_stroke]
+  start = [Action.set_budget(each(0, 1, 5, 6)), :stripe(tile), :end_stroke]
+  ending = [Action.undo, :set_budget(1), :set(1, 1, 2)]
+  run(
+    World { xs: around_tile, ys: over_tile },
+    start[..] + cleared_and_restored + cleared_and_restored + ending,
+  )
 }
