@@ -44,6 +44,18 @@ pub fn Canvas.each(self, area: Area, visit: fn(Int, Int, T)) {
 pub fn Canvas.set(edit self, x: Int, y: Int, value: T) -> Bool {
   claim @differs_only_in(if result { [Area(x, y, 1, 1)] } else { [] }, old self)
   claim @has_same_start(old self)
+  claim every column: Int, row: Int {
+    identical(
+      @get(column, row),
+      if column == x and row == y and @bounds.has(x, y) {
+        some(value)
+      } else {
+        (old self).get(column, row)
+      },
+    )
+  }
+
+  claim result == ((old self).get(x, y) is some(before) and not identical(before, value))
 
   if not @bounds.has(x, y) { return false }
   @paint_part(TileKey.at(x, y), Area(x, y, 1, 1), (_, _, _) => value) is not none
@@ -52,10 +64,23 @@ pub fn Canvas.set(edit self, x: Int, y: Int, value: T) -> Bool {
 pub fn Canvas.paint(edit self, area: Area, brush: nonblocking fn(Int, Int, T) -> T) -> List<Area> {
   claim @has_same_start(old self)
   claim @differs_only_in(result, old self)
+  claim every x: Int, y: Int {
+    if (old self).get(x, y) is some(before) {
+      identical(@get(x, y), some(if area.has(x, y) { brush(x, y, before) } else { before }))
+    }
+  }
 
   var changes = List<Area>()
   inside = area.overlap(@bounds) else return changes
-  for key in keys_in(inside) {
+  keys = keys_in(inside)
+  for at, key in keys {
+    invariant every x: Int, y: Int {
+      if (old self).get(x, y) is some(before) {
+        is_done = area.has(x, y) and keys[..at].has(TileKey.at(x, y))
+        identical(@get(x, y), some(if is_done { brush(x, y, before) } else { before }))
+      }
+    }
+
     if @paint_part(key, part_in(key, inside), brush) is some(changed) { changes.push(changed) }
   }
 
@@ -65,12 +90,24 @@ pub fn Canvas.paint(edit self, area: Area, brush: nonblocking fn(Int, Int, T) ->
 pub fn Canvas.fill(edit self, area: Area, value: T) -> List<Area> {
   claim @has_same_start(old self)
   claim @differs_only_in(result, old self)
+  claim every x: Int, y: Int {
+    if (old self).get(x, y) is some(before) {
+      identical(@get(x, y), some(if area.has(x, y) { value } else { before }))
+    }
+  }
 
   var changes = List<Area>()
   inside = area.overlap(@bounds) else return changes
   source = Tile.uniform(value)
   keys = if value.is_same(@background) { keys_among(@tiles, inside) } else { keys_in(inside) }
-  for key in keys {
+  for at, key in keys {
+    invariant every x: Int, y: Int {
+      if (old self).get(x, y) is some(before) {
+        is_done = area.has(x, y) and keys[..at].has(TileKey.at(x, y))
+        identical(@get(x, y), some(if is_done { value } else { before }))
+      }
+    }
+
     if @copy_part(key, source, part_in(key, inside)) is some(changed) { changes.push(changed) }
   }
 

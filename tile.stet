@@ -21,12 +21,25 @@ pub fn TileKey.area(self) -> Area { Area(@column * side, @row * side, side, side
 
 // The tiles that an area touches, row by row.
 pub fn keys_in(area: Area) -> List<TileKey> {
+  claim every key: TileKey { result.has(key) == key.touches(area) }
+  claim is_in_order(result)
+
   var keys = List<TileKey>()
   if area.is_empty() { return keys }
   first = TileKey.at(area.left, area.top)
   last = TileKey.at(area.right - 1, area.bottom - 1)
   for row in first.row..last.row + 1 {
-    for column in first.column..last.column + 1 { keys.push(TileKey { column, row }) }
+    invariant is_in_order(keys)
+    invariant every key: TileKey { keys.has(key) == (key.touches(area) and key.row < row) }
+
+    for column in first.column..last.column + 1 {
+      invariant is_in_order(keys)
+      invariant every key: TileKey {
+        keys.has(key) == (key.touches(area) and key.comes_before(column, row))
+      }
+
+      keys.push(TileKey { column, row })
+    }
   }
 
   keys
@@ -35,6 +48,8 @@ pub fn keys_in(area: Area) -> List<TileKey> {
 // The keys of a map whose tiles an area touches. It goes through the smaller of the two, so a huge
 // area costs no more than the map's size.
 pub fn keys_among<V>(tiles: Map<TileKey, V>, area: Area) -> List<TileKey> {
+  claim every key: TileKey { result.has(key) == (tiles.has(key) and key.touches(area)) }
+
   if tile_count(area) <= tiles.size { return keys_in(area).filter(key => tiles.has(key)) }
   tiles.filter_map((key, _) => if key.area().overlap(area) is none { none } else { key })
 }
@@ -310,5 +325,18 @@ pub spec fn is_near(part: Area, x: Int, y: Int) -> Bool {
 pub spec fn Tile.differs(self, other: Tile<T>, part: Area) -> Bool {
   any x: Int, y: Int {
     part.has(x, y) and not identical(@cell(x, y), other.cell(x, y))
+  }
+}
+
+pub spec fn TileKey.touches(self, area: Area) -> Bool { @area().overlap(area) is not none }
+
+spec fn TileKey.comes_before(self, column: Int, row: Int) -> Bool {
+  @row < row or (@row == row and @column < column)
+}
+
+// Whether the keys go row by row, so that none is there twice.
+pub spec fn is_in_order(keys: [TileKey]) -> Bool {
+  every later in 0..keys.size {
+    every at in 0..later { keys[at].comes_before(keys[later].column, keys[later].row) }
   }
 }

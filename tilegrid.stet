@@ -36,7 +36,12 @@ pub fn Grid.new(bounds: Area, take background: T, budget: Size) -> Grid<T> uses 
 pub fn Grid.bounds(self) -> Area { @canvas.bounds }
 
 // Returns none if (x, y) is out of bounds.
-pub fn Grid.get(self, x: Int, y: Int) -> read T? { @canvas.get(x, y) }
+pub fn Grid.get(self, x: Int, y: Int) -> read T? {
+  claim (result is not none)
+    == (@bounds().left <= x < @bounds().right and @bounds().top <= y < @bounds().bottom)
+
+  @canvas.get(x, y)
+}
 
 // Calls `visit` with the x, y and value of each cell in an area, a tile at a time. It's much faster
 // than a `get` for each.
@@ -46,6 +51,12 @@ pub fn Grid.each(self, area: Area, visit: fn(Int, Int, T)) { @canvas.each(area, 
 pub fn Grid.set(edit self, x: Int, y: Int, value: T) -> ignorable Bool {
   claim @has_same_past(old self)
   claim @differs_only_in(if result { [Area(x, y, 1, 1)] } else { [] }, old self)
+  claim result == ((old self).get(x, y) is some(before) and not identical(before, value))
+  claim every column: Int, row: Int {
+    if (old self).get(column, row) is some(before) {
+      identical(@get(column, row), some(if column == x and row == y { value } else { before }))
+    }
+  }
 
   @canvas.set(x, y, value)
 }
@@ -53,6 +64,11 @@ pub fn Grid.set(edit self, x: Int, y: Int, value: T) -> ignorable Bool {
 pub fn Grid.fill(edit self, area: Area, value: T) -> ignorable List<Area> {
   claim @has_same_past(old self)
   claim @differs_only_in(result, old self)
+  claim every x: Int, y: Int {
+    if (old self).get(x, y) is some(before) {
+      identical(@get(x, y), some(if area.has(x, y) { value } else { before }))
+    }
+  }
 
   @canvas.fill(area, value)
 }
@@ -66,6 +82,11 @@ pub fn Grid.paint(
 ) -> ignorable List<Area> {
   claim @has_same_past(old self)
   claim @differs_only_in(result, old self)
+  claim every x: Int, y: Int {
+    if (old self).get(x, y) is some(before) {
+      identical(@get(x, y), some(if area.has(x, y) { brush(x, y, before) } else { before }))
+    }
+  }
 
   @canvas.paint(area, brush)
 }
