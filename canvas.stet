@@ -10,7 +10,7 @@ pub type Tiles<T: Cell> = Map<TileKey, Tile<T>>
 // that are out of bounds, so that it can be one value whatever the grid's size.
 pub type Canvas<T: Cell> {
   pub readonly bounds: Area,
-  background: T,
+  pub readonly background: T,
   pub readonly tiles: Tiles<T>,
 
   // The tiles that the open stroke has changed, as they were before it.
@@ -265,9 +265,22 @@ pub fn Canvas.cancel_stroke(edit self) -> List<Area> {
 // Returns the patch that leads to other bounds, in the version whose number is `origin`.
 pub fn Canvas.patch_to_resize(self, bounds: Area, origin: Int) -> Patch<T> {
   claim result.bounds == bounds
+  claim every x: Int, y: Int {
+    if bounds.has(x, y) {
+      identical(@get_across(result, x, y), some(@get(x, y) else @background))
+    }
+  }
 
   var tiles = Tiles<T>()
   for key, tile in @tiles {
+    invariant every other: TileKey { not (tiles.has(other) and _rest.has(other)) }
+    invariant every x: Int, y: Int {
+      if bounds.has(x, y) and not _rest.has(TileKey.at(x, y)) {
+        here = TileKey.at(x, y)
+        identical((tiles.get(here) else @tile(here)).cell(x, y), @get(x, y) else @background)
+      }
+    }
+
     var fitted = @refitted(key, tile, bounds) else continue
     fitted.stamp(origin)
     tiles[key] = fitted
@@ -278,12 +291,32 @@ pub fn Canvas.patch_to_resize(self, bounds: Area, origin: Int) -> Patch<T> {
 
 // What a tile has to become for other bounds, or none if it can stay as it is.
 fn Canvas.refitted(self, key: TileKey, tile: Tile<T>, bounds: Area) -> Tile<T>? {
+  claim every x: Int, y: Int {
+    if bounds.has(x, y) and key.area().has(x, y) {
+      identical(
+        (result else tile).cell(x, y),
+        if @bounds.has(x, y) { tile.cell(x, y) } else { @background },
+      )
+    }
+  }
+
   blank = Tile.uniform(@background)
   visible = key.area().overlap(bounds) else return blank
   if visible == part_in(key, @bounds) { return none }
 
   var fitted = copy tile, was_cleared = false
-  for uncovered in visible.without(@bounds) {
+  strips = visible.without(@bounds)
+  for at, uncovered in strips {
+    invariant was_cleared or not fitted.differs(tile, visible)
+    invariant every x: Int, y: Int {
+      if visible.has(x, y) {
+        identical(
+          fitted.cell(x, y),
+          if is_in_any(strips[..at], x, y) { @background } else { tile.cell(x, y) },
+        )
+      }
+    }
+
     if fitted.copy_part(blank, uncovered, visible) is not none { was_cleared = true }
   }
 

@@ -26,10 +26,19 @@ NotRetained is Shown {
 // stroke, which is undone as one step.
 pub type Grid<T: Cell> { canvas: Canvas<T>, history: History<T> }
   claim @history.bytes <= @history.budget
+  claim every method { identical(@background(), (old self).background()) }
+  claim every method except [set_budget] { @budget() == (old self).budget() }
 
 // Every cell starts as the background, which takes no memory however large the grid is.
 // `budget` is the most bytes that the history may take.
 pub fn Grid.new(bounds: Area, take background: T, budget: Size) -> Grid<T> uses Random {
+  claim result.bounds() == bounds and identical(result.background(), old background)
+  claim every x: Int, y: Int {
+    if bounds.has(x, y) { identical(result.get(x, y), some(old background)) }
+  }
+
+  claim result.budget() == budget and result.undo_count() == 0 and result.redo_count() == 0
+
   Grid { canvas: Canvas(bounds, background), history: History(budget) }
 }
 
@@ -152,6 +161,12 @@ pub fn Grid.cancel_stroke(edit self) -> ignorable List<Area> {
 // coordinates, and new ones are background. Returns the areas that were cut off or added.
 pub fn Grid.resize(edit self, bounds: Area) -> ignorable List<Area> uses Random {
   claim @is_between_strokes() and @bounds() == bounds
+  claim every x: Int, y: Int {
+    if bounds.has(x, y) {
+      identical(@get(x, y), some((old self).get(x, y) else @background()))
+    }
+  }
+
   claim @differs_only_in(result, old self)
   claim if (old self).is_between_strokes() {
     if bounds == (old self).bounds() { @is_back_at(old self) } else { @is_step_after(old self) }
@@ -226,10 +241,15 @@ pub fn Grid.budget(self) -> Size { @history.budget }
 
 // Drops the oldest steps until the rest fit. If that isn't enough, it drops steps that were undone,
 // starting with the one that redo would reach last.
-pub fn Grid.set_budget(edit self, budget: Size) { @history.set_budget(budget) }
+pub fn Grid.set_budget(edit self, budget: Size) {
+  claim @budget() == budget and identical(@canvas, old @canvas)
+
+  @history.set_budget(budget)
+}
 
 // The claims above are written in these terms, which are never compiled.
 
+pub spec fn Grid.background(self) -> T { @canvas.background }
 pub spec fn Grid.is_between_strokes(self) -> Bool { @canvas.saved.is_empty() }
 
 pub spec fn Grid.has_same_cells(self, other: Grid<T>) -> Bool {
