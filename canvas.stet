@@ -122,10 +122,25 @@ pub fn Canvas.restore(edit self, from: Patch<T>, area: Area) -> List<Area> {
     area.has(x, y) or identical(@get(x, y), (old self).get(x, y))
   }
 
+  claim every x: Int, y: Int {
+    if area.has(x, y) and (old self).get(x, y) is some(before) {
+      identical(@get(x, y), some((old self).get_across(from, x, y) else before))
+    }
+  }
+
   var changes = List<Area>()
   inside = area.overlap(@bounds)?.overlap(from.bounds) else return changes
   for key, source in from.tiles {
     invariant @differs_only_in(changes, old self)
+    invariant every x: Int, y: Int {
+      if (old self).get(x, y) is some(before) {
+        is_done = area.has(x, y) and not _rest.has(TileKey.at(x, y))
+        identical(
+          @get(x, y),
+          some(if is_done { (old self).get_across(from, x, y) else before } else { before }),
+        )
+      }
+    }
 
     part = key.area().overlap(inside) else continue
     if @copy_part(key, source, part) is some(changed) { changes.push(changed) }
@@ -146,10 +161,25 @@ pub fn Canvas.restore_through(
     (area.has(x, y) and mask(x, y)) or identical(@get(x, y), (old self).get(x, y))
   }
 
+  claim every x: Int, y: Int {
+    if area.has(x, y) and mask(x, y) and (old self).get(x, y) is some(before) {
+      identical(@get(x, y), some((old self).get_across(from, x, y) else before))
+    }
+  }
+
   var changes = List<Area>()
   inside = area.overlap(@bounds)?.overlap(from.bounds) else return changes
   for key, source in from.tiles {
     invariant @differs_only_in(changes, old self)
+    invariant every x: Int, y: Int {
+      if (old self).get(x, y) is some(before) {
+        is_done = area.has(x, y) and mask(x, y) and not _rest.has(TileKey.at(x, y))
+        identical(
+          @get(x, y),
+          some(if is_done { (old self).get_across(from, x, y) else before } else { before }),
+        )
+      }
+    }
 
     part = key.area().overlap(inside) else continue
     changed =

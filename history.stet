@@ -4,7 +4,7 @@ import ./area { Area }
 import ./blocks { Blocks }
 import ./canvas { Canvas, Patch, Tiles }
 import ./cells { Cell }
-import ./tile { keys_among, tile_count }
+import ./tile { TileKey, has_every_key, keys_among, tile_count }
 
 // A moment between two steps. A grid never uses a number twice, so a version that it has dropped
 // can't be taken for another. Other grids use the same numbers, so a random tag tells theirs apart.
@@ -30,17 +30,35 @@ pub type History<T: Cell> {
   blocks: Blocks,
   pub readonly bytes: Size,
   pub readonly budget: Size,
+
+  // The canvas as it was when each version was made, by the version's number. Only proofs see it.
+  pub readonly pictures: ProofOnly<List<Canvas<T>>>,
 } where done <= steps.size
   claim @bytes == @steps.map(step => step.bytes).sum() - @blocks.repeated_bytes
 
   // Versions' numbers rise, which lets a binary search find one.
-  claim @oldest.number <= @last_issued.number
+  claim 0 <= @oldest.number <= @last_issued.number
   claim every step in @steps { @oldest.number < step.leads_to.number <= @last_issued.number }
   claim every later in 0..@steps.size {
     every at in 0..later { @steps[at].leads_to.number < @steps[later].leads_to.number }
   }
 
-pub fn History.new(budget: Size) -> History<T> {
+  // Each patch leads from the picture on the canvas's side of its step to the one on the other.
+  claim @pictures.size == @last_issued.number + 1
+  claim every picture in @pictures { picture.saved.is_empty() }
+  claim every at, step in @steps {
+    before = @pictures[if at == 0 { @oldest.number } else { @steps[at - 1].leads_to.number }]
+    after = @pictures[step.leads_to.number]
+    if at < @done {
+      after.leads_to_start(step.patch, before)
+    } else {
+      before.leads_to_start(step.patch, after)
+    }
+  }
+
+pub fn History.new(budget: Size, canvas: Canvas<T>) -> History<T> {
+  proved require canvas.saved.is_empty()
+
   first = Version.issue(0)
   History {
     steps: Deque(),
@@ -50,6 +68,7 @@ pub fn History.new(budget: Size) -> History<T> {
     blocks: Blocks(),
     bytes: 0,
     budget,
+    pictures: proof_only([canvas]),
   }
 }
 
@@ -64,6 +83,8 @@ pub fn History.could_hold(self, patch: Patch<T>) -> Bool { step_bytes(patch) <= 
 // Adds a step in place of those that were undone, and drops the oldest until the rest fit. The
 // canvas is as the step left it.
 pub fn History.record(edit self, take patch: Patch<T>, canvas: Canvas<T>) {
+  proved require canvas.saved.is_empty() and canvas.leads_to_start(patch, @picture_at(@done))
+  claim @is_at(canvas) and identical(@pictures, old @pictures + [canvas])
   claim @budget == old @budget and @bytes <= @budget
   claim @redo_count() == 0 and (@done == 0 or @patch_at(@done - 1).is_like(old patch))
   claim (@done > 0) == (old self).could_hold(old patch)
@@ -80,11 +101,13 @@ pub fn History.record(edit self, take patch: Patch<T>, canvas: Canvas<T>) {
   while @steps.size > @done {
     invariant @done == old @done
       and every at in 0..@done { identical(@steps[at], (old @steps)[at]) }
+    invariant @oldest == old @oldest and identical(@pictures, old @pictures)
 
     @drop_newest()
   }
 
   @last_issued = Version.issue(@next_number())
+  @pictures = proof_only(@pictures + [canvas])
   var step = Step { bytes: step_bytes(patch), patch, leads_to: @last_issued }
   step.patch.tiles.shrink_to_fit()
   @bytes += step.bytes - @blocks.hold(step.patch.tiles, canvas.tiles)
@@ -131,6 +154,7 @@ fn History.free_spare_room(edit self) {
 fn History.drop_done(edit self) {
   claim @done == 0 and @redo_count() == (old self).redo_count()
   claim @budget == old @budget and @version() == (old self).version()
+  claim identical(@pictures, old @pictures)
 
   while @done > 0 { @drop_oldest() }
 }
@@ -168,6 +192,8 @@ fn step_bytes<T: Cell>(patch: Patch<T>) -> Size {
 }
 
 pub fn History.undo(edit self, edit canvas: Canvas<T>) -> List<Area>? {
+  proved require @is_at(canvas)
+  claim @is_at(canvas)
   claim (result is none) == (old @done == 0)
   claim if result is not none {
     @done == old @done - 1 and @shares_past(old self, @done, @done)
@@ -179,6 +205,8 @@ pub fn History.undo(edit self, edit canvas: Canvas<T>) -> List<Area>? {
 }
 
 pub fn History.redo(edit self, edit canvas: Canvas<T>) -> List<Area>? {
+  proved require @is_at(canvas)
+  claim @is_at(canvas)
   claim (result is none) == ((old self).redo_count() == 0)
 
   if @done == @steps.size { return none }
@@ -189,6 +217,8 @@ pub fn History.redo(edit self, edit canvas: Canvas<T>) -> List<Area>? {
 pub fn History.version(self) -> Version { @version_after(@done) }
 
 pub fn History.versions(self) -> List<Version> {
+  claim every version: Version { result.has(version) == @retains(version) }
+
   List.filled_by(@steps.size + 1, count => @version_after(count))
 }
 
@@ -199,18 +229,18 @@ fn History.version_after(self, step_count: Int) -> Version {
 // How many steps come before a version, or none if it isn't retained. Their numbers rise.
 fn History.position_of(self, version: Version) -> Int? {
   claim if result is some(position) {
-    0 <= position <= @steps.size and @version_after(position) == version
+    0 <= position <= @steps.size and @version_at(position) == version
   }
 
   claim if result is none {
-    every position in 0..=@steps.size { @version_after(position) != version }
+    every position in 0..=@steps.size { @version_at(position) != version }
   }
 
   var low = 0, high = @steps.size
   while low < high {
-    invariant high == @steps.size or @version_after(high).number >= version.number
+    invariant high == @steps.size or @version_at(high).number >= version.number
     invariant every position in 0..=@steps.size {
-      position >= low or @version_after(position).number < version.number
+      position >= low or @version_at(position).number < version.number
     }
 
     middle = (low + high) / 2
@@ -223,17 +253,44 @@ fn History.position_of(self, version: Version) -> Int? {
 // Returns a patch that leads from the canvas to a version, as far as an area's tiles go, or none if
 // the version isn't retained. The patch shares its cells with the history.
 pub fn History.patch_to(self, version: Version, canvas: Canvas<T>, area: Area) -> Patch<T>? {
+  proved require @is_at(canvas)
+  claim (result is not none) == @retains(version)
+  claim if result is some(patch) {
+    picture = @pictures[version.number]
+    patch.bounds == picture.bounds and every key: TileKey {
+      if key.touches(area) {
+        identical(canvas.tile_across(patch, key), picture.start_tile(key))
+      }
+    }
+  }
+
   position = try @position_of(version)
 
   // Each step holds its tiles as they are on the side that's further from the canvas. So on the way
   // from the version to the canvas, the first to have a tile has it as it was in that version.
   var tiles = Tiles<T>(), bounds = canvas.bounds
   for distance in 0..(position - @done).abs() {
+    invariant bounds == if distance == 0 { canvas.bounds } else { @picture_at(position).bounds }
+    invariant every key, _ in tiles { key.touches(area) }
+    invariant every key: TileKey {
+      reached =
+        @picture_at(if position < @done { position + distance } else { position - distance })
+      if key.touches(area) {
+        identical(
+          tiles.get(key) else reached.start_tile(key),
+          @picture_at(position).start_tile(key),
+        )
+      }
+    }
+
     patch =
       @steps[if position < @done { position + distance } else { position - 1 - distance }].patch
     if distance == 0 { bounds = patch.bounds }
     add_missing(edit tiles, patch.tiles, area)
-    if tiles.size == tile_count(area) { break }
+    if tiles.size == tile_count(area) {
+      proof has_every_key(tiles.keys(), area)
+      break
+    }
   }
 
   add_missing(edit tiles, canvas.saved, area)
@@ -241,7 +298,22 @@ pub fn History.patch_to(self, version: Version, canvas: Canvas<T>, area: Area) -
 }
 
 fn add_missing<T: Cell>(edit found: Tiles<T>, tiles: Tiles<T>, area: Area) {
-  for key in keys_among(tiles, area) {
+  claim every key: TileKey {
+    identical(
+      found.get(key),
+      (old found).get(key) else if key.touches(area) { tiles.get(key) } else { none },
+    )
+  }
+
+  keys = keys_among(tiles, area)
+  for at, key in keys {
+    invariant every other: TileKey {
+      identical(
+        found.get(other),
+        (old found).get(other) else if keys[..at].has(other) { tiles.get(other) } else { none },
+      )
+    }
+
     if not found.has(key) { found[key] = tiles[key] }
   }
 }
@@ -257,6 +329,7 @@ spec fn History.is_trimmed_from(self, earlier: History<T>) -> Bool {
   oldest_dropped >= 0
     and newest_dropped >= 0
     and @version() == earlier.version()
+    and identical(@pictures, earlier.pictures)
     and (every at in 0..@steps.size { identical(@steps[at], earlier.steps[oldest_dropped + at]) })
     and if newest_dropped > 0 {
       @done == 0 and @bytes + earlier.steps[oldest_dropped + @steps.size].bytes > @budget
@@ -276,4 +349,31 @@ pub spec fn History.shares_past(self, other: History<T>, count: Int, other_count
   0 <= count <= @steps.size and count <= other_count <= other.steps.size and every at in 0..count {
     identical(@patch_at(at), other.patch_at(at + other_count - count))
   }
+}
+
+spec fn History.version_at(self, position: Int) -> Version {
+  require 0 <= position <= @steps.size
+
+  if position == 0 { @oldest } else { @steps[position - 1].leads_to }
+}
+
+pub spec fn History.retains(self, version: Version) -> Bool {
+  any position in 0..=@steps.size { @version_at(position) == version }
+}
+
+// The canvas as it was after this many of the steps.
+spec fn History.picture_at(self, position: Int) -> Canvas<T> {
+  require 0 <= position <= @steps.size
+
+  @pictures[@version_at(position).number]
+}
+
+// Whether the canvas, without its open stroke, is as it was when the current version was made.
+pub spec fn History.is_at(self, canvas: Canvas<T>) -> Bool {
+  canvas.has_same_start(@picture_at(@done))
+}
+
+// A cell as it was when a version was made, or none if the grid didn't have it.
+pub spec fn History.get_in(self, version: Version, x: Int, y: Int) -> T? {
+  (try @pictures.get(version.number)).get(x, y)
 }

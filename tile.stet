@@ -340,3 +340,51 @@ pub spec fn is_in_order(keys: [TileKey]) -> Bool {
     every at in 0..later { keys[at].comes_before(keys[later].column, keys[later].row) }
   }
 }
+
+// A tile's position in a row-by-row list that starts at `first`.
+spec fn TileKey.position_from(self, first: TileKey, columns: Int) -> Int {
+  (@row - first.row) * columns + @column - first.column
+}
+
+proof fn positions_rise(key: TileKey, later: TileKey, first: TileKey, columns: Int) {
+  require 0 <= key.column - first.column < columns, 0 <= later.column - first.column < columns
+  require key.comes_before(later.column, later.row)
+  claim key.position_from(first, columns) < later.position_from(first, columns)
+}
+
+// If there are as many keys as an area has tiles, and each is one of those, then none is missing.
+pub proof fn has_every_key(keys: [TileKey], area: Area) {
+  require keys.size == tile_count(area), keys.all_distinct(key => key)
+  require every key in keys { key.touches(area) }
+  claim every key: TileKey {
+    if key.touches(area) { keys.has(key) }
+  }
+
+  if not area.is_empty() {
+    first = TileKey.at(area.left, area.top)
+    last = TileKey.at(area.right - 1, area.bottom - 1)
+    columns = last.column - first.column + 1
+    prove last.position_from(first, columns) == keys.size - 1
+    prove every key: TileKey, later: TileKey {
+      if key.touches(area) and later.touches(area) and key.comes_before(later.column, later.row) {
+        key.position_from(first, columns) < later.position_from(first, columns)
+      }
+    } by {
+      positions_rise(key, later, first, columns)
+    }
+
+    prove first.touches(area) and last.touches(area) and first.position_from(first, columns) == 0
+    prove every key: TileKey {
+      if key.touches(area) { 0 <= key.position_from(first, columns) < keys.size }
+    }
+
+    pigeonhole_in_range(keys, key => key.position_from(first, columns), 0, keys.size)
+    prove every key: TileKey {
+      if key.touches(area) { keys.has(key) }
+    } by {
+      prove any found in keys {
+        found.position_from(first, columns) == key.position_from(first, columns)
+      }
+    }
+  }
+}

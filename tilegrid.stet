@@ -26,6 +26,8 @@ NotRetained is Shown {
 // stroke, which is undone as one step.
 pub type Grid<T: Cell> { canvas: Canvas<T>, history: History<T> }
   claim @history.bytes <= @history.budget
+  claim @history.is_at(@canvas)
+  claim every method { @remembers(old self) }
   claim every method { identical(@background(), (old self).background()) }
   claim every method except [set_budget] { @budget() == (old self).budget() }
 
@@ -39,7 +41,8 @@ pub fn Grid.new(bounds: Area, take background: T, budget: Size) -> Grid<T> uses 
 
   claim result.budget() == budget and result.undo_count() == 0 and result.redo_count() == 0
 
-  Grid { canvas: Canvas(bounds, background), history: History(budget) }
+  canvas = Canvas(bounds, background)
+  Grid { history: History(budget, canvas), canvas }
 }
 
 pub fn Grid.bounds(self) -> Area { @canvas.bounds }
@@ -110,6 +113,15 @@ pub fn Grid.restore(edit self, version: Version, area: Area) -> ignorable List<A
     area.has(x, y) or identical(@get(x, y), (old self).get(x, y))
   }
 
+  claim fails == not (old self).retains(version)
+  claim if succeeds {
+    every x: Int, y: Int {
+      if area.has(x, y) and (old self).get(x, y) is some(before) {
+        identical(@get(x, y), some(@get_in(version, x, y) else before))
+      }
+    }
+  }
+
   patch = @history.patch_to(version, @canvas, area) else fail NotRetained {}
   @canvas.restore(patch, area)
 }
@@ -126,6 +138,15 @@ pub fn Grid.restore_through(
   claim if succeeds { @differs_only_in(result, old self) } else { identical(self, old self) }
   claim every x: Int, y: Int {
     (area.has(x, y) and mask(x, y)) or identical(@get(x, y), (old self).get(x, y))
+  }
+
+  claim fails == not (old self).retains(version)
+  claim if succeeds {
+    every x: Int, y: Int {
+      if area.has(x, y) and mask(x, y) and (old self).get(x, y) is some(before) {
+        identical(@get(x, y), some(@get_in(version, x, y) else before))
+      }
+    }
   }
 
   patch = @history.patch_to(version, @canvas, area) else fail NotRetained {}
@@ -226,7 +247,11 @@ pub fn Grid.redo(edit self) -> ignorable List<Area>? uses Random {
 pub fn Grid.version(self) -> Version { @history.version() }
 
 // Every version that can be restored from, oldest first, including those that redo leads to.
-pub fn Grid.versions(self) -> List<Version> { @history.versions() }
+pub fn Grid.versions(self) -> List<Version> {
+  claim every version: Version { result.has(version) == @retains(version) }
+
+  @history.versions()
+}
 
 // How many steps can be undone or redone. An open stroke isn't a step yet.
 pub fn Grid.undo_count(self) -> Size { @history.undo_count() }
@@ -295,4 +320,19 @@ pub spec fn Grid.get_after_redo(self, x: Int, y: Int) -> T? {
   require @redo_count() > 0
 
   @canvas.get_across(@history.patch_at(@undo_count()), x, y)
+}
+
+pub spec fn Grid.retains(self, version: Version) -> Bool { @history.retains(version) }
+
+// A cell as it was when a version was made, or none if the grid didn't have it.
+pub spec fn Grid.get_in(self, version: Version, x: Int, y: Int) -> T? {
+  @history.get_in(version, x, y)
+}
+
+// Whether each version that another grid had made stands for the same cells in this one.
+pub spec fn Grid.remembers(self, earlier: Grid<T>) -> Bool {
+  count = earlier.history.pictures.size
+  count <= @history.pictures.size and every at in 0..count {
+    identical(@history.pictures[at], earlier.history.pictures[at])
+  }
 }
