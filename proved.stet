@@ -33,9 +33,12 @@ fn make_edit(edit grid: Grid<u32>, change: Edit) {
   }
 }
 
-pub fn any_session(bounds: Area, background: u32, budget: Size, calls: [Call]) -> Grid<u32> {
-  var grid = Grid(bounds, background, budget)
+fn make_calls(edit grid: Grid<u32>, calls: [Call]) {
+  claim grid.remembers(old grid)
+
   for call in calls {
+    invariant grid.remembers(old grid)
+
     match call {
       :edit_cells(change) => make_edit(edit grid, change)
       :end_stroke => grid.end_stroke()
@@ -46,8 +49,64 @@ pub fn any_session(bounds: Area, background: u32, budget: Size, calls: [Call]) -
       :set_budget(bytes) => grid.set_budget(bytes)
     }
   }
+}
 
+pub fn any_session(bounds: Area, background: u32, budget: Size, calls: [Call]) -> Grid<u32> {
+  var grid = Grid(bounds, background, budget)
+  make_calls(edit grid, calls)
   grid
+}
+
+// Whatever calls come in between, a restore brings back the cells that `get` gave in that version.
+// It's refused only if the version is no longer listed.
+pub fn restore_after(edit grid: Grid<u32>, calls: [Call], area: Area) {
+  proved require grid.is_between_strokes()
+  claim succeeds == grid.retains((old grid).version())
+  claim if succeeds {
+    every x: Int, y: Int {
+      if area.has(x, y) and grid.bounds().has(x, y) and (old grid).get(x, y) is some(then) {
+        grid.get(x, y) == then
+      }
+    }
+  }
+
+  version = grid.version()
+  make_calls(edit grid, calls)
+  grid.restore(version, area)
+}
+
+pub fn restore_through_after(
+  edit grid: Grid<u32>,
+  calls: [Call],
+  area: Area,
+  mask: Set<(Int, Int)>,
+) {
+  proved require grid.is_between_strokes()
+  claim succeeds == grid.retains((old grid).version())
+  claim if succeeds {
+    every x: Int, y: Int {
+      if area.has(x, y)
+          and mask.has((x, y))
+          and grid.bounds().has(x, y)
+          and (old grid).get(x, y) is some(then) {
+        grid.get(x, y) == then
+      }
+    }
+  }
+
+  version = grid.version()
+  make_calls(edit grid, calls)
+  grid.restore_through(version, area, (x, y) => mask.has((x, y)))
+}
+
+// Any calls that lead back to a version, by undo or redo, lead back to its bounds and cells.
+pub fn come_back(edit grid: Grid<u32>, calls: [Call]) {
+  proved require grid.is_between_strokes()
+  claim if grid.is_between_strokes() and grid.version() == (old grid).version() {
+    grid.has_same_cells(old grid)
+  }
+
+  make_calls(edit grid, calls)
 }
 
 pub type Step = stroke(List<Edit>) | resize(Area)
@@ -57,7 +116,7 @@ pub type Step = stroke(List<Edit>) | resize(Area)
 pub fn do_and_undo(edit grid: Grid<u32>, steps: [Step]) -> Bool {
   proved require grid.is_between_strokes()
   claim if result { grid.has_same_cells(old grid) }
-  claim if result { grid.is_back_at(old grid) }
+  claim if result { grid.is_back_at(old grid) } else { grid.undo_count() == 0 }
 
   decreases steps.size
 

@@ -206,6 +206,7 @@ pub fn Grid.undo(edit self) -> ignorable List<Area>? uses Random {
   claim @is_between_strokes()
   claim @differs_only_in(result else [], old self)
   claim if (old self).is_between_strokes() { (result is none) == ((old self).undo_count() == 0) }
+  claim if result is none { @undo_count() == 0 }
   claim if (old self).is_between_strokes() and result is not none {
     @redo_count() > 0 and every x: Int, y: Int {
       identical(@get(x, y), (old self).get_after_undo(x, y))
@@ -215,6 +216,12 @@ pub fn Grid.undo(edit self) -> ignorable List<Area>? uses Random {
 
   claim if (old self).is_between_strokes() and result is not none {
     (old self).is_step_after(self) and @undo_count() == (old self).undo_count() - 1
+  }
+
+  // An open stroke that has changed any cell is always taken back, whatever the budget.
+  claim if (old self).has_open_changes() {
+    result is not none
+      and every x: Int, y: Int { identical(@get(x, y), (old self).get_before_stroke(x, y)) }
   }
 
   if @canvas.end_stroke(@history.next_number()) is some(stroke) {
@@ -308,6 +315,10 @@ pub spec fn Grid.is_step_after(self, earlier: Grid<T>) -> Bool {
 
 pub spec fn Grid.get_before_stroke(self, x: Int, y: Int) -> T? {
   @canvas.get_across(Patch { bounds: @bounds(), tiles: @canvas.saved }, x, y)
+}
+
+pub spec fn Grid.has_open_changes(self) -> Bool {
+  any x: Int, y: Int { not identical(@get(x, y), @get_before_stroke(x, y)) }
 }
 
 pub spec fn Grid.get_after_undo(self, x: Int, y: Int) -> T? {
