@@ -1,6 +1,6 @@
 // Finds the memory that would be counted twice, because several tiles share one block of cells.
 
-import ./canvas { Tiles }
+import ./canvas { Canvas, Patch, Tiles }
 import ./cells { Cell }
 import ./tile { BlockId, Tile, TileKey }
 
@@ -22,9 +22,17 @@ pub fn Blocks.new() -> Blocks { Blocks { shares: Map(), repeated_bytes: 0 } }
 // bytes of the blocks that were held already.
 pub fn Blocks.hold<T: Cell>(edit self, saved: Tiles<T>, current: Tiles<T>) -> Size {
   claim @repeated_bytes == old @repeated_bytes + result
+  claim every id: BlockId {
+    @holders(id) == (old self).holders(id) + Int(saved.has(id.key) and has_block(current, id))
+  }
 
   before = @repeated_bytes
   for key, _ in saved {
+    invariant every id: BlockId {
+      is_done = saved.has(id.key) and not _rest.has(id.key)
+      @holders(id) == (old self).holders(id) + Int(is_done and has_block(current, id))
+    }
+
     tile = current.get(key) else continue
     id = tile.block_id(key) else continue
     if edit @shares.get(id) is some(share) {
@@ -42,10 +50,26 @@ pub fn Blocks.hold<T: Cell>(edit self, saved: Tiles<T>, current: Tiles<T>) -> Si
 // held.
 pub fn Blocks.release<T: Cell>(edit self, tiles: Tiles<T>) -> Size {
   claim @repeated_bytes == old @repeated_bytes - result
+  claim every id: BlockId {
+    @holders(id) == (old self).holders(id) - Int(has_block(tiles, id))
+  }
+
+  claim result == @held_bytes(tiles)
 
   @most_shares = max(@most_shares, @shares.size)
   before = @repeated_bytes
-  for key, tile in tiles {
+  for at in 0..tiles.size {
+    invariant every id: BlockId {
+      is_done = tiles.position(id.key) is some(position) and position < at
+      @holders(id) == (old self).holders(id) - Int(is_done and has_block(tiles, id))
+    }
+
+    invariant every id, share in @shares { (old @shares).get(id)?.bytes == share.bytes }
+    invariant before - @repeated_bytes
+      == tiles.entry_list()[..at].sum(entry => (old self).bytes_if_held(entry.key, entry.value, 2))
+
+    key = tiles.key_at(at)
+    tile = tiles.value_at(at)
     id = tile.block_id(key) else continue
     edit share = @shares[id]
     if share.holders == 1 {
@@ -61,5 +85,46 @@ pub fn Blocks.release<T: Cell>(edit self, tiles: Tiles<T>) -> Size {
     @most_shares = @shares.size
   }
 
+  prove every entry in tiles.entry_list() {
+    @bytes_if_held(entry.key, entry.value, 1) == (old self).bytes_if_held(entry.key, entry.value, 2)
+  }
+
   before - @repeated_bytes
+}
+
+// The claims above are written in these terms, which are never compiled.
+
+pub spec fn Blocks.holders(self, id: BlockId) -> Int { @shares.get(id)?.holders else 0 }
+
+pub spec fn has_block<T: Cell>(tiles: Tiles<T>, id: BlockId) -> Bool {
+  tiles.get(id.key)?.block_id(id.key) == id
+}
+
+// The bytes of the tiles' blocks that something holds, and that they could share for nothing.
+pub spec fn Blocks.held_bytes<T: Cell>(self, tiles: Tiles<T>) -> Int {
+  claim result >= 0
+
+  tiles.entry_list().sum(entry => @bytes_if_held(entry.key, entry.value, 1))
+}
+
+spec fn Blocks.bytes_if_held<T: Cell>(self, key: TileKey, tile: Tile<T>, holders: Int) -> Int {
+  id = tile.block_id(key) else return 0
+  share = @shares.get(id) else return 0
+  if share.holders >= holders { share.bytes } else { 0 }
+}
+
+// An undo or a redo leaves a canvas and a patch with the same blocks between them.
+pub proof fn trade_keeps_holders<T: Cell>(
+  from: Canvas<T>,
+  there: Patch<T>,
+  to: Canvas<T>,
+  back: Patch<T>,
+) {
+  require from.saved.is_empty() and from.leads_to_start(there, to)
+  require to.saved.is_empty() and to.leads_to_start(back, from)
+  require every key: TileKey { there.tiles.has(key) == back.tiles.has(key) }
+  claim every id: BlockId {
+    Int(has_block(from.tiles, id)) + Int(has_block(there.tiles, id))
+      == Int(has_block(to.tiles, id)) + Int(has_block(back.tiles, id))
+  }
 }

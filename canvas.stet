@@ -365,6 +365,7 @@ pub fn Canvas.exchange(edit self, edit patch: Patch<T>) -> List<Area> {
   }
 
   claim every key: TileKey { identical(@tile_across(patch, key), (old self).tile(key)) }
+  claim every key: TileKey { patch.tiles.has(key) == (old patch.tiles).has(key) }
 
   var changes = @bounds.without(patch.bounds) + patch.bounds.without(@bounds)
   common = @bounds.overlap(patch.bounds)

@@ -1,10 +1,10 @@
 // The steps that can be undone and redone, within a budget of memory.
 
 import ./area { Area }
-import ./blocks { Blocks }
+import ./blocks { Blocks, has_block, trade_keeps_holders }
 import ./canvas { Canvas, Patch, Tiles }
 import ./cells { Cell }
-import ./tile { TileKey, has_every_key, keys_among, tile_count }
+import ./tile { BlockId, TileKey, has_every_key, keys_among, tile_count }
 
 // A moment between two steps. A grid never uses a number twice, so a version that it has dropped
 // can't be taken for another. Other grids use the same numbers, so a random tag tells theirs apart.
@@ -56,8 +56,16 @@ pub type History<T: Cell> {
     }
   }
 
+  // Each block's count of holders is true, so none is charged twice, or left out for being shared.
+  claim every id: BlockId {
+    current = @pictures[if @done == 0 { @oldest.number } else { @steps[@done - 1].leads_to.number }]
+    @blocks.holders(id)
+      == @steps.items().count(step => has_block(step.patch.tiles, id))
+        + Int(has_block(current.tiles, id))
+  }
+
 pub fn History.new(budget: Size, canvas: Canvas<T>) -> History<T> {
-  proved require canvas.saved.is_empty()
+  proved require canvas.saved.is_empty() and canvas.tiles.is_empty()
 
   first = Version.issue(0)
   History {
@@ -93,7 +101,7 @@ pub fn History.record(edit self, take patch: Patch<T>, canvas: Canvas<T>) {
   // If any older step was dropped, the newest of those didn't fit.
   claim @done == 0
     or @done == old @done + 1
-    or @bytes + (old @steps)[old @done - @done].bytes > @budget
+    or @bytes + @cost_of((old @steps)[old @done - @done]) > @budget
 
   // The new version is none that there has ever been.
   claim @version().number > old @last_issued.number
@@ -119,6 +127,10 @@ pub fn History.record(edit self, take patch: Patch<T>, canvas: Canvas<T>) {
   // every tile.
   if is_too_large { @drop_done() }
   @fit_budget()
+
+  // With no steps left, the new one would have been kept unless it was too large alone.
+  prove is_too_large == not (old self).could_hold(old patch)
+  prove if @done == 0 { @bytes == 0 and is_too_large }
 }
 
 pub fn History.set_budget(edit self, budget: Size) {
@@ -201,7 +213,18 @@ pub fn History.undo(edit self, edit canvas: Canvas<T>) -> List<Area>? {
 
   if @done == 0 { return none }
   @done -= 1
-  canvas.exchange(edit @steps[@done].patch)
+  changes = canvas.exchange(edit @steps[@done].patch)
+  spec current =
+    @pictures[if @done == 0 { @oldest.number } else { @steps[@done - 1].leads_to.number }]
+  prove canvas.has_same_start(current)
+  proof trade_keeps_holders(
+    (old self).picture_at(old @done),
+    (old @steps)[@done].patch,
+    current,
+    @steps[@done].patch,
+  )
+  prove identical(@steps.items(), (old @steps).items().with_item_at(@done, @steps[@done]))
+  changes
 }
 
 pub fn History.redo(edit self, edit canvas: Canvas<T>) -> List<Area>? {
@@ -211,7 +234,18 @@ pub fn History.redo(edit self, edit canvas: Canvas<T>) -> List<Area>? {
 
   if @done == @steps.size { return none }
   @done += 1
-  canvas.exchange(edit @steps[@done - 1].patch)
+  changes = canvas.exchange(edit @steps[@done - 1].patch)
+  spec current =
+    @pictures[if @done == 0 { @oldest.number } else { @steps[@done - 1].leads_to.number }]
+  prove canvas.has_same_start(current)
+  proof trade_keeps_holders(
+    (old self).picture_at(old @done),
+    (old @steps)[@done - 1].patch,
+    current,
+    @steps[@done - 1].patch,
+  )
+  prove identical(@steps.items(), (old @steps).items().with_item_at(@done - 1, @steps[@done - 1]))
+  changes
 }
 
 pub fn History.version(self) -> Version { @version_after(@done) }
@@ -332,10 +366,15 @@ spec fn History.is_trimmed_from(self, earlier: History<T>) -> Bool {
     and identical(@pictures, earlier.pictures)
     and (every at in 0..@steps.size { identical(@steps[at], earlier.steps[oldest_dropped + at]) })
     and if newest_dropped > 0 {
-      @done == 0 and @bytes + earlier.steps[oldest_dropped + @steps.size].bytes > @budget
+      @done == 0 and @bytes + @cost_of(earlier.steps[oldest_dropped + @steps.size]) > @budget
     } else {
-      oldest_dropped == 0 or @bytes + earlier.steps[oldest_dropped - 1].bytes > @budget
+      oldest_dropped == 0 or @bytes + @cost_of(earlier.steps[oldest_dropped - 1]) > @budget
     }
+}
+
+// What keeping a step that has been dropped would add.
+spec fn History.cost_of(self, step: Step<T>) -> Int {
+  step.bytes - @blocks.held_bytes(step.patch.tiles)
 }
 
 pub spec fn History.patch_at(self, at: Int) -> Patch<T> {
