@@ -249,6 +249,8 @@ pub fn Canvas.end_stroke(edit self, origin: Int) -> Patch<T>? {
     every key, before in patch.tiles { @tile(key).differs(before, part_in(key, @bounds)) }
   }
 
+  claim if (old self).is_compact() { @is_compact() }
+
   saved = replace(edit @saved, Map())
   var changed = Tiles<T>()
   for key, before in saved {
@@ -263,6 +265,8 @@ pub fn Canvas.end_stroke(edit self, origin: Int) -> Patch<T>? {
     }
 
     invariant every other, kept in changed { @tile(other).differs(kept, part_in(other, @bounds)) }
+
+    invariant every other, _ in changed { @tile(other).is_compact(part_in(other, @bounds)) }
 
     visible = part_in(key, @bounds)
     var after = @tile(key)
@@ -295,6 +299,14 @@ pub fn Canvas.cancel_stroke(edit self) -> List<Area> {
 // Returns the patch that leads to other bounds, in the version whose number is `origin`.
 pub fn Canvas.patch_to_resize(self, bounds: Area, origin: Int) -> Patch<T> {
   claim result.bounds == bounds
+  claim if @saved.is_empty() and @is_compact() {
+    every key: TileKey {
+      if key.area().overlap(bounds) is some(visible) {
+        @tile_across(result, key).is_compact(visible)
+      }
+    }
+  }
+
   claim every x: Int, y: Int {
     if bounds.has(x, y) {
       identical(@get_across(result, x, y), some(@get(x, y) else @background))
@@ -308,6 +320,15 @@ pub fn Canvas.patch_to_resize(self, bounds: Area, origin: Int) -> Patch<T> {
       if bounds.has(x, y) and not _rest.has(TileKey.at(x, y)) {
         here = TileKey.at(x, y)
         identical((tiles.get(here) else @tile(here)).cell(x, y), @get(x, y) else @background)
+      }
+    }
+
+    invariant every other: TileKey {
+      if @saved.is_empty()
+          and @is_compact()
+          and not _rest.has(other)
+          and other.area().overlap(bounds) is some(visible) {
+        (tiles.get(other) else @tile(other)).is_compact(visible)
       }
     }
 
@@ -327,6 +348,14 @@ fn Canvas.refitted(self, key: TileKey, tile: Tile<T>, bounds: Area) -> Tile<T>? 
         (result else tile).cell(x, y),
         if @bounds.has(x, y) { tile.cell(x, y) } else { @background },
       )
+    }
+  }
+
+  claim if key.area().overlap(bounds) is some(visible) {
+    if key.area().overlap(@bounds) == visible {
+      result is none
+    } else {
+      (result else tile).is_compact(visible)
     }
   }
 
@@ -440,6 +469,13 @@ pub spec fn Canvas.tile_across(self, patch: Patch<T>, key: TileKey) -> Tile<T> {
 pub spec fn Canvas.has_same_start(self, other: Canvas<T>) -> Bool {
   @bounds == other.bounds
     and every key: TileKey { identical(@start_tile(key), other.start_tile(key)) }
+}
+
+// Whether each tile whose cells in bounds are all the same is one value, apart from an open stroke.
+pub spec fn Canvas.is_compact(self) -> Bool {
+  every key: TileKey {
+    if key.area().overlap(@bounds) is some(visible) { @start_tile(key).is_compact(visible) }
+  }
 }
 
 pub spec fn Canvas.leads_to_start(self, patch: Patch<T>, other: Canvas<T>) -> Bool {

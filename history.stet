@@ -56,6 +56,9 @@ pub type History<T: Cell> {
     }
   }
 
+  // No version has a uniform tile that's stored as more than one value.
+  claim every picture in @pictures { picture.is_compact() }
+
   // Each block's count of holders is true, so none is charged twice, or left out for being shared.
   claim every id: BlockId {
     current = @pictures[if @done == 0 { @oldest.number } else { @steps[@done - 1].leads_to.number }]
@@ -92,6 +95,7 @@ pub fn History.could_hold(self, patch: Patch<T>) -> Bool { step_bytes(patch) <= 
 // canvas is as the step left it.
 pub fn History.record(edit self, take patch: Patch<T>, canvas: Canvas<T>) {
   proved require canvas.saved.is_empty() and canvas.leads_to_start(patch, @picture_at(@done))
+  proved require canvas.is_compact()
   claim @is_at(canvas) and identical(@pictures, old @pictures + [canvas])
   claim @budget == old @budget and @bytes <= @budget
   claim @redo_count() == 0 and (@done == 0 or @patch_at(@done - 1).is_like(old patch))

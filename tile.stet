@@ -205,6 +205,7 @@ fn Tile.edit_cells(edit self, change: nonblocking fn(edit Cells<T>)) {
 // Gives a new block its origin. One that a restore has brought back keeps the one that it has.
 pub fn Tile.stamp(edit self, origin: Int) {
   claim every x: Int, y: Int { identical(@cell(x, y), (old self).cell(x, y)) }
+  claim (self is :uniform(_)) == ((old self) is :uniform(_))
 
   if edit self is :mixed(shared) and shared.origin is none {
     shared.edit_value((edit block) => block.origin = origin)
@@ -286,7 +287,7 @@ fn grown(area: Area?, x: Coordinate, y: Coordinate) -> Area {
 pub fn Tile.compact(edit self, visible: Area) {
   require not visible.is_empty()
   claim not @differs(old self, visible)
-  claim self is :uniform(_) or @differs(:uniform(@cell(visible.left, visible.top)), visible)
+  claim @is_compact(visible)
 
   if self is :uniform(_) { return }
   corner = @cell(visible.left, visible.top)
@@ -326,6 +327,11 @@ pub spec fn Tile.differs(self, other: Tile<T>, part: Area) -> Bool {
   any x: Int, y: Int {
     part.has(x, y) and not identical(@cell(x, y), other.cell(x, y))
   }
+}
+
+// Whether it's one value, unless two of the visible cells are different.
+pub spec fn Tile.is_compact(self, visible: Area) -> Bool {
+  self is :uniform(_) or @differs(:uniform(@cell(visible.left, visible.top)), visible)
 }
 
 pub spec fn TileKey.touches(self, area: Area) -> Bool { @area().overlap(area) is not none }

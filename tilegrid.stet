@@ -26,7 +26,7 @@ NotRetained is Shown {
 // stroke, which is undone as one step.
 pub type Grid<T: Cell> { canvas: Canvas<T>, history: History<T> }
   claim @history.bytes <= @history.budget
-  claim @history.is_at(@canvas)
+  claim @history.is_at(@canvas) and @canvas.is_compact()
   claim every method { @remembers(old self) }
   claim every method { identical(@background(), (old self).background()) }
   claim every method except [set_budget] { @budget() == (old self).budget() }
@@ -225,10 +225,25 @@ pub fn Grid.undo(edit self) -> ignorable List<Area>? uses Random {
   }
 
   if @canvas.end_stroke(@history.next_number()) is some(stroke) {
+    // The stroke's patch leads back to the cells as they were before it.
+    prove every x: Int, y: Int {
+      identical(@canvas.get_across(stroke, x, y), (old self).get_before_stroke(x, y))
+    }
+
     // Recording a stroke that's over the budget would lose it, and every step before it.
     var patch = stroke
     if not @history.could_hold(patch) { return @canvas.exchange(edit patch) }
     @history.record(patch, @canvas)
+    prove @undo_count() > 0 and every x: Int, y: Int {
+      identical(@get_after_undo(x, y), (old self).get_before_stroke(x, y))
+    }
+  }
+
+  // If no patch was made, no cell had changed.
+  prove if (old self).has_open_changes() {
+    @undo_count() > 0 and every x: Int, y: Int {
+      identical(@get_after_undo(x, y), (old self).get_before_stroke(x, y))
+    }
   }
 
   @history.undo(edit @canvas)
