@@ -209,7 +209,7 @@ fn step_bytes<T: Cell>(patch: Patch<T>) -> Size {
 
 pub fn History.undo(edit self, edit canvas: Canvas<T>) -> List<Area>? {
   proved require @is_at(canvas)
-  claim @is_at(canvas)
+  claim @is_at(canvas) and @has_same_versions(old self)
   claim (result is none) == (old @done == 0)
   claim if result is not none {
     @done == old @done - 1 and @shares_past(old self, @done, @done)
@@ -233,7 +233,7 @@ pub fn History.undo(edit self, edit canvas: Canvas<T>) -> List<Area>? {
 
 pub fn History.redo(edit self, edit canvas: Canvas<T>) -> List<Area>? {
   proved require @is_at(canvas)
-  claim @is_at(canvas)
+  claim @is_at(canvas) and @has_same_versions(old self)
   claim (result is none) == ((old self).redo_count() == 0)
 
   if @done == @steps.size { return none }
@@ -359,7 +359,7 @@ fn add_missing<T: Cell>(edit found: Tiles<T>, tiles: Tiles<T>, area: Area) {
 // The claims above are written in these terms, which are never compiled.
 
 // Whether this is an earlier history, less only what had to go to fit the budget.
-spec fn History.is_trimmed_from(self, earlier: History<T>) -> Bool {
+pub spec fn History.is_trimmed_from(self, earlier: History<T>) -> Bool {
   oldest_dropped = earlier.done - @done
   newest_dropped = earlier.redo_count() - @redo_count()
 
@@ -398,6 +398,12 @@ spec fn History.version_at(self, position: Int) -> Version {
   require 0 <= position <= @steps.size
 
   if position == 0 { @oldest } else { @steps[position - 1].leads_to }
+}
+
+pub spec fn History.has_same_versions(self, other: History<T>) -> Bool {
+  @steps.size == other.steps.size
+    and @bytes == other.bytes
+    and every position in 0..=@steps.size { @version_at(position) == other.version_at(position) }
 }
 
 pub spec fn History.retains(self, version: Version) -> Bool {

@@ -205,6 +205,7 @@ pub fn Grid.resize(edit self, bounds: Area) -> ignorable List<Area> uses Random 
 pub fn Grid.undo(edit self) -> ignorable List<Area>? uses Random {
   claim @is_between_strokes()
   claim @differs_only_in(result else [], old self)
+  claim if (old self).is_between_strokes() { @history.has_same_versions(old @history) }
   claim if (old self).is_between_strokes() { (result is none) == ((old self).undo_count() == 0) }
   claim if result is none { @undo_count() == 0 }
   claim if (old self).is_between_strokes() and result is not none {
@@ -253,6 +254,7 @@ pub fn Grid.undo(edit self) -> ignorable List<Area>? uses Random {
 pub fn Grid.redo(edit self) -> ignorable List<Area>? uses Random {
   claim @is_between_strokes()
   claim @differs_only_in(result else [], old self)
+  claim if (old self).is_between_strokes() { @history.has_same_versions(old @history) }
   claim if (old self).is_between_strokes() { (result is none) == ((old self).redo_count() == 0) }
   claim if (old self).is_between_strokes() and result is not none {
     @undo_count() > 0 and every x: Int, y: Int {
@@ -290,6 +292,7 @@ pub fn Grid.budget(self) -> Size { @history.budget }
 // starting with the one that redo would reach last.
 pub fn Grid.set_budget(edit self, budget: Size) {
   claim @budget() == budget and identical(@canvas, old @canvas)
+  claim @history.is_trimmed_from(old @history)
 
   @history.set_budget(budget)
 }
