@@ -254,8 +254,6 @@ pub fn Canvas.end_stroke(edit self, origin: Int) -> Patch<T>? {
   saved = replace(edit @saved, Map())
   var changed = Tiles<T>()
   for key, before in saved {
-    invariant @saved.is_empty() and @bounds == old @bounds
-    invariant every x: Int, y: Int { identical(@get(x, y), (old self).get(x, y)) }
     invariant every other: TileKey {
       if _rest.has(other) {
         not changed.has(other)

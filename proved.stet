@@ -37,8 +37,6 @@ fn make_calls(edit grid: Grid<u32>, calls: [Call]) {
   claim grid.remembers(old grid)
 
   for call in calls {
-    invariant grid.remembers(old grid)
-
     match call {
       :edit_cells(change) => make_edit(edit grid, change)
       :end_stroke => grid.end_stroke()
@@ -134,11 +132,7 @@ fn take_step(edit grid: Grid<u32>, step: Step) -> Bool {
 
   match step {
     :stroke(edits) => {
-      for change in edits {
-        invariant grid.has_same_past(old grid)
-
-        make_edit(edit grid, change)
-      }
+      for change in edits { make_edit(edit grid, change) }
 
       before = grid.version()
       grid.end_stroke() != before

@@ -29,11 +29,7 @@ pub fn keys_in(area: Area) -> List<TileKey> {
   first = TileKey.at(area.left, area.top)
   last = TileKey.at(area.right - 1, area.bottom - 1)
   for row in first.row..last.row + 1 {
-    invariant is_in_order(keys)
-    invariant every key: TileKey { keys.has(key) == (key.touches(area) and key.row < row) }
-
     for column in first.column..last.column + 1 {
-      invariant is_in_order(keys)
       invariant every key: TileKey {
         keys.has(key) == (key.touches(area) and key.comes_before(column, row))
       }
@@ -370,7 +366,6 @@ pub proof fn has_every_key(keys: [TileKey], area: Area) {
     first = TileKey.at(area.left, area.top)
     last = TileKey.at(area.right - 1, area.bottom - 1)
     columns = last.column - first.column + 1
-    prove last.position_from(first, columns) == keys.size - 1
     prove every key: TileKey, later: TileKey {
       if key.touches(area) and later.touches(area) and key.comes_before(later.column, later.row) {
         key.position_from(first, columns) < later.position_from(first, columns)
@@ -385,12 +380,5 @@ pub proof fn has_every_key(keys: [TileKey], area: Area) {
     }
 
     pigeonhole_in_range(keys, key => key.position_from(first, columns), 0, keys.size)
-    prove every key: TileKey {
-      if key.touches(area) { keys.has(key) }
-    } by {
-      prove any found in keys {
-        found.position_from(first, columns) == key.position_from(first, columns)
-      }
-    }
   }
 }
