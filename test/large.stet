@@ -101,8 +101,29 @@ fn flat_map() {
   check(grid.get(64_999, 64_999) == 0, "undo")
 }
 
+// The picture takes 64 MB, and every version that has it shares the one copy.
+fn shared_picture() {
+  whole = Area(0, 0, 4000, 4000)
+  var grid = Grid<u32>.new(whole, 0, 200_000_000)
+  grid.paint(whole, (x, y, _) => noise(x, y))
+  timed(
+    "clear and restore 4,000 x 4,000 cells, four times",
+    () => for _ in 0..4 {
+      painted = grid.end_stroke()
+      grid.fill(whole, 0)
+      grid.end_stroke()
+      grid.restore(painted, whole) catch e { panic("{e}") }
+    },
+  )
+
+  grid.end_stroke()
+  check(has_cells(grid, noise), "restore")
+  check(grid.undo_count() == 9 and grid.history_bytes() < 4_000_000, "shared tiles cost nothing")
+}
+
 fn main() {
   photograph()
+  shared_picture()
   long_session()
   flat_map()
 }
