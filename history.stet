@@ -43,32 +43,16 @@ pub type History<T: Cell> {
     every at in 0..later { @steps[at].leads_to.number < @steps[later].leads_to.number }
   }
 
-  // Each patch leads from the picture on the canvas's side of its step to the one on the other.
   claim @pictures.size == @last_issued.number + 1
-  claim every picture in @pictures { picture.saved.is_empty() }
-  claim every at, step in @steps {
-    before = @pictures[if at == 0 { @oldest.number } else { @steps[at - 1].leads_to.number }]
-    after = @pictures[step.leads_to.number]
-    if at < @done {
-      after.leads_to_start(step.patch, before)
-    } else {
-      before.leads_to_start(step.patch, after)
-    }
-  }
 
-  // No version has a uniform tile that's stored as more than one value.
-  claim every picture in @pictures { picture.is_compact() }
-
-  // Each block's count of holders is true, so none is charged twice, or left out for being shared.
-  claim every id: BlockId {
-    current = @pictures[if @done == 0 { @oldest.number } else { @steps[@done - 1].leads_to.number }]
-    @blocks.holders(id)
-      == @steps.items().count(step => has_block(step.patch.tiles, id))
-        + Int(has_block(current.tiles, id))
+  // Those that are left out only keep it if they're given the right canvas. They say so with an
+  // `if`, since every program that imports the package would have to prove a `proved require`.
+  claim every method except [record, push, undo, redo] {
+    if (old self).is_sound() { @is_sound() }
   }
 
 pub fn History.new(budget: Size, canvas: Canvas<T>) -> History<T> {
-  proved require canvas.saved.is_empty() and canvas.tiles.is_empty()
+  claim if canvas.saved.is_empty() and canvas.tiles.is_empty() { result.matches(canvas) }
 
   first = Version.issue(0)
   History {
@@ -94,9 +78,8 @@ pub fn History.could_hold(self, patch: Patch<T>) -> Bool { step_bytes(patch) <= 
 // Adds a step in place of those that were undone, and drops the oldest until the rest fit. The
 // canvas is as the step left it.
 pub fn History.record(edit self, take patch: Patch<T>, canvas: Canvas<T>) {
-  proved require canvas.saved.is_empty() and canvas.leads_to_start(patch, @picture_at(@done))
-  proved require canvas.is_compact()
-  claim @is_at(canvas) and identical(@pictures, old @pictures + [canvas])
+  claim if (old self).is_followed_by(old patch, canvas) { @matches(canvas) }
+  claim identical(@pictures, old @pictures + [canvas])
   claim @budget == old @budget and @bytes <= @budget
   claim @redo_count() == 0 and (@done == 0 or @patch_at(@done - 1).is_like(old patch))
   claim (@done > 0) == (old self).could_hold(old patch)
@@ -110,22 +93,9 @@ pub fn History.record(edit self, take patch: Patch<T>, canvas: Canvas<T>) {
   // The new version is none that there has ever been.
   claim @version().number > old @last_issued.number
 
-  while @steps.size > @done {
-    invariant @done == old @done
-      and every at in 0..@done { identical(@steps[at], (old @steps)[at]) }
-    invariant @oldest == old @oldest and identical(@pictures, old @pictures)
-
-    @drop_newest()
-  }
-
-  @last_issued = Version.issue(@next_number())
-  @pictures = proof_only(@pictures + [canvas])
-  var step = Step { bytes: step_bytes(patch), patch, leads_to: @last_issued }
-  step.patch.tiles.shrink_to_fit()
-  @bytes += step.bytes - @blocks.hold(step.patch.tiles, canvas.tiles)
-  is_too_large = step.bytes > @budget
-  @steps.push_back(step)
-  @done += 1
+  @drop_undone()
+  @push(patch, canvas)
+  is_too_large = @steps[@done - 1].bytes > @budget
 
   // Sharing can't make room for a step that doesn't fit alone, since it differs from the canvas in
   // every tile.
@@ -135,6 +105,27 @@ pub fn History.record(edit self, take patch: Patch<T>, canvas: Canvas<T>) {
   // With no steps left, the new one would have been kept unless it was too large alone.
   prove is_too_large == not (old self).could_hold(old patch)
   prove if @done == 0 { @bytes == 0 and is_too_large }
+}
+
+fn History.push(edit self, take patch: Patch<T>, canvas: Canvas<T>) {
+  require @done == @steps.size
+  claim if (old self).is_followed_by(old patch, canvas) { @matches(canvas) }
+  claim identical(@pictures, old @pictures + [canvas])
+  claim @budget == old @budget and @done == old @done + 1 and @done == @steps.size
+  claim every at in 0..old @done { identical(@steps[at], (old @steps)[at]) }
+  claim @steps[old @done].patch.is_like(old patch)
+    and @steps[old @done].bytes == step_bytes(old patch)
+  claim @version().number > old @last_issued.number
+
+  @last_issued = Version.issue(@next_number())
+  @pictures = proof_only(@pictures + [canvas])
+  var step = Step { bytes: step_bytes(patch), patch, leads_to: @last_issued }
+  step.patch.tiles.shrink_to_fit()
+  @bytes += step.bytes - @blocks.hold(step.patch.tiles, canvas.tiles)
+  @steps.push_back(step)
+  @done += 1
+  prove every at in 0..@done { identical(@picture_at(at), (old self).picture_at(at)) }
+  prove identical(@picture_at(@done), canvas)
 }
 
 pub fn History.set_budget(edit self, budget: Size) {
@@ -165,6 +156,14 @@ fn History.free_spare_room(edit self) {
     @steps.shrink_to_fit()
     @most_steps = @steps.size
   }
+}
+
+fn History.drop_undone(edit self) {
+  claim @done == old @done and @done == @steps.size
+  claim every at in 0..@done { identical(@steps[at], (old @steps)[at]) }
+  claim @budget == old @budget and @oldest == old @oldest and identical(@pictures, old @pictures)
+
+  while @steps.size > @done { @drop_newest() }
 }
 
 fn History.drop_done(edit self) {
@@ -208,8 +207,8 @@ fn step_bytes<T: Cell>(patch: Patch<T>) -> Size {
 }
 
 pub fn History.undo(edit self, edit canvas: Canvas<T>) -> List<Area>? {
-  proved require @is_at(canvas)
-  claim @is_at(canvas) and @has_same_versions(old self)
+  claim if (old self).matches(old canvas) { @matches(canvas) }
+  claim @has_same_versions(old self)
   claim (result is none) == (old @done == 0)
   claim if result is not none {
     @done == old @done - 1 and @shares_past(old self, @done, @done)
@@ -218,37 +217,39 @@ pub fn History.undo(edit self, edit canvas: Canvas<T>) -> List<Area>? {
   if @done == 0 { return none }
   @done -= 1
   changes = canvas.exchange(edit @steps[@done].patch)
-  spec current =
-    @pictures[if @done == 0 { @oldest.number } else { @steps[@done - 1].leads_to.number }]
-  prove canvas.has_same_start(current)
-  proof trade_keeps_holders(
-    (old self).picture_at(old @done),
-    (old @steps)[@done].patch,
-    current,
-    @steps[@done].patch,
-  )
   prove identical(@steps.items(), (old @steps).items().with_item_at(@done, @steps[@done]))
+  prove if (old self).matches(old canvas) { canvas.has_same_start(@picture_at(@done)) }
+  proof if (old self).matches(old canvas) {
+    trade_keeps_holders(
+      (old self).picture_at(old @done),
+      (old @steps)[@done].patch,
+      @picture_at(@done),
+      @steps[@done].patch,
+    )
+  }
+
   changes
 }
 
 pub fn History.redo(edit self, edit canvas: Canvas<T>) -> List<Area>? {
-  proved require @is_at(canvas)
-  claim @is_at(canvas) and @has_same_versions(old self)
+  claim if (old self).matches(old canvas) { @matches(canvas) }
+  claim @has_same_versions(old self)
   claim (result is none) == ((old self).redo_count() == 0)
 
   if @done == @steps.size { return none }
   @done += 1
   changes = canvas.exchange(edit @steps[@done - 1].patch)
-  spec current =
-    @pictures[if @done == 0 { @oldest.number } else { @steps[@done - 1].leads_to.number }]
-  prove canvas.has_same_start(current)
-  proof trade_keeps_holders(
-    (old self).picture_at(old @done),
-    (old @steps)[@done - 1].patch,
-    current,
-    @steps[@done - 1].patch,
-  )
   prove identical(@steps.items(), (old @steps).items().with_item_at(@done - 1, @steps[@done - 1]))
+  prove if (old self).matches(old canvas) { canvas.has_same_start(@picture_at(@done)) }
+  proof if (old self).matches(old canvas) {
+    trade_keeps_holders(
+      (old self).picture_at(old @done),
+      (old @steps)[@done - 1].patch,
+      @picture_at(@done),
+      @steps[@done - 1].patch,
+    )
+  }
+
   changes
 }
 
@@ -291,9 +292,8 @@ fn History.position_of(self, version: Version) -> Int? {
 // Returns a patch that leads from the canvas to a version, as far as an area's tiles go, or none if
 // the version isn't retained. The patch shares its cells with the history.
 pub fn History.patch_to(self, version: Version, canvas: Canvas<T>, area: Area) -> Patch<T>? {
-  proved require @is_at(canvas)
   claim (result is not none) == @retains(version)
-  claim if result is some(patch) {
+  claim if @matches(canvas) and result is some(patch) {
     picture = @pictures[version.number]
     patch.bounds == picture.bounds and every key: TileKey {
       if key.touches(area) {
@@ -308,12 +308,15 @@ pub fn History.patch_to(self, version: Version, canvas: Canvas<T>, area: Area) -
   // from the version to the canvas, the first to have a tile has it as it was in that version.
   var tiles = Tiles<T>(), bounds = canvas.bounds
   for distance in 0..(position - @done).abs() {
-    invariant bounds == if distance == 0 { canvas.bounds } else { @picture_at(position).bounds }
+    invariant if @matches(canvas) {
+      bounds == if distance == 0 { canvas.bounds } else { @picture_at(position).bounds }
+    }
+
     invariant every key, _ in tiles { key.touches(area) }
     invariant every key: TileKey {
       reached =
         @picture_at(if position < @done { position + distance } else { position - distance })
-      if key.touches(area) {
+      if @matches(canvas) and key.touches(area) {
         identical(
           tiles.get(key) else reached.start_tile(key),
           @picture_at(position).start_tile(key),
@@ -417,9 +420,40 @@ spec fn History.picture_at(self, position: Int) -> Canvas<T> {
   @pictures[@version_at(position).number]
 }
 
-// Whether the canvas, without its open stroke, is as it was when the current version was made.
-pub spec fn History.is_at(self, canvas: Canvas<T>) -> Bool {
-  canvas.has_same_start(@picture_at(@done))
+// Whether the steps and the counts of blocks agree with the pictures.
+pub spec fn History.is_sound(self) -> Bool {
+  // No version has a uniform tile that's stored as more than one value.
+  are_compact = every picture in @pictures { picture.saved.is_empty() and picture.is_compact() }
+
+  // Each patch leads from the picture on the canvas's side of its step to the one on the other.
+  are_linked = every at, step in @steps {
+    if at < @done {
+      @picture_at(at + 1).leads_to_start(step.patch, @picture_at(at))
+    } else {
+      @picture_at(at).leads_to_start(step.patch, @picture_at(at + 1))
+    }
+  }
+
+  // Each block's count of holders is true, so none is charged twice, or left out for being shared.
+  are_counted = every id: BlockId {
+    in_steps = @steps.items().count(step => has_block(step.patch.tiles, id))
+    @blocks.holders(id) == in_steps + Int(has_block(@picture_at(@done).tiles, id))
+  }
+
+  are_compact and are_linked and are_counted
+}
+
+// Whether it's sound, and the canvas without its open stroke is the current version's picture.
+pub spec fn History.matches(self, canvas: Canvas<T>) -> Bool {
+  @is_sound() and canvas.has_same_start(@picture_at(@done))
+}
+
+// Whether it's sound, and the patch leads back from the canvas to the current version's picture.
+pub spec fn History.is_followed_by(self, patch: Patch<T>, canvas: Canvas<T>) -> Bool {
+  @is_sound()
+    and canvas.saved.is_empty()
+    and canvas.is_compact()
+    and canvas.leads_to_start(patch, @picture_at(@done))
 }
 
 // A cell as it was when a version was made, or none if the grid didn't have it.

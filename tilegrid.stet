@@ -26,7 +26,7 @@ NotRetained is Shown {
 // stroke, which is undone as one step.
 pub type Grid<T: Cell> { canvas: Canvas<T>, history: History<T> }
   claim @history.bytes <= @history.budget
-  claim @history.is_at(@canvas) and @canvas.is_compact()
+  claim @history.matches(@canvas) and @canvas.is_compact()
   claim every method { @remembers(old self) }
   claim every method { identical(@background(), (old self).background()) }
   claim every method except [set_budget] { @budget() == (old self).budget() }

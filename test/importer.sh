@@ -1,0 +1,33 @@
+#!/bin/sh
+# Adds the package to a new program, as the README says to, which then has to run and to prove. The
+# package's claims aren't proved for every cell type, so none of them may fall to its importers.
+set -eu
+package=$PWD
+folder=$(mktemp -d)
+trap 'rm -rf "$folder"' EXIT
+cd "$folder"
+stet new app tool empty
+cd app
+stet add "$package" local/tilegrid
+echo '  may use Random' >> package.stet
+rm -f src/main.tests
+cat > src/main.stet <<'END'
+import local/tilegrid { Area, Grid }
+
+data Spot { height: F32, name: Text, items: List<u8> }
+
+fn main() {
+  sea = Spot { height: 0.0, name: "sea", items: [] }
+  var map = Grid(Area(0, 0, 100, 100), sea, 1 << 20)
+  map.set(1, 1, Spot { ..sea, name: "reef" })
+  drawn = map.end_stroke()
+  map.fill(map.bounds(), sea)
+  map.resize(Area(0, 0, 5, 5))
+  map.undo()
+  map.redo()
+  map.restore(drawn, map.bounds())
+  Console.print((map.get(1, 1) else panic("it's in bounds")).name)
+}
+END
+test "$(stet run)" = reef
+stet prove
