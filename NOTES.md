@@ -10,8 +10,8 @@
 1. Undo gives me back every cell exactly, even those that a resize cut off.
 2. Restoring through a mask changes nothing outside it, and I can undo it.
 3. A version that I restore from gives me the cells as they were then. If it has been dropped, or is another grid's, I'm refused, and never given another.
-4. A stroke that leaves a tile as it was stores no copy of that tile.
-5. The history stays within my budget, and loses only its oldest steps, and no more of them than it must. Steps that I've undone go last.
+4. A stroke that leaves a tile as it was stores no copy of that tile, and a uniform tile is stored as one value.
+5. The history stays within my budget, and loses only its oldest steps, and no more of them than it must. Steps that I've undone go last. A tile that several versions share is counted once.
 6. If I redraw the areas that are reported, my screen matches the grid.
 
 ## Other rules
@@ -20,3 +20,4 @@
 - Undo and redo first end an open stroke. So undo takes that stroke back, and redo finds nothing to do if it changed anything. If the stroke is larger than the whole budget, undo cancels it, so it can't be redone and the history is left alone.
 - A resize to the same bounds isn't a step, though it ends an open stroke.
 - A copy of a grid accepts the versions that it was copied with, and neither accepts those that the other makes afterward.
+- Dropping the newest undone step can raise the history's size, if that version shared restored tiles with older ones. More steps then go, until the rest fit.

@@ -55,7 +55,9 @@ Numbers, Bools, Chars, Texts and times work as they are, and so do variants, `da
 
 ## Memory and time
 
-The budget covers what the history adds to the newest version's cells, so undo and redo never drop a step. An open stroke is counted when it ends. A step that's larger than the whole budget can't be undone once it has ended. Sizes are estimated from the cell type, including what each cell owns. With a budget of 200 MB, measured memory was at most about 1% over it.
+The budget covers what the history adds to the newest version's cells, so undo and redo never drop a step. An open stroke is counted when it ends. A step that's larger than the whole budget can't be undone once it has ended. A tile that a restore brings back whole is shared with the version that it came from, so it's counted once, and not at all while the newest version has it.
+
+Sizes are estimated from the cell type, including what each cell owns. In test/memory.stet the heap is at most about 5% over the count. The worst that was seen is 11%, when large steps slowly pushed out very many small ones and left the allocator's pages partly empty. Steps that save just a few uniform tiles are counted at up to three times their size. A `Frozen` in a cell is counted for each cell that shares it, and spare room inside one, or in a cell's Map or Set, isn't counted.
 
 Each tile that isn't background takes memory, so a grid can have any size, but a fill with another color takes about 60 bytes for each tile that it covers, and as much again in the history. test/large.stet gave these times on one core, with u32 cells:
 
@@ -68,14 +70,22 @@ Each tile that isn't background takes memory, so a grid can have any size, but a
 
 ## What's proved
 
-These are proved for grids of u32, for calls that return. Brushes and masks can be any table of answers.
+These are proved for grids of u32, for calls that return. Brushes and masks can be any table of answers. The cells are those that `get` gives.
 
-- After any strokes and resizes, undoing them all gives back the bounds and every cell exactly, unless the budget has dropped one of them (proved.stet). Redo takes back an undo exactly.
-- A restore changes nothing outside its area and its mask, and is undone like any other edit. One that's refused changes nothing.
-- A finished stroke keeps no tile whose cells it left as they were.
-- The sizes recorded for the steps add up to no more than the budget. Steps are dropped for it oldest first, and no more of them than it takes. Undone steps go last, from the far end. That those sizes match real memory is only tested and measured.
+- A new grid is all background. `set`, `fill` and `paint` give each cell in their area its new value, and change no other. A resize keeps the cells that are still in bounds, and makes new ones background.
+- Whatever calls come in between, a restore gives each cell in its area and its mask the value that it had in that version (proved.stet). It changes no other cell, nor one that the version didn't have, and is undone like any other edit.
+- A restore is refused exactly when its version isn't in `versions()`, and then changes nothing.
+- After any strokes and resizes, undoing them all gives back the bounds and every cell exactly, unless the history runs out of steps first. So does any mixture of calls that leads back to a version (proved.stet). Redo takes back an undo exactly, and undo takes back an open stroke whatever the budget.
+- A finished stroke keeps no tile whose cells it left as they were. Apart from an open stroke, a tile whose cells are all the same is stored as one value.
+- `history_bytes` is never over the budget. It's the sizes recorded for the steps, less the repeats of each tile that's shared, and the count of a shared tile's holders is always right.
+- The history drops steps oldest first, and only while that figure is over the budget. Undone steps go last, from the far end. Between strokes, undo and redo drop nothing.
 - Every cell that a call changes is in an area that it returns.
 
 ## What's only tested
 
-tests/model.tests compares the grid with a plain model that keeps a whole picture for each step. That covers the rest: that edits and resizes write the right values, that a restore finds the right version's cells and refuses a dropped one, that the reported areas are as small as can be, undo during an open stroke, and long mixtures of all the calls. Plain tests cover other cell types, and storing uniform tiles as one value. Indexes and sums that aren't proved are checked at run time.
+- **That the recorded sizes are real memory,** and that tiles which are counted as shared really are. test/memory.stet compares `history_bytes` with the heap, and fails if the heap has grown by a tenth of the budget more. A generated test recounts the shared tiles from scratch.
+- **That another grid's version is refused.** It isn't in `versions()` unless its random tag matches, which has a chance of 1 in 2^63.
+- **Other cell types,** including when two of their values count as the same. test/importer.sh also builds and proves a new program with a type of its own.
+- **The rest of the calls' behavior.** tests/model.tests compares the grid with a plain model that keeps a whole picture for each step, where tiles meet and over a whole tile. That covers `each`, that the reported areas are as small as can be, what an open stroke does to redo, and that each call drops exactly the steps that it must.
+
+Indexes and sums that aren't proved are checked at run time, as is the one `panic` in canvas.stet.
