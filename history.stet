@@ -102,8 +102,10 @@ pub fn History.record(edit self, take patch: Patch<T>, canvas: Canvas<T>) {
   if is_too_large { @drop_done() }
   @fit_budget()
 
-  // With no steps left, the new one would have been kept unless it was too large alone.
+  // The size that was recorded is the one that `could_hold` goes by.
   prove is_too_large == not (old self).could_hold(old patch)
+
+  // With no steps left, the new one would have been kept unless it was too large alone.
   prove if @done == 0 { @bytes == 0 and is_too_large }
 }
 
