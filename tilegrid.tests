@@ -357,3 +357,15 @@ test "the history counts each block once that the newest version doesn't have" (
     expect 320 * steps <= overhead <= 488 * steps
   }
 }
+
+type Layers = bare | layer([Int; 32], Layers)
+
+test "a cell of a variant that holds itself takes the room of its largest case" {
+  var grid = Grid(Area(0, 0, 64, 64), Layers.bare, plenty)
+  for stroke in 1..=2 {
+    grid.set(0, 0, :layer([stroke; 32], :bare))
+    grid.end_stroke()
+  }
+
+  expect grid.history_bytes() > 64 * 64 * 32 * 8
+}
