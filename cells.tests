@@ -77,6 +77,50 @@ test "the memory that a value owns is counted" {
   expect measured(stack) <= estimated(stack) <= 3 * measured(stack)
 }
 
+// The ways in which a type can hold itself, each with more beside it than a pointer.
+type Wide = [Int; 32]
+type Chain = end | link(Wide, Chain)
+type Tree = empty | leaf(Wide) | fork(Tree, Tree)
+type Group = empty | single(Wide) | many(List<Group>)
+type Spiral = end | turn(Wide, Spiral?)
+type Pairs = end | pair((Wide, Pairs))
+type Quad = flat(u8) | split([Quad; 4])
+type Chains = one(Chain) | more(Chains) | several(List<Chains>)
+type Odd = end | odd([Int; 8], Even)
+type Even = end | even(Wide, Odd)
+data Node { wide: Wide, next: Node? }
+data BoxedNode { wide: Wide, next: Box<BoxedNode>? }
+data Branch { wide: Wide, rest: Twig }
+type Twig = end | bud(Wide) | branch(Branch)
+
+// std rounds a block's size otherwise than the allocator does, so test/cell_memory.sh has the
+// closer check, against the heap.
+fn expect_close_estimate<T: Cell>(value: T) {
+  expect measured(value) / 2 <= estimated(value) <= measured(value) * 3 / 2
+}
+
+test "a variant that holds itself is counted at about its size, whatever its case" (
+  values: (Chain, Tree, Group, Spiral, Pairs, Quad, Chains, Odd, Even),
+) {
+  expect_close_estimate(values.0)
+  expect_close_estimate(values.1)
+  expect_close_estimate(values.2)
+  expect_close_estimate(values.3)
+  expect_close_estimate(values.4)
+  expect_close_estimate(values.5)
+  expect_close_estimate(values.6)
+  expect_close_estimate(values.7)
+  expect_close_estimate(values.8)
+}
+
+test "so is a record that holds itself" (values: (Node, Node?, BoxedNode, Branch, Twig)) {
+  expect_close_estimate(values.0)
+  expect_close_estimate(values.1)
+  expect_close_estimate(values.2)
+  expect_close_estimate(values.3)
+  expect_close_estimate(values.4)
+}
+
 test "maps and sets are the same only with the same entries in the same order" {
   map = Map.of_pairs([(1, 0.0), (2, 0.0)])
   expect Cell.is_same(map, map)

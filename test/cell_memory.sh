@@ -1,0 +1,80 @@
+#!/bin/sh
+# As memory.stet does, this compares the history with the heap, but for cells of many shapes. It's a
+# program of its own, since one in this folder would have every claim proved for its cell types.
+set -eu
+package=$PWD
+folder=$(mktemp -d)
+trap 'rm -rf "$folder"' EXIT
+cd "$folder"
+stet new app tool empty
+cd app
+stet add "$package" local/tilegrid
+echo '  may use Random' >> package.stet
+rm -f src/main.tests
+cat > src/main.stet <<'END'
+import runtime
+import local/tilegrid { Area, Cell, Grid }
+
+const budget = 50_000_000
+
+fn heap_bytes() -> Int {
+  _ = Timer.sleep(30ms)  // The runtime's figure is a sample, which is up to 10 ms old.
+  runtime.read(:memory) else panic("a native program knows its memory")
+}
+
+// Makes numbered strokes until the budget drops one, and then clears the grid. The heap mustn't
+// have grown by a tenth more than was counted, or by less than half of it.
+fn measure<T: Cell>(name: Str, background: T, stroke: fn(edit Grid<T>, Int)) {
+  var grid = Grid(Area(0, 0, 100_000, 64), background, budget), strokes = 0
+  before = heap_bytes()
+  while grid.undo_count() == strokes {
+    strokes += 1
+    stroke(edit grid, strokes)
+    grid.end_stroke()
+  }
+
+  grid.fill(grid.bounds(), background)
+  grid.end_stroke()
+  real = heap_bytes() - before
+  counted = grid.history_bytes()
+  Console.print("{name.pad_end(44)} {counted.with_commas()} counted, {real.with_commas()} real")
+  if real > counted + budget / 10 { panic("{name}: the history takes more than it counts") }
+  if real < counted / 2 { panic("{name}: it counts far too much") }
+}
+
+// Each stroke gives every cell of one tile a value of its own.
+fn measure_painted<T: Cell>(name: Str, value: fn(Int) -> T) {
+  measure(name, value(0), (edit grid, stroke) => {
+    grid.paint(Area(0, 0, 64, 64), (x, _, _) => value(stroke + x))
+  })
+}
+
+type Wide = [Int; 32]
+type Chain = end | link(Wide, Chain)
+type Group = single(Wide) | many(List<Group>)
+type Spiral = end | turn(Wide, Spiral?)
+type Pairs = end | pair((Wide, Pairs))
+type Chains = one(Chain) | more(Chains) | count(Int)
+type Odd = end | odd(Int, Even)
+type Even = end | even(Wide, Odd)
+data Node { wide: Wide, next: Node? }
+data Branch { wide: Wide, rest: Twig }
+type Twig = end | branch(Branch)
+
+fn types_that_hold_themselves() {
+  measure_painted("a chain", n => Chain.link([n; 32], :end))
+  measure_painted("a variant with a list of itself", n => Group.many([:single([n; 32])]))
+  measure_painted("a variant with an optional of itself", n => Spiral.turn([n; 32], none))
+  measure_painted("a variant with a tuple of itself", n => Pairs.pair(([n; 32], :end)))
+  measure_painted("one such variant inside another", n => Chains.count(n))
+  measure_painted("two variants that hold each other", n => Odd.odd(n, :even([n; 32], :end)))
+  measure_painted("a record that holds itself", n => Node { wide: [n; 32], next: none })
+  measure_painted("a record and a variant", n => Twig.branch(Branch { wide: [n; 32], rest: :end }))
+}
+
+fn main() {
+  types_that_hold_themselves()
+}
+END
+stet build
+tmp/main
