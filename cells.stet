@@ -1,7 +1,7 @@
 // What a grid needs to know about its cell type: when two cells are the same, and how much memory
 // one takes. Most types get both from their parts.
 
-import type_parts { Array }
+import type_parts { Array, Optional }
 
 pub trait Cell: Copy + Owned reads {
   // True only if either value could stand in for the other, since the grid may then keep just one.
@@ -13,11 +13,16 @@ pub trait Cell: Copy + Owned reads {
 
   // The memory that this value owns outside its slot.
   heap_bytes(self) -> Int uses nothing { 0 }
+
+  // Whether this is the named type, or has it among its parts with no List, Map or Box between.
+  // `path` names the types that the search is already inside.
+  internal embeds(_name: Str, _path: [Str]) -> Bool uses nothing { false }
 }
 
 pub data Slot { bytes: Int, alignment: Int } where bytes >= 0, alignment >= 1
 
 const no_fields = Slot { bytes: 0, alignment: 1 }
+const pointer_slot = Slot { bytes: 8, alignment: 8 }
 const list_slot = Slot { bytes: 24, alignment: 8 }
 const hash_table_slot = Slot { bytes: 56, alignment: 8 }
 
@@ -158,6 +163,23 @@ Array<T: Cell, n> is Cell {
   fn is_same(self, other: Self) -> Bool { are_same(self, other) }
   fn slot() -> Slot { Slot { ..T.slot(), bytes: n * T.slot().bytes } }
   fn heap_bytes(self) -> Int { @sum(item => item.heap_bytes()) }
+  fn embeds(name: Str, path: [Str]) -> Bool { T.embeds(name, path) }
+}
+
+// Unlike a variant, it never puts its value in a box.
+Optional<T: Cell> is Cell {
+  fn is_same(self, other: Self) -> Bool {
+    mine = self else return other is none
+    other is some(theirs) and mine.is_same(theirs)
+  }
+
+  fn slot() -> Slot { scalar(1).followed_by(T.slot()).padded() }
+
+  fn heap_bytes(self) -> Int {
+    if self is some(value) { value.heap_bytes() } else { 0 }
+  }
+
+  fn embeds(name: Str, path: [Str]) -> Bool { T.embeds(name, path) }
 }
 
 // A loop sees the order of a Map or a Set, so that has to be the same too, unlike with `==`.
@@ -197,17 +219,18 @@ Set<T: Cell + Key> is Cell {
 
 Box<T: Cell> is Cell {
   fn is_same(self, other: Self) -> Bool { Cell.is_same(@value, other.value) }
-  fn slot() -> Slot { scalar(8) }
+  fn slot() -> Slot { pointer_slot }
   fn heap_bytes(self) -> Int { boxed_bytes<T>(@value) }
 }
 
 // The value is counted for each cell that shares it, since the history may be its last owner.
 Frozen<T: Cell> is Cell {
   fn is_same(self, other: Self) -> Bool { Cell.is_same(@value, other.value) }
-  fn slot() -> Slot { scalar(8) }
+  fn slot() -> Slot { pointer_slot }
   fn heap_bytes(self) -> Int { boxed_bytes<T>(@value) }
 }
 
+// A record that holds itself is kept in a box, wherever it is.
 every record of Cell is Cell {
   fn is_same(self, other: Self) -> Bool {
     for part in Self {
@@ -218,15 +241,36 @@ every record of Cell is Cell {
   }
 
   fn slot() -> Slot {
-    var fields = no_fields
-    for part<F> in Self { fields = fields.followed_by(F.slot()) }
-    fields.padded()
+    if is_boxed() { pointer_slot } else { fields_slot() }
   }
 
   fn heap_bytes(self) -> Int {
-    var total = 0
+    var total = if is_boxed() { allocated(fields_slot().bytes) } else { 0 }
     for part in Self { total += self[part].heap_bytes() }
     total
+  }
+
+  fn embeds(name: Str, path: [Str]) -> Bool {
+    if Self.facts.full_name == name { return true }
+    not path.has(Self.facts.full_name) and has_in_fields(name, path + [Self.facts.full_name])
+  }
+
+  fn has_in_fields(name: Str, path: [Str]) -> Bool {
+    for part<F> in Self {
+      if F.embeds(name, path) { return true }
+    }
+
+    false
+  }
+
+  fn is_boxed() -> Bool {
+    Self.facts.nests and not Self.facts.is_tuple and has_in_fields(Self.facts.full_name, [])
+  }
+
+  fn fields_slot() -> Slot {
+    var fields = no_fields
+    for part<F> in Self { fields = fields.followed_by(F.slot()) }
+    fields.padded()
   }
 }
 
@@ -251,9 +295,15 @@ every wrapper of Cell is Cell {
     for part in Self { total += self[part].heap_bytes() }
     total
   }
+
+  fn embeds(name: Str, path: [Str]) -> Bool {
+    var is_found = false
+    for part<F> in Self { is_found = F.embeds(name, path) }
+    is_found
+  }
 }
 
-// The parts of a variant that holds itself have no end, so they're counted as if each were boxed.
+// In a variant that holds itself, each part that leads back to it is kept in a box.
 every variant of Cell is Cell {
   fn is_same(self, other: Self) -> Bool {
     match self {
@@ -269,11 +319,13 @@ every variant of Cell is Cell {
   }
 
   fn slot() -> Slot {
-    if Self.facts.nests { return Slot { bytes: 32, alignment: 8 } }
     var largest = no_fields
     for case in Self {
       var fields = no_fields
-      for part<F> in case { fields = fields.followed_by(F.slot()) }
+      for part<F> in case {
+        fields = fields.followed_by(if is_link<F>() { pointer_slot } else { F.slot() })
+      }
+
       largest.bytes = max(largest.bytes, fields.bytes)
       largest.alignment = max(largest.alignment, fields.alignment)
     }
@@ -285,15 +337,26 @@ every variant of Cell is Cell {
   fn heap_bytes(self) -> Int {
     var total = 0
     match self {
-      for case(values) => for part in case {
-        total += if Self.facts.nests {
-          boxed_bytes(values[part])
-        } else {
-          values[part].heap_bytes()
-        }
+      for case(values) => for part<F> in case {
+        total += if is_link<F>() { boxed_bytes(values[part]) } else { values[part].heap_bytes() }
       }
     }
 
     total
   }
+
+  fn embeds(name: Str, path: [Str]) -> Bool {
+    if Self.facts.full_name == name { return true }
+    if path.has(Self.facts.full_name) { return false }
+    inside = path + [Self.facts.full_name]
+    for case in Self {
+      for part<F> in case {
+        if F.embeds(name, inside) { return true }
+      }
+    }
+
+    false
+  }
+
+  fn is_link<F: Cell>() -> Bool { Self.facts.nests and F.embeds(Self.facts.full_name, []) }
 }
