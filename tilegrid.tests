@@ -369,3 +369,20 @@ test "a cell of a variant that holds itself takes the room of its largest case" 
 
   expect grid.history_bytes() > 64 * 64 * 32 * 8
 }
+
+test "a step is counted at what the allocator takes for its tiles, and for each cell's blocks" {
+  // Eight tiles of one 4 KiB value are just over 32 KiB with their keys, and so take 40.
+  var arrays = Grid(Area(0, 0, 8 * 64, 64), [0; 512], plenty)
+  arrays.fill(everywhere, [1; 512])
+  arrays.end_stroke()
+  expect arrays.history_bytes() > 40 * 1024
+
+  // A Frozen of 1 KiB is just over that with its count of owners, and so takes 1,280 bytes.
+  var frozen = Grid(Area(0, 0, 64, 64), Frozen.of([0; 128]), plenty)
+  for stroke in 1..=2 {
+    frozen.paint(everywhere, (x, _, _) => Frozen.of([stroke + x; 128]))
+    frozen.end_stroke()
+  }
+
+  expect frozen.history_bytes() > 64 * 64 * 1280
+}
