@@ -49,6 +49,21 @@ fn measure_painted<T: Cell>(name: Str, value: fn(Int) -> T) {
   })
 }
 
+// Each stroke gives a row of tiles one value.
+fn measure_filled<T: Cell>(name: Str, tiles: Int, value: fn(Int) -> T) {
+  measure(name, value(0), (edit grid, stroke) => grid.fill(Area(0, 0, 64 * tiles, 64), value(stroke)))
+}
+
+// Anything that's stored with a value of a round size puts its block in the allocator's next size.
+fn values_of_round_sizes<T: Cell + Key>(name: Str, value: fn(Int) -> T) {
+  for tiles in [8, 64] { measure_filled("{name} in {tiles} uniform tiles", tiles, value) }
+  measure_painted("{name} in a Box", n => Box.of(value(n)))
+  measure_painted("{name} in a Frozen", n => Frozen.of(value(n)))
+  measure_painted("{name} in a List", n => List.filled(1, value(n)))
+  measure_painted("{name} in a Map", n => Map.of_pairs([(u8(0), value(n))]))
+  measure_painted("{name} in a Set", n => Set.of([value(n)]))
+}
+
 type Wide = [Int; 32]
 type Chain = end | link(Wide, Chain)
 type Group = single(Wide) | many(List<Group>)
@@ -73,6 +88,8 @@ fn types_that_hold_themselves() {
 }
 
 fn main() {
+  values_of_round_sizes("128 bytes", n => [n; 16])
+  values_of_round_sizes("1 KiB", n => [n; 128])
   types_that_hold_themselves()
 }
 END
