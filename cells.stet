@@ -36,8 +36,14 @@ fn allocated(bytes: Size) -> Int {
   max(bytes.round_up(step), bytes + block_overhead)
 }
 
-// An entry's hash and its share of a hash table's index, just after the index has grown.
-const entry_overhead = 56
+// An entry's share of a hash table's index, just after the index has grown.
+const index_overhead = 48
+const hash_bytes = 8
+
+// The memory of a Map or a Set that has no spare room, apart from what its entries own.
+pub fn table_bytes(entries: Size, entry_bytes: Size) -> Int {
+  allocated(entries * (entry_bytes.round_up(8) + hash_bytes)) + entries * index_overhead
+}
 
 fn scalar(bytes: Int) -> Slot { Slot { bytes, alignment: bytes } }
 
@@ -55,7 +61,6 @@ pub fn block_bytes<T: Cell>(items: [T]) -> Int {
   allocated(items.size * T.slot().bytes) + items.sum(item => item.heap_bytes())
 }
 
-fn full_bytes<T: Cell>(value: T) -> Int { T.slot().bytes + value.heap_bytes() }
 fn boxed_bytes<T: Cell>(value: T) -> Int { allocated(T.slot().bytes) + value.heap_bytes() }
 
 fn are_same<T: Cell>(these: [T], those: [T]) -> Bool {
@@ -197,11 +202,8 @@ Map<K: Cell + Key, V: Cell> is Cell {
   fn slot() -> Slot { hash_table_slot }
 
   fn heap_bytes(self) -> Int {
-    var total = block_overhead
-    for key, value in self {
-      total += entry_overhead + full_bytes(key) + full_bytes(value)
-    }
-
+    var total = block_overhead + table_bytes(@size, K.slot().followed_by(V.slot()).bytes)
+    for key, value in self { total += key.heap_bytes() + value.heap_bytes() }
     total
   }
 }
@@ -211,8 +213,8 @@ Set<T: Cell + Key> is Cell {
   fn slot() -> Slot { hash_table_slot }
 
   fn heap_bytes(self) -> Int {
-    var total = block_overhead
-    for item in self { total += entry_overhead + full_bytes(item) }
+    var total = block_overhead + table_bytes(@size, T.slot().bytes)
+    for item in self { total += item.heap_bytes() }
     total
   }
 }
@@ -223,11 +225,16 @@ Box<T: Cell> is Cell {
   fn heap_bytes(self) -> Int { boxed_bytes<T>(@value) }
 }
 
+// A Frozen's count of its owners, which is in the same block as its value.
+const owners_bytes = 16
+
 // The value is counted for each cell that shares it, since the history may be its last owner.
 Frozen<T: Cell> is Cell {
   fn is_same(self, other: Self) -> Bool { Cell.is_same(@value, other.value) }
   fn slot() -> Slot { pointer_slot }
-  fn heap_bytes(self) -> Int { boxed_bytes<T>(@value) }
+  fn heap_bytes(self) -> Int {
+    allocated(owners_bytes + T.slot().bytes) + Cell.heap_bytes(@value)
+  }
 }
 
 // A record that holds itself is kept in a box, wherever it is.

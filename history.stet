@@ -3,7 +3,7 @@
 import ./area { Area }
 import ./blocks { Blocks, has_block, trade_keeps_holders }
 import ./canvas { Canvas, Patch, Tiles }
-import ./cells { Cell }
+import ./cells { Cell, table_bytes }
 import ./tile { BlockId, TileKey, has_every_key, keys_among, tile_count }
 
 // A moment between two steps. A grid never uses a number twice, so a version that it has dropped
@@ -199,12 +199,12 @@ fn History.drop_newest(edit self) {
 // A step's own record and blocks, and its share of the deque's spare room.
 const step_overhead = 320
 
-// A tile's key, its tag or pointer, and its share of the map's index.
-const tile_overhead = 80
+// What a tile takes in a map beside its value, or its pointer to a block.
+const key_and_tag_bytes = 24
 
 fn step_bytes<T: Cell>(patch: Patch<T>) -> Size {
-  var total = step_overhead
-  for _, tile in patch.tiles { total += tile_overhead + T.slot().bytes + tile.owned_bytes() }
+  var total = step_overhead + table_bytes(patch.tiles.size, key_and_tag_bytes + T.slot().bytes)
+  for _, tile in patch.tiles { total += tile.owned_bytes() }
   total
 }
 

@@ -354,7 +354,7 @@ test "the history counts each block once that the newest version doesn't have" (
     // Beside those, a step takes a few hundred bytes for itself and its one or two tiles.
     steps = grid.versions().size - 1
     overhead = grid.history_bytes() - (blocks.size - in_newest) * (block + 208)
-    expect 320 * steps <= overhead <= 488 * steps
+    expect 320 * steps <= overhead <= 512 * steps
   }
 }
 
