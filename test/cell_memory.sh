@@ -87,7 +87,20 @@ fn types_that_hold_themselves() {
   measure_painted("a record and a variant", n => Twig.branch(Branch { wide: [n; 32], rest: :end }))
 }
 
+// A copy of a Map or a Set keeps the index of all the entries that it once had.
+fn emptied_map(n: Int) -> Map<Int, Int> {
+  var map = Map<Int, Int>()
+  for key in 0..200 { map[key] = n }
+  for key in 1..200 { map.swap_remove(key) }
+  map
+}
+
+fn values_with_spare_room() {
+  measure_filled("a Map that has had more entries", 8, n => emptied_map(n))
+}
+
 fn main() {
+  values_with_spare_room()
   values_of_round_sizes("128 bytes", n => [n; 16])
   values_of_round_sizes("1 KiB", n => [n; 128])
   types_that_hold_themselves()
