@@ -95,12 +95,44 @@ fn emptied_map(n: Int) -> Map<Int, Int> {
   map
 }
 
-fn values_with_spare_room() {
-  measure_filled("a Map that has had more entries", 8, n => emptied_map(n))
+fn emptied_set(n: Int) -> Set<Int> {
+  var set = Set.of(List.filled_by(200, at => n + at))
+  for at in 1..200 { set.swap_remove(n + at) }
+  set
+}
+
+fn roomy_list(n: Int) -> List<Int> {
+  var list = List.filled(200, n)
+  list.truncate(1)
+  list
+}
+
+data Spot { height: u8, items: Map<Int, Int> }
+type Ground = bare | pile(Map<Int, Int>)
+
+// Tries each way into the grid.
+fn spare_room<T: Cell>(name: Str, value: fn(Int) -> T) {
+  measure_filled("{name}, filled", 32, value)
+  measure_painted("{name}, painted", value)
+  measure("{name}, as the background", value(0), (edit grid, stroke) => {
+    grid.fill(Area(0, 0, 64 * 32, 64), value(stroke % 2))
+  })
+}
+
+fn spare_room_inside() {
+  measure_filled("an emptied Map, in a record", 32, n => Spot { height: 0, items: emptied_map(n) })
+  measure_filled("an emptied Map, in a variant", 32, n => Ground.pile(emptied_map(n)))
+  measure_filled("an emptied Map, in an optional tuple", 32, n => some((n, emptied_map(n))))
+  measure_filled("an emptied Map, in a boxed array", 32, n => Box.of([emptied_map(n)]))
+  measure_filled("an emptied Map, in a List", 32, n => List.filled(1, emptied_map(n)))
+  measure_filled("an emptied Map, in a Map", 32, n => Map.of_pairs([(0, emptied_map(n))]))
 }
 
 fn main() {
-  values_with_spare_room()
+  spare_room("an emptied Map", n => emptied_map(n))
+  spare_room("an emptied Set", n => emptied_set(n))
+  spare_room("a truncated List", n => roomy_list(n))
+  spare_room_inside()
   values_of_round_sizes("128 bytes", n => [n; 16])
   values_of_round_sizes("1 KiB", n => [n; 128])
   types_that_hold_themselves()
