@@ -3,6 +3,7 @@
 import ./area { Area, is_in_any }
 import ./cells { Cell }
 import ./tile { Tile, TileKey, keys_among, keys_in }
+import ./trim { trimmed }
 
 pub type Tiles<T: Cell> = Map<TileKey, Tile<T>>
 
@@ -21,8 +22,8 @@ pub type Canvas<T: Cell> {
 // different there.
 pub data Patch<T: Cell> { bounds: Area, tiles: Tiles<T> }
 
-pub fn Canvas.new(bounds: Area, take background: T) -> Canvas<T> {
-  Canvas { bounds, background, tiles: Map(), saved: Map() }
+pub fn Canvas.new(bounds: Area, background: T) -> Canvas<T> {
+  Canvas { bounds, background: trimmed(background), tiles: Map(), saved: Map() }
 }
 
 pub fn Canvas.get(self, x: Int, y: Int) -> read T? {
@@ -98,7 +99,7 @@ pub fn Canvas.fill(edit self, area: Area, value: T) -> List<Area> {
 
   var changes = List<Area>()
   inside = area.overlap(@bounds) else return changes
-  source = Tile.uniform(value)
+  source = Tile.uniform(trimmed(value))
   keys = if value.is_same(@background) { keys_among(@tiles, inside) } else { keys_in(inside) }
   for at, key in keys {
     invariant every x: Int, y: Int {

@@ -2,8 +2,9 @@
 // one takes. Most types get both from their parts.
 
 import type_parts { Array, Optional }
+import ./trim { Trimmable }
 
-pub trait Cell: Copy + Owned reads {
+pub trait Cell: Copy + Owned + Trimmable reads {
   // True only if either value could stand in for the other, since the grid may then keep just one.
   // `==` won't do, because it takes -0.0 for 0.0, and says that a NaN isn't itself.
   is_same(self, other: Self) -> Bool uses nothing

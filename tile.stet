@@ -4,6 +4,7 @@
 
 import ./area { Area, Coordinate }
 import ./cells { Cell, block_bytes }
+import ./trim { trimmed }
 
 const side = 64
 
@@ -158,8 +159,7 @@ fn Tile.paint_row(
     @edit_cells((edit cells) => {
       spec before = cells
 
-      // A copy leaves behind any spare room in the brush's value, which `heap_bytes` can't see.
-      cells[index_of(first, y)] = copy first_value
+      cells[index_of(first, y)] = trimmed(first_value)
       for x in first + 1..right {
         invariant first <= last < x
         invariant every at in 0..side * side {
@@ -173,7 +173,7 @@ fn Tile.paint_row(
         edit cell = cells[index_of(x, y)]
         value = brush(x, y, cell)
         if not value.is_same(cell) {
-          cell = copy value
+          cell = trimmed(value)
           last = x
         }
       }

@@ -6,10 +6,12 @@ import ./area
 import ./canvas { Canvas, Patch }
 import ./cells
 import ./history { History }
+import ./trim
 
 pub type Area = area.Area
 pub type Coordinate = area.Coordinate
 pub trait Cell = cells.Cell
+pub trait Trimmable = trim.Trimmable
 pub type Slot = cells.Slot
 pub type Version = history.Version
 

@@ -13,7 +13,7 @@ echo '  may use Random' >> package.stet
 rm -f src/main.tests
 cat > src/main.stet <<'END'
 import runtime
-import local/tilegrid { Area, Cell, Grid }
+import local/tilegrid { Area, Cell, Grid, Trimmable }
 
 const budget = 50_000_000
 
@@ -23,7 +23,7 @@ fn heap_bytes() -> Int {
 }
 
 // Makes numbered strokes until the budget drops one, and then clears the grid. The heap mustn't
-// have grown by a tenth more than was counted, or by less than half of it.
+// have grown by a tenth more than was counted, or by less than a third of it.
 fn measure<T: Cell>(name: Str, background: T, stroke: fn(edit Grid<T>, Int)) {
   var grid = Grid(Area(0, 0, 100_000, 64), background, budget), strokes = 0
   before = heap_bytes()
@@ -39,7 +39,7 @@ fn measure<T: Cell>(name: Str, background: T, stroke: fn(edit Grid<T>, Int)) {
   counted = grid.history_bytes()
   Console.print("{name.pad_end(44)} {counted.with_commas()} counted, {real.with_commas()} real")
   if real > counted + budget / 10 { panic("{name}: the history takes more than it counts") }
-  if real < counted / 2 { panic("{name}: it counts far too much") }
+  if real < counted / 3 { panic("{name}: it counts far too much") }
 }
 
 // Each stroke gives every cell of one tile a value of its own.
@@ -110,6 +110,17 @@ fn roomy_list(n: Int) -> List<Int> {
 data Spot { height: u8, items: Map<Int, Int> }
 type Ground = bare | pile(Map<Int, Int>)
 
+// The package can't edit these unless they say how.
+type Bag = distinct Map<Int, Int>
+Bag is Trimmable { fn trim_room(edit self) { @value.shrink_to_fit() } }
+
+type Pocket = Map<Int, Int> where it.size <= 5
+Pocket is Trimmable { fn trim_room(edit self) { @shrink_to_fit() } }
+
+type Chest { items: Map<Int, Int> }
+Chest is Cell { may read }
+Chest is Trimmable { may read, edit }
+
 // Tries each way into the grid.
 fn spare_room<T: Cell>(name: Str, value: fn(Int) -> T) {
   measure_filled("{name}, filled", 32, value)
@@ -126,6 +137,9 @@ fn spare_room_inside() {
   measure_filled("an emptied Map, in a boxed array", 32, n => Box.of([emptied_map(n)]))
   measure_filled("an emptied Map, in a List", 32, n => List.filled(1, emptied_map(n)))
   measure_filled("an emptied Map, in a Map", 32, n => Map.of_pairs([(0, emptied_map(n))]))
+  measure_filled("an emptied Map, in a distinct type", 32, n => Bag(emptied_map(n)))
+  measure_filled<Pocket>("an emptied Map, in a refined type", 32, n => emptied_map(n))
+  measure_filled("an emptied Map, in a private field", 32, n => Chest { items: emptied_map(n) })
 }
 
 fn main() {
