@@ -130,6 +130,11 @@ fn main() {
     grid.set_budget(1000)
   })
 
+  measure("a large fill that's canceled", u32(0), 100, (edit grid) => {
+    grid.fill(Area(0, 0, 40_000, 40_000), 1)
+    grid.cancel_stroke()
+  })
+
   measure<Text>(
     "texts that a brush has shortened",
     "sea",
