@@ -58,6 +58,33 @@ fn clear_and_restore(edit grid: Grid<u32>) {
   if grid.undo_count() != 10 { panic("a step was dropped, though the picture fits once") }
 }
 
+// Each way for tiles to leave a grid.
+type Removal = cancel | same_stroke | later_stroke | many_strokes | restore | crop | undo | redo
+
+fn fill_and_remove(edit grid: Grid<u32>, removal: Removal) {
+  filled = Area(0, 0, 38_400, 38_400)
+  blank = grid.version()
+  grid.set_budget(1 << 30)
+  grid.fill(filled, 1)
+  if removal is not (:cancel | :same_stroke) { grid.end_stroke() }
+  match removal {
+    :cancel => grid.cancel_stroke()
+    :same_stroke | :later_stroke => grid.fill(filled, 0)
+    :many_strokes => for top in 0..filled.bottom - 64 by 64 {
+      grid.fill(Area(0, top, filled.width(), 64), 0)
+      grid.end_stroke()
+    }
+    :restore => _ = grid.restore(blank, filled) catch e { panic("{e}") }
+    :crop => grid.resize(Area(0, 0, 100, 100))
+    :undo => grid.undo()
+    :redo => {
+      grid.fill(filled, 0)
+      grid.undo()
+      grid.redo()
+    }
+  }
+}
+
 fn with_spare_room(size: Int) -> Text {
   var text = "x".repeat(20_000)
   text.truncate(size)
@@ -130,10 +157,13 @@ fn main() {
     grid.set_budget(1000)
   })
 
-  measure("a large fill that's canceled", u32(0), 100, (edit grid) => {
-    grid.fill(Area(0, 0, 40_000, 40_000), 1)
-    grid.cancel_stroke()
-  })
+  for removal in Removal.all {
+    measure("a large fill, removed by {removal.name}", u32(0), 100, (edit grid) => {
+      fill_and_remove(edit grid, removal)
+      grid.end_stroke()
+      grid.set_budget(0)
+    })
+  }
 
   measure<Text>(
     "texts that a brush has shortened",
