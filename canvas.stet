@@ -13,6 +13,7 @@ pub type Canvas<T: Cell> {
   pub readonly bounds: Area,
   pub readonly background: T,
   pub readonly tiles: Tiles<T>,
+  most_tiles: Size = 0,  // Since the map was last shrunk.
 
   // The tiles that the open stroke has changed, as they were before it.
   pub readonly saved: Tiles<T>,
@@ -444,10 +445,19 @@ fn Canvas.put(edit self, key: TileKey, take tile: Tile<T>) -> ignorable Tile<T> 
     other == key or identical(@tile(other), (old self).tile(other))
   }
 
-  claim identical(self, Canvas { ..old self, tiles: @tiles })
+  claim identical(self, Canvas { ..old self, tiles: @tiles, most_tiles: @most_tiles })
 
   is_blank = tile is :uniform(value) and value.is_same(@background)
   previous = if is_blank { @tiles.swap_remove(key) } else { @tiles.put(key, tile) }
+
+  // A map keeps the room of the tiles that have gone. Waiting for half of them to go makes freeing
+  // it take constant time for each.
+  @most_tiles = max(@most_tiles, @tiles.size)
+  if 2 * @tiles.size < @most_tiles {
+    @tiles.shrink_to_fit()
+    @most_tiles = @tiles.size
+  }
+
   previous else :uniform(@background)
 }
 
