@@ -386,3 +386,14 @@ test "a step is counted at what the allocator takes for its tiles, and for each 
 
   expect frozen.history_bytes() > 64 * 64 * 1280
 }
+
+test "a mask over a flat area keeps its tiles as one value, even while the stroke is open" {
+  var grid = Grid<u32>.new(Area(0, 0, 640, 640), 0, plenty)
+  grid.fill(everywhere, 1)
+  earlier = grid.end_stroke()
+  grid.fill(everywhere, 2)
+  grid.restore_through(earlier, everywhere, (x, y) => x < y)
+
+  // Only those on the mask's edge have two colors.
+  expect grid.canvas.tiles.count((_, tile) => tile is :mixed(_)) == 10
+}
