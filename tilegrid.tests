@@ -397,3 +397,34 @@ test "a mask over a flat area keeps its tiles as one value, even while the strok
   // Only those on the mask's edge have two colors.
   expect grid.canvas.tiles.count((_, tile) => tile is :mixed(_)) == 10
 }
+
+type Color = u32 where it <= 2
+type Edit = fill(Color) | paint(Color, Column) | restore | restore_through(Column)
+
+test "an edit of a whole tile that leaves it one color stores it as one value at once" (
+  edits: List<(Edit, Column, Column)>,
+) {
+  // The last tile is only partly in bounds.
+  var grid = Grid<u32>.new(Area(0, 0, 150, 2), 0, plenty)
+  grid.paint(everywhere, (x, _, _) => u32(x >= 96))
+  earlier = grid.end_stroke()
+  for (change, left, width) in edits {
+    area = Area(32 * left, 0, 32 * width, 2)
+    changes = match change {
+      :fill(color) => grid.fill(area, color)
+      :paint(color, from) =>
+        grid.paint(area, (x, _, cell) => if x >= 32 * from { color } else { cell })
+      :restore => grid.restore(earlier, area)
+      :restore_through(from) => grid.restore_through(earlier, area, (x, _) => x >= 32 * from)
+    }
+
+    for key in changes.flat_map(changed => keys_in(changed)) {
+      visible = key.area().overlap(grid.bounds()) else panic("a changed cell is in bounds")
+      var colors = Set<u32>()
+      grid.each(visible, (_, _, color) => colors.add(color))
+      if area.overlap(visible) == visible and colors.size == 1 {
+        expect grid.canvas.tiles.get(key) is none | some(:uniform(_))
+      }
+    }
+  }
+}
