@@ -207,7 +207,13 @@ fn Canvas.paint_part(
     }
   }
 
-  @edit_tile(key, (edit tile) => tile.paint(part, brush))
+  // Waiting for the end of the stroke would have a wide brush expand every tile of a flat area.
+  is_whole = key.area().overlap(@bounds) == part
+  @edit_tile(key, (edit tile) => {
+    changed = try tile.paint(part, brush)
+    if is_whole { tile.compact(part) }
+    changed
+  })
 }
 
 fn Canvas.copy_part(edit self, key: TileKey, source: Tile<T>, part: Area) -> Area? {
