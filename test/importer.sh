@@ -16,7 +16,20 @@ import local/tilegrid { Area, Grid }
 
 data Spot { height: F32, name: Text, items: List<u8> }
 
+// Each kind of type that the README lists has to be a cell as it is.
+data Listed {
+  integers: (u8, u16, u32, u64, i8, i16, i32, Int, i128),
+  fractions: (F32, F64, Price),
+  others: (Bool, Char, Text),
+  times: (Duration, Moment, MonotonicTime),
+  holders: (Spot?, [u8; 2], List<u8>, Map<Text, u8>, Set<u8>, Box<u8>, Frozen<u8>),
+}
+
+type Price = Decimal(2)
+
 fn main() {
+  _ = Grid<Listed?>.new(Area(0, 0, 1, 1), none, 0)
+
   sea = Spot { height: 0.0, name: "sea", items: [] }
   var map = Grid(Area(0, 0, 100, 100), sea, 1 << 20)
   map.set(1, 1, Spot { ..sea, name: "reef" })
