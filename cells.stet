@@ -153,6 +153,11 @@ Moment is Cell {
   fn slot() -> Slot { scalar(8) }
 }
 
+MonotonicTime is Cell {
+  fn is_same(self, other: Self) -> Bool { self == other }
+  fn slot() -> Slot { scalar(8) }
+}
+
 Text is Cell {
   fn is_same(self, other: Self) -> Bool { self == other }
   fn slot() -> Slot { list_slot }
