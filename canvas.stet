@@ -257,8 +257,14 @@ pub fn Canvas.end_stroke(edit self, origin: Int) -> Patch<T>? {
     every key, before in patch.tiles { @tile(key).differs(before, part_in(key, @bounds)) }
   }
 
-  claim if (old self).is_compact() { @is_compact() }
+  claim if result is some(patch) {
+    any x: Int, y: Int { not identical(@get(x, y), @get_across(patch, x, y)) }
+  }
 
+  claim if (old self).is_compact() { @is_compact() }
+  claim if old @saved.is_empty() { identical(self, old self) }
+
+  if @saved.is_empty() { return none }
   saved = replace(edit @saved, Map())
   var changed = Tiles<T>()
   for key, before in saved {
@@ -289,7 +295,9 @@ pub fn Canvas.end_stroke(edit self, origin: Int) -> Patch<T>? {
     }
   }
 
-  if changed.is_empty() { none } else { Patch { bounds: @bounds, tiles: changed } }
+  if changed.is_empty() { return none }
+  prove @tile(changed.key_at(0)).differs(changed.value_at(0), part_in(changed.key_at(0), @bounds))
+  Patch { bounds: @bounds, tiles: changed }
 }
 
 // Puts back what the open stroke changed.

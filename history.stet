@@ -81,17 +81,7 @@ pub fn History.record(edit self, take patch: Patch<T>, canvas: Canvas<T>) {
   claim if (old self).is_followed_by(old patch, canvas) { @matches(canvas) }
   claim identical(@pictures, old @pictures + [canvas])
   claim @budget == old @budget and @bytes <= @budget
-  claim @redo_count() == 0 and (@done == 0 or @patch_at(@done - 1).is_like(old patch))
-  claim (@done > 0) == (old self).could_hold(old patch)
-  claim @done == 0 or @shares_past(old self, @done - 1, old @done)
-
-  // If any older step was dropped, the newest of those didn't fit.
-  claim @done == 0
-    or @done == old @done + 1
-    or @bytes + @cost_of((old @steps)[old @done - @done]) > @budget
-
-  // The new version is none that there has ever been.
-  claim @version().number > old @last_issued.number
+  claim @is_extended_from(old self, old patch)
 
   @drop_undone()
   @push(patch, canvas)
@@ -379,6 +369,21 @@ pub spec fn History.is_trimmed_from(self, earlier: History<T>) -> Bool {
     } else {
       oldest_dropped == 0 or @bytes + @cost_of(earlier.steps[oldest_dropped - 1]) > @budget
     }
+}
+
+// Whether this is an earlier history with a new step, less only what had to go to fit the budget.
+pub spec fn History.is_extended_from(self, earlier: History<T>, patch: Patch<T>) -> Bool {
+  // Its version is none that there has ever been, and it's kept unless it's too large alone.
+  is_new = @version().number > earlier.last_issued.number and @redo_count() == 0
+  if not earlier.could_hold(patch) { return is_new and @done == 0 }
+
+  // If any older step was dropped, the newest of those didn't fit.
+  is_new
+    and @done > 0
+    and @patch_at(@done - 1).is_like(patch)
+    and @shares_past(earlier, @done - 1, earlier.done)
+    and (@done == earlier.done + 1
+      or @bytes + @cost_of(earlier.steps[earlier.done - @done]) > @budget)
 }
 
 // What keeping a step that has been dropped would add.

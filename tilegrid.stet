@@ -6,6 +6,7 @@ import ./area
 import ./canvas { Canvas, Patch }
 import ./cells
 import ./history { History }
+import ./tile { TileKey }
 import ./trim
 
 pub type Area = area.Area
@@ -27,7 +28,7 @@ NotRetained is Shown {
 // the smallest one around its changed cells. All the edits up to the next `end_stroke` are one
 // stroke, which is undone as one step.
 pub type Grid<T: Cell> { canvas: Canvas<T>, history: History<T> }
-  claim @history.bytes <= @history.budget
+  claim @history_bytes() <= @budget()
   claim @history.matches(@canvas) and @canvas.is_compact()
   claim every method { @remembers(old self) }
   claim every method { identical(@background(), (old self).background()) }
@@ -167,6 +168,15 @@ pub fn Grid.end_stroke(edit self) -> ignorable Version uses Random {
     @is_step_after(old self)
   }
 
+  claim if (old self).is_between_strokes() { identical(self, old self) }
+  claim result == @version()
+  claim (result != (old self).version()) == (old self).has_open_changes()
+  claim if (old self).stroke_patch() is some(patch) {
+    @history.is_extended_from(old @history, patch)
+  } else {
+    identical(@history, old @history)
+  }
+
   if @canvas.end_stroke(@history.next_number()) is some(patch) { @history.record(patch, @canvas) }
   @version()
 }
@@ -195,10 +205,21 @@ pub fn Grid.resize(edit self, bounds: Area) -> ignorable List<Area> uses Random 
     if bounds == (old self).bounds() { @is_back_at(old self) } else { @is_step_after(old self) }
   }
 
+  claim if (old self).is_between_strokes() {
+    if bounds == (old self).bounds() {
+      identical(@history, old @history)
+    } else {
+      any patch: Patch<T> {
+        (old self).is_resize_patch(patch, bounds) and @history.is_extended_from(old @history, patch)
+      }
+    }
+  }
+
   @end_stroke()
   if bounds == @canvas.bounds { return [] }
   var patch = @canvas.patch_to_resize(bounds, @history.next_number())
   changes = @canvas.exchange(edit patch)
+  prove if (old self).is_between_strokes() { (old self).is_resize_patch(patch, bounds) }
   @history.record(patch, @canvas)
   changes
 }
@@ -339,6 +360,23 @@ pub spec fn Grid.get_before_stroke(self, x: Int, y: Int) -> T? {
 
 pub spec fn Grid.has_open_changes(self) -> Bool {
   any x: Int, y: Int { not identical(@get(x, y), @get_before_stroke(x, y)) }
+}
+
+// What ending the open stroke would record.
+spec fn Grid.stroke_patch(self) -> Patch<T>? {
+  var canvas = @canvas
+  canvas.end_stroke(@history.next_number())
+}
+
+// Whether a patch is what a resize would record: the tiles that it replaces, as they are now.
+spec fn Grid.is_resize_patch(self, patch: Patch<T>, bounds: Area) -> Bool {
+  replaced = @canvas.patch_to_resize(bounds, @history.next_number()).tiles
+  every key: TileKey {
+    identical(
+      patch.tiles.get(key),
+      if replaced.has(key) { some(@canvas.start_tile(key)) } else { none },
+    )
+  }
 }
 
 pub spec fn Grid.get_after_undo(self, x: Int, y: Int) -> T? {
