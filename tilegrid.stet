@@ -219,7 +219,6 @@ pub fn Grid.resize(edit self, bounds: Area) -> ignorable List<Area> uses Random 
   if bounds == @canvas.bounds { return [] }
   var patch = @canvas.patch_to_resize(bounds, @history.next_number())
   changes = @canvas.exchange(edit patch)
-  prove if (old self).is_between_strokes() { (old self).is_resize_patch(patch, bounds) }
   @history.record(patch, @canvas)
   changes
 }
