@@ -51,13 +51,17 @@ A call that changes cells returns the areas to redraw: for each tile, the smalle
 
 ## Cell types
 
-Numbers, Bools, Chars, Texts and times work as they are, and so do variants, `data` records, tuples, optionals, arrays, Lists, Maps and Sets of them. Floats are compared by their bits, so -0.0 and NaN come back exactly. For a record with private fields, import `Cell` and write `Pixel is Cell { may read }`. For anything else, wrap it in a type of your own, and give that the members of `Cell` in cells.stet.
+Numbers, Bools, Chars, Texts, Durations, Moments and MonotonicTimes work as they are, and so do variants, `data` records, tuples, optionals, arrays, Lists, Maps and Sets of them. Floats are compared by their bits, so -0.0 and NaN come back exactly. For a record with private fields, import `Cell` and write `Pixel is Cell { may read }`. For anything else, wrap it in a type of your own, and give that the members of `Cell` in cells.stet.
+
+A Map or a Set keeps room for all the entries that it has had. The grid frees that as it stores a cell, but it can't reach into a private field, or a refined or distinct type. If one of those holds a Map or a Set, import `Trimmable` and write `Chest is Trimmable { may read, edit }`, or give the type its own `trim_room`. Otherwise that room isn't counted.
+
+If many cells have the same large value, put its index in the cell, and not a `Frozen` of it. A `Frozen` is counted for each cell that shares it, and spare room inside one isn't counted or freed.
 
 ## Memory and time
 
 The budget covers what the history adds to the newest version's cells, so undo and redo never drop a step. An open stroke is counted when it ends. A step that's larger than the whole budget can't be undone once it has ended. A tile that a restore brings back whole is shared with the version that it came from, so it's counted once, and not at all while the newest version has it.
 
-Sizes are estimated from the cell type, including what each cell owns. In test/memory.stet the heap is at most about 5% over the count. The worst that was seen is 11%, when large steps slowly pushed out very many small ones and left the allocator's pages partly empty. Steps that save just a few uniform tiles are counted at up to three times their size. A `Frozen` in a cell is counted for each cell that shares it, and spare room inside one, or in a cell's Map or Set, isn't counted.
+Sizes are estimated from the cell type, including what each cell owns. In test/memory.stet and test/cell_memory.sh the heap is at most about 5% over the count. The worst that was seen is 11%, when large steps slowly pushed out very many small ones and left the allocator's pages partly empty. Steps that save just a few uniform tiles, and a cell's small Map or Set, are counted at up to three times their size.
 
 Each tile that isn't background takes memory, so a grid can have any size, but a fill with another color takes about 60 bytes for each tile that it covers, and as much again in the history. test/large.stet gave these times on one core, with u32 cells:
 
@@ -68,6 +72,8 @@ Each tile that isn't background takes memory, so a grid can have any size, but a
 | A stroke of 50 dabs, each 16 x 16 | 50 µs |
 | Restore a dab of 32 x 32 from 2,600 steps ago | 20 µs |
 
+A restore may have to look at every step since its version, which takes about 5 ms for 120,000 of them.
+
 ## What's proved
 
 These are proved for grids of u32, for calls that return. Brushes and masks can be any table of answers. The cells are those that `get` gives.
@@ -76,16 +82,17 @@ These are proved for grids of u32, for calls that return. Brushes and masks can 
 - Whatever calls come in between, a restore gives each cell in its area and its mask the value that it had in that version (proved.stet). It changes no other cell, nor one that the version didn't have, and is undone like any other edit.
 - A restore is refused exactly when its version isn't in `versions()`, and then changes nothing.
 - After any strokes and resizes, undoing them all gives back the bounds and every cell exactly, unless the history runs out of steps first. So does any mixture of calls that leads back to a version (proved.stet). Redo takes back an undo exactly, and undo takes back an open stroke whatever the budget.
-- A finished stroke keeps no tile whose cells it left as they were. Apart from an open stroke, a tile whose cells are all the same is stored as one value.
+- `end_stroke` makes a step exactly when a cell differs, and the step has no tile whose cells are as they were. Apart from an open stroke, a tile whose cells are all the same is stored as one value.
 - `history_bytes` is never over the budget. It's the sizes recorded for the steps, less the repeats of each tile that's shared, and the count of a shared tile's holders is always right.
-- The history drops steps oldest first, and only while that figure is over the budget. Undone steps go last, from the far end. Between strokes, undo and redo drop nothing.
+- `end_stroke`, `set_budget` and a resize between strokes drop steps oldest first, and only while that figure is over the budget. A new step replaces those that were undone, and `set_budget` drops those last, from the far end. Edits drop nothing, and nor do undo and redo between strokes.
 - Every cell that a call changes is in an area that it returns.
 
 ## What's only tested
 
-- **That the recorded sizes are real memory,** and that tiles which are counted as shared really are. test/memory.stet compares `history_bytes` with the heap, and fails if the heap has grown by a tenth of the budget more. A generated test recounts the shared tiles from scratch.
+- **That the recorded sizes are real memory,** and that tiles which are counted as shared really are. test/memory.stet and test/cell_memory.sh compare `history_bytes` with the heap, and fail if the heap has grown by a tenth of the budget more. That also covers giving back the memory of tiles that have gone. A generated test recounts the shared tiles from scratch.
+- **That an edit of a whole tile stores it as one value at once,** if it leaves the cells all the same, while the stroke is still open.
 - **That another grid's version is refused.** It isn't in `versions()` unless its random tag matches, which has a chance of 1 in 2^63.
 - **Other cell types,** including when two of their values count as the same. test/importer.sh also builds and proves a new program with a type of its own.
-- **The rest of the calls' behavior.** tests/model.tests compares the grid with a plain model that keeps a whole picture for each step, where tiles meet and over a whole tile. That covers `each`, that the reported areas are as small as can be, what an open stroke does to redo, and that each call drops exactly the steps that it must.
+- **The rest of the calls' behavior.** tests/model.tests compares the grid with a plain model that keeps a whole picture for each step, where tiles meet and over a whole tile. That covers `each`, that the reported areas are as small as can be, what an open stroke does to redo, and which steps are dropped when a resize, an undo or a redo ends a stroke.
 
 Indexes and sums that aren't proved are checked at run time, as is the one `panic` in canvas.stet.

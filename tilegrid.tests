@@ -428,3 +428,33 @@ test "an edit of a whole tile that leaves it one color stores it as one value at
     }
   }
 }
+
+// These three hold the choices that NOTES.md puts to the owner.
+
+test "an undone step that's over a new budget goes only after every step before it" {
+  var grid = noisy(plenty)
+  grid.set(0, 0, 7)
+  grid.end_stroke()
+  grid.fill(everywhere, 0)
+  grid.undo()
+  expect grid.undo_count() == 2 and grid.redo_count() == 1
+
+  grid.set_budget(5 * block)
+  expect grid.undo_count() == 0 and grid.redo_count() == 0
+}
+
+test "what's kept for redo is counted as the newest version's cells, and not as history" {
+  var grid = noisy(block)
+  grid.undo()
+  expect grid.redo_count() == 1 and grid.history_bytes() < block
+}
+
+test "a Frozen is counted for each cell that shares it" {
+  var grid = Grid(Area(0, 0, 64, 64), Frozen<Text>.of("x".repeat(1000)), plenty)
+  for name in ["ship", "wreck"] {
+    grid.set(0, 0, Frozen<Text>.of(name))
+    grid.end_stroke()
+  }
+
+  expect grid.history_bytes() > 64 * 64 * 1000
+}

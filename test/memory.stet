@@ -70,6 +70,7 @@ fn fill_and_remove(edit grid: Grid<u32>, removal: Removal) {
   match removal {
     :cancel => grid.cancel_stroke()
     :same_stroke | :later_stroke => grid.fill(filled, 0)
+    // One row is left, so that the map is never empty.
     :many_strokes => for top in 0..filled.bottom - 64 by 64 {
       grid.fill(Area(0, top, filled.width(), 64), 0)
       grid.end_stroke()
