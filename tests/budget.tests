@@ -1,0 +1,89 @@
+// Lowers the budget while some steps are undone.
+
+import ../tilegrid { Area, Grid, NotRetained, Version }
+
+const mib = 1 << 20
+const whole = Area(0, 0, 1024, 1024)
+
+fn photo() -> Grid<u32> {
+  var grid = Grid<u32>.new(whole, 0, 64 * mib)
+  grid.paint(whole, (x, y, _) => u32(7919 * x + 104_729 * y))
+  grid.end_stroke()
+  grid
+}
+
+fn dab(edit grid: Grid<u32>, x: Int, y: Int) {
+  grid.set(x, y, 1)
+  grid.end_stroke()
+}
+
+// Its 101 steps take 1.7 MB.
+fn retouched_photo() -> Grid<u32> {
+  var grid = photo()
+  for x in 0..1000 by 10 { dab(edit grid, x, 0) }
+  grid
+}
+
+// This step takes 4.3 MB.
+fn invert(edit grid: Grid<u32>) -> ignorable Version {
+  grid.paint(whole, (_, _, cell) => ~cell)
+  grid.end_stroke()
+}
+
+test "an undone step that's over a new budget goes, and the steps before it stay" {
+  var grid = retouched_photo()
+  bytes = grid.history_bytes()
+  inverted = invert(edit grid)
+  grid.undo()
+  grid.set_budget(3 * mib)
+  expect grid.undo_count() == 101 and grid.redo_count() == 0 and grid.history_bytes() == bytes
+  expect grid.restore(inverted, whole) fails NotRetained {}
+
+  for _ in 0..101 { grid.undo() }
+  grid.each(whole, (_, _, cell) => { expect cell == 0 })
+}
+
+test "an undone step that has to go costs no step to undo" {
+  var grid = retouched_photo(), never_inverted = retouched_photo()
+  invert(edit grid)
+  grid.undo()
+  grid.set_budget(mib)
+  never_inverted.set_budget(mib)
+  expect grid.undo_count() == 61 and never_inverted.undo_count() == 61 and grid.redo_count() == 0
+  expect grid.history_bytes() == never_inverted.history_bytes()
+}
+
+test "an undone step that fits a new budget stays, with the newest steps that fit beside it" {
+  var grid = retouched_photo()
+  inverted = invert(edit grid)
+  grid.undo()
+  grid.set_budget(5 * mib)
+  expect grid.undo_count() == 57 and grid.redo_count() == 1
+  expect grid.redo() is not none and grid.version() == inverted and grid.get(0, 0) == ~u32(1)
+}
+
+test "redo is cut off at the step that doesn't fit, and the steps to undo stay" {
+  var grid = retouched_photo()
+  dab(edit grid, 0, 1)
+  invert(edit grid)
+  dab(edit grid, 0, 2)
+  for _ in 0..3 { grid.undo() }
+  grid.set_budget(3 * mib)
+  expect grid.undo_count() == 101 and grid.redo_count() == 1
+  expect grid.redo() is not none and grid.get(0, 1) == 1
+  expect grid.redo() is none
+}
+
+test "a step to undo has to fit with the tiles that a dropped version shared" {
+  var grid = photo()
+  original = grid.version()
+  grid.fill(whole, 0)
+  grid.end_stroke()
+  grid.paint(whole, (x, y, _) => u32(x + y))
+  grid.end_stroke()
+  grid.restore(original, whole)
+  grid.end_stroke()
+  for _ in 0..2 { grid.undo() }
+  grid.set_budget(3 * mib)
+  expect grid.undo_count() == 0 and grid.redo_count() == 1
+}
