@@ -61,15 +61,11 @@ fn Model.move(edit self, steps: Int) -> Bool {
 }
 
 // The model doesn't know what a step costs, so it's told how many pictures to forget.
-fn Model.forget(edit self, count: Int) {
-  for _ in 0..count {
-    if @at == 0 {
-      @pictures.pop()
-    } else {
-      @pictures.remove(0)
-      @at -= 1
-    }
-  }
+fn Model.forget(edit self, oldest: Int, newest: Int) {
+  expect oldest <= @at < @pictures.size - newest
+  @pictures.truncate(@pictures.size - newest)
+  @pictures.remove_range(0, oldest)
+  @at -= oldest
 }
 
 // The actions. With few colors and edges, they often cover or cancel each other.
@@ -112,8 +108,17 @@ fn striped(x: Int, y: Int, color: u8) -> u8 {
 
 fn is_checkered(x: Int, y: Int) -> Bool { (x + y) % 2 == 0 }
 
-// `seen` has every version that the grid has listed, with the picture that it stood for.
-data Trial { world: World, grid: Grid<u8>, model: Model, seen: Map<Version, Picture> = Map() }
+data Trial {
+  world: World,
+  grid: Grid<u8>,
+  model: Model,
+
+  // Every version that the grid has listed, with the picture that it stood for.
+  seen: Map<Version, Picture> = Map(),
+
+  // What a history counts if it ends at a version, by how many steps it has.
+  sizes: Map<Version, List<Size>> = Map(),
+}
 
 fn Trial.restore(edit self, pick: u8, area: Area, is_masked: Bool) -> List<Area> {
   version = @seen.key_at(@seen.size - 1 - Int(pick) % @seen.size)
@@ -227,13 +232,36 @@ fn expect_exact_report(areas: [Area], before: Picture, after: Picture, whole: Ar
   }
 }
 
-// How many steps an action should drop, and what the rest should take. This takes it on a copy that
-// has room for everything, and then drops one step at a time until the rest would have fitted.
-fn Trial.expected_history(self, action: Action) -> (Int, Int) {
-  var grid = copy @grid, budget = @model.budget, dropped = 0
+// How many steps should go from each end of the history, and what the rest should take.
+data Loss { oldest: Int, newest: Int = 0, bytes: Int }
+
+// Keeps as many steps to redo as would fit alone, and as many steps to undo as fit beside those.
+fn Trial.loss_to_budget(self, budget: Size) -> Loss {
+  ends = @grid.versions()[@model.at..].map(version => @sizes[version])
+  var redos = 0, undos = 0
+  for count, sizes in ends {
+    if sizes[count] <= budget { redos = count }
+  }
+
+  for count in 0..=@model.at {
+    if ends[redos][count + redos] <= budget { undos = count }
+  }
+
+  Loss {
+    oldest: @model.at - undos,
+    newest: ends.size - 1 - redos,
+    bytes: ends[redos][undos + redos],
+  }
+}
+
+// For an action that may make a step, this takes it on a copy that has room for everything, and
+// then drops one step at a time until the rest would have fitted.
+fn Trial.expected_loss(self, action: Action) -> Loss {
+  budget = @model.budget
+  var grid = copy @grid, dropped = 0
   grid.set_budget(1 << 30)
   match action {
-    :set_budget(thousands) => budget = thousands * 1000
+    :set_budget(thousands) => return @loss_to_budget(thousands * 1000)
     :undo if @is_stroke_over_budget() => {}
     :end_stroke | :undo | :redo => grid.end_stroke()
     :resize(corners) => {
@@ -245,7 +273,7 @@ fn Trial.expected_history(self, action: Action) -> (Int, Int) {
   }
 
   dropped += drop_to_fit(edit grid, budget)
-  (dropped, grid.history_bytes())
+  Loss { oldest: dropped, bytes: grid.history_bytes() }
 }
 
 // Returns how many steps it dropped.
@@ -261,18 +289,43 @@ fn drop_to_fit(edit grid: Grid<u8>, budget: Size) -> Int {
   versions - grid.versions().size
 }
 
+// What a grid's history counts for its newest steps, by how many of them it has.
+fn sizes_of(take grid: Grid<u8>) -> List<Size> {
+  grid.set_budget(1 << 30)
+  grid.end_stroke()
+  while grid.redo() is not none {}
+  var sizes: List<Size> = [grid.history_bytes()]
+  while grid.undo_count() > 0 {
+    expect drop_to_fit(edit grid, grid.history_bytes() - 1) == 1
+    sizes.push(grid.history_bytes())
+  }
+
+  sizes.reversed()
+}
+
+// Each version is measured as it's made, so that no step to redo has to be dropped for that. A new
+// one that isn't the current one is of the stroke that a resize ended.
+fn Trial.measure_new_versions(edit self, earlier: Grid<u8>) {
+  for version in @grid.versions() {
+    if @sizes.has(version) { continue }
+    @sizes[version] = sizes_of(if version == @grid.version() { @grid } else { earlier })
+  }
+}
+
 fn Trial.check(edit self, action: Action) {
   before = @model.now
-  (dropped, bytes) = @expected_history(action)
+  earlier = @grid
+  loss = @expected_loss(action)
   areas = @act(action)
   @expect_same_cells()
   expect_exact_report(areas, before, @model.now, @world.whole())
 
-  expect @grid.history_bytes() == bytes and bytes <= @model.budget
-  @model.forget(dropped)
+  expect @grid.history_bytes() == loss.bytes and loss.bytes <= @model.budget
+  @model.forget(loss.oldest, loss.newest)
   expect @grid.undo_count() == @model.at
   expect @grid.redo_count() == @model.pictures.size - 1 - @model.at
   @expect_steady_versions()
+  @measure_new_versions(earlier)
 }
 
 fn run(world: World, actions: [Action]) {
@@ -285,6 +338,7 @@ fn run(world: World, actions: [Action]) {
   }
 
   trial.expect_steady_versions()
+  trial.sizes[trial.grid.version()] = [0]
   for action in actions { trial.check(action) }
 
   // Then go through all of the history in both directions, and try every version from each end.
@@ -334,5 +388,42 @@ test "it agrees with the model when a whole tile is restored within a tight budg
   run(
     World { xs: around_tile, ys: over_tile },
     start[..] + cleared_and_restored + cleared_and_restored + ending,
+  )
+}
+
+// Steps of very different sizes. A restore makes versions share their tiles.
+type Stroke = dab(Edge, Color) | stripe | clear | restore(u8)
+type Strokes = List<Stroke> where it.size <= 6
+
+fn steps_of(strokes: Strokes) -> List<Action> {
+  all = Corners { x1: 0, y1: 0, x2: 5, y2: 5 }
+  var actions = List<Action>()
+  for stroke in strokes {
+    actions.push(match stroke {
+      :dab(edge, color) => :set(edge, edge, color)
+      :stripe => :stripe(all)
+      :clear => :fill(all, background)
+      :restore(pick) => :restore(pick, all)
+    })
+
+    actions.push(:end_stroke)
+  }
+
+  actions
+}
+
+test "it agrees with the model when the budget is lowered with steps to undo and to redo" (
+  done: Strokes,
+  undone: Strokes,
+  between: Action,
+  budget: Budget,
+) {
+  undos = List.filled(undone.size, Action.undo)
+  run(
+    World { xs: around_origin, ys: around_origin },
+    steps_of(done)
+      + steps_of(undone)
+      + undos
+      + [between, :set_budget(budget), :set_budget(budget / 2)],
   )
 }
