@@ -2,7 +2,6 @@
 
 ## Open questions
 - **A `Frozen` in a cell can't be counted truly,** since Stet can't say whether two are shared, or what spare room one has. It's counted for each cell. So a tile whose cells all share a sprite of 16 KB counts as 67 MB, and with a budget of 50 MB a small stroke on it drops the whole history. Counting it once, or not at all, would break the budget for cells that don't share. And a `Frozen` of a Text that was cut from 20 KB to a few bytes isn't counted at 20 KB, so such cells can go far over the budget. Storing a copy would mend that, but would end all sharing.
-- **Lowering the budget while a large step is undone.** The spec says to drop the oldest steps, so every step that can be undone goes before the undone one does, even if they would all have fitted without it. The alternative is to first drop any undone step that can't fit anyway.
 - **What's kept for redo.** The budget covers what the history adds to the newest version's cells. So a picture of 256 MB that was painted on a blank grid and then undone is kept, whatever the budget. Memory is then no more than it was before the undo. Counting it would make such an undo lose its redo, and older steps too.
 - **An open stroke isn't limited by the budget.** A tile that's covered by many small edits, such as a flood fill that goes a row at a time, has all its cells until the stroke ends, even if they're all the same. Looking at the tile after each edit would slow down `set`.
 - **Small things are counted high.** A step of a few uniform tiles, or a cell's small Map or Set, is counted at up to three times its size, so a history of those is shorter than it could be. A closer count would rely on more of the runtime's layout.
@@ -16,7 +15,7 @@
 2. Restoring through a mask changes nothing outside it, and I can undo it.
 3. A version that I restore from gives me the cells as they were then. If it has been dropped, or is another grid's, I'm refused, and never given another.
 4. A stroke that leaves a tile as it was stores no copy of that tile, and a uniform tile is stored as one value.
-5. The history stays within my budget, and loses only its oldest steps, and only while it's over the budget. Steps that I've undone go last. A tile that several versions share is counted once.
+5. The history stays within my budget, and loses no more steps than it must: no step to undo is lost if it would fit beside those that are kept. A tile that several versions share is counted once.
 6. If I redraw the areas that are reported, my screen matches the grid.
 
 ## Other rules
@@ -25,4 +24,5 @@
 - Undo and redo first end an open stroke. So undo takes that stroke back, and redo finds nothing to do if it changed anything. If the stroke is larger than the whole budget, undo cancels it, so it can't be redone and the history is left alone.
 - A resize to the same bounds isn't a step, though it ends an open stroke.
 - A copy of a grid accepts the versions that it was copied with, and neither accepts those that the other makes afterward.
-- Dropping the newest undone step can raise the history's size, if that version shared restored tiles with older ones. More steps then go, until the rest fit.
+- A lowered budget first keeps as many steps to redo as would fit if there were none to undo, and the others go from the far end. Beside those, it keeps as many of the newest steps to undo as fit. It leaves the cells, an open stroke and the current version alone.
+- "Fit" goes by what the history would count for the steps that are kept. So older steps can cost more once an undone version has gone, if it shared restored tiles with them.

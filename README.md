@@ -61,6 +61,8 @@ If many cells have the same large value, put its index in the cell, and not a `F
 
 The budget covers what the history adds to the newest version's cells, so undo and redo never drop a step. An open stroke is counted when it ends. A step that's larger than the whole budget can't be undone once it has ended. A tile that a restore brings back whole is shared with the version that it came from, so it's counted once, and not at all while the newest version has it.
 
+When you lower the budget, as many steps to redo are kept as would fit by themselves, and then as many of the newest steps to undo as fit beside them.
+
 Sizes are estimated from the cell type, including what each cell owns. In test/memory.stet and test/cell_memory.sh the heap is at most about 5% over the count. The worst that was seen is 11%, when large steps slowly pushed out very many small ones and left the allocator's pages partly empty. Steps that save just a few uniform tiles, and a cell's small Map or Set, are counted at up to three times their size.
 
 Each tile that isn't background takes memory, so a grid can have any size, but a fill with another color takes about 60 bytes for each tile that it covers, and as much again in the history. test/large.stet gave these times on one core, with u32 cells:
@@ -84,7 +86,7 @@ These are proved for grids of u32, for calls that return. Brushes and masks can 
 - After any strokes and resizes, undoing them all gives back the bounds and every cell exactly, unless the history runs out of steps first. So does any mixture of calls that leads back to a version (proved.stet). Redo takes back an undo exactly, and undo takes back an open stroke whatever the budget.
 - `end_stroke` makes a step exactly when a cell differs, and the step has no tile whose cells are as they were. Apart from an open stroke, a tile whose cells are all the same is stored as one value.
 - `history_bytes` is never over the budget. It's the sizes recorded for the steps, less the repeats of each tile that's shared, and the count of a shared tile's holders is always right.
-- `end_stroke`, `set_budget` and a resize between strokes drop steps oldest first, and only while that figure is over the budget. A new step replaces those that were undone, and `set_budget` drops those last, from the far end. Edits drop nothing, and nor do undo and redo between strokes.
+- `end_stroke`, `set_budget` and a resize between strokes drop steps to undo oldest first, and the last to go wouldn't fit beside those that are kept. A new step replaces those that were undone. `set_budget` drops those from the far end, and no more of them would fit even if there were none to undo. Edits drop nothing, and nor do undo and redo between strokes.
 - Every cell that a call changes is in an area that it returns.
 
 ## What's only tested

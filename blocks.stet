@@ -54,7 +54,7 @@ pub fn Blocks.release<T: Cell>(edit self, tiles: Tiles<T>) -> Size {
     @holders(id) == (old self).holders(id) - Int(has_block(tiles, id))
   }
 
-  claim result == @held_bytes(tiles)
+  claim result == @held_bytes(tiles) and @is_part_of(old self)
 
   @most_shares = max(@most_shares, @shares.size)
   before = @repeated_bytes
@@ -111,6 +111,60 @@ spec fn Blocks.bytes_if_held<T: Cell>(self, key: TileKey, tile: Tile<T>, holders
   id = tile.block_id(key) else return 0
   share = @shares.get(id) else return 0
   if share.holders >= holders { share.bytes } else { 0 }
+}
+
+// Whether each of these blocks is one of the other's, with the same size.
+pub spec fn Blocks.is_part_of(self, other: Blocks) -> Bool {
+  every id, share in @shares { other.shares.get(id)?.bytes == share.bytes }
+}
+
+// What `repeated_bytes` would be if each block had this many holders.
+pub spec fn Blocks.repeated_bytes_if(self, holders: fn(BlockId) -> Int) -> Int {
+  repeats(@shares, holders)
+}
+
+spec fn repeats(shares: Map<BlockId, Share>, holders: fn(BlockId) -> Int) -> Int {
+  shares.entry_list().sum(entry => max(holders(entry.key) - 1, 0) * entry.value.bytes)
+}
+
+// What's repeated depends only on the holders that are left, and not on how the others went.
+pub proof fn repeats_follow_holders(left: Blocks, all: Blocks, holders: fn(BlockId) -> Int) {
+  require left.is_part_of(all), every id: BlockId { left.holders(id) == holders(id) }
+  claim left.repeated_bytes == all.repeated_bytes_if(holders)
+
+  unheld_blocks_add_nothing(left.shares, all.shares, holders)
+  prove every entry in left.shares.entry_list() { holders(entry.key) == entry.value.holders }
+  prove left.repeated_bytes == repeats(left.shares, holders)
+}
+
+proof fn unheld_blocks_add_nothing(
+  left: Map<BlockId, Share>,
+  all: Map<BlockId, Share>,
+  holders: fn(BlockId) -> Int,
+) {
+  require every id: BlockId {
+    if left.get(id) is some(share) {
+      all.get(id)?.bytes == share.bytes
+    } else {
+      not all.has(id) or holders(id) == 0
+    }
+  }
+
+  claim repeats(left, holders) == repeats(all, holders)
+  decreases all.size
+
+  if all.is_empty() {
+    prove if not left.is_empty() { all.has(left.key_at(0)) }
+  } else {
+    id = all.key_at(0)
+    unheld_blocks_add_nothing(without(left, id), without(all, id), holders)
+  }
+}
+
+spec fn without(shares: Map<BlockId, Share>, id: BlockId) -> Map<BlockId, Share> {
+  var rest = shares
+  rest.swap_remove(id)
+  rest
 }
 
 // An undo or a redo leaves a canvas and a patch with the same blocks between them.

@@ -1,7 +1,7 @@
 // The steps that can be undone and redone, within a budget of memory.
 
 import ./area { Area }
-import ./blocks { Blocks, has_block, trade_keeps_holders }
+import ./blocks { Blocks, has_block, repeats_follow_holders, trade_keeps_holders }
 import ./canvas { Canvas, Patch, Tiles }
 import ./cells { Cell, table_bytes }
 import ./tile { BlockId, TileKey, has_every_key, keys_among, tile_count }
@@ -83,7 +83,7 @@ pub fn History.record(edit self, take patch: Patch<T>, canvas: Canvas<T>) {
   claim @budget == old @budget and @bytes <= @budget
   claim @is_extended_from(old self, old patch)
 
-  @drop_undone()
+  @drop_undone(keep: 0)
   @push(patch, canvas)
   is_too_large = @steps[@done - 1].bytes > @budget
 
@@ -120,23 +120,59 @@ fn History.push(edit self, take patch: Patch<T>, canvas: Canvas<T>) {
   prove identical(@picture_at(@done), canvas)
 }
 
+// The undone steps are settled first, so that none to undo goes for one that's then dropped too.
 pub fn History.set_budget(edit self, budget: Size) {
   claim @budget == budget and @bytes <= @budget
   claim @is_trimmed_from(old self)
+  claim if (old self).is_sound() { (old self).fits_no_more_redo(@redo_count(), budget) }
 
+  @drop_undone(keep: @redo_count_within(budget))
   @budget = budget
   @fit_budget()
 }
 
-// Redo has to start from the step that was last undone, so undone steps go from the far end.
-fn History.fit_budget(edit self) {
-  claim @budget == old @budget and @bytes <= @budget
-  claim @is_trimmed_from(old self)
+// The most steps to redo that would fit a budget if there were none to undo. Their size depends on
+// what they share, so this tries dropping steps on a copy of the counts.
+fn History.redo_count_within(self, budget: Size) -> Size {
+  claim result <= @redo_count()
+  claim if @is_sound() { @fits_no_more_redo(result, budget) }
 
-  while @bytes > @budget {
-    if @done > 0 { @drop_oldest() } else { @drop_newest() }
+  if @bytes <= budget or @redo_count() == 0 { return @redo_count() }
+  var blocks = copy @blocks, bytes: Int = @bytes, first = 0, end = @steps.size
+  while bytes > budget {
+    invariant 0 <= first <= @done <= end <= @steps.size and blocks.is_part_of(@blocks)
+    invariant bytes == @steps.items()[first..end].sum(step => step.bytes) - blocks.repeated_bytes
+    invariant if @is_sound() {
+      every id: BlockId {
+        blocks.holders(id) == @holders_among(@steps.items()[first..end], id)
+      }
+    }
+
+    invariant if @is_sound() { @fits_no_more_redo(end - @done, budget) }
+
+    spec kept = @steps.items()[first..end]
+    prove if @is_sound() { bytes == @bytes_of(kept) } by {
+      repeats_follow_holders(blocks, @blocks, id => @holders_among(kept, id))
+    }
+
+    if first < @done {
+      bytes -= @steps[first].bytes - blocks.release(@steps[first].patch.tiles)
+      first += 1
+    } else {
+      end -= 1
+      bytes -= @steps[end].bytes - blocks.release(@steps[end].patch.tiles)
+    }
   }
 
+  end - @done
+}
+
+// Any steps to redo have to fit by themselves.
+fn History.fit_budget(edit self) {
+  claim @budget == old @budget and @bytes <= @budget
+  claim @is_trimmed_from(old self) and @redo_count() == (old self).redo_count()
+
+  while @bytes > @budget { @drop_oldest() }
   @free_spare_room()
 }
 
@@ -150,12 +186,14 @@ fn History.free_spare_room(edit self) {
   }
 }
 
-fn History.drop_undone(edit self) {
-  claim @done == old @done and @done == @steps.size
-  claim every at in 0..@done { identical(@steps[at], (old @steps)[at]) }
+// Redo has to start from the step that was last undone, so undone steps go from the far end.
+fn History.drop_undone(edit self, keep: Size) {
+  require keep <= @redo_count()
+  claim @done == old @done and @redo_count() == keep
+  claim every at in 0..@steps.size { identical(@steps[at], (old @steps)[at]) }
   claim @budget == old @budget and @oldest == old @oldest and identical(@pictures, old @pictures)
 
-  while @steps.size > @done { @drop_newest() }
+  while @redo_count() > keep { @drop_newest() }
 }
 
 fn History.drop_done(edit self) {
@@ -353,22 +391,30 @@ fn add_missing<T: Cell>(edit found: Tiles<T>, tiles: Tiles<T>, area: Area) {
 
 // The claims above are written in these terms, which are never compiled.
 
-// Whether this is an earlier history, less only what had to go to fit the budget.
+// Whether this is an unbroken run of an earlier history's steps, with no room for the one before.
 pub spec fn History.is_trimmed_from(self, earlier: History<T>) -> Bool {
   oldest_dropped = earlier.done - @done
-  newest_dropped = earlier.redo_count() - @redo_count()
-
-  // The steps that are left are an unbroken run, and the last one to be dropped didn't fit.
   oldest_dropped >= 0
-    and newest_dropped >= 0
+    and @redo_count() <= earlier.redo_count()
     and @version() == earlier.version()
     and identical(@pictures, earlier.pictures)
     and (every at in 0..@steps.size { identical(@steps[at], earlier.steps[oldest_dropped + at]) })
-    and if newest_dropped > 0 {
-      @done == 0 and @bytes + @cost_of(earlier.steps[oldest_dropped + @steps.size]) > @budget
-    } else {
-      oldest_dropped == 0 or @bytes + @cost_of(earlier.steps[oldest_dropped - 1]) > @budget
-    }
+    and (oldest_dropped == 0 or @bytes + @cost_of(earlier.steps[oldest_dropped - 1]) > @budget)
+}
+
+// What the history would count if it only had these of its steps.
+spec fn History.bytes_of(self, kept: [Step<T>]) -> Int {
+  kept.sum(step => step.bytes) - @blocks.repeated_bytes_if(id => @holders_among(kept, id))
+}
+
+// How many hold a block, of the canvas and these steps.
+spec fn History.holders_among(self, kept: [Step<T>], id: BlockId) -> Int {
+  kept.count(step => has_block(step.patch.tiles, id)) + Int(has_block(@picture_at(@done).tiles, id))
+}
+
+// Whether any more than `count` steps to redo would be over a budget, even with none to undo.
+pub spec fn History.fits_no_more_redo(self, count: Size, budget: Size) -> Bool {
+  every end in @done + count + 1..=@steps.size { @bytes_of(@steps.items()[@done..end]) > budget }
 }
 
 // Whether this is an earlier history with a new step, less only what had to go to fit the budget.

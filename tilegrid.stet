@@ -310,11 +310,12 @@ pub fn Grid.history_bytes(self) -> Size { @history.bytes }
 
 pub fn Grid.budget(self) -> Size { @history.budget }
 
-// Drops the oldest steps until the rest fit. If that isn't enough, it drops steps that were undone,
-// starting with the one that redo would reach last.
+// Keeps as many steps to redo as would fit if there were none to undo, and drops the others from
+// the far end. Beside those, it keeps as many of the newest steps to undo as fit.
 pub fn Grid.set_budget(edit self, budget: Size) {
   claim @budget() == budget and identical(@canvas, old @canvas)
   claim @history.is_trimmed_from(old @history)
+  claim (old @history).fits_no_more_redo(@redo_count(), budget)
 
   @history.set_budget(budget)
 }

@@ -429,20 +429,6 @@ test "an edit of a whole tile that leaves it one color stores it as one value at
   }
 }
 
-// These three hold the choices that NOTES.md puts to the owner.
-
-test "an undone step that's over a new budget goes only after every step before it" {
-  var grid = noisy(plenty)
-  grid.set(0, 0, 7)
-  grid.end_stroke()
-  grid.fill(everywhere, 0)
-  grid.undo()
-  expect grid.undo_count() == 2 and grid.redo_count() == 1
-
-  grid.set_budget(5 * block)
-  expect grid.undo_count() == 0 and grid.redo_count() == 0
-}
-
 test "what's kept for redo is counted as the newest version's cells, and not as history" {
   var grid = noisy(block)
   grid.undo()
