@@ -401,6 +401,22 @@ test "a mask over a flat area keeps its tiles as one value, even while the strok
 type Color = u32 where it <= 2
 type Edit = fill(Color) | paint(Color, Column) | restore | restore_through(Column)
 
+// A brush or a mask starts at its column, and its pattern repeats every three tiles.
+fn make_edit(
+  edit grid: Grid<u32>,
+  change: Edit,
+  area: Area,
+  earlier: Version,
+) -> ignorable List<Area> {
+  match change {
+    :fill(color) => grid.fill(area, color)
+    :paint(color, from) =>
+      grid.paint(area, (x, _, cell) => if x % 192 >= 32 * from { color } else { cell })
+    :restore => grid.restore(earlier, area)
+    :restore_through(from) => grid.restore_through(earlier, area, (x, _) => x % 192 >= 32 * from)
+  }
+}
+
 test "an edit of a whole tile that leaves it one color stores it as one value at once" (
   edits: List<(Edit, Column, Column)>,
 ) {
@@ -410,14 +426,7 @@ test "an edit of a whole tile that leaves it one color stores it as one value at
   earlier = grid.end_stroke()
   for (change, left, width) in edits {
     area = Area(32 * left, 0, 32 * width, 2)
-    changes = match change {
-      :fill(color) => grid.fill(area, color)
-      :paint(color, from) =>
-        grid.paint(area, (x, _, cell) => if x >= 32 * from { color } else { cell })
-      :restore => grid.restore(earlier, area)
-      :restore_through(from) => grid.restore_through(earlier, area, (x, _) => x >= 32 * from)
-    }
-
+    changes = make_edit(edit grid, change, area, earlier)
     for key in changes.flat_map(changed => keys_in(changed)) {
       visible = key.area().overlap(grid.bounds()) else panic("a changed cell is in bounds")
       var colors = Set<u32>()
@@ -425,6 +434,68 @@ test "an edit of a whole tile that leaves it one color stores it as one value at
       if area.overlap(visible) == visible and colors.size == 1 {
         expect grid.canvas.tiles.get(key) is none | some(:uniform(_))
       }
+    }
+  }
+}
+
+// Each of these covers a tile of two rows, and no edit in it covers more than half.
+type Cover = cells(Color) | rows(Edit) | halves(Edit)
+
+// `look` is called after each edit, or each row of single cells.
+fn cover_tile(
+  edit grid: Grid<u32>,
+  cover: Cover,
+  column: Int,
+  earlier: Version,
+  look: fn(Grid<u32>),
+) {
+  left = 64 * column
+  for half in 0..2 {
+    match cover {
+      :cells(color) => for x in left..left + 64 { grid.set(x, half, color) }
+      :rows(change) => make_edit(edit grid, change, Area(left, half, 64, 1), earlier)
+      :halves(change) => make_edit(edit grid, change, Area(left + 32 * half, 0, 32, 2), earlier)
+    }
+
+    look(grid)
+  }
+}
+
+const strip_tiles = 151  // It's prime, so that any stride reaches every tile.
+
+type Stride = Int where 1 <= it < strip_tiles
+type Passes = List<(Cover, Stride)> where it.size <= 3
+
+test "an open stroke's blocks follow the most tiles that have held differing cells at once" (
+  passes: Passes,
+  speckled: Column,
+) {
+  var grid = Grid<u32>.new(Area(0, 0, 64 * strip_tiles - 10, 2), 0, plenty)
+  grid.fill(everywhere, 1)
+  earlier = grid.end_stroke()
+  grid.undo()
+
+  var differing = Set<Int>(), most_differing = 0
+  for column in 0..5 * speckled {
+    grid.set(64 * column, 0, 2)
+    differing.add(column)
+    most_differing += 1
+  }
+
+  for (cover, stride) in passes {
+    for turn in 1..=strip_tiles {
+      column = turn * stride % strip_tiles
+      cover_tile(edit grid, cover, column, earlier, now => {
+        corner = now.get(64 * column, 0)
+        var differs = false
+        now.each(Area(64 * column, 0, 64, 2), (_, _, color) => if color != corner {
+          differs = true
+        })
+
+        if differs { differing.add(column) } else { differing.swap_remove(column) }
+        most_differing = max(most_differing, differing.size)
+        expect now.canvas.tiles.count((_, tile) => tile is :mixed(_)) <= 2 * most_differing + 64
+      })
     }
   }
 }
