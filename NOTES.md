@@ -3,7 +3,7 @@
 ## Open questions
 - **A `Frozen` in a cell can't be counted truly,** since Stet can't say whether two are shared, or what spare room one has. It's counted for each cell. So a tile whose cells all share a sprite of 16 KB counts as 67 MB, and with a budget of 50 MB a small stroke on it drops the whole history. Counting it once, or not at all, would break the budget for cells that don't share. And a `Frozen` of a Text that was cut from 20 KB to a few bytes isn't counted at 20 KB, so such cells can go far over the budget. Storing a copy would mend that, but would end all sharing.
 - **What's kept for redo.** The budget covers what the history adds to the newest version's cells. So a picture of 256 MB that was painted on a blank grid and then undone is kept, whatever the budget. Memory is then no more than it was before the undo. Counting it would make such an undo lose its redo, and older steps too.
-- **An open stroke isn't limited by the budget.** A tile that's covered by many small edits, such as a flood fill that goes a row at a time, has all its cells until the stroke ends, even if they're all the same. Looking at the tile after each edit would slow down `set`.
+- **An open stroke isn't limited by the budget.**
 - **Small things are counted high.** A step of a few uniform tiles, or a cell's small Map or Set, is counted at up to three times its size, so a history of those is shorter than it could be. A closer count would rely on more of the runtime's layout.
 - **A step that's larger than the whole budget.** The spec says to stay within the budget, so the step is dropped with all before it, and can't be undone. Keeping it would break the budget instead.
 - **Restoring where the earlier grid had no cell,** because it has grown since. Those cells are left as they are, rather than cleared.
@@ -17,6 +17,7 @@
 4. A stroke that leaves a tile as it was stores no copy of that tile, and a uniform tile is stored as one value.
 5. The history stays within my budget, and loses no more steps than it must: no step to undo is lost if it would fit beside those that are kept. A tile that several versions share is counted once.
 6. If I redraw the areas that are reported, my screen matches the grid.
+7. Covering an area in one color takes little memory, however small the edits that I do it with.
 
 ## Other rules
 - Edits ignore cells that are out of bounds, and a cell that is given the value it has doesn't count as changed.

@@ -65,6 +65,8 @@ When you lower the budget, as many steps to redo are kept as would fit by themse
 
 Sizes are estimated from the cell type, including what each cell owns. In test/memory.stet and test/cell_memory.sh the heap is at most about 5% over the count. The worst that was seen is 11%, when large steps slowly pushed out very many small ones and left the allocator's pages partly empty. Steps that save just a few uniform tiles, and a cell's small Map or Set, are counted at up to three times their size.
 
+While a stroke is open, a tile that small edits have left in one color may keep all its cells for a while. If at most n tiles have held differing cells at any one time in the stroke, it has made at most 2n + 64 tiles that still have all their cells, at 16 KiB each for u32. Any other tile that it has changed takes two values, the old and the new, or three on the grid's edge. So filling 16,000 x 16,000 cells a row at a time keeps at most 564 full tiles, or 9 MiB. A tile that has gone back to one value takes a few microseconds to expand and look at again, which shows if a stroke keeps flipping cells back and forth in more than 64 flat tiles.
+
 Each tile that isn't background takes memory, so a grid can have any size, but a fill with another color takes about 60 bytes for each tile that it covers, and as much again in the history. test/large.stet gave these times on one core, with u32 cells:
 
 | Work | Time |
@@ -93,6 +95,7 @@ These are proved for grids of u32, for calls that return. Brushes and masks can 
 
 - **That the recorded sizes are real memory,** and that tiles which are counted as shared really are. test/memory.stet and test/cell_memory.sh compare `history_bytes` with the heap, and fail if the heap has grown by a tenth of the budget more. That also covers giving back the memory of tiles that have gone. A generated test recounts the shared tiles from scratch.
 - **That an edit of a whole tile stores it as one value at once,** if it leaves the cells all the same, while the stroke is still open.
+- **The bound on an open stroke's tiles.** A generated test counts them after each kind of edit, in drawn orders, and another checks that areas and sizes don't depend on when tiles become one value. test/peak.stet covers large grids by rows, columns and single cells, and fails if the whole program reaches 64 MiB.
 - **That another grid's version is refused.** It isn't in `versions()` unless its random tag matches, which has a chance of 1 in 2^63.
 - **Other cell types,** including when two of their values count as the same. test/importer.sh also builds and proves a new program with a type of its own.
 - **The rest of the calls' behavior.** tests/model.tests compares the grid with a plain model that keeps a whole picture for each step, where tiles meet and over a whole tile. That covers `each`, that the reported areas are as small as can be, what an open stroke does to redo, and which steps are dropped when a resize, an undo or a redo ends a stroke.

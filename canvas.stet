@@ -2,6 +2,7 @@
 
 import ./area { Area, is_in_any }
 import ./cells { Cell }
+import ./drafts { Drafts }
 import ./tile { Tile, TileKey, keys_among, keys_in }
 import ./trim { trimmed }
 
@@ -17,14 +18,16 @@ pub type Canvas<T: Cell> {
 
   // The tiles that the open stroke has changed, as they were before it.
   pub readonly saved: Tiles<T>,
+  drafts: Drafts<T>,
 }
+  claim every key in @drafts.keys { @saved.has(key) }
 
 // What a canvas needs to cross one step: the bounds on the other side, and the tiles that are
 // different there.
 pub data Patch<T: Cell> { bounds: Area, tiles: Tiles<T> }
 
 pub fn Canvas.new(bounds: Area, background: T) -> Canvas<T> {
-  Canvas { bounds, background: trimmed(background), tiles: Map(), saved: Map() }
+  Canvas { bounds, background: trimmed(background), tiles: Map(), saved: Map(), drafts: Drafts() }
 }
 
 pub fn Canvas.get(self, x: Int, y: Int) -> read T? {
@@ -60,7 +63,20 @@ pub fn Canvas.set(edit self, x: Int, y: Int, value: T) -> Bool {
   claim result == ((old self).get(x, y) is some(before) and not identical(before, value))
 
   if not @bounds.has(x, y) { return false }
-  @paint_part(TileKey.at(x, y), Area(x, y, 1, 1), (_, _, _) => value) is not none
+  key = TileKey.at(x, y)
+  cell = Area(x, y, 1, 1)
+
+  // Most calls change nothing or change a draft, and those needn't pay for keeping track of drafts.
+  if edit @tiles.get(key) is some(tile) {
+    if value.is_same(tile.cell(x, y)) { return false }
+    if tile.is_draft() and @saved.has(key) {
+      return tile.paint(cell, (_, _, _) => value) is not none
+    }
+  } else if value.is_same(@background) {
+    return false
+  }
+
+  @paint_part(key, cell, (_, _, _) => value) is not none
 }
 
 pub fn Canvas.paint(edit self, area: Area, brush: nonblocking fn(Int, Int, T) -> T) -> List<Area> {
@@ -230,16 +246,28 @@ fn Canvas.copy_part(edit self, key: TileKey, source: Tile<T>, part: Area) -> Are
   @edit_tile(key, (edit tile) => tile.copy_part(source, part, visible))
 }
 
-// Every edit of a cell goes through here. `change` returns the area that it changed, if any.
+// Every edit goes through here, apart from a `set` in a draft. `change` returns the area that it
+// changed, if any.
 fn Canvas.edit_tile(edit self, key: TileKey, change: fn(edit Tile<T>) -> Area?) -> Area? {
-  if @saved.has(key) and edit @tiles.get(key) is some(tile) { return change(edit tile) }
+  if @drafts.are_too_many() { @compact_drafts() }
+  if @saved.has(key) and edit @tiles.get(key) is some(tile) {
+    return @drafts.track(key, edit tile, @bounds, change)
+  }
 
   // This shares its cells with the stored tile, so they're only copied if one is changed.
   var tile = @tile(key)
-  changed = try change(edit tile)
-  before = @put(key, tile)
-  if not @saved.has(key) { @saved[key] = before }
+  changed = try @drafts.track(key, edit tile, @bounds, change)
+  if not @saved.has(key) { @saved[key] = @tiles.get(key) else :uniform(@background) }
+  @put(key, tile)
   changed
+}
+
+fn Canvas.compact_drafts(edit self) {
+  claim @has_same_start(old self)
+  claim every x: Int, y: Int { identical(@get(x, y), (old self).get(x, y)) }
+  claim identical(self, Canvas { ..old self, tiles: @tiles, drafts: @drafts })
+
+  @drafts.compact(edit @tiles, @bounds)
 }
 
 // Returns the patch that undoes the open stroke, or none if it left every cell as it was.
@@ -265,7 +293,7 @@ pub fn Canvas.end_stroke(edit self, origin: Int) -> Patch<T>? {
   claim if old @saved.is_empty() { identical(self, old self) }
 
   if @saved.is_empty() { return none }
-  saved = replace(edit @saved, Map())
+  saved = @close_stroke()
   var changed = Tiles<T>()
   for key, before in saved {
     invariant every other: TileKey {
@@ -306,8 +334,14 @@ pub fn Canvas.cancel_stroke(edit self) -> List<Area> {
   claim @differs_only_in(result, old self)
   claim every key: TileKey { identical(@tile(key), (old self).start_tile(key)) }
 
-  var patch = Patch { bounds: @bounds, tiles: replace(edit @saved, Map()) }
+  var patch = Patch { bounds: @bounds, tiles: @close_stroke() }
   @exchange(edit patch)
+}
+
+// Forgets the open stroke, and returns the tiles that it saved.
+fn Canvas.close_stroke(edit self) -> Tiles<T> {
+  @drafts = Drafts()
+  replace(edit @saved, Map())
 }
 
 // Returns the patch that leads to other bounds, in the version whose number is `origin`.

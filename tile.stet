@@ -198,6 +198,9 @@ fn Tile.edit_cells(edit self, change: nonblocking fn(edit Cells<T>)) {
   }
 }
 
+// Whether it has a block that was made for a step that hasn't ended.
+pub fn Tile.is_draft(self) -> Bool { self is :mixed(block) and block.origin is none }
+
 // Gives a new block its origin. One that a restore has brought back keeps the one that it has.
 pub fn Tile.stamp(edit self, origin: Int) {
   claim every x: Int, y: Int { identical(@cell(x, y), (old self).cell(x, y)) }
