@@ -225,11 +225,24 @@ fn Canvas.paint_part(
 
   // Waiting for the end of the stroke would have a wide brush expand every tile of a flat area.
   is_whole = key.area().overlap(@bounds) == part
-  @edit_tile(key, (edit tile) => {
+  painted = @edit_tile(key, (edit tile) => {
     changed = try tile.paint(part, brush)
     if is_whole { tile.compact(part) }
     changed
   })
+
+  prove every x: Int, y: Int {
+    key.area().has(x, y) or identical(@get(x, y), (old self).get(x, y))
+  }
+
+  prove every x: Int, y: Int {
+    if key.area().has(x, y) and @bounds.has(x, y) {
+      before = (old self).tile(key).cell(x, y)
+      identical(@tile(key).cell(x, y), if part.has(x, y) { brush(x, y, before) } else { before })
+    }
+  }
+
+  painted
 }
 
 fn Canvas.copy_part(edit self, key: TileKey, source: Tile<T>, part: Area) -> Area? {
