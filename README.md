@@ -55,17 +55,17 @@ Numbers, Bools, Chars, Texts, Durations, Moments and MonotonicTimes work as they
 
 A Map or a Set keeps room for all the entries that it has had. The grid frees that as it stores a cell, but it can't reach into a private field, or a refined or distinct type. If one of those holds a Map or a Set, import `Trimmable` and write `Chest is Trimmable { may read, edit }`, or give the type its own `trim_room`. Otherwise that room isn't counted.
 
-If many cells have the same large value, put its index in the cell, and not a `Frozen` of it. A `Frozen` is counted for each cell that shares it, and spare room inside one isn't counted or freed.
+If many cells have the same large value, put its index in the cell, and not a `Frozen` of it. A `Frozen` is counted for each cell that shares it, so a tile whose cells all share a sprite of 16 KB counts as 67 MB. Spare room inside one isn't counted or freed, so a `Frozen` of a Text that was cut short can go far over the budget.
 
 ## Memory and time
 
-The budget covers what the history adds to the newest version's cells, so undo and redo never drop a step. An open stroke is counted when it ends. A step that's larger than the whole budget can't be undone once it has ended. A tile that a restore brings back whole is shared with the version that it came from, so it's counted once, and not at all while the newest version has it.
+The budget covers what the history adds to the newest version's cells, so undo and redo never drop a step. What's kept for redo counts as those cells, so a large picture that was painted and then undone is kept even on a small budget. The budget doesn't limit an open stroke, which is counted when it ends. A step that's larger than the whole budget is dropped as it ends, with all before it. A tile that a restore brings back whole is shared with the version that it came from, so it's counted once, and not at all while the newest version has it.
 
 When you lower the budget, as many steps to redo are kept as would fit by themselves, and then as many of the newest steps to undo as fit beside them.
 
 Sizes are estimated from the cell type, including what each cell owns. In test/memory.stet and test/cell_memory.sh the heap is at most about 5% over the count. The worst that was seen is 11%, when large steps slowly pushed out very many small ones and left the allocator's pages partly empty. Steps that save just a few uniform tiles, and a cell's small Map or Set, are counted at up to three times their size.
 
-While a stroke is open, a tile that small edits have left in one color may keep all its cells for a while. If at most n tiles have held differing cells at any one time in the stroke, it has made at most 2n + 64 tiles that still have all their cells, at 16 KiB each for u32. Any other tile that it has changed takes two values, the old and the new, or three on the grid's edge. So filling 16,000 x 16,000 cells a row at a time keeps at most 564 full tiles, or 9 MiB. A tile that has gone back to one value takes a few microseconds to expand and look at again, which shows if a stroke keeps flipping cells back and forth in more than 64 flat tiles.
+An open stroke keeps the tiles that it has changed as they were before it. As for the new tiles, one that small edits have left in one color may keep all its cells for a while. If at most n of them have held differing cells at any one time, at most 2n + 64 have all their cells, at 16 KiB each for u32, and the rest are one value each. So filling 16,000 x 16,000 cells a row at a time has at most 564 full tiles, or 9 MiB. Expanding a tile and making it one value again takes a few microseconds, which shows if a stroke keeps flipping cells back and forth in more than 64 flat tiles.
 
 Each tile that isn't background takes memory, so a grid can have any size, but a fill with another color takes about 60 bytes for each tile that it covers, and as much again in the history. test/large.stet gave these times on one core, with u32 cells:
 
