@@ -153,9 +153,7 @@ proof fn unheld_blocks_add_nothing(
   claim repeats(left, holders) == repeats(all, holders)
   decreases all.size
 
-  if all.is_empty() {
-    prove if not left.is_empty() { all.has(left.key_at(0)) }
-  } else {
+  if not all.is_empty() {
     id = all.key_at(0)
     unheld_blocks_add_nothing(without(left, id), without(all, id), holders)
   }
