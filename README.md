@@ -95,7 +95,7 @@ These are proved for grids of u32, for calls that return. Brushes and masks can 
 
 - **That the recorded sizes are real memory,** and that tiles which are counted as shared really are. test/memory.stet and test/cell_memory.sh compare `history_bytes` with the heap, and fail if the heap has grown by a tenth of the budget more. That also covers giving back the memory of tiles that have gone. A generated test recounts the shared tiles from scratch.
 - **That an edit of a whole tile stores it as one value at once,** if it leaves the cells all the same, while the stroke is still open.
-- **The bound on an open stroke's tiles.** A generated test counts them after each kind of edit, in drawn orders, and another checks that areas and sizes don't depend on when tiles become one value. test/peak.stet covers large grids by rows, columns and single cells, and fails if the whole program reaches 64 MiB.
+- **The bound on an open stroke's tiles.** A generated test counts them after each kind of edit, in drawn orders, and another checks that areas and sizes don't depend on when tiles become one value. test/peak.sh covers large grids by rows, columns and single cells, and fails if the whole program reaches 64 MiB.
 - **That another grid's version is refused.** It isn't in `versions()` unless its random tag matches, which has a chance of 1 in 2^63.
 - **Other cell types,** including when two of their values count as the same. test/importer.sh also builds and proves a new program with a type of its own.
 - **The rest of the calls' behavior.** tests/model.tests compares the grid with a plain model that keeps a whole picture for each step, where tiles meet and over a whole tile. That covers `each`, that the reported areas are as small as can be, what an open stroke does to redo, and which steps are dropped when a resize, an undo or a redo ends a stroke.
