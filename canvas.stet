@@ -35,10 +35,22 @@ pub fn Canvas.get(self, x: Int, y: Int) -> read T? {
   if @tiles.get(TileKey.at(x, y)) is some(tile) { tile.cell(x, y) } else { @background }
 }
 
+// A cell as it was before the open stroke, whether or not it's in bounds.
+pub fn Canvas.start_cell(self, x: Int, y: Int) -> read T {
+  key = TileKey.at(x, y)
+  if @saved.get(key) is some(tile) { return tile.cell(x, y) }
+  if @tiles.get(key) is some(tile) { tile.cell(x, y) } else { @background }
+}
+
 pub fn Canvas.each(self, area: Area, visit: fn(Int, Int, T)) {
-  inside = area.overlap(@bounds) else return
+  @each_across(Patch { bounds: @bounds, tiles: Map() }, area, visit)
+}
+
+// Visits an area's cells as they would be after an exchange with the patch.
+pub fn Canvas.each_across(self, patch: Patch<T>, area: Area, visit: fn(Int, Int, T)) {
+  inside = area.overlap(patch.bounds) else return
   for key in keys_in(inside) {
-    tile = @tile(key)
+    tile = patch.tiles.get(key) else @tile(key)
     part = part_in(key, inside)
     for y in part.top..part.bottom {
       for x in part.left..part.right { visit(x, y, tile.cell(x, y)) }

@@ -319,6 +319,43 @@ fn History.position_of(self, version: Version) -> Int? {
   if @version_after(low) == version { low } else { none }
 }
 
+// Each step holds its tiles as they are on the side that's further from the canvas. So on the way
+// from a position to the canvas, the first step to have a tile has it as it was at that position.
+fn History.patch_on_way(self, position: Int, distance: Int) -> read Patch<T> {
+  @steps[if position < @done { position + distance } else { position - 1 - distance }].patch
+}
+
+// Returns none if the version isn't retained.
+pub fn History.bounds_of(self, version: Version, canvas: Canvas<T>) -> Area? {
+  claim (result is not none) == @retains(version)
+  claim if @matches(canvas) and result is some(bounds) {
+    bounds == @pictures[version.number].bounds
+  }
+
+  position = try @position_of(version)
+  if position == @done { canvas.bounds } else { @patch_on_way(position, 0).bounds }
+}
+
+// The version has to be retained, and to have the cell in its bounds.
+pub fn History.cell_of(self, version: Version, canvas: Canvas<T>, x: Int, y: Int) -> read T {
+  claim if @matches(canvas) and @get_in(version, x, y) is some(then) { identical(result, then) }
+
+  key = TileKey.at(x, y)
+  position = @position_of(version) else panic("the version is retained")
+  for distance in 0..(position - @done).abs() {
+    invariant if @matches(canvas) {
+      identical(
+        @picture_on_way(position, distance).start_tile(key),
+        @picture_at(position).start_tile(key),
+      )
+    }
+
+    if @patch_on_way(position, distance).tiles.get(key) is some(tile) { return tile.cell(x, y) }
+  }
+
+  canvas.start_cell(x, y)
+}
+
 // Returns a patch that leads from the canvas to a version, as far as an area's tiles go, or none if
 // the version isn't retained. The patch shares its cells with the history.
 pub fn History.patch_to(self, version: Version, canvas: Canvas<T>, area: Area) -> Patch<T>? {
@@ -333,19 +370,12 @@ pub fn History.patch_to(self, version: Version, canvas: Canvas<T>, area: Area) -
   }
 
   position = try @position_of(version)
-
-  // Each step holds its tiles as they are on the side that's further from the canvas. So on the way
-  // from the version to the canvas, the first to have a tile has it as it was in that version.
-  var tiles = Tiles<T>(), bounds = canvas.bounds
+  bounds = try @bounds_of(version, canvas)
+  var tiles = Tiles<T>()
   for distance in 0..(position - @done).abs() {
-    invariant if @matches(canvas) {
-      bounds == if distance == 0 { canvas.bounds } else { @picture_at(position).bounds }
-    }
-
     invariant every key, _ in tiles { key.touches(area) }
     invariant every key: TileKey {
-      reached =
-        @picture_at(if position < @done { position + distance } else { position - distance })
+      reached = @picture_on_way(position, distance)
       if @matches(canvas) and key.touches(area) {
         identical(
           tiles.get(key) else reached.start_tile(key),
@@ -354,10 +384,7 @@ pub fn History.patch_to(self, version: Version, canvas: Canvas<T>, area: Area) -
       }
     }
 
-    patch =
-      @steps[if position < @done { position + distance } else { position - 1 - distance }].patch
-    if distance == 0 { bounds = patch.bounds }
-    add_missing(edit tiles, patch.tiles, area)
+    add_missing(edit tiles, @patch_on_way(position, distance).tiles, area)
     if tiles.size == tile_count(area) {
       proof has_every_key(tiles.keys(), area)
       break
@@ -473,6 +500,13 @@ spec fn History.picture_at(self, position: Int) -> Canvas<T> {
   @pictures[@version_at(position).number]
 }
 
+// The picture that's this many steps from a position, on the way to the canvas.
+spec fn History.picture_on_way(self, position: Int, distance: Int) -> Canvas<T> {
+  require 0 <= position <= @steps.size, 0 <= distance <= (position - @done).abs()
+
+  @picture_at(if position < @done { position + distance } else { position - distance })
+}
+
 // Whether the steps and the counts of blocks agree with the pictures.
 pub spec fn History.is_sound(self) -> Bool {
   // No version has a uniform tile that's stored as more than one value.
@@ -512,4 +546,8 @@ pub spec fn History.is_followed_by(self, patch: Patch<T>, canvas: Canvas<T>) -> 
 // A cell as it was when a version was made, or none if the grid didn't have it.
 pub spec fn History.get_in(self, version: Version, x: Int, y: Int) -> T? {
   (try @pictures.get(version.number)).get(x, y)
+}
+
+pub spec fn History.bounds_in(self, version: Version) -> Area? {
+  @pictures.get(version.number)?.bounds
 }

@@ -62,6 +62,29 @@ pub fn Grid.get(self, x: Int, y: Int) -> read T? {
 // than a `get` for each.
 pub fn Grid.each(self, area: Area, visit: fn(Int, Int, T)) { @canvas.each(area, visit) }
 
+// These three look at a version as `bounds`, `get` and `each` do at the grid. They go by the
+// version's own bounds, and never show an open stroke.
+pub fn Grid.bounds_of(self, version: Version) -> Area fails NotRetained {
+  claim fails == not @retains(version)
+  claim if succeeds { result == @bounds_in(version) }
+
+  @history.bounds_of(version, @canvas) else fail NotRetained {}
+}
+
+pub fn Grid.get_from(self, version: Version, x: Int, y: Int) -> read T? fails NotRetained {
+  claim fails == not @retains(version)
+  claim if succeeds { identical(result, @get_in(version, x, y)) }
+
+  if not @bounds_of(version).has(x, y) { return none }
+  @history.cell_of(version, @canvas, x, y)
+}
+
+pub fn Grid.each_from(self, version: Version, area: Area, visit: fn(Int, Int, T))
+    fails NotRetained {
+  patch = @history.patch_to(version, @canvas, area) else fail NotRetained {}
+  @canvas.each_across(patch, area, visit)
+}
+
 // Returns whether the cell changed.
 pub fn Grid.set(edit self, x: Int, y: Int, value: T) -> ignorable Bool {
   claim @has_same_past(old self)
@@ -397,6 +420,9 @@ pub spec fn Grid.retains(self, version: Version) -> Bool { @history.retains(vers
 pub spec fn Grid.get_in(self, version: Version, x: Int, y: Int) -> T? {
   @history.get_in(version, x, y)
 }
+
+// The bounds that the grid had when a version was made.
+pub spec fn Grid.bounds_in(self, version: Version) -> Area? { @history.bounds_in(version) }
 
 // Whether each version that another grid had made stands for the same cells in this one.
 pub spec fn Grid.remembers(self, earlier: Grid<T>) -> Bool {

@@ -223,6 +223,29 @@ test "a copy of a grid accepts the versions that it was copied with, and no late
   expect twin.get(0, 0) == 1 and grid.get(0, 0) == 2
 }
 
+test "a version is looked at by its own bounds, and without the open stroke" {
+  var grid = Grid<Char>.new(Area(62, 0, 4, 1), 'a', plenty)
+  grid.set(65, 0, 'b')
+  wide = grid.end_stroke()
+  grid.resize(Area(60, 0, 4, 1))
+  grid.fill(everywhere, 'c')
+
+  var row = ""
+  grid.each_from(wide, everywhere, (_, _, cell) => row.push_char(cell))
+  expect row == "aaab" and grid.bounds_of(wide) == Area(62, 0, 4, 1)
+  expect grid.get_from(wide, 65, 0) == 'b' and grid.get_from(wide, 61, 0) is none
+  expect grid.get_from(wide, Int.max_value(), Int.min_value()) is none
+  expect grid.get_from(grid.version(), 61, 0) == 'a' and grid.get(61, 0) == 'c'
+}
+
+test "looking at another grid's version is refused, even out of bounds" {
+  grid = scribbled(1, plenty)
+  foreign = scribbled(1, plenty).version()
+  expect grid.bounds_of(foreign) fails NotRetained {}
+  expect grid.get_from(foreign, each(0, -1), 0) fails NotRetained {}
+  expect grid.each_from(foreign, Area(0, 0, 0, 0), (_, _, _) => {}) fails NotRetained {}
+}
+
 const block = 64 * 64 * 4
 
 // Ten tiles, in which no two neighbors are alike.

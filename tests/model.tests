@@ -81,6 +81,7 @@ type Action =
   | stripe(Corners)
   | restore(u8, Corners)
   | restore_through(u8, Corners)
+  | look(u8, Corners)
   | end_stroke
   | cancel_stroke
   | resize(Corners)
@@ -120,8 +121,11 @@ data Trial {
   sizes: Map<Version, List<Size>> = Map(),
 }
 
+// A pick counts back from the newest version that there has been.
+fn Trial.picked(self, pick: u8) -> Version { @seen.key_at(@seen.size - 1 - Int(pick) % @seen.size) }
+
 fn Trial.restore(edit self, pick: u8, area: Area, is_masked: Bool) -> List<Area> {
-  version = @seen.key_at(@seen.size - 1 - Int(pick) % @seen.size)
+  version = @picked(pick)
   position = @grid.versions().find(version) else {
     expect @grid.restore(version, area) fails NotRetained {}
     expect @grid.restore_through(version, area, is_checkered) fails NotRetained {}
@@ -169,6 +173,10 @@ fn Trial.act(edit self, action: Action) -> List<Area> {
     }
     :restore(pick, corners) => @restore(pick, @world.area(corners), false)
     :restore_through(pick, corners) => @restore(pick, @world.area(corners), true)
+    :look(pick, corners) => {
+      @look(pick, @world.area(corners))
+      []
+    }
     :end_stroke => {
       @model.end_stroke()
       @grid.end_stroke()
@@ -212,6 +220,31 @@ fn Trial.expect_same_cells(self) {
   expect visits == @model.now.cells.size
   for y in @world.ys {
     for x in @world.xs { expect @grid.get(x, y) == @model.now.get(x, y) }
+  }
+}
+
+// Looks at the version that a pick stands for, whether or not it's still retained.
+fn Trial.look(self, pick: u8, area: Area) {
+  version = @picked(pick)
+  if not @grid.versions().has(version) {
+    expect @grid.bounds_of(version) fails NotRetained {}
+    expect @grid.get_from(version, 0, 0) fails NotRetained {}
+    expect @grid.each_from(version, area, (_, _, _) => {}) fails NotRetained {}
+    return
+  }
+
+  picture = @seen[version]
+  expect @grid.bounds_of(version) == picture.bounds
+  var visited = Set<(Int, Int)>()
+  @grid.each_from(version, area, (x, y, color) => {
+    expect is_in(area, x, y) and color == picture.get(x, y) and not visited.has((x, y))
+    visited.add((x, y))
+  })
+
+  expect visited.size
+    == (area.overlap(picture.bounds).map(both => both.width() * both.height()) else 0)
+  for y in @world.ys {
+    for x in @world.xs { expect @grid.get_from(version, x, y) == picture.get(x, y) }
   }
 }
 
@@ -347,6 +380,7 @@ fn run(world: World, actions: [Action]) {
     for _ in 0..trial.model.pictures.size { trial.check(move) }
     for pick in 0..min(trial.seen.size, 256) {
       trial.check(:restore(u8(pick), Corners { x1: 0, y1: 0, x2: 5, y2: 5 }))
+      trial.look(u8(pick), world.whole())
     }
 
     trial.check(:cancel_stroke)
