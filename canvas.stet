@@ -456,6 +456,31 @@ fn Canvas.refitted(self, key: TileKey, tile: Tile<T>, bounds: Area) -> Tile<T>? 
   if was_cleared or (tile is :mixed(_) and fitted is :uniform(_)) { fitted } else { none }
 }
 
+// Returns a patch that leads to the same bounds and cells as `target` does, without the tiles that
+// can stay as they are, or none if nothing would change.
+pub fn Canvas.patch_to_revert(self, target: Patch<T>) -> Patch<T>? {
+  var tiles = Tiles<T>()
+  if target.bounds != @bounds {
+    for key, _ in @tiles {
+      if key.area().overlap(target.bounds) is none { tiles[key] = :uniform(@background) }
+    }
+  }
+
+  for key, tile in target.tiles {
+    visible = key.area().overlap(target.bounds) else continue
+    current = @tile(key)
+
+    // As in a crop, a tile has to become one value if only its cells that are cut off differ.
+    if current.differences(tile, visible) is not none
+        or (current is :mixed(_) and tile is :uniform(_)) {
+      tiles[key] = tile
+    }
+  }
+
+  if target.bounds == @bounds and tiles.is_empty() { return none }
+  Patch { bounds: target.bounds, tiles }
+}
+
 // Trades bounds and tiles with a patch, which then leads back again. Returns the areas that
 // changed.
 pub fn Canvas.exchange(edit self, edit patch: Patch<T>) -> List<Area> {

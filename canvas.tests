@@ -52,6 +52,14 @@ test "a tile that a crop leaves with one color is stored as one value" {
   expect canvas.patch_to_resize(Area(0, 0, 74, 64), 2).tiles.get(second) is :uniform(4)
 }
 
+test "a revert takes a version's tile if it's one value, though no cell in its bounds differs" {
+  var canvas = speckled()
+  _ = canvas.fill(Area(64, 0, 10, 64), 4)
+  _ = canvas.end_stroke(1)
+  cropped = canvas.patch_to_resize(Area(0, 0, 74, 64), 2)
+  expect canvas.patch_to_revert(cropped)?.tiles.get(second) is :uniform(4)
+}
+
 test "a tile that's all background once it has grown isn't stored" {
   var canvas = Canvas<u8>.new(Area(0, 0, 64, 64), 0)
   _ = canvas.set(0, 0, 4)

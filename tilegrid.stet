@@ -246,6 +246,20 @@ pub fn Grid.resize(edit self, bounds: Area) -> ignorable List<Area> uses Random 
   changes
 }
 
+// Ends any open stroke, and gives the grid a version's bounds and cells, as a step of its own
+// unless it has them already. Returns the strips that were cut off or added, and for each tile, the
+// smallest area around its other changed cells.
+pub fn Grid.revert(edit self, version: Version) -> ignorable List<Area> fails NotRetained
+    uses Random {
+  // The version's tiles are found first, since ending the stroke may drop it.
+  target = @history.patch_to(version, @canvas, @bounds_of(version)) else fail NotRetained {}
+  @end_stroke()
+  var patch = @canvas.patch_to_revert(target) else return []
+  changes = @canvas.exchange(edit patch)
+  @history.record(patch, @canvas)
+  changes
+}
+
 // Ends any open stroke, and takes back the latest step. Returns none if there isn't one.
 pub fn Grid.undo(edit self) -> ignorable List<Area>? uses Random {
   claim @is_between_strokes()

@@ -1,33 +1,13 @@
 // Lowers the budget while some steps are undone.
 
-import ../tilegrid { Area, Grid, NotRetained, Version }
-
-const mib = 1 << 20
-const whole = Area(0, 0, 1024, 1024)
-
-fn photo() -> Grid<u32> {
-  var grid = Grid<u32>.new(whole, 0, 64 * mib)
-  grid.paint(whole, (x, y, _) => u32(7919 * x + 104_729 * y))
-  grid.end_stroke()
-  grid
-}
-
-fn dab(edit grid: Grid<u32>, x: Int, y: Int) {
-  grid.set(x, y, 1)
-  grid.end_stroke()
-}
+import ../tilegrid { Grid, NotRetained }
+import ./photo { dab, invert, mib, photo, whole }
 
 // Its 101 steps take 1.7 MB.
 fn retouched_photo() -> Grid<u32> {
   var grid = photo()
   for x in 0..1000 by 10 { dab(edit grid, x, 0) }
   grid
-}
-
-// This step takes 4.3 MB.
-fn invert(edit grid: Grid<u32>) -> ignorable Version {
-  grid.paint(whole, (_, _, cell) => ~cell)
-  grid.end_stroke()
 }
 
 test "an undone step that's over a new budget goes, and the steps before it stay" {

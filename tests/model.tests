@@ -53,6 +53,12 @@ fn Model.resize(edit self, bounds: Area) {
   @end_stroke()
 }
 
+fn Model.revert(edit self, picture: Picture) {
+  @end_stroke()
+  @now = picture
+  @end_stroke()
+}
+
 // Returns false if there's no picture that far away.
 fn Model.move(edit self, steps: Int) -> Bool {
   @now = @pictures.get(@at + steps) else return false
@@ -85,6 +91,7 @@ type Action =
   | end_stroke
   | cancel_stroke
   | resize(Corners)
+  | revert(u8)
   | set_budget(Budget)
   | undo
   | redo
@@ -124,6 +131,8 @@ data Trial {
 // A pick counts back from the newest version that there has been.
 fn Trial.picked(self, pick: u8) -> Version { @seen.key_at(@seen.size - 1 - Int(pick) % @seen.size) }
 
+fn Trial.is_retained(self, version: Version) -> Bool { @grid.versions().has(version) }
+
 fn Trial.restore(edit self, pick: u8, area: Area, is_masked: Bool) -> List<Area> {
   version = @picked(pick)
   position = @grid.versions().find(version) else {
@@ -138,6 +147,16 @@ fn Trial.restore(edit self, pick: u8, area: Area, is_masked: Bool) -> List<Area>
   } else {
     @grid.restore(version, area)
   }
+}
+
+fn Trial.revert(edit self, version: Version) -> List<Area> {
+  if not @is_retained(version) {
+    expect @grid.revert(version) fails NotRetained {}
+    return []
+  }
+
+  @model.revert(@seen[version])
+  @grid.revert(version)
 }
 
 // A version stands for one picture for good.
@@ -190,6 +209,7 @@ fn Trial.act(edit self, action: Action) -> List<Area> {
       @model.resize(@world.area(corners))
       @grid.resize(@world.area(corners))
     }
+    :revert(pick) => @revert(@picked(pick))
     :set_budget(thousands) => {
       @model.budget = thousands * 1000
       @grid.set_budget(@model.budget)
@@ -226,7 +246,7 @@ fn Trial.expect_same_cells(self) {
 // Looks at the version that a pick stands for, whether or not it's still retained.
 fn Trial.look(self, pick: u8, area: Area) {
   version = @picked(pick)
-  if not @grid.versions().has(version) {
+  if not @is_retained(version) {
     expect @grid.bounds_of(version) fails NotRetained {}
     expect @grid.get_from(version, 0, 0) fails NotRetained {}
     expect @grid.each_from(version, area, (_, _, _) => {}) fails NotRetained {}
@@ -302,6 +322,14 @@ fn Trial.expected_loss(self, action: Action) -> Loss {
       dropped += drop_to_fit(edit grid, budget)
       grid.resize(@world.area(corners))
     }
+    :revert(pick) if @is_retained(@picked(pick)) => {
+      // The steps that ending the stroke would drop go afterward, since the version may be one.
+      var ended = copy grid
+      ended.end_stroke()
+      dropped += drop_to_fit(edit ended, budget)
+      grid.revert(@picked(pick))
+      for _ in 0..dropped { expect drop_to_fit(edit grid, grid.history_bytes() - 1) == 1 }
+    }
     else => {}
   }
 
@@ -337,7 +365,7 @@ fn sizes_of(take grid: Grid<u8>) -> List<Size> {
 }
 
 // Each version is measured as it's made, so that no step to redo has to be dropped for that. A new
-// one that isn't the current one is of the stroke that a resize ended.
+// one that isn't the current one is of the stroke that a resize or a revert ended.
 fn Trial.measure_new_versions(edit self, earlier: Grid<u8>) {
   for version in @grid.versions() {
     if @sizes.has(version) { continue }
