@@ -1,15 +1,16 @@
-// The steps that can be undone and redone, within a budget of memory.
+// The steps that can be undone and redone, within a budget of memory, and the pins outside it.
 
 import ./area { Area }
 import ./blocks { Blocks, has_block, repeats_follow_holders, trade_keeps_holders }
 import ./canvas { Canvas, Patch, Tiles }
 import ./cells { Cell, table_bytes }
+import ./pins { Pin, Pins }
 import ./tile { BlockId, TileKey, has_every_key, keys_among, tile_count }
 
 // A moment between two steps. A grid never uses a number twice, so a version that it has dropped
 // can't be taken for another. Other grids use the same numbers, so a random tag tells theirs apart.
 // Each version has its own tag, since a copy of a grid goes on to make different versions.
-pub type Version { number: Int, tag: Int }
+pub type Version { internal readonly number: Int, tag: Int }
 Version is Equal
 
 fn Version.issue(number: Int) -> Version { Version { number, tag: Random.below(Int.max_value()) } }
@@ -28,6 +29,7 @@ pub type History<T: Cell> {
   oldest: Version,
   last_issued: Version,
   blocks: Blocks,
+  pins: Pins<T>,
   pub readonly bytes: Size,
   pub readonly budget: Size,
 
@@ -61,6 +63,7 @@ pub fn History.new(budget: Size, canvas: Canvas<T>) -> History<T> {
     oldest: first,
     last_issued: first,
     blocks: Blocks(),
+    pins: Pins(),
     bytes: 0,
     budget,
     pictures: proof_only([canvas]),
@@ -210,6 +213,7 @@ fn History.drop_oldest(edit self) {
   @done -= 1
   @bytes -= @steps[0].bytes - @blocks.release(@steps[0].patch.tiles)
   @oldest = @steps[0].leads_to
+  @pins.inherit(@steps[0].patch.tiles, from: 0, to: @oldest.number)
   @steps.pop_front()
   prove every at in 0..@steps.size { identical(@steps[at], (old @steps)[at + 1]) }
 }
@@ -221,6 +225,7 @@ fn History.drop_newest(edit self) {
 
   newest = @steps[@steps.size - 1]
   @bytes -= newest.bytes - @blocks.release(newest.patch.tiles)
+  @pins.inherit(newest.patch.tiles, from: newest.leads_to.number, to: @next_number())
   @steps.pop_back()
 }
 
@@ -286,7 +291,7 @@ pub fn History.redo(edit self, edit canvas: Canvas<T>) -> List<Area>? {
 pub fn History.version(self) -> Version { @version_after(@done) }
 
 pub fn History.versions(self) -> List<Version> {
-  claim every version: Version { result.has(version) == @retains(version) }
+  claim every version: Version { result.has(version) == @lists(version) }
 
   List.filled_by(@steps.size + 1, count => @version_after(count))
 }
@@ -295,28 +300,37 @@ fn History.version_after(self, step_count: Int) -> Version {
   if step_count == 0 { @oldest } else { @steps[step_count - 1].leads_to }
 }
 
-// How many steps come before a version, or none if it isn't retained. Their numbers rise.
-fn History.position_of(self, version: Version) -> Int? {
-  claim if result is some(position) {
-    0 <= position <= @steps.size and @version_at(position) == version
-  }
+// Returns false if the version isn't retained.
+pub fn History.pin(edit self, version: Version, canvas: Canvas<T>) -> Bool {
+  bounds = @bounds_of(version, canvas) else return false
+  @pins.add(Pin { version, bounds })
+  true
+}
 
-  claim if result is none {
-    every position in 0..=@steps.size { @version_at(position) != version }
-  }
+pub fn History.unpin(edit self, version: Version) -> Bool { @pins.remove(version) }
+
+pub fn History.pinned(self) -> List<Version> { @pins.list.map(pin => pin.version) }
+
+// How many steps come before a version, or before the listed one that it was last joined to by a
+// step. A step is only replaced by a newer one, so that's the last with a lower number, if any has.
+fn History.position_near(self, version: Version) -> Int {
+  claim @is_near(result, version)
 
   var low = 0, high = @steps.size
   while low < high {
-    invariant high == @steps.size or @version_at(high).number >= version.number
-    invariant every position in 0..=@steps.size {
-      position >= low or @version_at(position).number < version.number
-    }
+    invariant 0 <= low <= high <= @steps.size
+    invariant low == 0 or @version_at(low).number <= version.number
+    invariant high == @steps.size or version.number < @version_at(high + 1).number
 
     middle = (low + high) / 2
-    if @version_after(middle).number < version.number { low = middle + 1 } else { high = middle }
+    if @version_after(middle + 1).number <= version.number {
+      low = middle + 1
+    } else {
+      high = middle
+    }
   }
 
-  if @version_after(low) == version { low } else { none }
+  low
 }
 
 // Each step holds its tiles as they are on the side that's further from the canvas. So on the way
@@ -332,7 +346,8 @@ pub fn History.bounds_of(self, version: Version, canvas: Canvas<T>) -> Area? {
     bounds == @pictures[version.number].bounds
   }
 
-  position = try @position_of(version)
+  position = @position_near(version)
+  if @version_after(position) != version { return @pins.find(version)?.bounds }
   if position == @done { canvas.bounds } else { @patch_on_way(position, 0).bounds }
 }
 
@@ -341,7 +356,8 @@ pub fn History.cell_of(self, version: Version, canvas: Canvas<T>, x: Int, y: Int
   claim if @matches(canvas) and @get_in(version, x, y) is some(then) { identical(result, then) }
 
   key = TileKey.at(x, y)
-  position = @position_of(version) else panic("the version is retained")
+  if @pins.tile(version.number, key) is some(tile) { return tile.cell(x, y) }
+  position = @position_near(version)
   for distance in 0..(position - @done).abs() {
     invariant if @matches(canvas) {
       identical(
@@ -369,9 +385,12 @@ pub fn History.patch_to(self, version: Version, canvas: Canvas<T>, area: Area) -
     }
   }
 
-  position = try @position_of(version)
   bounds = try @bounds_of(version, canvas)
-  var tiles = Tiles<T>()
+  position = @position_near(version)
+
+  // A pin holds no tiles for a version that's still listed, and there may be many to look through.
+  is_listed = @version_after(position) == version
+  var tiles = if is_listed { Tiles<T>() } else { @pins.tiles_in(version.number, area) }
   for distance in 0..(position - @done).abs() {
     invariant every key, _ in tiles { key.touches(area) }
     invariant every key: TileKey {
@@ -489,8 +508,22 @@ pub spec fn History.has_same_versions(self, other: History<T>) -> Bool {
     and every position in 0..=@steps.size { @version_at(position) == other.version_at(position) }
 }
 
-pub spec fn History.retains(self, version: Version) -> Bool {
+pub spec fn History.lists(self, version: Version) -> Bool {
   any position in 0..=@steps.size { @version_at(position) == version }
+}
+
+pub spec fn History.is_pinned(self, version: Version) -> Bool {
+  any pin in @pins.list { pin.version == version }
+}
+
+pub spec fn History.retains(self, version: Version) -> Bool {
+  @lists(version) or @is_pinned(version)
+}
+
+spec fn History.is_near(self, position: Int, version: Version) -> Bool {
+  0 <= position <= @steps.size
+    and (position == 0 or @version_at(position).number <= version.number)
+    and (position == @steps.size or version.number < @version_at(position + 1).number)
 }
 
 // The canvas as it was after this many of the steps.

@@ -16,8 +16,8 @@ pub trait Trimmable = trim.Trimmable
 pub type Slot = cells.Slot
 pub type Version = history.Version
 
-// The version was dropped to keep the budget, was undone and then replaced by a new step, or is
-// another grid's.
+// The version isn't pinned, and was dropped to keep the budget, was undone and then replaced by a
+// new step, or is another grid's.
 pub data NotRetained {}
 
 NotRetained is Shown {
@@ -329,12 +329,26 @@ pub fn Grid.redo(edit self) -> ignorable List<Area>? uses Random {
 // The version that the grid is at, without any open stroke.
 pub fn Grid.version(self) -> Version { @history.version() }
 
-// Every version that can be restored from, oldest first, including those that redo leads to.
+// The versions that undo and redo reach, oldest first. Those and the pinned ones are retained.
 pub fn Grid.versions(self) -> List<Version> {
-  claim every version: Version { result.has(version) == @retains(version) }
+  claim every version: Version {
+    (result.has(version) or @is_pinned(version)) == @retains(version)
+  }
 
   @history.versions()
 }
+
+// Keeps a version retained until it's unpinned, outside the budget. It isn't a step, and leaves an
+// open stroke alone.
+pub fn Grid.pin(edit self, version: Version) fails NotRetained {
+  if not @history.pin(version, @canvas) { fail NotRetained {} }
+}
+
+// Returns whether the version was pinned.
+pub fn Grid.unpin(edit self, version: Version) -> ignorable Bool { @history.unpin(version) }
+
+// The pinned versions, in the order in which they were made.
+pub fn Grid.pins(self) -> List<Version> { @history.pinned() }
 
 // How many steps can be undone or redone. An open stroke isn't a step yet.
 pub fn Grid.undo_count(self) -> Size { @history.undo_count() }
@@ -428,6 +442,7 @@ pub spec fn Grid.get_after_redo(self, x: Int, y: Int) -> T? {
   @canvas.get_across(@history.patch_at(@undo_count()), x, y)
 }
 
+pub spec fn Grid.is_pinned(self, version: Version) -> Bool { @history.is_pinned(version) }
 pub spec fn Grid.retains(self, version: Version) -> Bool { @history.retains(version) }
 
 // A cell as it was when a version was made, or none if the grid didn't have it.

@@ -35,8 +35,7 @@ fn Model.paint(edit self, area: Area, brush: fn(Int, Int, u8) -> u8) {
   })
 }
 
-fn Model.restore(edit self, position: Int, area: Area, mask: fn(Int, Int) -> Bool) {
-  earlier = copy @pictures[position]
+fn Model.restore(edit self, earlier: Picture, area: Area, mask: fn(Int, Int) -> Bool) {
   @paint(area, (x, y, color) => if mask(x, y) { earlier.get(x, y) else color } else { color })
 }
 
@@ -92,6 +91,8 @@ type Action =
   | cancel_stroke
   | resize(Corners)
   | revert(u8)
+  | pin(u8)
+  | unpin(u8)
   | set_budget(Budget)
   | undo
   | redo
@@ -123,6 +124,7 @@ data Trial {
 
   // Every version that the grid has listed, with the picture that it stood for.
   seen: Map<Version, Picture> = Map(),
+  pinned: Set<Version> = Set(),
 
   // What a history counts if it ends at a version, by how many steps it has.
   sizes: Map<Version, List<Size>> = Map(),
@@ -131,17 +133,19 @@ data Trial {
 // A pick counts back from the newest version that there has been.
 fn Trial.picked(self, pick: u8) -> Version { @seen.key_at(@seen.size - 1 - Int(pick) % @seen.size) }
 
-fn Trial.is_retained(self, version: Version) -> Bool { @grid.versions().has(version) }
+fn Trial.is_retained(self, version: Version) -> Bool {
+  @grid.versions().has(version) or @pinned.has(version)
+}
 
 fn Trial.restore(edit self, pick: u8, area: Area, is_masked: Bool) -> List<Area> {
   version = @picked(pick)
-  position = @grid.versions().find(version) else {
+  if not @is_retained(version) {
     expect @grid.restore(version, area) fails NotRetained {}
     expect @grid.restore_through(version, area, is_checkered) fails NotRetained {}
     return []
   }
 
-  @model.restore(position, area, (x, y) => not is_masked or is_checkered(x, y))
+  @model.restore(@seen[version], area, (x, y) => not is_masked or is_checkered(x, y))
   if is_masked {
     @grid.restore_through(version, area, is_checkered)
   } else {
@@ -157,6 +161,15 @@ fn Trial.revert(edit self, version: Version) -> List<Area> {
 
   @model.revert(@seen[version])
   @grid.revert(version)
+}
+
+fn Trial.pin(edit self, version: Version) {
+  if @is_retained(version) {
+    @grid.pin(version)
+    @pinned.add(version)
+  } else {
+    expect @grid.pin(version) fails NotRetained {}
+  }
 }
 
 // A version stands for one picture for good.
@@ -193,7 +206,7 @@ fn Trial.act(edit self, action: Action) -> List<Area> {
     :restore(pick, corners) => @restore(pick, @world.area(corners), false)
     :restore_through(pick, corners) => @restore(pick, @world.area(corners), true)
     :look(pick, corners) => {
-      @look(pick, @world.area(corners))
+      @look(@picked(pick), @world.area(corners))
       []
     }
     :end_stroke => {
@@ -210,6 +223,15 @@ fn Trial.act(edit self, action: Action) -> List<Area> {
       @grid.resize(@world.area(corners))
     }
     :revert(pick) => @revert(@picked(pick))
+    :pin(pick) => {
+      @pin(@picked(pick))
+      []
+    }
+    :unpin(pick) => {
+      expect @grid.unpin(@picked(pick)) == @pinned.has(@picked(pick))
+      @pinned.swap_remove(@picked(pick))
+      []
+    }
     :set_budget(thousands) => {
       @model.budget = thousands * 1000
       @grid.set_budget(@model.budget)
@@ -243,9 +265,8 @@ fn Trial.expect_same_cells(self) {
   }
 }
 
-// Looks at the version that a pick stands for, whether or not it's still retained.
-fn Trial.look(self, pick: u8, area: Area) {
-  version = @picked(pick)
+// Looks at a version, whether or not it's still retained.
+fn Trial.look(self, version: Version, area: Area) {
   if not @is_retained(version) {
     expect @grid.bounds_of(version) fails NotRetained {}
     expect @grid.get_from(version, 0, 0) fails NotRetained {}
@@ -387,6 +408,9 @@ fn Trial.check(edit self, action: Action) {
   expect @grid.redo_count() == @model.pictures.size - 1 - @model.at
   @expect_steady_versions()
   @measure_new_versions(earlier)
+
+  expect @grid.pins() == @seen.keys().filter(version => @pinned.has(version))
+  for version in @pinned { @look(version, @world.whole()) }
 }
 
 fn run(world: World, actions: [Action]) {
@@ -408,7 +432,7 @@ fn run(world: World, actions: [Action]) {
     for _ in 0..trial.model.pictures.size { trial.check(move) }
     for pick in 0..min(trial.seen.size, 256) {
       trial.check(:restore(u8(pick), Corners { x1: 0, y1: 0, x2: 5, y2: 5 }))
-      trial.look(u8(pick), world.whole())
+      trial.look(trial.picked(u8(pick)), world.whole())
     }
 
     trial.check(:cancel_stroke)
@@ -488,4 +512,28 @@ test "it agrees with the model when the budget is lowered with steps to undo and
       + undos
       + [between, :set_budget(budget), :set_budget(budget / 2)],
   )
+}
+
+// Pinned versions are often undone and replaced here, or dropped, so that they form a tree.
+type Fate = keep | pin | pin_and_undo | pin_and_undo_twice | unpin(u8) | revert(u8) | drop_steps
+
+test "it agrees with the model when many versions are pinned, replaced and dropped" (
+  strokes: List<(Stroke, Fate)>,
+  budget: Budget,
+) {
+  var actions: List<Action> = [:set_budget(budget)]
+  for (stroke, fate) in strokes {
+    actions += steps_of([stroke])
+    match fate {
+      :keep => {}
+      :pin => actions += [:pin(0)]
+      :pin_and_undo => actions += [:pin(0), :undo]
+      :pin_and_undo_twice => actions += [:pin(0), :undo, :undo]
+      :unpin(pick) => actions += [:unpin(pick)]
+      :revert(pick) => actions += [:revert(pick)]
+      :drop_steps => actions += [:set_budget(0), :set_budget(budget)]
+    }
+  }
+
+  run(World { xs: around_origin, ys: around_origin }, actions)
 }

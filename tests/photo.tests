@@ -6,6 +6,8 @@ pub const kib = 1 << 10
 pub const mib = 1 << 20
 pub const whole = Area(0, 0, 1024, 1024)
 
+pub fn blank() -> Grid<u32> { Grid<u32>.new(Area(0, 0, 100, 100), 0, 64 * mib) }
+
 pub fn photo_cell(x: Int, y: Int) -> u32 { u32(7919 * x + 104_729 * y) }
 
 pub fn photo(budget: Size = 64 * mib) -> Grid<u32> {

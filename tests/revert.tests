@@ -1,9 +1,7 @@
 // Goes back to a version as a step of its own.
 
 import ../tilegrid { Area, Grid, NotRetained }
-import ./photo { dab, invert, kib, mib, photo, photo_cell, whole }
-
-fn blank() -> Grid<u32> { Grid<u32>.new(Area(0, 0, 100, 100), 0, 64 * mib) }
+import ./photo { blank, dab, invert, kib, mib, photo, photo_cell, whole }
 
 test "a revert ends an open stroke unless it's refused, and works even if that drops its version" {
   var grid = blank()

@@ -1,0 +1,113 @@
+// The pinned versions, and those of their tiles that the history no longer has.
+//
+// A pin holds nothing while the steps still lead to its version. As each of those is dropped, the
+// pins that lay beyond it take the tiles that they don't have yet. So a pinned version is its own
+// tiles, on top of the nearest version that undo and redo still reach.
+
+import ./area { Area }
+import ./canvas { Tiles }
+import ./cells { Cell }
+import ./history { Version }
+import ./tile { Tile, TileKey, keys_among }
+
+pub data Pin { version: Version, bounds: Area }
+
+fn Pin.shows(self, key: TileKey) -> Bool { key.area().overlap(@bounds) is not none }
+
+// A tile, stored once for all the pins whose versions are numbered from `first` to `last`.
+data Held<T: Cell> { first: Int, last: Int, tile: Tile<T> }
+
+fn Held.covers(self, number: Int) -> Bool { @first <= number <= @last }
+
+// Of the tiles that are held for one place, a pin has the first that covers it.
+fn position_for<T: Cell>(held: [Held<T>], number: Int) -> Int? {
+  held.find_where(candidate => candidate.covers(number))
+}
+
+pub type Pins<T: Cell> { pub readonly list: List<Pin>, places: Map<TileKey, List<Held<T>>> }
+  claim every later in 0..@list.size {
+    every at in 0..later { @list[at].version.number < @list[later].version.number }
+  }
+
+pub fn Pins.new() -> Pins<T> { Pins { list: [], places: Map() } }
+
+// How many pins have a version with a lower number.
+fn Pins.count_before(self, number: Int) -> Int {
+  @list.partition_point(pin => pin.version.number < number)
+}
+
+pub fn Pins.find(self, version: Version) -> Pin? {
+  pin = try @list.get(@count_before(version.number))
+  if pin.version == version { pin } else { none }
+}
+
+pub fn Pins.add(edit self, pin: Pin) {
+  at = @count_before(pin.version.number)
+  if @list.get(at)?.version.number != pin.version.number { @list.insert(at, pin) }
+}
+
+// Frees the tiles that no other pin has. Returns whether the version was pinned.
+pub fn Pins.remove(edit self, version: Version) -> Bool {
+  if @find(version) is none { return false }
+  @list.remove(@count_before(version.number))
+  @list.shrink_to_fit()
+  for index in 0..@places.size {
+    key = @places.key_at(index)
+    edit held = @places.value_at(index)
+    at = position_for(held, version.number) else continue
+    if not @list.any(pin => pin.shows(key) and position_for(held, pin.version.number) == at) {
+      held.remove(at)
+      held.shrink_to_fit()
+    }
+  }
+
+  @places.retain((_, held) => not held.is_empty())
+  @places.shrink_to_fit()
+  true
+}
+
+// Takes what's needed of a dropped step's tiles, for the pins that are numbered in `from..to`.
+pub fn Pins.inherit(edit self, tiles: Tiles<T>, from: Int, to: Int) {
+  heirs = @list[@count_before(from)..@count_before(to)]
+  if heirs.is_empty() { return }
+  first = heirs[0].version.number
+  last = heirs[heirs.size - 1].version.number
+  for key, tile in tiles {
+    if is_needed(key, @places.get(key) else [], heirs) {
+      edit held = @places.get_or_insert(key, [])
+      held.push(Held { first, last, tile })
+      held.shrink_to_fit()
+    }
+  }
+}
+
+// Whether any of a run of pins shows a place, and has no tile for it yet.
+fn is_needed<T: Cell>(key: TileKey, held: [Held<T>], heirs: [Pin]) -> Bool {
+  require not heirs.is_empty()
+
+  // This and trying the newest pin first keep a stroke quick when there are many pins.
+  if held.last() is some(latest)
+      and latest.covers(heirs[0].version.number)
+      and latest.covers(heirs[heirs.size - 1].version.number) {
+    return false
+  }
+
+  heirs.last_where(pin => pin.shows(key) and position_for(held, pin.version.number) is none)
+    is not none
+}
+
+// The tile that's held at a place for the version with this number, if there is one.
+pub fn Pins.tile(self, number: Int, key: TileKey) -> read Tile<T>? {
+  held = try @places.get(key)
+  held[try position_for(held, number)].tile
+}
+
+// All such tiles that an area touches.
+pub fn Pins.tiles_in(self, number: Int, area: Area) -> Tiles<T> {
+  var tiles = Tiles<T>()
+  for key in keys_among(@places, area) {
+    if @tile(number, key) is some(tile) { tiles[key] = tile }
+  }
+
+  tiles
+}
