@@ -18,6 +18,8 @@ pub type Blocks {
 
 pub fn Blocks.new() -> Blocks { Blocks { shares: Map(), repeated_bytes: 0 } }
 
+pub fn Blocks.has(self, id: BlockId) -> Bool { @shares.has(id) }
+
 // Counts the canvas's tiles in the places where a new step has saved the earlier ones. Returns the
 // bytes of the blocks that were held already.
 pub fn Blocks.hold<T: Cell>(edit self, saved: Tiles<T>, current: Tiles<T>) -> Size {

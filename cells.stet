@@ -31,7 +31,7 @@ const hash_table_slot = Slot { bytes: 56, alignment: 8 }
 const block_overhead = 16
 
 // What the allocator takes for a block. Up to a megabyte, it has four sizes for each doubling.
-fn allocated(bytes: Size) -> Int {
+pub fn allocated(bytes: Size) -> Int {
   if bytes == 0 { return 0 }
   step = if bytes > 1 << 20 { 4096 } else { 1 << max((bytes - 1).bit_width() - 3, 0) }
   max(bytes.round_up(step), bytes + block_overhead)

@@ -310,6 +310,7 @@ pub fn History.pin(edit self, version: Version, canvas: Canvas<T>) -> Bool {
 pub fn History.unpin(edit self, version: Version) -> Bool { @pins.remove(version) }
 
 pub fn History.pinned(self) -> List<Version> { @pins.list.map(pin => pin.version) }
+pub fn History.pin_bytes(self) -> Size { @pins.bytes(@blocks) }
 
 // How many steps come before a version, or before the listed one that it was last joined to by a
 // step. A step is only replaced by a newer one, so that's the last with a lower number, if any has.

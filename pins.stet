@@ -5,10 +5,11 @@
 // tiles, on top of the nearest version that undo and redo still reach.
 
 import ./area { Area }
+import ./blocks { Blocks }
 import ./canvas { Tiles }
-import ./cells { Cell }
+import ./cells { Cell, allocated, table_bytes }
 import ./history { Version }
-import ./tile { Tile, TileKey, keys_among }
+import ./tile { BlockId, Tile, TileKey, keys_among }
 
 pub data Pin { version: Version, bounds: Area }
 
@@ -110,4 +111,35 @@ pub fn Pins.tiles_in(self, number: Int, area: Area) -> Tiles<T> {
   }
 
   tiles
+}
+
+// A pin's record, and its share of the list's spare room.
+const pin_overhead = 128
+
+// A place's key and list take 40 bytes. The rest is for the map's spare room, which is more than
+// `table_bytes` allows just after it has grown.
+const place_bytes = 56
+
+// The most that a held tile takes beside its value, or its pointer to a block.
+const range_and_tag_bytes = 24
+
+// The memory that the pins add to that of the history, whose blocks these are.
+pub fn Pins.bytes(self, in_history: Blocks) -> Size {
+  var total = @list.size * pin_overhead + table_bytes(@places.size, place_bytes)
+  for key, held in @places {
+    total += allocated(held.size * (range_and_tag_bytes + T.slot().bytes).round_up(8))
+
+    // A block is held twice if it was restored between one pin and another.
+    var counted = Set<BlockId>()
+    for each in held {
+      if each.tile.block_id(key) is some(id) {
+        if in_history.has(id) or counted.has(id) { continue }
+        counted.add(id)
+      }
+
+      total += each.tile.owned_bytes()
+    }
+  }
+
+  total
 }

@@ -359,6 +359,10 @@ pub fn Grid.redo_count(self) -> Size { @history.redo_count() }
 // budget.
 pub fn Grid.history_bytes(self) -> Size { @history.bytes }
 
+// The memory that the pins add to that of the cells and the history. A tile that several of them
+// share is counted once. It leaves out an open stroke, and goes through every tile that they hold.
+pub fn Grid.pin_bytes(self) -> Size { @history.pin_bytes() }
+
 pub fn Grid.budget(self) -> Size { @history.budget }
 
 // Keeps as many steps to redo as would fit if there were none to undo, and drops the others from

@@ -331,15 +331,26 @@ type Change =
   | undo
   | redo
   | drop_one
+  | pin(u8)
+  | unpin(u8)
+  | revert(u8)
 
 type Stroke = List<Change> where it.size <= 2
+
+fn retained(grid: Grid<u32>, pick: u8) -> Version {
+  versions = grid.versions() + grid.pins()
+  versions[Int(pick) % versions.size]
+}
 
 fn make_changes(edit grid: Grid<u32>, stroke: Stroke) {
   for change in stroke {
     match change {
       :set(column, is_set) => grid.set(32 * column, 0, u32(is_set))
       :fill(column, width) => grid.fill(Area(32 * column, 0, 32 * width, 64), 1)
-      :restore(pick) => grid.restore(grid.versions()[Int(pick) % grid.versions().size], everywhere)
+      :restore(pick) => grid.restore(retained(grid, pick), everywhere)
+      :pin(pick) => grid.pin(retained(grid, pick))
+      :unpin(pick) => grid.unpin(retained(grid, pick))
+      :revert(pick) => grid.revert(retained(grid, pick))
       :resize(width) => grid.resize(Area(0, 0, 32 * width, 2))
       :undo => grid.undo()
       :redo => grid.redo()
@@ -378,6 +389,43 @@ test "the history counts each block once that the newest version doesn't have" (
     steps = grid.versions().size - 1
     overhead = grid.history_bytes() - (blocks.size - in_newest) * (block + 208)
     expect 320 * steps <= overhead <= 512 * steps
+  }
+}
+
+// The blocks of some versions' tiles, within their own bounds.
+fn blocks_of(grid: Grid<u32>, versions: [Version]) -> Set<BlockId> {
+  var blocks = Set<BlockId>()
+  for version in versions {
+    patch = grid.history.patch_to(version, grid.canvas, everywhere) else panic("it's retained")
+    for key in keys_in(patch.bounds) {
+      tile = patch.tiles.get(key) else grid.canvas.tiles.get(key) else continue
+      if tile.block_id(key) is some(id) { blocks.add(id) }
+    }
+  }
+
+  blocks
+}
+
+test "the pins count each block once that no listed version has, and keep no others" (
+  strokes: List<(Stroke, Bool, Bool)>,
+) {
+  var grid = Grid<u32>.new(Area(0, 0, 128, 2), 0, plenty)
+  grid.paint(everywhere, (x, _, _) => u32(x))
+  for (stroke, is_pinned, drops_steps) in strokes {
+    make_changes(edit grid, stroke)
+    if is_pinned { grid.pin(grid.version()) }
+    if drops_steps { grid.set_budget(0) }
+    grid.set_budget(plenty)
+
+    // Beside those, a pin takes a few hundred bytes for itself and its one or two tiles.
+    own = blocks_of(grid, grid.pins()).difference(blocks_of(grid, grid.versions()))
+    bytes = grid.pin_bytes()
+    expect 0 <= bytes - own.size * (block + 208) <= 512 * grid.pins().size
+
+    grid.fill(everywhere, 9)
+    for version in grid.pins() { grid.restore(version, everywhere) }
+    expect grid.pin_bytes() == bytes
+    grid.cancel_stroke()
   }
 }
 

@@ -2,7 +2,7 @@
 
 import tilegrid { Area, Grid }
 
-fn timed(name: Str, work: fn()) {
+fn timed<E>(name: Str, work: fn() fails E) fails E {
   start = Clock.monotonic()
   work()
   Console.print("{name.pad_end(52)} {Clock.monotonic() - start}")
@@ -121,9 +121,79 @@ fn shared_picture() {
   check(grid.undo_count() == 9 and grid.history_bytes() < 4_000_000, "shared tiles cost nothing")
 }
 
+fn pinned_flat_map() {
+  whole = Area(0, 0, 65_000, 65_000)
+  var grid = Grid<u32>.new(whole, 0, 0)
+  grid.fill(whole, 7)
+  grid.end_stroke()
+  start = Clock.monotonic()
+  timed(
+    "pin 100 dabs on 65,000 x 65,000 cells",
+    () => for n in 0..100 {
+      grid.set(64 * n, 0, 1)
+      grid.pin(grid.end_stroke())
+    },
+  )
+
+  check(Clock.monotonic() - start < 1s and grid.pin_bytes() < 4 << 20, "pins don't follow the size")
+  first = grid.pins()[0]
+  check(grid.get_from(first, 0, 0) == 1 and grid.get_from(first, 64, 0) == 7, "look")
+  areas = grid.revert(first)
+  check(areas.size == 99 and areas.all(area => area.width() == 1 and area.height() == 1), "revert")
+
+  timed("fill them all, with 100 pins", () => {
+    grid.fill(whole, 8)
+    grid.end_stroke()
+  })
+
+  check(grid.pin_bytes() < 200 << 20, "the pins share the uniform tiles")
+  timed("revert that", () => grid.revert(first))
+  check(grid.get(64_999, 64_999) == 7, "revert")
+  timed("unpin them", () => for version in grid.pins() { grid.unpin(version) })
+  check(grid.pin_bytes() == 0, "unpin")
+}
+
+// The owner's session, in which the budget drops the picture as it was opened.
+fn pinned_photograph() {
+  whole = Area(0, 0, 6000, 6000)
+  var grid = Grid<u32>.new(whole, 0, 256 << 20)
+  grid.paint(whole, (x, y, _) => noise(x, y))
+  opened = grid.end_stroke()
+  grid.pin(opened)
+  timed(
+    "2,000 strokes on 6,000 x 6,000 cells, with 21 pins",
+    () => for stroke in 1..=2000 {
+      grid.paint(
+        Area(stroke * 371 % 5800, stroke * 913 % 5800, 200, 200),
+        (_, _, cell) => cell +% 1,
+      )
+      version = grid.end_stroke()
+      if stroke % 100 == 0 { grid.pin(version) }
+    },
+  )
+
+  check(not grid.versions().has(opened), "the budget dropped the first version")
+  timed(
+    "read 100 x 100 of the first pin's cells",
+    () => for y in 0..6000 by 60 {
+      for x in 0..6000 by 60 { check(grid.get_from(opened, x, y) == noise(x, y), "look") }
+    },
+  )
+
+  var right = 0
+  timed(
+    "visit all of them",
+    () => grid.each_from(opened, whole, (x, y, cell) => right += Int(cell == noise(x, y))),
+  )
+  timed("revert to it", () => grid.revert(opened))
+  check(right == 6000 * 6000 and has_cells(grid, noise), "a pinned version stays as it was")
+}
+
 fn main() {
   photograph()
   shared_picture()
   long_session()
   flat_map()
+  pinned_flat_map()
+  pinned_photograph()
 }

@@ -1,4 +1,4 @@
-// Compares the bytes that the history counts with what the process's heap really holds.
+// Compares the bytes that the history and the pins count with what the process's heap really holds.
 
 import runtime
 import tilegrid { Area, Cell, Grid }
@@ -20,7 +20,7 @@ fn measure<T: Cell>(name: Str, take background: T, least_percent: Int, session: 
   before = heap_bytes()
   session(edit grid)
   real = heap_bytes() - before
-  counted = grid.history_bytes()
+  counted = grid.history_bytes() + grid.pin_bytes()
   Console.print("{name.pad_end(44)} {counted.with_commas()} counted, {real.with_commas()} real")
   if real > counted + tolerance { panic("{name}: the history takes more than it counts") }
   if real < counted * least_percent / 100 - tolerance { panic("{name}: it counts far too much") }
@@ -92,7 +92,66 @@ fn with_spare_room(size: Int) -> Text {
   text
 }
 
+// Pins the grid as it is, and then leaves the pins as all that holds any tiles.
+fn pin_and_clear<T: Cell>(edit grid: Grid<T>, background: T) {
+  grid.pin(grid.end_stroke()) catch e { panic("{e}") }
+  grid.fill(grid.bounds(), background)
+  grid.end_stroke()
+  grid.set_budget(0)
+}
+
+fn pin_pictures(edit grid: Grid<u32>) {
+  for picture in 1..=4 {
+    grid.paint(Area(0, 0, 1920, 1920), (x, y, _) => u32(picture * x + y))
+    grid.pin(grid.end_stroke()) catch e { panic("{e}") }
+    grid.set(0, 0, 1)
+    pin_and_clear(edit grid, 0)
+  }
+}
+
+fn pin_fills(edit grid: Grid<u32>, fills: Int, side: Int) {
+  for color in 1..=fills {
+    grid.fill(Area(0, 0, 64 * side, 64 * side), u32(color))
+    pin_and_clear(edit grid, 0)
+  }
+}
+
+fn measure_pins() {
+  measure("pinned pictures", u32(0), 100, (edit grid) => pin_pictures(edit grid))
+  measure("pinned pictures, half of them unpinned", u32(0), 100, (edit grid) => {
+    pin_pictures(edit grid)
+    for version in grid.pins()[1..6] { grid.unpin(version) }
+  })
+
+  // The pins' map is just full at 512 x 512 tiles, and has just grown at 513 x 513.
+  for side in [512, 513] {
+    measure(
+      "a pinned fill of {side} x {side} tiles",
+      u32(0),
+      50,
+      (edit grid) => pin_fills(edit grid, 1, side),
+    )
+  }
+
+  measure("many pinned fills", u32(0), 80, (edit grid) => pin_fills(edit grid, 33, 200))
+  measure("pinned fills, all unpinned", u32(0), 100, (edit grid) => {
+    pin_fills(edit grid, 2, 600)
+    for version in grid.pins() { grid.unpin(version) }
+  })
+
+  measure<Text>(
+    "pinned fills with a long text",
+    "",
+    100,
+    (edit grid) => for n in 1..=40 {
+      grid.fill(Area(0, 0, 640, 64), "x".repeat(130_000 + n))
+      pin_and_clear(edit grid, "")
+    },
+  )
+}
+
 fn main() {
+  measure_pins()
   measure("tiles of u8", u8(0), 100, (edit grid) => scribble(edit grid, 12_000, n => u8.wrap(n)))
   measure("tiles of u32", u32(0), 100, (edit grid) => scribble(edit grid, 4000, n => u32(n)))
   measure<Text>(

@@ -410,6 +410,7 @@ fn Trial.check(edit self, action: Action) {
   @measure_new_versions(earlier)
 
   expect @grid.pins() == @seen.keys().filter(version => @pinned.has(version))
+  expect (@grid.pin_bytes() == 0) == @pinned.is_empty()
   for version in @pinned { @look(version, @world.whole()) }
 }
 
@@ -516,9 +517,10 @@ test "it agrees with the model when the budget is lowered with steps to undo and
 
 // Pinned versions are often undone and replaced here, or dropped, so that they form a tree.
 type Fate = keep | pin | pin_and_undo | pin_and_undo_twice | unpin(u8) | revert(u8) | drop_steps
+type Fates = List<(Stroke, Fate)> where it.size <= 40
 
 test "it agrees with the model when many versions are pinned, replaced and dropped" (
-  strokes: List<(Stroke, Fate)>,
+  strokes: Fates,
   budget: Budget,
 ) {
   var actions: List<Action> = [:set_budget(budget)]

@@ -11,12 +11,13 @@ test "a pinned version outlasts the budget, until it's unpinned" {
   inverted = invert(edit grid)
   expect grid.undo_count() == 0 and grid.history_bytes() == 0
   expect grid.versions() == [inverted] and grid.pins() == [original]
+  expect 4 * mib <= grid.pin_bytes() <= 4 * mib + 512 * kib
   expect grid.get_from(original, 3, 2) == 233_215
 
   grid.restore_through(original, whole, (x, y) => x < y)
   expect grid.get(2, 3) == 330_025 and grid.get(3, 2) == 4_294_734_080
 
-  expect grid.unpin(original)
+  expect grid.unpin(original) and grid.pin_bytes() == 0
   expect grid.get_from(original, 3, 2) fails NotRetained {}
   expect grid.restore(original, whole) fails NotRetained {}
   expect grid.revert(original) fails NotRetained {}
@@ -31,7 +32,9 @@ test "pins share their tiles, and a copy of a grid has pins of its own" {
   dabbed = dab(edit grid, 0, 0)
   grid.pin(dabbed)
   invert(edit grid)
+  expect grid.pin_bytes() < 256 * kib
   grid.set_budget(0)
+  expect 4 * mib <= grid.pin_bytes() <= 4 * mib + 512 * kib
 
   var twin = copy grid
   expect twin.unpin(original)
@@ -122,4 +125,45 @@ test "another grid's version can't be pinned, or unpin the one with its number" 
   expect grid.pin(foreign) fails NotRetained {}
   expect grid.get_from(foreign, 0, 0) fails NotRetained {}
   expect not grid.unpin(foreign) and grid.pins() == [mine]
+}
+
+test "a pin's memory doesn't follow the number of steps" {
+  var grid = photo(0)
+  original = grid.version()
+  grid.pin(original)
+  for n in 1..=20_000 { dab(edit grid, 0, 0, u32(n)) }
+  expect grid.pin_bytes() < 64 * kib and grid.get_from(original, 0, 0) == 0
+}
+
+test "a pin holds nothing for tiles that are outside its bounds" {
+  var grid = blank()
+  grid.pin(grid.version())
+  grid.set_budget(0)
+  grid.resize(Area(0, 0, 6400, 6400))
+  grid.fill(grid.bounds(), 7)
+  grid.end_stroke()
+  expect grid.pin_bytes() < 2 * kib
+}
+
+fn flood(edit grid: Grid<Text>, letter: Str) -> ignorable Version {
+  grid.fill(grid.bounds(), letter.repeat(mib))
+  grid.end_stroke()
+}
+
+test "a uniform tile counts once for all the pins that have it, and not while a step does" {
+  var grid = Grid<Text>.new(Area(0, 0, 65, 1), "", 64 * mib)
+  grid.fill(Area(0, 0, 64, 1), "a".repeat(mib))
+  grid.end_stroke()
+
+  // Each of these replaces the one before.
+  for n in 0..10 {
+    grid.set(64, 0, "{n}")
+    grid.pin(grid.end_stroke())
+    grid.undo()
+  }
+
+  flood(edit grid, "b")
+  expect grid.pin_bytes() < 64 * kib
+  grid.set_budget(0)
+  expect mib < grid.pin_bytes() < mib + 64 * kib
 }
