@@ -25,6 +25,7 @@ None.
 - A revert first ends an open stroke, and works even if that drops its version. One that's refused leaves the stroke open.
 - A revert to the same bounds and cells isn't a step, and doesn't stop a redo. Any other is a step like the rest, so it can't be undone if it's larger than the whole budget.
 - Pins are outside the budget. Their bytes are what they add to the grid's cells and the history, without an open stroke, and follow the tiles that have been changed since their versions.
+- A uniform tile is just a value, so a restore or a revert copies it, and the copy counts by itself. A pin's copy of one that has come back to the grid is freed some time after that step has been dropped, unless a later pin needs another tile in that place.
 - A restore leaves alone the cells that its version didn't have, because the grid has grown since.
 - A resize to the same bounds isn't a step, though it ends an open stroke.
 - A copy of a grid accepts the versions that it was copied with, and neither accepts those that the other makes afterward. It starts with the same pins, and each then has its own.

@@ -534,7 +534,7 @@ pub fn Canvas.exchange(edit self, edit patch: Patch<T>) -> List<Area> {
   changes
 }
 
-fn Canvas.tile(self, key: TileKey) -> Tile<T> { @tiles.get(key) else :uniform(@background) }
+pub fn Canvas.tile(self, key: TileKey) -> Tile<T> { @tiles.get(key) else :uniform(@background) }
 
 // Returns the tile that was there.
 fn Canvas.put(edit self, key: TileKey, take tile: Tile<T>) -> ignorable Tile<T> {

@@ -94,6 +94,7 @@ pub fn History.record(edit self, take patch: Patch<T>, canvas: Canvas<T>) {
   // every tile.
   if is_too_large { @drop_done() }
   @fit_budget()
+  @sweep_pins(canvas)
 
   // The size that was recorded is the one that `could_hold` goes by.
   prove is_too_large == not (old self).could_hold(old patch)
@@ -124,7 +125,7 @@ fn History.push(edit self, take patch: Patch<T>, canvas: Canvas<T>) {
 }
 
 // The undone steps are settled first, so that none to undo goes for one that's then dropped too.
-pub fn History.set_budget(edit self, budget: Size) {
+pub fn History.set_budget(edit self, budget: Size, canvas: Canvas<T>) {
   claim @budget == budget and @bytes <= @budget
   claim @is_trimmed_from(old self)
   claim if (old self).is_sound() { (old self).fits_no_more_redo(@redo_count(), budget) }
@@ -132,6 +133,7 @@ pub fn History.set_budget(edit self, budget: Size) {
   @drop_undone(keep: @redo_count_within(budget))
   @budget = budget
   @fit_budget()
+  @sweep_pins(canvas)
 }
 
 // The most steps to redo that would fit a budget if there were none to undo. Their size depends on
@@ -213,7 +215,7 @@ fn History.drop_oldest(edit self) {
   @done -= 1
   @bytes -= @steps[0].bytes - @blocks.release(@steps[0].patch.tiles)
   @oldest = @steps[0].leads_to
-  @pins.inherit(@steps[0].patch.tiles, from: 0, to: @oldest.number)
+  @pins.inherit(@steps[0].patch.tiles, @steps[0].bytes, from: 0, to: @oldest.number)
   @steps.pop_front()
   prove every at in 0..@steps.size { identical(@steps[at], (old @steps)[at + 1]) }
 }
@@ -225,8 +227,14 @@ fn History.drop_newest(edit self) {
 
   newest = @steps[@steps.size - 1]
   @bytes -= newest.bytes - @blocks.release(newest.patch.tiles)
-  @pins.inherit(newest.patch.tiles, from: newest.leads_to.number, to: @next_number())
+  @pins.inherit(newest.patch.tiles, newest.bytes, from: newest.leads_to.number, to: @next_number())
   @steps.pop_back()
+}
+
+fn History.sweep_pins(edit self, canvas: Canvas<T>) {
+  if not @pins.needs_sweep(@bytes) { return }
+  oldest = @whole_patch_to(@oldest, canvas) else panic("the oldest version is retained")
+  @pins.sweep(canvas, oldest, to: @steps.first()?.leads_to.number else @next_number())
 }
 
 // A step's own record and blocks, and its share of the deque's spare room.
@@ -413,6 +421,11 @@ pub fn History.patch_to(self, version: Version, canvas: Canvas<T>, area: Area) -
 
   add_missing(edit tiles, canvas.saved, area)
   Patch { bounds, tiles }
+}
+
+// As `patch_to`, for all of the version's bounds.
+pub fn History.whole_patch_to(self, version: Version, canvas: Canvas<T>) -> Patch<T>? {
+  @patch_to(version, canvas, try @bounds_of(version, canvas))
 }
 
 fn add_missing<T: Cell>(edit found: Tiles<T>, tiles: Tiles<T>, area: Area) {

@@ -6,7 +6,7 @@
 
 import ./area { Area }
 import ./blocks { Blocks }
-import ./canvas { Tiles }
+import ./canvas { Canvas, Patch, Tiles }
 import ./cells { Cell, allocated, table_bytes }
 import ./history { Version }
 import ./tile { BlockId, Tile, TileKey, keys_among }
@@ -25,7 +25,11 @@ fn position_for<T: Cell>(held: [Held<T>], number: Int) -> Int? {
   held.find_where(candidate => candidate.covers(number))
 }
 
-pub type Pins<T: Cell> { pub readonly list: List<Pin>, places: Map<TileKey, List<Held<T>>> }
+pub type Pins<T: Cell> {
+  pub readonly list: List<Pin>,
+  places: Map<TileKey, List<Held<T>>>,
+  unswept_bytes: Size = 0,  // Of the steps that the pins have inherited from since the last sweep.
+}
   claim every later in 0..@list.size {
     every at in 0..later { @list[at].version.number < @list[later].version.number }
   }
@@ -62,15 +66,20 @@ pub fn Pins.remove(edit self, version: Version) -> Bool {
     }
   }
 
-  @places.retain((_, held) => not held.is_empty())
-  @places.shrink_to_fit()
+  @free_empty_places()
   true
 }
 
+fn Pins.free_empty_places(edit self) {
+  @places.retain((_, held) => not held.is_empty())
+  @places.shrink_to_fit()
+}
+
 // Takes what's needed of a dropped step's tiles, for the pins that are numbered in `from..to`.
-pub fn Pins.inherit(edit self, tiles: Tiles<T>, from: Int, to: Int) {
+pub fn Pins.inherit(edit self, tiles: Tiles<T>, step_bytes: Size, from: Int, to: Int) {
   heirs = @list[@count_before(from)..@count_before(to)]
   if heirs.is_empty() { return }
+  @unswept_bytes += step_bytes
   first = heirs[0].version.number
   last = heirs[heirs.size - 1].version.number
   for key, tile in tiles {
@@ -95,6 +104,34 @@ fn is_needed<T: Cell>(key: TileKey, held: [Held<T>], heirs: [Pin]) -> Bool {
 
   heirs.last_where(pin => pin.shows(key) and position_for(held, pin.version.number) is none)
     is not none
+}
+
+// A sweep looks at every step and place, so it waits until about as much has been dropped.
+pub fn Pins.needs_sweep(self, history_bytes: Size) -> Bool {
+  not @places.is_empty() and @unswept_bytes > history_bytes + @places.size * place_bytes
+}
+
+// Frees the uniform tiles that have come back to the grid, as by a revert. Unlike a block, each is
+// a copy. `nearest` leads to the version that the pins numbered below `to` lie on top of.
+pub fn Pins.sweep(edit self, canvas: Canvas<T>, nearest: Patch<T>, to: Int) {
+  for index in 0..@places.size {
+    key = @places.key_at(index)
+    edit held = @places.value_at(index)
+
+    // Only the last can go, since the pins of an earlier one would then get a later one.
+    latest = held.last() else continue
+    if latest.last < to
+        and key.area().overlap(nearest.bounds) is not none
+        and latest.tile is :uniform(value)
+        and (nearest.tiles.get(key) else canvas.tile(key)) is :uniform(beneath)
+        and value.is_same(beneath) {
+      held.pop()
+      held.shrink_to_fit()
+    }
+  }
+
+  @free_empty_places()
+  @unswept_bytes = 0
 }
 
 // The tile that's held at a place for the version with this number, if there is one.

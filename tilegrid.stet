@@ -252,7 +252,7 @@ pub fn Grid.resize(edit self, bounds: Area) -> ignorable List<Area> uses Random 
 pub fn Grid.revert(edit self, version: Version) -> ignorable List<Area> fails NotRetained
     uses Random {
   // The version's tiles are found first, since ending the stroke may drop it.
-  target = @history.patch_to(version, @canvas, @bounds_of(version)) else fail NotRetained {}
+  target = @history.whole_patch_to(version, @canvas) else fail NotRetained {}
   @end_stroke()
   var patch = @canvas.patch_to_revert(target) else return []
   changes = @canvas.exchange(edit patch)
@@ -372,7 +372,7 @@ pub fn Grid.set_budget(edit self, budget: Size) {
   claim @history.is_trimmed_from(old @history)
   claim (old @history).fits_no_more_redo(@redo_count(), budget)
 
-  @history.set_budget(budget)
+  @history.set_budget(budget, @canvas)
 }
 
 // The claims above are written in these terms, which are never compiled.

@@ -167,3 +167,18 @@ test "a uniform tile counts once for all the pins that have it, and not while a 
   grid.set_budget(0)
   expect mib < grid.pin_bytes() < mib + 64 * kib
 }
+
+test "a uniform tile that has come back to the grid stops counting once its step is dropped" {
+  var grid = Grid<u32>.new(Area(0, 0, 6400, 6400), 0, each(0, 64 * mib))
+  grid.fill(grid.bounds(), 7)
+  flat = grid.end_stroke()
+  grid.pin(flat)
+  grid.pin(dab(edit grid, 0, 0))
+  grid.fill(grid.bounds(), 8)
+  grid.revert(flat)
+  dab(edit grid, 64, 0)
+  grid.set_budget(0)
+  expect grid.pin_bytes() < 32 * kib
+  expect grid.pins().map(version => grid.get_from(version, 0, 0)) == [7, 1]
+  expect grid.get_from(flat, 64, 0) == 7 and grid.get_from(flat, 6399, 6399) == 7
+}
