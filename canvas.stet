@@ -314,6 +314,7 @@ pub fn Canvas.end_stroke(edit self, origin: Int) -> Patch<T>? {
     any x: Int, y: Int { not identical(@get(x, y), @get_across(patch, x, y)) }
   }
 
+  claim @keeps_unsaved_tiles(old self)
   claim if (old self).is_compact() { @is_compact() }
   claim if old @saved.is_empty() { identical(self, old self) }
 
@@ -459,14 +460,49 @@ fn Canvas.refitted(self, key: TileKey, tile: Tile<T>, bounds: Area) -> Tile<T>? 
 // Returns a patch that leads to the same bounds and cells as `target` does, without the tiles that
 // can stay as they are, or none if nothing would change.
 pub fn Canvas.patch_to_revert(self, target: Patch<T>) -> Patch<T>? {
+  claim (result?.bounds else @bounds) == target.bounds
+  claim every x: Int, y: Int {
+    identical(
+      if result is some(patch) { @get_across(patch, x, y) } else { @get(x, y) },
+      @get_across(target, x, y),
+    )
+  }
+
+  claim if result is some(patch) and @is_compact_across(target) { @is_compact_across(patch) }
+  claim if @saved.is_empty()
+      and @is_compact()
+      and target.bounds == @bounds
+      and result is some(patch) {
+    not patch.tiles.is_empty() and every key, tile in patch.tiles {
+      key.area().overlap(@bounds) is some(visible) and @tile(key).differs(tile, visible)
+    }
+  }
+
+  claim if @saved.is_empty() and @is_compact() { (result is none) == @is_same_across(target) }
+
   var tiles = Tiles<T>()
   if target.bounds != @bounds {
     for key, _ in @tiles {
+      invariant every other, _ in tiles { not other.touches(target.bounds) }
+
       if key.area().overlap(target.bounds) is none { tiles[key] = :uniform(@background) }
     }
   }
 
   for key, tile in target.tiles {
+    invariant every other: TileKey {
+      if other.area().overlap(target.bounds) is some(visible) {
+        if tiles.has(other) {
+          identical(tiles.get(other), target.tiles.get(other))
+        } else if target.tiles.get(other) is some(wanted) and not _rest.has(other) {
+          not @tile(other).differs(wanted, visible)
+            and (@tile(other) is :uniform(_) or wanted is :mixed(_))
+        } else {
+          true
+        }
+      }
+    }
+
     visible = key.area().overlap(target.bounds) else continue
     current = @tile(key)
 
@@ -478,6 +514,10 @@ pub fn Canvas.patch_to_revert(self, target: Patch<T>) -> Patch<T>? {
   }
 
   if target.bounds == @bounds and tiles.is_empty() { return none }
+  prove if @saved.is_empty() and @is_compact() and target.bounds == @bounds {
+    @tile(tiles.key_at(0)).differs(tiles.value_at(0), part_in(tiles.key_at(0), @bounds))
+  }
+
   Patch { bounds: target.bounds, tiles }
 }
 
@@ -578,6 +618,13 @@ pub spec fn Canvas.has_same_start(self, other: Canvas<T>) -> Bool {
     and every key: TileKey { identical(@start_tile(key), other.start_tile(key)) }
 }
 
+// Whether it still has the tiles that another's open stroke hadn't changed.
+pub spec fn Canvas.keeps_unsaved_tiles(self, other: Canvas<T>) -> Bool {
+  every key: TileKey {
+    other.saved.has(key) or identical(@tile(key), other.tile(key))
+  }
+}
+
 // Whether each tile whose cells in bounds are all the same is one value, apart from an open stroke.
 pub spec fn Canvas.is_compact(self) -> Bool {
   every key: TileKey {
@@ -585,9 +632,33 @@ pub spec fn Canvas.is_compact(self) -> Bool {
   }
 }
 
+pub spec fn Canvas.is_same_across(self, patch: Patch<T>) -> Bool {
+  patch.bounds == @bounds
+    and every x: Int, y: Int { identical(@get(x, y), @get_across(patch, x, y)) }
+}
+
+pub spec fn Canvas.is_compact_across(self, patch: Patch<T>) -> Bool {
+  every key: TileKey {
+    if key.area().overlap(patch.bounds) is some(visible) {
+      @tile_across(patch, key).is_compact(visible)
+    }
+  }
+}
+
 pub spec fn Canvas.leads_to_start(self, patch: Patch<T>, other: Canvas<T>) -> Bool {
   patch.bounds == other.bounds
     and every key: TileKey { identical(@tile_across(patch, key), other.start_tile(key)) }
+}
+
+// Whether a patch leads to another canvas's bounds, and to its tiles in an area, however the open
+// stroke goes on or ends.
+pub spec fn Canvas.reaches(self, other: Canvas<T>, patch: Patch<T>, area: Area) -> Bool {
+  patch.bounds == other.bounds and every key: TileKey {
+    if key.touches(area) and key.touches(other.bounds) {
+      identical(@tile_across(patch, key), other.start_tile(key))
+        and (patch.tiles.has(key) or not @saved.has(key))
+    }
+  }
 }
 
 pub spec fn Canvas.get_across(self, patch: Patch<T>, x: Int, y: Int) -> T? {

@@ -49,9 +49,11 @@ pub type History<T: Cell> {
 
   // Those that are left out only keep it if they're given the right canvas. They say so with an
   // `if`, since every program that imports the package would have to prove a `proved require`.
-  claim every method except [record, push, undo, redo] {
+  claim every method except [record, push, undo, redo, set_budget, sweep_pins, pin] {
     if (old self).is_sound() { @is_sound() }
   }
+
+  claim every method except [pin, unpin] { identical(@pins.list, old @pins.list) }
 
 pub fn History.new(budget: Size, canvas: Canvas<T>) -> History<T> {
   claim if canvas.saved.is_empty() and canvas.tiles.is_empty() { result.matches(canvas) }
@@ -126,13 +128,20 @@ fn History.push(edit self, take patch: Patch<T>, canvas: Canvas<T>) {
 
 // The undone steps are settled first, so that none to undo goes for one that's then dropped too.
 pub fn History.set_budget(edit self, budget: Size, canvas: Canvas<T>) {
+  claim if (old self).matches(canvas) { @matches(canvas) }
   claim @budget == budget and @bytes <= @budget
   claim @is_trimmed_from(old self)
   claim if (old self).is_sound() { (old self).fits_no_more_redo(@redo_count(), budget) }
 
   @drop_undone(keep: @redo_count_within(budget))
+  prove if (old self).matches(canvas) { @matches(canvas) }
+  spec before = self
   @budget = budget
+
+  // These make the proof quicker and steadier.
+  prove if before.keeps_pins() { @keeps_pins() }
   @fit_budget()
+  prove identical(@picture_at(@done), (old self).picture_at(old @done))
   @sweep_pins(canvas)
 }
 
@@ -226,12 +235,15 @@ fn History.drop_newest(edit self) {
   require @done < @steps.size
 
   newest = @steps[@steps.size - 1]
-  @bytes -= newest.bytes - @blocks.release(newest.patch.tiles)
   @pins.inherit(newest.patch.tiles, newest.bytes, from: newest.leads_to.number, to: @next_number())
+  @bytes -= newest.bytes - @blocks.release(newest.patch.tiles)
   @steps.pop_back()
 }
 
 fn History.sweep_pins(edit self, canvas: Canvas<T>) {
+  claim if (old self).matches(canvas) { @matches(canvas) }
+  claim @differs_only_in_pins(old self)
+
   if not @pins.needs_sweep(@bytes) { return }
   oldest = @whole_patch_to(@oldest, canvas) else panic("the oldest version is retained")
   @pins.sweep(canvas, oldest, to: @steps.first()?.leads_to.number else @next_number())
@@ -310,12 +322,38 @@ fn History.version_after(self, step_count: Int) -> Version {
 
 // Returns false if the version isn't retained.
 pub fn History.pin(edit self, version: Version, canvas: Canvas<T>) -> Bool {
+  claim if (old self).matches(canvas) { @matches(canvas) }
+  claim @differs_only_in_pins(old self)
+  claim result == (old self).retains(version) and (result or identical(self, old self))
+  claim if result and (old self).matches(canvas) {
+    every other: Version {
+      @is_pinned(other) == (other == version or (old self).is_pinned(other))
+    }
+  }
+
   bounds = @bounds_of(version, canvas) else return false
+  proof if @matches(canvas) { @keeps_retained(version) }
   @pins.add(Pin { version, bounds })
+  prove every other: Version {
+    if (old self).keeps(other) { @keeps(other) }
+  }
+
+  prove if (old self).matches(canvas) {
+    every pin in @pins.list { (old self).keeps(pin.version) }
+  }
+
+  prove if (old self).matches(canvas) { @keeps_pins() }
   true
 }
 
-pub fn History.unpin(edit self, version: Version) -> Bool { @pins.remove(version) }
+pub fn History.unpin(edit self, version: Version) -> Bool {
+  claim @differs_only_in_pins(old self) and result == (old self).is_pinned(version)
+  claim every other: Version {
+    @is_pinned(other) == (other != version and (old self).is_pinned(other))
+  }
+
+  @pins.remove(version)
+}
 
 pub fn History.pinned(self) -> List<Version> { @pins.list.map(pin => pin.version) }
 pub fn History.pin_bytes(self) -> Size { @pins.bytes(@blocks) }
@@ -362,11 +400,14 @@ pub fn History.bounds_of(self, version: Version, canvas: Canvas<T>) -> Area? {
 
 // The version has to be retained, and to have the cell in its bounds.
 pub fn History.cell_of(self, version: Version, canvas: Canvas<T>, x: Int, y: Int) -> read T {
-  claim if @matches(canvas) and @get_in(version, x, y) is some(then) { identical(result, then) }
+  claim if @matches(canvas) and @retains(version) and @get_in(version, x, y) is some(then) {
+    identical(result, then)
+  }
 
   key = TileKey.at(x, y)
-  if @pins.tile(version.number, key) is some(tile) { return tile.cell(x, y) }
   position = @position_near(version)
+  proof if @matches(canvas) and @retains(version) { @keeps_retained(version) }
+  if @pins.tile(version.number, key) is some(tile) { return tile.cell(x, y) }
   for distance in 0..(position - @done).abs() {
     invariant if @matches(canvas) {
       identical(
@@ -386,12 +427,7 @@ pub fn History.cell_of(self, version: Version, canvas: Canvas<T>, x: Int, y: Int
 pub fn History.patch_to(self, version: Version, canvas: Canvas<T>, area: Area) -> Patch<T>? {
   claim (result is not none) == @retains(version)
   claim if @matches(canvas) and result is some(patch) {
-    picture = @pictures[version.number]
-    patch.bounds == picture.bounds and every key: TileKey {
-      if key.touches(area) {
-        identical(canvas.tile_across(patch, key), picture.start_tile(key))
-      }
-    }
+    canvas.reaches(@pictures[version.number], patch, area)
   }
 
   bounds = try @bounds_of(version, canvas)
@@ -407,7 +443,7 @@ pub fn History.patch_to(self, version: Version, canvas: Canvas<T>, area: Area) -
       if @matches(canvas) and key.touches(area) {
         identical(
           tiles.get(key) else reached.start_tile(key),
-          @picture_at(position).start_tile(key),
+          @pins.tile(version.number, key) else @picture_at(position).start_tile(key),
         )
       }
     }
@@ -425,6 +461,11 @@ pub fn History.patch_to(self, version: Version, canvas: Canvas<T>, area: Area) -
 
 // As `patch_to`, for all of the version's bounds.
 pub fn History.whole_patch_to(self, version: Version, canvas: Canvas<T>) -> Patch<T>? {
+  claim (result is not none) == @retains(version)
+  claim if @matches(canvas) and result is some(patch) {
+    canvas.reaches(@pictures[version.number], patch, patch.bounds)
+  }
+
   @patch_to(version, canvas, try @bounds_of(version, canvas))
 }
 
@@ -526,8 +567,10 @@ pub spec fn History.lists(self, version: Version) -> Bool {
   any position in 0..=@steps.size { @version_at(position) == version }
 }
 
-pub spec fn History.is_pinned(self, version: Version) -> Bool {
-  any pin in @pins.list { pin.version == version }
+pub spec fn History.is_pinned(self, version: Version) -> Bool { @pins.has(version) }
+
+pub spec fn History.differs_only_in_pins(self, other: History<T>) -> Bool {
+  identical(self, History { ..other, pins: @pins })
 }
 
 pub spec fn History.retains(self, version: Version) -> Bool {
@@ -554,7 +597,7 @@ spec fn History.picture_on_way(self, position: Int, distance: Int) -> Canvas<T> 
   @picture_at(if position < @done { position + distance } else { position - distance })
 }
 
-// Whether the steps and the counts of blocks agree with the pictures.
+// Whether the steps, the counts of blocks and the pins agree with the pictures.
 pub spec fn History.is_sound(self) -> Bool {
   // No version has a uniform tile that's stored as more than one value.
   are_compact = every picture in @pictures { picture.saved.is_empty() and picture.is_compact() }
@@ -574,7 +617,47 @@ pub spec fn History.is_sound(self) -> Bool {
     @blocks.holders(id) == in_steps + Int(has_block(@picture_at(@done).tiles, id))
   }
 
-  are_compact and are_linked and are_counted
+  are_compact and are_linked and are_counted and @keeps_pins()
+}
+
+spec fn History.keeps_pins(self) -> Bool {
+  // Each pin is of one of this grid's versions, and has its bounds.
+  are_known = every pin in @pins.list {
+    @bounds_in(pin.version) == pin.bounds and every position in 0..=@steps.size {
+      @version_at(position).number != pin.version.number or @version_at(position) == pin.version
+    }
+  }
+
+  // No tile is held for a version that's listed, or that hasn't been made yet.
+  spares_listed = every position in 0..=@steps.size {
+    every key: TileKey { @pins.tile(@version_at(position).number, key) is none }
+  }
+
+  spares_later = every number: Int, key: TileKey {
+    number <= @last_issued.number or @pins.tile(number, key) is none
+  }
+
+  are_known and spares_listed and spares_later and every pin in @pins.list { @keeps(pin.version) }
+}
+
+// Whether the tiles that are held for a version, on top of the nearest listed one, are its picture.
+spec fn History.keeps(self, version: Version) -> Bool {
+  picture = @pictures.get(version.number) else return false
+  every position in 0..=@steps.size {
+    every key: TileKey {
+      if @is_near(position, version) and key.touches(picture.bounds) {
+        identical(
+          @pins.tile(version.number, key) else @picture_at(position).start_tile(key),
+          picture.start_tile(key),
+        )
+      }
+    }
+  }
+}
+
+proof fn History.keeps_retained(self, version: Version) {
+  require @is_sound(), @retains(version)
+  claim @keeps(version)
 }
 
 // Whether it's sound, and the canvas without its open stroke is the current version's picture.

@@ -38,21 +38,49 @@ pub fn Pins.new() -> Pins<T> { Pins { list: [], places: Map() } }
 
 // How many pins have a version with a lower number.
 fn Pins.count_before(self, number: Int) -> Int {
+  claim 0 <= result <= @list.size
+  claim every at, pin in @list { (at < result) == (pin.version.number < number) }
+
   @list.partition_point(pin => pin.version.number < number)
 }
 
 pub fn Pins.find(self, version: Version) -> Pin? {
+  claim (result is not none) == @has(version)
+  claim if result is some(pin) { pin.version == version and @list.has(pin) }
+
   pin = try @list.get(@count_before(version.number))
   if pin.version == version { pin } else { none }
 }
 
 pub fn Pins.add(edit self, pin: Pin) {
+  spec is_new = every other in old @list { other.version.number != pin.version.number }
+
+  claim every other: Pin {
+    @list.has(other) == ((old @list).has(other) or (is_new and other == pin))
+  }
+
+  claim @has_same_tiles(old self)
+
   at = @count_before(pin.version.number)
   if @list.get(at)?.version.number != pin.version.number { @list.insert(at, pin) }
 }
 
 // Frees the tiles that no other pin has. Returns whether the version was pinned.
 pub fn Pins.remove(edit self, version: Version) -> Bool {
+  claim result == (old self).has(version)
+  claim every pin: Pin {
+    @list.has(pin) == ((old @list).has(pin) and pin.version != version)
+  }
+
+  claim @has_no_more_than(old self)
+  claim every pin in @list {
+    every key: TileKey {
+      if pin.shows(key) {
+        identical(@tile(pin.version.number, key), (old self).tile(pin.version.number, key))
+      }
+    }
+  }
+
   if @find(version) is none { return false }
   @list.remove(@count_before(version.number))
   @list.shrink_to_fit()
@@ -71,18 +99,49 @@ pub fn Pins.remove(edit self, version: Version) -> Bool {
 }
 
 fn Pins.free_empty_places(edit self) {
+  claim identical(@list, old @list) and @has_same_tiles(old self)
+
   @places.retain((_, held) => not held.is_empty())
   @places.shrink_to_fit()
 }
 
 // Takes what's needed of a dropped step's tiles, for the pins that are numbered in `from..to`.
 pub fn Pins.inherit(edit self, tiles: Tiles<T>, step_bytes: Size, from: Int, to: Int) {
+  require from <= to
+  claim identical(@list, old @list)
+  claim every number: Int, key: TileKey {
+    from <= number < to or identical(@tile(number, key), (old self).tile(number, key))
+  }
+
+  claim every pin in @list {
+    every key: TileKey {
+      number = pin.version.number
+      if from <= number < to and pin.shows(key) {
+        identical(@tile(number, key), (old self).tile(number, key) else tiles.get(key))
+      }
+    }
+  }
+
   heirs = @list[@count_before(from)..@count_before(to)]
   if heirs.is_empty() { return }
   @unswept_bytes += step_bytes
   first = heirs[0].version.number
   last = heirs[heirs.size - 1].version.number
   for key, tile in tiles {
+    invariant every number: Int, other: TileKey {
+      (first <= number <= last and not _rest.has(other))
+        or identical(@tile(number, other), (old self).tile(number, other))
+    }
+
+    invariant every pin in heirs {
+      every other: TileKey {
+        number = pin.version.number
+        if pin.shows(other) and not _rest.has(other) {
+          identical(@tile(number, other), (old self).tile(number, other) else tiles.get(other))
+        }
+      }
+    }
+
     if is_needed(key, @places.get(key) else [], heirs) {
       edit held = @places.get_or_insert(key, [])
       held.push(Held { first, last, tile })
@@ -114,6 +173,15 @@ pub fn Pins.needs_sweep(self, history_bytes: Size) -> Bool {
 // Frees the uniform tiles that have come back to the grid, as by a revert. Unlike a block, each is
 // a copy. `nearest` leads to the version that the pins numbered below `to` lie on top of.
 pub fn Pins.sweep(edit self, canvas: Canvas<T>, nearest: Patch<T>, to: Int) {
+  claim identical(@list, old @list)
+  claim every number: Int, key: TileKey {
+    identical(@tile(number, key), (old self).tile(number, key))
+      or (@tile(number, key) is none
+        and number < to
+        and key.touches(nearest.bounds)
+        and identical((old self).tile(number, key), some(canvas.tile_across(nearest, key))))
+  }
+
   for index in 0..@places.size {
     key = @places.key_at(index)
     edit held = @places.value_at(index)
@@ -142,8 +210,17 @@ pub fn Pins.tile(self, number: Int, key: TileKey) -> read Tile<T>? {
 
 // All such tiles that an area touches.
 pub fn Pins.tiles_in(self, number: Int, area: Area) -> Tiles<T> {
+  claim every key: TileKey {
+    identical(result.get(key), if key.touches(area) { @tile(number, key) } else { none })
+  }
+
   var tiles = Tiles<T>()
-  for key in keys_among(@places, area) {
+  keys = keys_among(@places, area)
+  for at, key in keys {
+    invariant every other: TileKey {
+      identical(tiles.get(other), if keys[..at].has(other) { @tile(number, other) } else { none })
+    }
+
     if @tile(number, key) is some(tile) { tiles[key] = tile }
   }
 
@@ -179,4 +256,21 @@ pub fn Pins.bytes(self, in_history: Blocks) -> Size {
   }
 
   total
+}
+
+// The claims above are written in these terms, which are never compiled.
+
+pub spec fn Pins.has(self, version: Version) -> Bool {
+  any pin in @list { pin.version == version }
+}
+
+pub spec fn Pins.has_same_tiles(self, other: Pins<T>) -> Bool {
+  every number: Int, key: TileKey { identical(@tile(number, key), other.tile(number, key)) }
+}
+
+// Whether it holds a tile only where the other does.
+pub spec fn Pins.has_no_more_than(self, other: Pins<T>) -> Bool {
+  every number: Int, key: TileKey {
+    @tile(number, key) is none or other.tile(number, key) is not none
+  }
 }

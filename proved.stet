@@ -12,6 +12,9 @@ pub type Call =
   | undo
   | redo
   | set_budget(Size)
+  | pin(Version)
+  | unpin(Version)
+  | revert(Version)
 
 // A brush or a mask is a table here, so it can have any answer for any cell.
 pub type Edit =
@@ -35,8 +38,17 @@ fn make_edit(edit grid: Grid<u32>, change: Edit) {
 
 fn make_calls(edit grid: Grid<u32>, calls: [Call]) {
   claim grid.remembers(old grid)
+  claim every version: Version {
+    if (old grid).is_pinned(version) and not calls.has(:unpin(version)) { grid.is_pinned(version) }
+  }
 
-  for call in calls {
+  for at, call in calls {
+    invariant every version: Version {
+      if (old grid).is_pinned(version) and not calls[..at].has(:unpin(version)) {
+        grid.is_pinned(version)
+      }
+    }
+
     match call {
       :edit_cells(change) => make_edit(edit grid, change)
       :end_stroke => grid.end_stroke()
@@ -45,6 +57,9 @@ fn make_calls(edit grid: Grid<u32>, calls: [Call]) {
       :undo => grid.undo()
       :redo => grid.redo()
       :set_budget(bytes) => grid.set_budget(bytes)
+      :pin(version) => grid.pin(version) catch _ { continue }
+      :unpin(version) => grid.unpin(version)
+      :revert(version) => _ = grid.revert(version) catch _ { continue }
     }
   }
 }
@@ -56,7 +71,7 @@ pub fn any_session(bounds: Area, background: u32, budget: Size, calls: [Call]) -
 }
 
 // Whatever calls come in between, a restore brings back the cells that `get` gave in that version.
-// It's refused only if the version is no longer listed.
+// It's refused only if the version is no longer retained.
 pub fn restore_after(edit grid: Grid<u32>, calls: [Call], area: Area) {
   proved require grid.is_between_strokes()
   claim succeeds == grid.retains((old grid).version())
@@ -97,6 +112,32 @@ pub fn restore_through_after(
   grid.restore_through(version, area, (x, y) => mask.has((x, y)))
 }
 
+// Whatever calls come in between, short of unpinning it, a pinned version gives the bounds and the
+// cells that `bounds` and `get` gave in that version.
+pub fn look_at_pin_after(edit grid: Grid<u32>, calls: [Call], x: Int, y: Int) -> (Area, u32?) {
+  proved require grid.is_between_strokes() and not calls.has(:unpin(grid.version()))
+  claim succeeds and result == ((old grid).bounds(), (old grid).get(x, y))
+
+  version = grid.version()
+  grid.pin(version)
+  make_calls(edit grid, calls)
+  (grid.bounds_of(version), grid.get_from(version, x, y))
+}
+
+// Whatever calls come in between, a revert brings back the bounds and the cells of that version.
+pub fn revert_after(edit grid: Grid<u32>, calls: [Call]) {
+  proved require grid.is_between_strokes()
+  claim if succeeds {
+    grid.has_same_cells(old grid)
+  } else {
+    not grid.retains((old grid).version())
+  }
+
+  version = grid.version()
+  make_calls(edit grid, calls)
+  grid.revert(version)
+}
+
 // Any calls that lead back to a version, by undo or redo, lead back to its bounds and cells.
 pub fn come_back(edit grid: Grid<u32>, calls: [Call]) {
   proved require grid.is_between_strokes()
@@ -107,7 +148,7 @@ pub fn come_back(edit grid: Grid<u32>, calls: [Call]) {
   make_calls(edit grid, calls)
 }
 
-pub type Step = stroke(List<Edit>) | resize(Area)
+pub type Step = stroke(List<Edit>) | resize(Area) | revert(Version)
 
 // Takes any steps, and then undoes them all. Returns false if the budget has dropped one.
 // allow(deep-input): it's only proved, and never run
@@ -141,6 +182,11 @@ fn take_step(edit grid: Grid<u32>, step: Step) -> Bool {
       before = grid.bounds()
       grid.resize(bounds)
       bounds != before
+    }
+    :revert(version) => {
+      before = grid.version()
+      _ = grid.revert(version) catch _ { return false }
+      grid.version() != before
     }
   }
 }

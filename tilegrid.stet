@@ -33,6 +33,7 @@ pub type Grid<T: Cell> { canvas: Canvas<T>, history: History<T> }
   claim every method { @remembers(old self) }
   claim every method { identical(@background(), (old self).background()) }
   claim every method except [set_budget] { @budget() == (old self).budget() }
+  claim every method except [pin, unpin] { @has_same_pins(old self) }
 
 // Every cell starts as the background, which takes no memory however large the grid is.
 // `budget` is the most bytes that the history may take.
@@ -43,6 +44,7 @@ pub fn Grid.new(bounds: Area, take background: T, budget: Size) -> Grid<T> uses 
   }
 
   claim result.budget() == budget and result.undo_count() == 0 and result.redo_count() == 0
+  claim every version: Version { not result.is_pinned(version) }
 
   canvas = Canvas(bounds, background)
   Grid { history: History(budget, canvas), canvas }
@@ -192,6 +194,7 @@ pub fn Grid.end_stroke(edit self) -> ignorable Version uses Random {
   }
 
   claim if (old self).is_between_strokes() { identical(self, old self) }
+  claim @canvas.keeps_unsaved_tiles(old @canvas)
   claim result == @version()
   claim (result != (old self).version()) == (old self).has_open_changes()
   claim if (old self).stroke_patch() is some(patch) {
@@ -251,12 +254,61 @@ pub fn Grid.resize(edit self, bounds: Area) -> ignorable List<Area> uses Random 
 // smallest area around its other changed cells.
 pub fn Grid.revert(edit self, version: Version) -> ignorable List<Area> fails NotRetained
     uses Random {
+  claim fails == not (old self).retains(version)
+  claim if fails { identical(self, old self) }
+  claim if succeeds {
+    @is_between_strokes() and @shows(version) and @differs_only_in(result, old self)
+  }
+
+  claim if succeeds and (old self).is_between_strokes() {
+    if (old self).shows(version) {
+      identical(self, old self)
+    } else {
+      @is_step_after(old self) and @version() != (old self).version()
+    }
+  }
+
+  // An undo gives back what the grid had, including an open stroke's cells.
+  claim if succeeds and not (old self).shows(version) and @undo_count() > 0 {
+    @bounds_after_undo() == (old self).bounds()
+      and every x: Int, y: Int { identical(@get_after_undo(x, y), (old self).get(x, y)) }
+  }
+
   // The version's tiles are found first, since ending the stroke may drop it.
   target = @history.whole_patch_to(version, @canvas) else fail NotRetained {}
+  spec picture = @history.pictures[version.number]
   @end_stroke()
-  var patch = @canvas.patch_to_revert(target) else return []
+  prove @canvas.reaches(picture, target, target.bounds)
+  prove picture.saved.is_empty() and picture.is_compact()
+  prove @canvas.is_compact_across(target)
+  prove every x: Int, y: Int {
+    identical(@canvas.get_across(target, x, y), picture.get(x, y))
+  }
+
+  prove every x: Int, y: Int { identical(@get_in(version, x, y), picture.get(x, y)) }
+  prove every x: Int, y: Int {
+    identical((old self).get_in(version, x, y), picture.get(x, y))
+  }
+
+  prove @canvas.is_same_across(target) == (old self).shows(version)
+  spec ended = self
+  var patch = @canvas.patch_to_revert(target) else {
+    prove @shows(version)
+    prove @differs_only_in([], old self)
+    return []
+  }
+
   changes = @canvas.exchange(edit patch)
+  prove every x: Int, y: Int { identical(@canvas.get(x, y), picture.get(x, y)) }
+  prove @canvas.differs_only_in(changes, old @canvas)
+  prove @canvas.leads_to_start(patch, ended.canvas)
+  prove ended.history.is_followed_by(patch, @canvas)
   @history.record(patch, @canvas)
+  prove @is_step_after(ended) and @version() != ended.version()
+  prove if @undo_count() > 0 {
+    every x: Int, y: Int { identical(@get_after_undo(x, y), ended.get(x, y)) }
+  }
+
   changes
 }
 
@@ -341,14 +393,31 @@ pub fn Grid.versions(self) -> List<Version> {
 // Keeps a version retained until it's unpinned, outside the budget. It isn't a step, and leaves an
 // open stroke alone.
 pub fn Grid.pin(edit self, version: Version) fails NotRetained {
+  claim @differs_only_in_pins(old self)
+  claim fails == not (old self).retains(version)
+  claim every other: Version {
+    @is_pinned(other) == ((old self).is_pinned(other) or (succeeds and other == version))
+  }
+
   if not @history.pin(version, @canvas) { fail NotRetained {} }
 }
 
 // Returns whether the version was pinned.
-pub fn Grid.unpin(edit self, version: Version) -> ignorable Bool { @history.unpin(version) }
+pub fn Grid.unpin(edit self, version: Version) -> ignorable Bool {
+  claim @differs_only_in_pins(old self) and result == (old self).is_pinned(version)
+  claim every other: Version {
+    @is_pinned(other) == ((old self).is_pinned(other) and other != version)
+  }
+
+  @history.unpin(version)
+}
 
 // The pinned versions, in the order in which they were made.
-pub fn Grid.pins(self) -> List<Version> { @history.pinned() }
+pub fn Grid.pins(self) -> List<Version> {
+  claim every version: Version { result.has(version) == @is_pinned(version) }
+
+  @history.pinned()
+}
 
 // How many steps can be undone or redone. An open stroke isn't a step yet.
 pub fn Grid.undo_count(self) -> Size { @history.undo_count() }
@@ -440,6 +509,12 @@ pub spec fn Grid.get_after_undo(self, x: Int, y: Int) -> T? {
   @canvas.get_across(@history.patch_at(@undo_count() - 1), x, y)
 }
 
+pub spec fn Grid.bounds_after_undo(self) -> Area {
+  require @undo_count() > 0
+
+  @history.patch_at(@undo_count() - 1).bounds
+}
+
 pub spec fn Grid.get_after_redo(self, x: Int, y: Int) -> T? {
   require @redo_count() > 0
 
@@ -456,6 +531,21 @@ pub spec fn Grid.get_in(self, version: Version, x: Int, y: Int) -> T? {
 
 // The bounds that the grid had when a version was made.
 pub spec fn Grid.bounds_in(self, version: Version) -> Area? { @history.bounds_in(version) }
+
+// Whether the grid has a version's bounds and cells.
+pub spec fn Grid.shows(self, version: Version) -> Bool {
+  @bounds() == @bounds_in(version)
+    and every x: Int, y: Int { identical(@get(x, y), @get_in(version, x, y)) }
+}
+
+pub spec fn Grid.has_same_pins(self, other: Grid<T>) -> Bool {
+  every version: Version { @is_pinned(version) == other.is_pinned(version) }
+}
+
+// Whether two grids have the same cells, open stroke, steps and history's bytes.
+pub spec fn Grid.differs_only_in_pins(self, other: Grid<T>) -> Bool {
+  identical(@canvas, other.canvas) and @history.differs_only_in_pins(other.history)
+}
 
 // Whether each version that another grid had made stands for the same cells in this one.
 pub spec fn Grid.remembers(self, earlier: Grid<T>) -> Bool {

@@ -38,7 +38,13 @@ fn main() {
   map.resize(Area(0, 0, 5, 5))
   map.undo()
   map.redo()
+  map.pin(drawn)
+  map.set_budget(0)
+  map.revert(drawn)
+  map.fill(map.bounds(), sea)
   map.restore(drawn, map.bounds())
+  if map.get_from(drawn, 1, 1)?.name != "reef" or map.pin_bytes() == 0 { panic("it's pinned") }
+  map.unpin(drawn)
   Console.print((map.get(1, 1) else panic("it's in bounds")).name)
 }
 END
