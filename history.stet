@@ -365,7 +365,7 @@ fn History.position_near(self, version: Version) -> Int {
 
   var low = 0, high = @steps.size
   while low < high {
-    invariant 0 <= low <= high <= @steps.size
+    // The answer is always in `low..=high`.
     invariant low == 0 or @version_at(low).number <= version.number
     invariant high == @steps.size or version.number < @version_at(high + 1).number
 

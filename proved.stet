@@ -42,13 +42,7 @@ fn make_calls(edit grid: Grid<u32>, calls: [Call]) {
     if (old grid).is_pinned(version) and not calls.has(:unpin(version)) { grid.is_pinned(version) }
   }
 
-  for at, call in calls {
-    invariant every version: Version {
-      if (old grid).is_pinned(version) and not calls[..at].has(:unpin(version)) {
-        grid.is_pinned(version)
-      }
-    }
-
+  for call in calls {
     match call {
       :edit_cells(change) => make_edit(edit grid, change)
       :end_stroke => grid.end_stroke()

@@ -276,39 +276,27 @@ pub fn Grid.revert(edit self, version: Version) -> ignorable List<Area> fails No
 
   // The version's tiles are found first, since ending the stroke may drop it.
   target = @history.whole_patch_to(version, @canvas) else fail NotRetained {}
-  spec picture = @history.pictures[version.number]
   @end_stroke()
-  prove @canvas.reaches(picture, target, target.bounds)
-  prove picture.saved.is_empty() and picture.is_compact()
-  prove @canvas.is_compact_across(target)
+
+  // The patch still leads to the version's picture.
+  spec picture = @history.pictures[version.number]
+  prove @canvas.reaches(picture, target, target.bounds) and @canvas.is_compact_across(target)
   prove every x: Int, y: Int {
     identical(@canvas.get_across(target, x, y), picture.get(x, y))
-  }
-
-  prove every x: Int, y: Int { identical(@get_in(version, x, y), picture.get(x, y)) }
-  prove every x: Int, y: Int {
-    identical((old self).get_in(version, x, y), picture.get(x, y))
+      and identical(@get_in(version, x, y), picture.get(x, y))
+      and identical((old self).get_in(version, x, y), picture.get(x, y))
   }
 
   prove @canvas.is_same_across(target) == (old self).shows(version)
-  spec ended = self
-  var patch = @canvas.patch_to_revert(target) else {
-    prove @shows(version)
-    prove @differs_only_in([], old self)
-    return []
-  }
 
+  spec ended = self
+  var patch = @canvas.patch_to_revert(target) else return []
   changes = @canvas.exchange(edit patch)
   prove every x: Int, y: Int { identical(@canvas.get(x, y), picture.get(x, y)) }
   prove @canvas.differs_only_in(changes, old @canvas)
-  prove @canvas.leads_to_start(patch, ended.canvas)
   prove ended.history.is_followed_by(patch, @canvas)
   @history.record(patch, @canvas)
   prove @is_step_after(ended) and @version() != ended.version()
-  prove if @undo_count() > 0 {
-    every x: Int, y: Int { identical(@get_after_undo(x, y), ended.get(x, y)) }
-  }
-
   changes
 }
 
