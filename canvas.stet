@@ -43,14 +43,19 @@ pub fn Canvas.start_cell(self, x: Int, y: Int) -> read T {
 }
 
 pub fn Canvas.each(self, area: Area, visit: fn(Int, Int, T)) {
-  @each_across(Patch { bounds: @bounds, tiles: Map() }, area, visit)
+  inside = area.overlap(@bounds) else return
+  each_cell(inside, key => @tile(key), visit)
 }
 
 // Visits an area's cells as they would be after an exchange with the patch.
 pub fn Canvas.each_across(self, patch: Patch<T>, area: Area, visit: fn(Int, Int, T)) {
   inside = area.overlap(patch.bounds) else return
+  each_cell(inside, key => patch.tiles.get(key) else @tile(key), visit)
+}
+
+fn each_cell<T: Cell>(inside: Area, tile_at: fn(TileKey) -> Tile<T>, visit: fn(Int, Int, T)) {
   for key in keys_in(inside) {
-    tile = patch.tiles.get(key) else @tile(key)
+    tile = tile_at(key)
     part = part_in(key, inside)
     for y in part.top..part.bottom {
       for x in part.left..part.right { visit(x, y, tile.cell(x, y)) }

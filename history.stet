@@ -393,7 +393,10 @@ pub fn History.bounds_of(self, version: Version, canvas: Canvas<T>) -> Area? {
     bounds == @pictures[version.number].bounds
   }
 
-  position = @position_near(version)
+  @bounds_near(@position_near(version), version, canvas)
+}
+
+fn History.bounds_near(self, position: Int, version: Version, canvas: Canvas<T>) -> Area? {
   if @version_after(position) != version { return @pins.find(version)?.bounds }
   if position == @done { canvas.bounds } else { @patch_on_way(position, 0).bounds }
 }
@@ -430,8 +433,8 @@ pub fn History.patch_to(self, version: Version, canvas: Canvas<T>, area: Area) -
     canvas.reaches(@pictures[version.number], patch, area)
   }
 
-  bounds = try @bounds_of(version, canvas)
   position = @position_near(version)
+  bounds = try @bounds_near(position, version, canvas)
 
   // A pin holds no tiles for a version that's still listed, and there may be many to look through.
   is_listed = @version_after(position) == version
