@@ -2,7 +2,7 @@
 
 Undo for very large grids of any cell type, for painting programs and map editors written in Stet.
 
-A grid is divided into tiles of 64 x 64 cells. A stroke saves a tile only when it first changes it, a uniform tile is stored as one value, and background takes no memory. You can undo strokes and resizes, or brush an earlier version back through a mask. The oldest steps are dropped to stay within a memory budget.
+A grid is divided into tiles of 64 x 64 cells. A stroke saves a tile only when it first changes it, a uniform tile is stored as one value, and background takes no memory. You can undo strokes and resizes, or brush an earlier version back through a mask. The oldest steps are dropped to stay within a memory budget, but a version that you pin stays until you unpin it.
 
 Add it to your project with `stet add PATH/TO/THIS/FOLDER local/tilegrid`, and write `may use Random` below its entry in your package.stet. It draws a random tag for each version, so that it can refuse another grid's.
 
@@ -31,6 +31,34 @@ fn main() {
 }
 ```
 
+A pin keeps a version whatever happens to its steps, as a panel of snapshots needs:
+
+```stet
+import local/tilegrid { Area, Grid }
+
+fn main() {
+  var photo = Grid<u32>.new(Area(0, 0, 1024, 1024), 0, budget: 1 << 20)
+  photo.paint(photo.bounds(), (x, y, _) => u32(x + y))
+  opened = photo.end_stroke()
+  photo.pin(opened)
+
+  // This step is over the budget, so it can't be undone.
+  photo.resize(Area(0, 0, 100, 100))
+
+  // Look at each snapshot, as you would to draw its thumbnail.
+  for snapshot in photo.pins() {
+    bounds = photo.bounds_of(snapshot)
+    var brightest: u32 = 0
+    photo.each_from(snapshot, bounds, (_, _, color) => brightest = max(brightest, color))
+    Console.print("{bounds.width()} wide, up to {brightest}")  // 1024 wide, up to 2046
+  }
+
+  Console.print("{photo.pin_bytes() >> 20} MiB")  // 4 MiB
+  photo.revert(opened)
+  photo.unpin(opened)
+}
+```
+
 demo/main.stet shows a map editor's session. Build it with `stet build demo/main.stet -o tmp/demo`, and run `tmp/demo`.
 
 ## Calls
@@ -40,14 +68,20 @@ demo/main.stet shows a map editor's session. Build it with `stet build demo/main
 | `Grid.new(bounds, background, budget)` | Makes a grid. `Area(x, y, width, height)` gives its bounds, and coordinates run from -2^61 to 2^61. |
 | `get(x, y)`, `each(area, visit)`, `bounds()` | Read it. |
 | `set(x, y, value)`, `fill(area, value)`, `paint(area, brush)` | Edit it, as part of the open stroke. |
-| `restore(version, area)`, `restore_through(version, area, mask)` | Bring back a version's cells, as part of the open stroke. They fail with `NotRetained` if it has been dropped, or is another grid's. |
+| `restore(version, area)`, `restore_through(version, area, mask)` | Bring back a version's cells, as part of the open stroke. |
 | `end_stroke()`, `cancel_stroke()` | Make one step of the open stroke and return the new version, or take the stroke back. |
 | `resize(bounds)` | Moves any of the edges, as one step. Cells keep their coordinates, so growing to the left makes negative ones. New cells are background. |
+| `revert(version)` | Ends an open stroke, and gives the grid a version's bounds and cells, as one step. It makes no step if they're the same already. |
 | `undo()`, `redo()`, `undo_count()`, `redo_count()` | Move through the history. The first two return none if there's no step to take. |
-| `version()`, `versions()` | Return the current version, and all that are retained. |
+| `version()`, `versions()` | Return the current version, and all that undo and redo reach. |
+| `pin(version)`, `unpin(version)`, `pins()` | Keep a version outside the budget, let it go, and list the pins in the order in which their versions were made. `unpin` returns whether there was a pin. |
+| `bounds_of(version)`, `get_from(version, x, y)`, `each_from(version, area, visit)` | Read a version, by its own bounds and without an open stroke. `get_from` returns none for a cell that's out of those bounds. |
 | `history_bytes()`, `budget()`, `set_budget(bytes)` | Report and limit the history's memory. |
+| `pin_bytes()` | Reports the memory that the pins add to the cells and the history. |
 
-A call that changes cells returns the areas to redraw: for each tile, the smallest one around its changed cells, and for a resize, the strips that were cut off or added. `set` just returns whether its cell changed. A brush takes a cell's x, y and value, and returns its new value. A mask takes x and y, returns whether to restore that cell, and can't have effects.
+A version is *retained* if it's in `versions()` or is pinned. Each call that takes a version, apart from `unpin`, fails with `NotRetained` for any other, including another grid's.
+
+A call that changes cells returns the areas to redraw: for each tile, the smallest one around its changed cells, and for a resize or a revert, the strips that were cut off or added. `set` just returns whether its cell changed. A brush takes a cell's x, y and value, and returns its new value. A mask takes x and y, returns whether to restore that cell, and can't have effects.
 
 ## Cell types
 
@@ -63,7 +97,9 @@ The budget covers what the history adds to the newest version's cells, so undo a
 
 When you lower the budget, as many steps to redo are kept as would fit by themselves, and then as many of the newest steps to undo as fit beside them.
 
-Sizes are estimated from the cell type, including what each cell owns. In test/memory.stet and test/cell_memory.sh the heap is at most about 5% over the count. The worst that was seen is 11%, when large steps slowly pushed out very many small ones and left the allocator's pages partly empty. Steps that save just a few uniform tiles, and a cell's small Map or Set, are counted at up to three times their size.
+Pins are outside the budget, and don't change which steps are kept. A pin holds no tiles while the steps still lead to its version. As those go, it takes the tiles that they changed, each once and at about 160 bytes beside its cells. A tile that several pins share is counted once, and its cells aren't counted while the grid or a step has them. But a uniform tile is just a value, so a restore or a revert copies it, and the pin goes on counting its own. That one is freed some time after the step that brought it back has been dropped, unless a later pin has another tile in that place.
+
+Sizes are estimated from the cell type, including what each cell owns. In test/memory.stet and test/cell_memory.sh the heap is at most about 5% over the count. The worst that was seen is 11%, when large steps slowly pushed out very many small ones and left the allocator's pages partly empty. Steps that save just a few uniform tiles, and a cell's small Map or Set, are counted at up to three times their size, and a pin's uniform tiles at up to twice.
 
 An open stroke keeps the tiles that it has changed as they were before it. As for the new tiles, one that small edits have left in one color may keep all its cells for a while. If at most n of them have held differing cells at any one time, at most 2n + 64 have all their cells, at 16 KiB each for u32, and the rest are one value each. So filling 16,000 x 16,000 cells a row at a time has at most 564 full tiles, or 9 MiB. Expanding a tile and making it one value again takes a few microseconds, which shows if a stroke keeps flipping cells back and forth in more than 64 flat tiles.
 
@@ -75,8 +111,9 @@ Each tile that isn't background takes memory, so a grid can have any size, but a
 | Fill 65,000 x 65,000 cells | 0.2 s |
 | A stroke of 50 dabs, each 16 x 16 | 50 µs |
 | Restore a dab of 32 x 32 from 2,600 steps ago | 20 µs |
+| Visit every cell of a pinned 6,000 x 6,000 picture, or revert to it | 0.1 s |
 
-A restore may have to look at every step since its version, which takes about 5 ms for 120,000 of them.
+A restore, a revert or a look at a version may have to go through every step since it, which takes about 5 ms for 120,000 of them. So `each_from` is much faster than a `get_from` for each cell. `unpin` and `pin_bytes` go through all the tiles that the pins hold, at about 30 ms for a million. If 1,000 pins all differ in one tile, a stroke there or an `unpin` can take half a millisecond more, and that grows with the square of their number.
 
 ## What's proved
 
@@ -84,8 +121,10 @@ These are proved for grids of u32, for calls that return. Brushes and masks can 
 
 - A new grid is all background. `set`, `fill` and `paint` give each cell in their area its new value, and change no other. A resize keeps the cells that are still in bounds, and makes new ones background.
 - Whatever calls come in between, a restore gives each cell in its area and its mask the value that it had in that version (proved.stet). It changes no other cell, nor one that the version didn't have, and is undone like any other edit.
-- A restore is refused exactly when its version isn't in `versions()`, and then changes nothing.
-- After any strokes and resizes, undoing them all gives back the bounds and every cell exactly, unless the history runs out of steps first. So does any mixture of calls that leads back to a version (proved.stet). Redo takes back an undo exactly, and undo takes back an open stroke whatever the budget.
+- A restore, a revert, `pin`, `bounds_of` and `get_from` are refused exactly when their version is neither in `versions()` nor in `pins()`. A restore or a revert then changes nothing. `bounds_of` and `get_from` give the bounds and cells that the version had.
+- Whatever calls come in between, short of unpinning it, those two give a pinned version's bounds and every cell exactly (proved.stet). Only `pin` and `unpin` change which versions are pinned, and only for the one that they're given. They leave the cells, an open stroke, the steps and `history_bytes` as they were, and the rules below on which steps are dropped hold whatever is pinned.
+- Whatever calls come in between, a revert gives the grid that version's bounds and every cell (proved.stet). Between strokes, it makes a step exactly when those differ. If it makes one and the budget keeps it, undo gives back the bounds and every cell, including an open stroke's.
+- After any strokes, resizes and reverts, undoing them all gives back the bounds and every cell exactly, unless the history runs out of steps first. So does any mixture of calls that leads back to a version (proved.stet). Redo takes back an undo exactly, and undo takes back an open stroke whatever the budget.
 - `end_stroke` makes a step exactly when a cell differs, and the step has no tile whose cells are as they were. Apart from an open stroke, a tile whose cells are all the same is stored as one value.
 - `history_bytes` is never over the budget. It's the sizes recorded for the steps, less the repeats of each tile that's shared, and the count of a shared tile's holders is always right.
 - `end_stroke`, `set_budget` and a resize between strokes drop steps to undo oldest first, and the last to go wouldn't fit beside those that are kept. A new step replaces those that were undone. `set_budget` drops those from the far end, and no more of them would fit even if there were none to undo. Edits drop nothing, and nor do undo and redo between strokes.
@@ -93,11 +132,11 @@ These are proved for grids of u32, for calls that return. Brushes and masks can 
 
 ## What's only tested
 
-- **That the recorded sizes are real memory,** and that tiles which are counted as shared really are. test/memory.stet and test/cell_memory.sh compare `history_bytes` with the heap, and fail if the heap has grown by a tenth of the budget more. That also covers giving back the memory of tiles that have gone. A generated test recounts the shared tiles from scratch.
+- **That the recorded sizes are real memory,** and that tiles which are counted as shared really are. test/memory.stet and test/cell_memory.sh compare `history_bytes` with the heap, the first with `pin_bytes` too, and fail if the heap has grown by a tenth of the budget more. That also covers giving back the memory of tiles that have gone. Generated tests recount the history's and the pins' shared tiles from scratch. Nothing about `pin_bytes` is proved.
 - **That an edit of a whole tile stores it as one value at once,** if it leaves the cells all the same, while the stroke is still open.
 - **The bound on an open stroke's tiles.** A generated test counts them after each kind of edit, in drawn orders, and another checks that areas and sizes don't depend on when tiles become one value. test/peak.sh covers large grids by rows, columns and single cells, and fails if the whole program reaches 64 MiB.
-- **That another grid's version is refused.** It isn't in `versions()` unless its random tag matches, which has a chance of 1 in 2^63.
+- **That another grid's version is refused.** It isn't retained unless its random tag matches, which has a chance of 1 in 2^63.
 - **Other cell types,** including when two of their values count as the same. test/importer.sh also builds and proves a new program with a type of its own.
-- **The rest of the calls' behavior.** tests/model.tests compares the grid with a plain model that keeps a whole picture for each step, where tiles meet and over a whole tile. That covers `each`, that the reported areas are as small as can be, what an open stroke does to redo, and which steps are dropped when a resize, an undo or a redo ends a stroke.
+- **The rest of the calls' behavior.** tests/model.tests compares the grid with a plain model that keeps a whole picture for each step, where tiles meet and over a whole tile. That covers `each` and `each_from`, the order of `pins()`, that the reported areas are as small as can be, what an open stroke does to redo, and which steps are dropped by a revert, or when a resize, an undo or a redo ends a stroke. Plain tests check that a revert stores no tile that it leaves as it was.
 
-Indexes and sums that aren't proved are checked at run time, as is the one `panic` in canvas.stet.
+Indexes and sums that aren't proved are checked at run time, as are the `panic` in canvas.stet and the one in history.stet.
