@@ -371,6 +371,7 @@ pub fn Grid.version(self) -> Version { @history.version() }
 
 // The versions that undo and redo reach, oldest first. Those and the pinned ones are retained.
 pub fn Grid.versions(self) -> List<Version> {
+  claim every version: Version { result.has(version) == @history.lists(version) }
   claim every version: Version {
     (result.has(version) or @is_pinned(version)) == @retains(version)
   }
