@@ -73,6 +73,7 @@ demo/main.stet shows a map editor's session. Build it with `stet build demo/main
 | `resize(bounds)` | Moves any of the edges, as one step. Cells keep their coordinates, so growing to the left makes negative ones. New cells are background. |
 | `revert(version)` | Ends an open stroke, and gives the grid a version's bounds and cells, as one step. It makes no step if they're the same already. |
 | `undo()`, `redo()`, `undo_count()`, `redo_count()` | Move through the history. The first two return none if there's no step to take. |
+| `join_steps()` | Makes one step of the two newest steps to undo, such as a resize and the stroke that fills its new strips, and returns whether it did. The version between them leaves `versions()`. It can't be taken back, and leaves the cells, an open stroke and the steps to redo alone. |
 | `version()`, `versions()` | Return the current version, and all that undo and redo reach. |
 | `pin(version)`, `unpin(version)`, `pins()` | Keep a version outside the budget, let it go, and list the pins in the order in which their versions were made. `unpin` returns whether there was a pin. |
 | `bounds_of(version)`, `get_from(version, x, y)`, `each_from(version, area, visit)` | Read a version, by its own bounds and without an open stroke. `get_from` returns none for a cell that's out of those bounds. |

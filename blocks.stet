@@ -20,8 +20,8 @@ pub fn Blocks.new() -> Blocks { Blocks { shares: Map(), repeated_bytes: 0 } }
 
 pub fn Blocks.has(self, id: BlockId) -> Bool { @shares.has(id) }
 
-// Counts the canvas's tiles in the places where a new step has saved the earlier ones. Returns the
-// bytes of the blocks that were held already.
+// Counts the tiles in a new step's places: the canvas's, where a step has saved the earlier ones,
+// or a joined step's own. Returns the bytes of the blocks that were held already.
 pub fn Blocks.hold<T: Cell>(edit self, saved: Tiles<T>, current: Tiles<T>) -> Size {
   claim @repeated_bytes == old @repeated_bytes + result
   claim every id: BlockId {

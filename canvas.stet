@@ -26,6 +26,16 @@ pub type Canvas<T: Cell> {
 // different there.
 pub data Patch<T: Cell> { bounds: Area, tiles: Tiles<T> }
 
+// Returns the patch that undoes both this one's step and the one after it.
+pub fn Patch.joined(self, newer: Patch<T>) -> Patch<T> {
+  var tiles = copy @tiles
+  for key, tile in newer.tiles {
+    if not @tiles.has(key) { tiles[key] = tile }
+  }
+
+  Patch { bounds: @bounds, tiles }
+}
+
 pub fn Canvas.new(bounds: Area, background: T) -> Canvas<T> {
   Canvas { bounds, background: trimmed(background), tiles: Map(), saved: Map(), drafts: Drafts() }
 }

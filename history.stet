@@ -18,7 +18,16 @@ fn Version.issue(number: Int) -> Version { Version { number, tag: Random.below(I
 // `bytes` is what the patch took when it was recorded, as if it shared nothing. Undo and redo only
 // trade its tiles with the canvas, so the two together never take more than they did then, and the
 // figure isn't updated.
-type Step<T: Cell> { patch: Patch<T>, bytes: Size, leads_to: Version }
+//
+// The pins that are numbered from `first_number` up to the next step's lie on top of `leads_to`.
+// That's its own number, unless it was joined from several steps, and then it's the first one's.
+type Step<T: Cell> { patch: Patch<T>, bytes: Size, first_number: Int, leads_to: Version }
+
+fn Step.new(take patch: Patch<T>, first_number: Int, leads_to: Version) -> Step<T> {
+  var step = Step { bytes: step_bytes(patch), patch, first_number, leads_to }
+  step.patch.tiles.shrink_to_fit()
+  step
+}
 
 // The steps are oldest first. The first `done` of them hold what undo needs, and the rest hold what
 // redo needs.
@@ -40,9 +49,12 @@ pub type History<T: Cell> {
 
   // Versions' numbers rise, which lets a binary search find one.
   claim 0 <= @oldest.number <= @last_issued.number
-  claim every step in @steps { @oldest.number < step.leads_to.number <= @last_issued.number }
+  claim every step in @steps {
+    @oldest.number < step.first_number <= step.leads_to.number <= @last_issued.number
+  }
+
   claim every later in 0..@steps.size {
-    every at in 0..later { @steps[at].leads_to.number < @steps[later].leads_to.number }
+    every at in 0..later { @steps[at].leads_to.number < @steps[later].first_number }
   }
 
   claim @pictures.size == @last_issued.number + 1
@@ -117,13 +129,40 @@ fn History.push(edit self, take patch: Patch<T>, canvas: Canvas<T>) {
 
   @last_issued = Version.issue(@next_number())
   @pictures = proof_only(@pictures + [canvas])
-  var step = Step { bytes: step_bytes(patch), patch, leads_to: @last_issued }
-  step.patch.tiles.shrink_to_fit()
+  step = Step(patch, first_number: @last_issued.number, leads_to: @last_issued)
   @bytes += step.bytes - @blocks.hold(step.patch.tiles, canvas.tiles)
   @steps.push_back(step)
   @done += 1
   prove every at in 0..@done { identical(@picture_at(at), (old self).picture_at(at)) }
   prove identical(@picture_at(@done), canvas)
+}
+
+// Makes one step of the two newest to undo, and drops the oldest until the rest fit. Returns
+// whether there were two.
+pub fn History.join(edit self, canvas: Canvas<T>) -> Bool {
+  if @done < 2 { return false }
+  @replace_last_two(@steps[@done - 2].patch.joined(@steps[@done - 1].patch))
+  @fit_budget()
+  @sweep_pins(canvas)
+  true
+}
+
+fn History.replace_last_two(edit self, take patch: Patch<T>) {
+  require @done >= 2
+
+  older = @steps[@done - 2]
+  newer = @steps[@done - 1]
+  step = Step(patch, older.first_number, newer.leads_to)
+
+  // The pins that lay on the version between the two move onto the later one, so that they take
+  // only the tiles that have been changed since.
+  @pins.inherit(newer.patch.tiles, newer.bytes, from: older.first_number, to: newer.first_number)
+  @bytes += step.bytes - @blocks.hold(step.patch.tiles, step.patch.tiles)
+  @bytes -= older.bytes - @blocks.release(older.patch.tiles)
+  @bytes -= newer.bytes - @blocks.release(newer.patch.tiles)
+  @done -= 1
+  @steps.remove(@done)
+  @steps[@done - 1] = step
 }
 
 // The undone steps are settled first, so that none to undo goes for one that's then dropped too.
@@ -224,7 +263,7 @@ fn History.drop_oldest(edit self) {
   @done -= 1
   @bytes -= @steps[0].bytes - @blocks.release(@steps[0].patch.tiles)
   @oldest = @steps[0].leads_to
-  @pins.inherit(@steps[0].patch.tiles, @steps[0].bytes, from: 0, to: @oldest.number)
+  @pins.inherit(@steps[0].patch.tiles, @steps[0].bytes, from: 0, to: @steps[0].first_number)
   @steps.pop_front()
   prove every at in 0..@steps.size { identical(@steps[at], (old @steps)[at + 1]) }
 }
@@ -235,7 +274,7 @@ fn History.drop_newest(edit self) {
   require @done < @steps.size
 
   newest = @steps[@steps.size - 1]
-  @pins.inherit(newest.patch.tiles, newest.bytes, from: newest.leads_to.number, to: @next_number())
+  @pins.inherit(newest.patch.tiles, newest.bytes, from: newest.first_number, to: @next_number())
   @bytes -= newest.bytes - @blocks.release(newest.patch.tiles)
   @steps.pop_back()
 }
@@ -246,7 +285,7 @@ fn History.sweep_pins(edit self, canvas: Canvas<T>) {
 
   if not @pins.needs_sweep(@bytes) { return }
   oldest = @whole_patch_to(@oldest, canvas) else panic("the oldest version is retained")
-  @pins.sweep(canvas, oldest, to: @steps.first()?.leads_to.number else @next_number())
+  @pins.sweep(canvas, oldest, to: @steps.first()?.first_number else @next_number())
 }
 
 // A step's own record and blocks, and its share of the deque's spare room.
@@ -358,23 +397,19 @@ pub fn History.unpin(edit self, version: Version) -> Bool {
 pub fn History.pinned(self) -> List<Version> { @pins.list.map(pin => pin.version) }
 pub fn History.pin_bytes(self) -> Size { @pins.bytes(@blocks) }
 
-// How many steps come before a version, or before the listed one that it was last joined to by a
-// step. A step is only replaced by a newer one, so that's the last with a lower number, if any has.
+// How many steps come before a version, or before the listed one that it lies on top of. A step is
+// only replaced by a newer one, so that's the last whose first number isn't higher, if any is.
 fn History.position_near(self, version: Version) -> Int {
   claim @is_near(result, version)
 
   var low = 0, high = @steps.size
   while low < high {
     // The answer is always in `low..=high`.
-    invariant low == 0 or @version_at(low).number <= version.number
-    invariant high == @steps.size or version.number < @version_at(high + 1).number
+    invariant low == 0 or @steps[low - 1].first_number <= version.number
+    invariant high == @steps.size or version.number < @steps[high].first_number
 
     middle = (low + high) / 2
-    if @version_after(middle + 1).number <= version.number {
-      low = middle + 1
-    } else {
-      high = middle
-    }
+    if @steps[middle].first_number <= version.number { low = middle + 1 } else { high = middle }
   }
 
   low
@@ -582,8 +617,8 @@ pub spec fn History.retains(self, version: Version) -> Bool {
 
 spec fn History.is_near(self, position: Int, version: Version) -> Bool {
   0 <= position <= @steps.size
-    and (position == 0 or @version_at(position).number <= version.number)
-    and (position == @steps.size or version.number < @version_at(position + 1).number)
+    and (position == 0 or @steps[position - 1].first_number <= version.number)
+    and (position == @steps.size or version.number < @steps[position].first_number)
 }
 
 // The canvas as it was after this many of the steps.

@@ -1,8 +1,8 @@
 // The pinned versions, and those of their tiles that the history no longer has.
 //
-// A pin holds nothing while the steps still lead to its version. As each of those is dropped, the
-// pins that lay beyond it take the tiles that they don't have yet. So a pinned version is its own
-// tiles, on top of the nearest version that undo and redo still reach.
+// A pin holds nothing while the steps still lead to its version. As each of those is dropped, or
+// joined to the one before, the pins that lay beyond it take the tiles that they don't have yet. So
+// a pinned version is its own tiles, on top of the nearest version that undo and redo still reach.
 
 import ./area { Area }
 import ./blocks { Blocks }

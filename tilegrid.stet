@@ -17,7 +17,7 @@ pub type Slot = cells.Slot
 pub type Version = history.Version
 
 // The version isn't pinned, and was dropped to keep the budget, was undone and then replaced by a
-// new step, or is another grid's.
+// new step, lay between two steps that were joined, or is another grid's.
 pub data NotRetained {}
 
 NotRetained is Shown {
@@ -365,6 +365,11 @@ pub fn Grid.redo(edit self) -> ignorable List<Area>? uses Random {
   @end_stroke()
   @history.redo(edit @canvas)
 }
+
+// Makes one step of the two newest steps to undo, so that the version between them is no longer
+// listed. It can't be taken back, and leaves the cells, an open stroke and the steps to redo alone.
+// Returns false, and changes nothing, if there aren't two.
+pub fn Grid.join_steps(edit self) -> ignorable Bool { @history.join(@canvas) }
 
 // The version that the grid is at, without any open stroke.
 pub fn Grid.version(self) -> Version { @history.version() }

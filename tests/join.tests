@@ -1,0 +1,133 @@
+// Joins the two newest steps to undo into one.
+
+import ../tilegrid { Area, Grid, NotRetained }
+import ./photo { blank, dab, kib, mib, photo }
+
+fn counts(grid: Grid<u32>) -> (Int, Int) { (grid.undo_count(), grid.redo_count()) }
+
+test "two dabs become one step, and the version between them goes" {
+  var grid = blank()
+  start = grid.version()
+  between = dab(edit grid, 1, 1, 5)
+  last = dab(edit grid, 2, 2, 6)
+  expect grid.join_steps() and counts(grid) == (1, 0)
+  expect grid.version() == last and grid.versions() == [start, last]
+  expect grid.restore(between, grid.bounds()) fails NotRetained {}
+  expect grid.undo() == [Area(1, 1, 2, 2)] and grid.get(1, 1) == 0 and grid.get(2, 2) == 0
+  expect grid.redo() == [Area(1, 1, 2, 2)] and grid.get(1, 1) == 5 and grid.get(2, 2) == 6
+}
+
+test "joining says no with fewer than two steps to undo" {
+  var grid = blank()
+  expect not grid.join_steps()
+  dab(edit grid, 1, 1)
+  expect not grid.join_steps()
+  dab(edit grid, 2, 2)
+  grid.undo()
+  expect not grid.join_steps() and counts(grid) == (1, 1)
+}
+
+test "joining leaves the steps to redo alone" {
+  var grid = blank()
+  for value in 1..=4 { dab(edit grid, 1, 1, u32(value)) }
+  grid.undo()
+  expect grid.join_steps() and grid.get(1, 1) == 3 and counts(grid) == (2, 1)
+  expect grid.undo() is not none and grid.get(1, 1) == 1
+  expect grid.redo() is not none and grid.get(1, 1) == 3
+  expect grid.redo() is not none and grid.get(1, 1) == 4
+}
+
+test "a resize and the stroke that fills its strips are undone as one" {
+  var grid = blank()
+  dab(edit grid, 0, 0, 5)
+  for strip in grid.resize(Area(-2, -2, 104, 104)) { grid.fill(strip, 9) }
+  grid.end_stroke()
+  expect grid.join_steps() and grid.undo_count() == 2
+
+  grid.undo()
+  expect grid.bounds() == Area(0, 0, 100, 100) and grid.get(0, 0) == 5
+  grid.redo()
+  expect grid.bounds() == Area(-2, -2, 104, 104)
+  expect grid.get(-2, -2) == 9 and grid.get(101, 50) == 9 and grid.get(0, 0) == 5
+}
+
+test "joining leaves an open stroke open" {
+  var grid = blank()
+  dab(edit grid, 1, 1, 5)
+  dab(edit grid, 2, 2, 6)
+  grid.set(70, 70, 7)
+  expect grid.join_steps() and grid.get(70, 70) == 7 and grid.undo_count() == 1
+  grid.end_stroke()
+  expect grid.undo_count() == 2
+  grid.undo()
+  expect [1, 2, 70].map(n => grid.get(n, n)) == [5, 6, 0]
+}
+
+test "a thousand joined dabs cost one step, and push no older one out of the budget" {
+  var grid = photo(mib)
+  dab(edit grid, 0, 0, 1)
+  for n in 2..=1000 {
+    dab(edit grid, 0, 0, u32(n))
+    expect grid.join_steps()
+  }
+
+  expect grid.undo_count() == 2 and grid.history_bytes() < 64 * kib
+  grid.undo()
+  expect grid.get(0, 0) == 0 and grid.get(3, 2) == 233_215
+}
+
+test "two steps that cancel each other make a step that reports no area" {
+  var grid = blank()
+  dab(edit grid, 1, 1, 5)
+  dab(edit grid, 1, 1, 0)
+  expect grid.join_steps() and counts(grid) == (1, 0)
+  expect grid.undo() == [] and grid.redo() == []
+}
+
+test "a crop and a resize back to the same bounds report just the cells that were lost" {
+  var grid = blank()
+  dab(edit grid, 70, 3, 5)
+  grid.resize(Area(0, 0, 10, 10))
+  grid.resize(Area(0, 0, 100, 100))
+  expect grid.join_steps() and grid.get(70, 3) == 0
+  expect grid.undo() == [Area(70, 3, 1, 1)] and grid.get(70, 3) == 5
+}
+
+type Afterward = nothing | undo | replace_step | drop_steps | join_again
+
+test "a pin between the two steps stays exact, and so does one that was undone from there" {
+  var grid = blank()
+  dab(edit grid, 70, 70, 4)
+  between = dab(edit grid, 1, 1, 5)
+  replaced = dab(edit grid, 70, 1, 8)
+  for version in [between, replaced] { grid.pin(version) }
+  grid.undo()
+  dab(edit grid, 1, 70, 6)
+  expect grid.join_steps() and not grid.versions().has(between)
+
+  match each(Afterward.all) {
+    :nothing => {}
+    :undo => grid.undo()
+    :replace_step => {
+      grid.undo()
+      dab(edit grid, 70, 70, 9)
+    }
+    :drop_steps => grid.set_budget(0)
+    :join_again => { expect grid.join_steps() }
+  }
+
+  corners = [(70, 70), (1, 1), (70, 1), (1, 70)]
+  expect corners.map(((x, y)) => grid.get_from(between, x, y)) == [4, 5, 0, 0]
+  expect corners.map(((x, y)) => grid.get_from(replaced, x, y)) == [4, 5, 8, 0]
+}
+
+test "a pin between the two steps takes only the tiles that the second one changed" {
+  var grid = Grid<u32>.new(Area(0, 0, 6400, 6400), 0, 64 * mib)
+  grid.fill(grid.bounds(), 7)
+  flat = grid.end_stroke()
+  grid.pin(flat)
+  dab(edit grid, 0, 0)
+  expect grid.join_steps() and grid.pin_bytes() < kib
+  grid.set_budget(0)
+  expect grid.pin_bytes() < kib and grid.get_from(flat, 0, 0) == 7
+}
