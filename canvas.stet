@@ -26,16 +26,6 @@ pub type Canvas<T: Cell> {
 // different there.
 pub data Patch<T: Cell> { bounds: Area, tiles: Tiles<T> }
 
-// Returns the patch that undoes both this one's step and the one after it.
-pub fn Patch.joined(self, newer: Patch<T>) -> Patch<T> {
-  var tiles = copy @tiles
-  for key, tile in newer.tiles {
-    if not @tiles.has(key) { tiles[key] = tile }
-  }
-
-  Patch { bounds: @bounds, tiles }
-}
-
 pub fn Canvas.new(bounds: Area, background: T) -> Canvas<T> {
   Canvas { bounds, background: trimmed(background), tiles: Map(), saved: Map(), drafts: Drafts() }
 }
@@ -536,6 +526,21 @@ pub fn Canvas.patch_to_revert(self, target: Patch<T>) -> Patch<T>? {
   Patch { bounds: target.bounds, tiles }
 }
 
+// Returns a patch that undoes the two steps before the open stroke, without the tiles that the
+// newer one put back as they were.
+pub fn Canvas.patch_to_undo_both(self, older: Patch<T>, newer: Patch<T>) -> Patch<T> {
+  var tiles = copy older.tiles
+  for key, between in newer.tiles {
+    if older.tiles.get(key) is some(before) {
+      if before.is_like(@start_tile(key)) { tiles.swap_remove(key) }
+    } else {
+      tiles[key] = between
+    }
+  }
+
+  Patch { bounds: older.bounds, tiles }
+}
+
 // Trades bounds and tiles with a patch, which then leads back again. Returns the areas that
 // changed.
 pub fn Canvas.exchange(edit self, edit patch: Patch<T>) -> List<Area> {
@@ -591,6 +596,9 @@ pub fn Canvas.exchange(edit self, edit patch: Patch<T>) -> List<Area> {
 
 pub fn Canvas.tile(self, key: TileKey) -> Tile<T> { @tiles.get(key) else :uniform(@background) }
 
+// A tile as it was before the open stroke.
+pub fn Canvas.start_tile(self, key: TileKey) -> Tile<T> { @saved.get(key) else @tile(key) }
+
 // Returns the tile that was there.
 fn Canvas.put(edit self, key: TileKey, take tile: Tile<T>) -> ignorable Tile<T> {
   claim identical(result, (old self).tile(key)) and identical(@tile(key), old tile)
@@ -619,9 +627,6 @@ fn part_in(key: TileKey, area: Area) -> Area {
 }
 
 // The claims above are written in these terms, which are never compiled.
-
-// A tile as it was before the open stroke.
-pub spec fn Canvas.start_tile(self, key: TileKey) -> Tile<T> { @saved.get(key) else @tile(key) }
 
 // A tile as it would be after an exchange with the patch.
 pub spec fn Canvas.tile_across(self, patch: Patch<T>, key: TileKey) -> Tile<T> {

@@ -141,7 +141,7 @@ fn History.push(edit self, take patch: Patch<T>, canvas: Canvas<T>) {
 // whether there were two.
 pub fn History.join(edit self, canvas: Canvas<T>) -> Bool {
   if @done < 2 { return false }
-  @replace_last_two(@steps[@done - 2].patch.joined(@steps[@done - 1].patch))
+  @replace_last_two(canvas.patch_to_undo_both(@steps[@done - 2].patch, @steps[@done - 1].patch))
   @fit_budget()
   @sweep_pins(canvas)
   true

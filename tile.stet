@@ -272,6 +272,15 @@ pub fn Tile.differences(self, other: Tile<T>, part: Area) -> Area? {
   found
 }
 
+// Whether either tile could stand in for the other. Cells that are out of bounds count, since an
+// undo or a redo may uncover them.
+pub fn Tile.is_like(self, other: Tile<T>) -> Bool {
+  match self {
+    :uniform(mine) => other is :uniform(theirs) and mine.is_same(theirs)
+    :mixed(mine) => other is :mixed(theirs) and mine.cells.is_same(theirs.cells)
+  }
+}
+
 fn grown(area: Area?, x: Coordinate, y: Coordinate) -> Area {
   so_far = area else return Area(x, y, 1, 1)
   Area {

@@ -330,6 +330,7 @@ type Change =
   | resize(Column)
   | undo
   | redo
+  | join
   | drop_one
   | pin(u8)
   | unpin(u8)
@@ -354,6 +355,7 @@ fn make_changes(edit grid: Grid<u32>, stroke: Stroke) {
       :resize(width) => grid.resize(Area(0, 0, 32 * width, 2))
       :undo => grid.undo()
       :redo => grid.redo()
+      :join => grid.join_steps()
       :drop_one => {
         grid.set_budget(max(grid.history_bytes() - 1, 0))
         grid.set_budget(plenty)
@@ -486,6 +488,27 @@ fn make_edit(
     :restore => grid.restore(earlier, area)
     :restore_through(from) => grid.restore_through(earlier, area, (x, _) => x % 192 >= 32 * from)
   }
+}
+
+test "strokes that are joined cost what they would as one stroke" (
+  edits: List<(Edit, Column, Column)>,
+) {
+  var joined = Grid<u32>.new(Area(0, 0, 192, 64), 0, plenty)
+  joined.paint(everywhere, (x, _, _) => u32(x >= 96))
+  earlier = joined.end_stroke()
+  var single = copy joined
+  for (change, left, width) in edits {
+    area = Area(32 * left, 0, 32 * width, 64)
+    make_edit(edit single, change, area, earlier)
+    make_edit(edit joined, change, area, earlier)
+    joined.end_stroke()
+    if joined.undo_count() == 3 { expect joined.join_steps() }
+  }
+
+  // Strokes that cancel each other still leave a step, with no tiles.
+  single.end_stroke()
+  expect joined.history_bytes()
+    == single.history_bytes() + 320 * (joined.undo_count() - single.undo_count())
 }
 
 test "an edit of a whole tile that leaves it one color stores it as one value at once" (

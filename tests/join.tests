@@ -1,7 +1,7 @@
 // Joins the two newest steps to undo into one.
 
 import ../tilegrid { Area, Grid, NotRetained }
-import ./photo { blank, dab, kib, mib, photo }
+import ./photo { blank, dab, invert, kib, mib, photo, photo_cell, whole }
 
 fn counts(grid: Grid<u32>) -> (Int, Int) { (grid.undo_count(), grid.redo_count()) }
 
@@ -82,6 +82,32 @@ test "two steps that cancel each other make a step that reports no area" {
   dab(edit grid, 1, 1, 0)
   expect grid.join_steps() and counts(grid) == (1, 0)
   expect grid.undo() == [] and grid.redo() == []
+}
+
+test "a joined step stores no copy of a tile that it leaves as it was" {
+  var grid = photo()
+  bytes = grid.history_bytes()
+  for _ in 0..2 { invert(edit grid) }
+  grid.set(0, 0, 7)
+  expect grid.join_steps() and grid.history_bytes() - bytes < kib
+
+  grid.cancel_stroke()
+  expect grid.undo() == [] and grid.undo_count() == 1
+  grid.each(whole, (x, y, cell) => { expect cell == photo_cell(x, y) })
+}
+
+test "a joined step keeps a tile that only looks as it did, for the cells that a crop hid" {
+  var grid = blank()
+  grid.set(1, 1, 5)
+  dab(edit grid, 20, 0, 4)
+  grid.resize(Area(0, 0, 10, 10))
+  grid.fill(grid.bounds(), 3)
+  grid.end_stroke()
+  grid.fill(grid.bounds(), 0)
+  dab(edit grid, 1, 1, 5)
+  expect grid.join_steps() and grid.undo() == []
+  grid.undo()
+  expect grid.get(20, 0) == 4 and grid.get(21, 0) == 0
 }
 
 test "a crop and a resize back to the same bounds report just the cells that were lost" {
