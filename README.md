@@ -98,7 +98,9 @@ The budget covers what the history adds to the newest version's cells, so undo a
 
 When you lower the budget, as many steps to redo are kept as would fit by themselves, and then as many of the newest steps to undo as fit beside them.
 
-Pins are outside the budget, and don't change which steps are kept. A pin holds no tiles while the steps still lead to its version. As those go, it takes the tiles that they changed, each once and at about 160 bytes beside its cells. A tile that several pins share is counted once, and its cells aren't counted while the grid or a step has them. But a uniform tile is just a value, so a restore or a revert copies it, and the pin goes on counting its own. That one is freed some time after the step that brought it back has been dropped, unless a later pin has another tile in that place.
+A joined step is counted in place of its two, and stores no copy of a tile that the second put back as it was. But memory comes in rounded sizes, so joining steps of many tiles can add a little, and the oldest steps are then dropped as usual. If the joined step itself would have to go, `join_steps` returns false and changes nothing.
+
+Pins are outside the budget, and don't change which steps are kept. A pin holds no tiles while the steps still lead to its version. As those go, it takes the tiles that they changed, each once and at about 160 bytes beside its cells. A tile that several pins share is counted once, and its cells aren't counted while the grid or a step has them. But a uniform tile is just a value, so a restore or a revert copies it, as does a join for a pin between its steps, and the pin goes on counting its own. That one is freed some time after the step that brought it back has been dropped, unless a later pin has another tile in that place.
 
 Sizes are estimated from the cell type, including what each cell owns. In test/memory.stet and test/cell_memory.sh the heap is at most about 5% over the count. The worst that was seen is 11%, when large steps slowly pushed out very many small ones and left the allocator's pages partly empty. Steps that save just a few uniform tiles, and a cell's small Map or Set, are counted at up to three times their size, and a pin's uniform tiles at up to twice.
 

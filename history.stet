@@ -137,14 +137,34 @@ fn History.push(edit self, take patch: Patch<T>, canvas: Canvas<T>) {
   prove identical(@picture_at(@done), canvas)
 }
 
-// Makes one step of the two newest to undo, and drops the oldest until the rest fit. Returns
-// whether there were two.
+// Makes one step of the two newest to undo, and drops the oldest until the rest fit. Returns false
+// if there aren't two, or the joined step would have to go too.
 pub fn History.join(edit self, canvas: Canvas<T>) -> Bool {
   if @done < 2 { return false }
-  @replace_last_two(canvas.patch_to_undo_both(@steps[@done - 2].patch, @steps[@done - 1].patch))
+  patch = canvas.patch_to_undo_both(@steps[@done - 2].patch, @steps[@done - 1].patch)
+  if not @could_hold_joined(patch) { return false }
+  @replace_last_two(patch)
   @fit_budget()
   @sweep_pins(canvas)
   true
+}
+
+// Whether a joined step would fit beside the steps to redo. It has no tile that the two didn't, but
+// its map may be rounded up to more than both of theirs.
+fn History.could_hold_joined(self, patch: Patch<T>) -> Bool {
+  require @done >= 2
+
+  freed = bare_step_bytes(@steps[@done - 2].patch) + bare_step_bytes(@steps[@done - 1].patch)
+  if @bytes - freed + bare_step_bytes(patch) <= @budget { return true }
+
+  // What the steps share matters then, so this drops those to undo on a copy of the counts.
+  var blocks = copy @blocks
+  var bytes = @bytes + step_bytes(patch) - blocks.hold(patch.tiles, patch.tiles)
+  for at in 0..@done {
+    bytes -= @steps[at].bytes - blocks.release(@steps[at].patch.tiles)
+  }
+
+  bytes <= @budget
 }
 
 fn History.replace_last_two(edit self, take patch: Patch<T>) {
@@ -294,8 +314,13 @@ const step_overhead = 320
 // What a tile takes in a map beside its value, or its pointer to a block.
 const key_and_tag_bytes = 24
 
+// What a step takes apart from the memory that its tiles own.
+fn bare_step_bytes<T: Cell>(patch: Patch<T>) -> Int {
+  step_overhead + table_bytes(patch.tiles.size, key_and_tag_bytes + T.slot().bytes)
+}
+
 fn step_bytes<T: Cell>(patch: Patch<T>) -> Size {
-  var total = step_overhead + table_bytes(patch.tiles.size, key_and_tag_bytes + T.slot().bytes)
+  var total = bare_step_bytes(patch)
   for _, tile in patch.tiles { total += tile.owned_bytes() }
   total
 }

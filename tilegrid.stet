@@ -368,7 +368,8 @@ pub fn Grid.redo(edit self) -> ignorable List<Area>? uses Random {
 
 // Makes one step of the two newest steps to undo, so that the version between them is no longer
 // listed. It can't be taken back, and leaves the cells, an open stroke and the steps to redo alone.
-// Returns false, and changes nothing, if there aren't two.
+// Returns false, and changes nothing, if there aren't two, or if the joined step wouldn't fit the
+// budget even as the only one to undo.
 pub fn Grid.join_steps(edit self) -> ignorable Bool { @history.join(@canvas) }
 
 // The version that the grid is at, without any open stroke.

@@ -119,6 +119,45 @@ test "a crop and a resize back to the same bounds report just the cells that wer
   expect grid.undo() == [Area(70, 3, 1, 1)] and grid.get(70, 3) == 5
 }
 
+// The first step's map of 1,024 tiles has no room to spare, so with one more it's a size larger.
+fn fill_and_dab(edit grid: Grid<u32>) {
+  grid.fill(Area(0, 0, 64 * 1024, 64), 7)
+  grid.end_stroke()
+  dab(edit grid, 0, 64)
+}
+
+test "a joined step that takes more than the two did pushes out the oldest steps, and no more" {
+  var grid = Grid<u32>.new(Area(0, 0, 64 * 1024, 128), 0, 64 * mib)
+  for value in 1..=3 { dab(edit grid, 64, 64, u32(value)) }
+  grid.pin(grid.versions()[1])
+  fill_and_dab(edit grid)
+  dab(edit grid, 128, 64)
+  grid.undo()
+  var roomy = copy grid
+  grid.set_budget(grid.history_bytes())
+
+  expect roomy.join_steps() and roomy.history_bytes() > grid.budget()
+  roomy.set_budget(grid.budget())
+  expect grid.join_steps() and counts(grid) == (2, 1)
+  expect grid.versions() == roomy.versions() and grid.history_bytes() == roomy.history_bytes()
+  expect grid.get_from(grid.pins()[0], 64, 64) == 1
+}
+
+test "a join is refused, and loses nothing, just when the budget would drop the joined step" {
+  var grid = Grid<u32>.new(Area(0, 0, 64 * 1024, 128), 0, 64 * mib)
+  fill_and_dab(edit grid)
+  for value in 0..each(0, 2) { dab(edit grid, 0, 64, u32(value + 2)) }
+  while grid.undo_count() > 2 { grid.undo() }
+  var roomy = copy grid
+  roomy.join_steps()
+  (versions, bytes) = (grid.versions(), grid.history_bytes())
+
+  grid.set_budget(roomy.history_bytes() - 1)
+  expect not grid.join_steps() and grid.versions() == versions and grid.history_bytes() == bytes
+  grid.set_budget(roomy.history_bytes())
+  expect grid.join_steps() and grid.versions() == roomy.versions()
+}
+
 type Afterward = nothing | undo | replace_step | drop_steps | join_again
 
 test "a pin between the two steps stays exact, and so does one that was undone from there" {
