@@ -58,6 +58,14 @@ fn Model.revert(edit self, picture: Picture) {
   @end_stroke()
 }
 
+// Returns false if there aren't two steps to undo.
+fn Model.join(edit self) -> Bool {
+  if @at < 2 { return false }
+  @at -= 1
+  @pictures.remove(@at)
+  true
+}
+
 // Returns false if there's no picture that far away.
 fn Model.move(edit self, steps: Int) -> Bool {
   @now = @pictures.get(@at + steps) else return false
@@ -96,6 +104,7 @@ type Action =
   | set_budget(Budget)
   | undo
   | redo
+  | join
 
 // The coordinates that the six edges stand for.
 data World { xs: [Int; 6], ys: [Int; 6] }
@@ -237,6 +246,10 @@ fn Trial.act(edit self, action: Action) -> List<Area> {
       @grid.set_budget(@model.budget)
       []
     }
+    :join => {
+      expect @grid.join_steps() == @model.join()
+      []
+    }
     :undo if @is_stroke_over_budget() => {
       expect @model.move(0)
       @grid.undo() else panic("an open stroke can always be undone")
@@ -338,6 +351,7 @@ fn Trial.expected_loss(self, action: Action) -> Loss {
     :set_budget(thousands) => return @loss_to_budget(thousands * 1000)
     :undo if @is_stroke_over_budget() => {}
     :end_stroke | :undo | :redo => grid.end_stroke()
+    :join => grid.join_steps()
     :resize(corners) => {
       grid.end_stroke()
       dropped += drop_to_fit(edit grid, budget)
@@ -394,6 +408,24 @@ fn Trial.measure_new_versions(edit self, earlier: Grid<u8>) {
   }
 }
 
+// A join changes what each history that has its step counts, so they're all measured again.
+fn Trial.measure_all_versions(edit self) {
+  var grid = copy @grid
+  grid.cancel_stroke()
+  grid.set_budget(1 << 30)
+  while grid.redo() is not none {}
+  loop {
+    // The steps to redo are replaced by one that has no tiles, and that's then left out.
+    var ended = copy grid
+    ended.resize(Area(1000, 1000, 0, 0))
+    ended.revert(grid.version())
+    expect ended.join_steps()
+    sizes = sizes_of(ended)
+    @sizes[grid.version()] = sizes[1..].map(size => size - sizes[1])
+    if grid.undo() is none { return }
+  }
+}
+
 fn Trial.check(edit self, action: Action) {
   before = @model.now
   earlier = @grid
@@ -407,7 +439,7 @@ fn Trial.check(edit self, action: Action) {
   expect @grid.undo_count() == @model.at
   expect @grid.redo_count() == @model.pictures.size - 1 - @model.at
   @expect_steady_versions()
-  @measure_new_versions(earlier)
+  if action is :join { @measure_all_versions() } else { @measure_new_versions(earlier) }
 
   expect @grid.pins() == @seen.keys().filter(version => @pinned.has(version))
   expect (@grid.pin_bytes() == 0) == @pinned.is_empty()
@@ -516,10 +548,20 @@ test "it agrees with the model when the budget is lowered with steps to undo and
 }
 
 // Pinned versions are often undone and replaced here, or dropped, so that they form a tree.
-type Fate = keep | pin | pin_and_undo | pin_and_undo_twice | unpin(u8) | revert(u8) | drop_steps
+type Fate =
+  | keep
+  | pin
+  | pin_and_undo
+  | pin_and_undo_twice
+  | unpin(u8)
+  | revert(u8)
+  | drop_steps
+  | join
+  | join_beneath
+
 type Fates = List<(Stroke, Fate)> where it.size <= 40
 
-test "it agrees with the model when many versions are pinned, replaced and dropped" (
+test "it agrees with the model when many versions are pinned, replaced, joined and dropped" (
   strokes: Fates,
   budget: Budget,
 ) {
@@ -534,8 +576,21 @@ test "it agrees with the model when many versions are pinned, replaced and dropp
       :unpin(pick) => actions += [:unpin(pick)]
       :revert(pick) => actions += [:revert(pick)]
       :drop_steps => actions += [:set_budget(0), :set_budget(budget)]
+      :join => actions += [:join]
+      :join_beneath => actions += [:undo, :join, :redo]
     }
   }
 
   run(World { xs: around_origin, ys: around_origin }, actions)
+}
+
+// Each action here is followed by the end of a stroke, so that most joins have two steps to join.
+type Joins = List<(Action, Action, Action)> where it.size <= 8
+
+test "it agrees with the model when steps of every kind are joined" (joins: Joins) {
+  actions = joins.flat_map(((first, second, open)) => {
+    [first, Action.end_stroke, second, :end_stroke, open, :join]
+  })
+
+  run(World { xs: across_tiles, ys: around_origin }, actions)
 }
