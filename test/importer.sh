@@ -36,6 +36,7 @@ fn main() {
   drawn = map.end_stroke()
   map.fill(map.bounds(), sea)
   map.resize(Area(0, 0, 5, 5))
+  map.join_steps()
   map.undo()
   map.redo()
   map.pin(drawn)

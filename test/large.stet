@@ -189,6 +189,48 @@ fn pinned_photograph() {
   check(right == 6000 * 6000 and has_cells(grid, noise), "a pinned version stays as it was")
 }
 
+fn joined_photograph() {
+  whole = Area(0, 0, 8000, 8000)
+  var grid = Grid<u32>.new(whole, 0, 1 << 30)
+  grid.paint(whole, (x, y, _) => noise(x, y))
+  for _ in 0..2 {
+    grid.end_stroke()
+    grid.paint(whole, (_, _, cell) => ~cell)
+  }
+
+  grid.end_stroke()
+  timed("join two inversions of 8,000 x 8,000 cells", () => check(grid.join_steps(), "join"))
+  check(grid.history_bytes() < 2 << 20, "tiles that are as they were aren't kept")
+  timed(
+    "10,000 nudges of 200 x 200 cells, each joined",
+    () => for nudge in 0..10_000 {
+      grid.paint(Area(nudge % 7800, nudge / 2, 200, 200), (_, _, cell) => cell +% 1)
+      grid.end_stroke()
+      check(grid.join_steps(), "join")
+    },
+  )
+
+  grid.undo()
+  check(grid.undo_count() == 1 and has_cells(grid, noise), "one undo takes back all of them")
+}
+
+fn joined_flat_map() {
+  whole = Area(0, 0, 65_000, 65_000)
+  var grid = Grid<u32>.new(whole, 0, 256 << 20)
+  grid.fill(whole, 7)
+  between = grid.end_stroke()
+  grid.pin(between)
+  grid.fill(whole, 8)
+  grid.end_stroke()
+  timed("join two fills of 65,000 x 65,000 cells, with a pin", () => grid.join_steps())
+  grid.set(0, 0, 9)
+  grid.end_stroke()
+  timed("join a dab to that", () => grid.join_steps())
+  grid.undo()
+  check(grid.undo_count() == 0 and grid.get(0, 0) == 0 and grid.get(64_999, 64_999) == 0, "undo")
+  check(grid.get_from(between, 64_999, 64_999) == 7, "the pin between them stays as it was")
+}
+
 fn main() {
   photograph()
   shared_picture()
@@ -196,4 +238,6 @@ fn main() {
   flat_map()
   pinned_flat_map()
   pinned_photograph()
+  joined_photograph()
+  joined_flat_map()
 }

@@ -150,8 +150,51 @@ fn measure_pins() {
   )
 }
 
+// Each joined step puts a picture's top half back as it was, and saves the bottom half.
+fn join_pictures(edit grid: Grid<u32>) {
+  for picture in 1..=12 {
+    grid.paint(Area(0, 0, 1280, 1280), (x, y, cell) => cell +% u32(picture * x + y))
+    between = grid.end_stroke()
+    if picture % 4 == 0 {
+      grid.pin(between) catch e { panic("{e}") }
+    }
+
+    grid.paint(Area(0, 0, 1280, 640), (x, y, cell) => cell -% u32(picture * x + y))
+    grid.end_stroke()
+    grid.join_steps()
+  }
+
+  grid.fill(grid.bounds(), 0)
+  grid.end_stroke()
+}
+
+fn measure_joins() {
+  measure(
+    "joined pictures, with pins between",
+    u32(0),
+    100,
+    (edit grid) => join_pictures(edit grid),
+  )
+  measure(
+    "joined fills that mostly cancel",
+    u32(0),
+    40,
+    (edit grid) => for n in 1..=2000 {
+      recolor(edit grid, 1, 1025, _ => u32(n))
+      recolor(edit grid, 1, 896, _ => 0)
+      grid.join_steps()
+    },
+  )
+
+  measure("small steps that are all joined", u32(0), 100, (edit grid) => {
+    recolor(edit grid, 200_000, 1, n => u32(n))
+    while grid.join_steps() {}
+  })
+}
+
 fn main() {
   measure_pins()
+  measure_joins()
   measure("tiles of u8", u8(0), 100, (edit grid) => scribble(edit grid, 12_000, n => u8.wrap(n)))
   measure("tiles of u32", u32(0), 100, (edit grid) => scribble(edit grid, 4000, n => u32(n)))
   measure<Text>(
