@@ -3,7 +3,7 @@
 import ./area { Area, is_in_any }
 import ./cells { Cell }
 import ./drafts { Drafts }
-import ./tile { Tile, TileKey, keys_among, keys_in }
+import ./tile { Tile, TileKey, keys_among, keys_in, like_tiles_are_as_compact }
 import ./trim { trimmed }
 
 pub type Tiles<T: Cell> = Map<TileKey, Tile<T>>
@@ -529,8 +529,17 @@ pub fn Canvas.patch_to_revert(self, target: Patch<T>) -> Patch<T>? {
 // Returns a patch that undoes the two steps before the open stroke, without the tiles that the
 // newer one put back as they were.
 pub fn Canvas.patch_to_undo_both(self, older: Patch<T>, newer: Patch<T>) -> Patch<T> {
+  claim @undoes_both(result, older, newer)
+
   var tiles = copy older.tiles
   for key, between in newer.tiles {
+    invariant every other: TileKey {
+      identical(
+        tiles.get(other),
+        if _rest.has(other) { older.tiles.get(other) } else { @joined_tile(older, newer, other) },
+      )
+    }
+
     if older.tiles.get(key) is some(before) {
       if before.is_like(@start_tile(key)) { tiles.swap_remove(key) }
     } else {
@@ -670,13 +679,67 @@ pub spec fn Canvas.leads_to_start(self, patch: Patch<T>, other: Canvas<T>) -> Bo
     and every key: TileKey { identical(@tile_across(patch, key), other.start_tile(key)) }
 }
 
+// These two are `has_same_start` and `leads_to_start`, apart from where the blocks came from.
+pub spec fn Canvas.has_like_start(self, other: Canvas<T>) -> Bool {
+  @bounds == other.bounds and every key: TileKey {
+    identical(@start_tile(key).unstamped(), other.start_tile(key).unstamped())
+  }
+}
+
+pub spec fn Canvas.leads_to_like(self, patch: Patch<T>, other: Canvas<T>) -> Bool {
+  patch.bounds == other.bounds and every key: TileKey {
+    identical(@tile_across(patch, key).unstamped(), other.start_tile(key).unstamped())
+  }
+}
+
+pub spec fn Canvas.undoes_both(self, patch: Patch<T>, older: Patch<T>, newer: Patch<T>) -> Bool {
+  patch.bounds == older.bounds and every key: TileKey {
+    identical(patch.tiles.get(key), @joined_tile(older, newer, key))
+  }
+}
+
+// The earliest tile that two steps saved, or none if they both changed it and it's as it was.
+spec fn Canvas.joined_tile(self, older: Patch<T>, newer: Patch<T>, key: TileKey) -> Tile<T>? {
+  before = older.tiles.get(key) else return newer.tiles.get(key)
+  is_back = newer.tiles.has(key) and identical(before.unstamped(), @start_tile(key).unstamped())
+  if is_back { none } else { before }
+}
+
 // Whether a patch leads to another canvas's bounds, and to its tiles in an area, however the open
 // stroke goes on or ends.
 pub spec fn Canvas.reaches(self, other: Canvas<T>, patch: Patch<T>, area: Area) -> Bool {
   patch.bounds == other.bounds and every key: TileKey {
     if key.touches(area) and key.touches(other.bounds) {
-      identical(@tile_across(patch, key), other.start_tile(key))
+      identical(@tile_across(patch, key).unstamped(), other.start_tile(key).unstamped())
         and (patch.tiles.has(key) or not @saved.has(key))
+    }
+  }
+}
+
+pub proof fn Canvas.is_as_compact(self, other: Canvas<T>) {
+  require @has_like_start(other), other.is_compact()
+  claim @is_compact()
+
+  prove every key: TileKey {
+    if key.area().overlap(@bounds) is some(visible) { @start_tile(key).is_compact(visible) }
+  } by {
+    if key.area().overlap(@bounds) is some(visible) {
+      like_tiles_are_as_compact(@start_tile(key), other.start_tile(key), visible)
+    }
+  }
+}
+
+pub proof fn Canvas.is_as_compact_across(self, patch: Patch<T>, other: Canvas<T>) {
+  require @reaches(other, patch, patch.bounds), other.is_compact()
+  claim @is_compact_across(patch)
+
+  prove every key: TileKey {
+    if key.area().overlap(patch.bounds) is some(visible) {
+      @tile_across(patch, key).is_compact(visible)
+    }
+  } by {
+    if key.area().overlap(patch.bounds) is some(visible) {
+      like_tiles_are_as_compact(@tile_across(patch, key), other.start_tile(key), visible)
     }
   }
 }

@@ -24,6 +24,9 @@ fn Version.issue(number: Int) -> Version { Version { number, tag: Random.below(I
 type Step<T: Cell> { patch: Patch<T>, bytes: Size, first_number: Int, leads_to: Version }
 
 fn Step.new(take patch: Patch<T>, first_number: Int, leads_to: Version) -> Step<T> {
+  claim result.patch.is_like(old patch) and result.bytes == step_bytes(old patch)
+  claim result.first_number == first_number and result.leads_to == leads_to
+
   var step = Step { bytes: step_bytes(patch), patch, first_number, leads_to }
   step.patch.tiles.shrink_to_fit()
   step
@@ -44,6 +47,10 @@ pub type History<T: Cell> {
 
   // The canvas as it was when each version was made, by the version's number. Only proofs see it.
   pub readonly pictures: ProofOnly<List<Canvas<T>>>,
+
+  // The canvas without its open stroke. It has the cells of the current version's picture, but an
+  // undo of a joined step may leave them in a later block.
+  current: ProofOnly<Canvas<T>>,
 } where done <= steps.size
   claim @bytes == @steps.map(step => step.bytes).sum() - @blocks.repeated_bytes
 
@@ -61,7 +68,17 @@ pub type History<T: Cell> {
 
   // Those that are left out only keep it if they're given the right canvas. They say so with an
   // `if`, since every program that imports the package would have to prove a `proved require`.
-  claim every method except [record, push, undo, redo, set_budget, sweep_pins, pin] {
+  claim every method except [
+    record,
+    push,
+    join,
+    replace_last_two,
+    undo,
+    redo,
+    set_budget,
+    sweep_pins,
+    pin,
+  ] {
     if (old self).is_sound() { @is_sound() }
   }
 
@@ -81,6 +98,7 @@ pub fn History.new(budget: Size, canvas: Canvas<T>) -> History<T> {
     bytes: 0,
     budget,
     pictures: proof_only([canvas]),
+    current: proof_only(canvas),
   }
 }
 
@@ -129,6 +147,7 @@ fn History.push(edit self, take patch: Patch<T>, canvas: Canvas<T>) {
 
   @last_issued = Version.issue(@next_number())
   @pictures = proof_only(@pictures + [canvas])
+  @current = proof_only(canvas)
   step = Step(patch, first_number: @last_issued.number, leads_to: @last_issued)
   @bytes += step.bytes - @blocks.hold(step.patch.tiles, canvas.tiles)
   @steps.push_back(step)
@@ -140,11 +159,25 @@ fn History.push(edit self, take patch: Patch<T>, canvas: Canvas<T>) {
 // Makes one step of the two newest to undo, and drops the oldest until the rest fit. Returns false
 // if there aren't two, or the joined step would have to go too.
 pub fn History.join(edit self, canvas: Canvas<T>) -> Bool {
+  claim if (old self).matches(canvas) { @matches(canvas) }
+  claim @budget == old @budget and (not result or @bytes <= @budget)
+  claim if result {
+    old @done >= 2 and @is_joined_from(old self, (old self).joined_patch(canvas))
+  } else {
+    identical(self, old self) and (@done < 2 or not @has_room_for(@joined_patch(canvas)))
+  }
+
   if @done < 2 { return false }
   patch = canvas.patch_to_undo_both(@steps[@done - 2].patch, @steps[@done - 1].patch)
   if not @could_hold_joined(patch) { return false }
-  @replace_last_two(patch)
+  @replace_last_two(patch, canvas)
+  spec joined = self
   @fit_budget()
+  prove every at in 0..=@steps.size {
+    @version_at(at) == joined.version_at(at + joined.done - @done)
+  }
+
+  prove @is_joined_from(old self, (old self).joined_patch(canvas))
   @sweep_pins(canvas)
   true
 }
@@ -153,6 +186,7 @@ pub fn History.join(edit self, canvas: Canvas<T>) -> Bool {
 // its map may be rounded up to more than both of theirs.
 fn History.could_hold_joined(self, patch: Patch<T>) -> Bool {
   require @done >= 2
+  claim result or not @has_room_for(patch)
 
   freed = bare_step_bytes(@steps[@done - 2].patch) + bare_step_bytes(@steps[@done - 1].patch)
   if @bytes - freed + bare_step_bytes(patch) <= @budget { return true }
@@ -167,8 +201,18 @@ fn History.could_hold_joined(self, patch: Patch<T>) -> Bool {
   bytes <= @budget
 }
 
-fn History.replace_last_two(edit self, take patch: Patch<T>) {
+fn History.replace_last_two(edit self, take patch: Patch<T>, canvas: Canvas<T>) {
   require @done >= 2
+  claim if (old self).matches(canvas)
+      and canvas.undoes_both(
+        old patch,
+        (old self).patch_at(old @done - 2),
+        (old self).patch_at(old @done - 1),
+      ) {
+    @matches(canvas)
+  }
+
+  claim @budget == old @budget and @done == old @done - 1 and @is_joined_from(old self, old patch)
 
   older = @steps[@done - 2]
   newer = @steps[@done - 1]
@@ -183,6 +227,33 @@ fn History.replace_last_two(edit self, take patch: Patch<T>) {
   @done -= 1
   @steps.remove(@done)
   @steps[@done - 1] = step
+
+  spec joined = @steps[@done - 1]
+  spec rest = (old @steps).items().without(@done)
+  prove identical(@steps.items(), rest.with_item_at(@done - 1, joined))
+  proof sum_without((old @steps).items(), @done, each => each.bytes)
+  proof sum_with(rest, @done - 1, joined, each => each.bytes)
+  spec is_right = (old self).matches(canvas)
+    and canvas.undoes_both(old patch, (old self).patch_at(@done - 1), (old self).patch_at(@done))
+  prove every at in 0..@done - 1 { identical(@steps[at], (old @steps)[at]) }
+  prove every at in @done..@steps.size { identical(@steps[at], (old @steps)[at + 1]) }
+  prove every at in 0..@done { identical(@picture_at(at), (old self).picture_at(at)) }
+  prove every at in @done..=@steps.size {
+    identical(@picture_at(at), (old self).picture_at(at + 1))
+  }
+
+  prove if is_right {
+    @picture_at(@done).leads_to_like(@patch_at(@done - 1), @picture_at(@done - 1))
+  }
+
+  prove if is_right { @keeps_pins() }
+  prove every id: BlockId {
+    @steps.items().count(each => has_block(each.patch.tiles, id))
+      == (old @steps).items().count(each => has_block(each.patch.tiles, id))
+        + Int(has_block(joined.patch.tiles, id))
+        - Int(has_block((old @steps)[@done - 1].patch.tiles, id))
+        - Int(has_block((old @steps)[@done].patch.tiles, id))
+  }
 }
 
 // The undone steps are settled first, so that none to undo goes for one that's then dropped too.
@@ -320,6 +391,8 @@ fn bare_step_bytes<T: Cell>(patch: Patch<T>) -> Int {
 }
 
 fn step_bytes<T: Cell>(patch: Patch<T>) -> Size {
+  claim result >= bare_step_bytes(patch)
+
   var total = bare_step_bytes(patch)
   for _, tile in patch.tiles { total += tile.owned_bytes() }
   total
@@ -327,6 +400,7 @@ fn step_bytes<T: Cell>(patch: Patch<T>) -> Size {
 
 pub fn History.undo(edit self, edit canvas: Canvas<T>) -> List<Area>? {
   claim if (old self).matches(old canvas) { @matches(canvas) }
+  claim if (old self).matches(old canvas) and result is not none { canvas.is_compact() }
   claim @has_same_versions(old self)
   claim (result is none) == (old @done == 0)
   claim if result is not none {
@@ -336,15 +410,12 @@ pub fn History.undo(edit self, edit canvas: Canvas<T>) -> List<Area>? {
   if @done == 0 { return none }
   @done -= 1
   changes = canvas.exchange(edit @steps[@done].patch)
+  @current = proof_only(canvas)
   prove identical(@steps.items(), (old @steps).items().with_item_at(@done, @steps[@done]))
-  prove if (old self).matches(old canvas) { canvas.has_same_start(@picture_at(@done)) }
+  prove if (old self).matches(old canvas) { canvas.has_like_start(@picture_at(@done)) }
   proof if (old self).matches(old canvas) {
-    trade_keeps_holders(
-      (old self).picture_at(old @done),
-      (old @steps)[@done].patch,
-      @picture_at(@done),
-      @steps[@done].patch,
-    )
+    canvas.is_as_compact(@picture_at(@done))
+    trade_keeps_holders(old @current, (old @steps)[@done].patch, @current, @steps[@done].patch)
   }
 
   changes
@@ -352,19 +423,23 @@ pub fn History.undo(edit self, edit canvas: Canvas<T>) -> List<Area>? {
 
 pub fn History.redo(edit self, edit canvas: Canvas<T>) -> List<Area>? {
   claim if (old self).matches(old canvas) { @matches(canvas) }
+  claim if (old self).matches(old canvas) and result is not none { canvas.is_compact() }
   claim @has_same_versions(old self)
   claim (result is none) == ((old self).redo_count() == 0)
+  claim if result is not none { @done == old @done + 1 }
 
   if @done == @steps.size { return none }
   @done += 1
   changes = canvas.exchange(edit @steps[@done - 1].patch)
+  @current = proof_only(canvas)
   prove identical(@steps.items(), (old @steps).items().with_item_at(@done - 1, @steps[@done - 1]))
-  prove if (old self).matches(old canvas) { canvas.has_same_start(@picture_at(@done)) }
+  prove if (old self).matches(old canvas) { canvas.has_like_start(@picture_at(@done)) }
   proof if (old self).matches(old canvas) {
+    canvas.is_as_compact(@picture_at(@done))
     trade_keeps_holders(
-      (old self).picture_at(old @done),
+      old @current,
       (old @steps)[@done - 1].patch,
-      @picture_at(@done),
+      @current,
       @steps[@done - 1].patch,
     )
   }
@@ -474,8 +549,8 @@ pub fn History.cell_of(self, version: Version, canvas: Canvas<T>, x: Int, y: Int
   for distance in 0..(position - @done).abs() {
     invariant if @matches(canvas) {
       identical(
-        @picture_on_way(position, distance).start_tile(key),
-        @picture_at(position).start_tile(key),
+        @picture_on_way(position, distance).start_tile(key).unstamped(),
+        @picture_at(position).start_tile(key).unstamped(),
       )
     }
 
@@ -505,8 +580,8 @@ pub fn History.patch_to(self, version: Version, canvas: Canvas<T>, area: Area) -
       reached = @picture_on_way(position, distance)
       if @matches(canvas) and key.touches(area) {
         identical(
-          tiles.get(key) else reached.start_tile(key),
-          @pins.tile(version.number, key) else @picture_at(position).start_tile(key),
+          (tiles.get(key) else reached.start_tile(key)).unstamped(),
+          (@pins.tile(version.number, key) else @picture_at(position).start_tile(key)).unstamped(),
         )
       }
     }
@@ -562,6 +637,8 @@ pub spec fn History.is_trimmed_from(self, earlier: History<T>) -> Bool {
     and @redo_count() <= earlier.redo_count()
     and @version() == earlier.version()
     and identical(@pictures, earlier.pictures)
+    and identical(@current, earlier.current)
+    and @oldest == earlier.version_at(oldest_dropped)
     and (every at in 0..@steps.size { identical(@steps[at], earlier.steps[oldest_dropped + at]) })
     and (oldest_dropped == 0 or @bytes + @cost_of(earlier.steps[oldest_dropped - 1]) > @budget)
 }
@@ -573,7 +650,7 @@ spec fn History.bytes_of(self, kept: [Step<T>]) -> Int {
 
 // How many hold a block, of the canvas and these steps.
 spec fn History.holders_among(self, kept: [Step<T>], id: BlockId) -> Int {
-  kept.count(step => has_block(step.patch.tiles, id)) + Int(has_block(@picture_at(@done).tiles, id))
+  kept.count(step => has_block(step.patch.tiles, id)) + Int(has_block(@current.tiles, id))
 }
 
 // Whether any more than `count` steps to redo would be over a budget, even with none to undo.
@@ -594,6 +671,38 @@ pub spec fn History.is_extended_from(self, earlier: History<T>, patch: Patch<T>)
     and @shares_past(earlier, @done - 1, earlier.done)
     and (@done == earlier.done + 1
       or @bytes + @cost_of(earlier.steps[earlier.done - @done]) > @budget)
+}
+
+// Whether this is an earlier history with one step for its two newest to undo, and the same steps
+// on either side, less only what had to go to fit the budget.
+pub spec fn History.is_joined_from(self, earlier: History<T>, patch: Patch<T>) -> Bool {
+  dropped = earlier.done - 1 - @done
+  keeps_the_rest = dropped >= 0
+    and @redo_count() == earlier.redo_count()
+    and identical(@pictures, earlier.pictures)
+    and (every at in 0..@done - 1 { identical(@steps[at], earlier.steps[at + dropped]) })
+    and (every at in @done..@steps.size { identical(@steps[at], earlier.steps[at + dropped + 1]) })
+    and every at in 0..=@steps.size {
+      @version_at(at) == earlier.version_at(at + dropped + Int(at >= @done))
+    }
+
+  if @done == 0 { return keeps_the_rest and not @has_room_for(patch) }
+  keeps_the_rest
+    and @patch_at(@done - 1).is_like(patch)
+    and @steps[@done - 1].bytes == step_bytes(patch)
+    and (dropped == 0 or @bytes + @cost_of(earlier.steps[dropped - 1]) > @budget)
+}
+
+// The patch that a join would record.
+pub spec fn History.joined_patch(self, canvas: Canvas<T>) -> Patch<T> {
+  require @done >= 2
+
+  canvas.patch_to_undo_both(@patch_at(@done - 2), @patch_at(@done - 1))
+}
+
+// Whether one more step would fit beside these, even if it shared nothing.
+pub spec fn History.has_room_for(self, patch: Patch<T>) -> Bool {
+  @bytes + step_bytes(patch) <= @budget
 }
 
 // What keeping a step that has been dropped would add.
@@ -668,19 +777,20 @@ pub spec fn History.is_sound(self) -> Bool {
   // Each patch leads from the picture on the canvas's side of its step to the one on the other.
   are_linked = every at, step in @steps {
     if at < @done {
-      @picture_at(at + 1).leads_to_start(step.patch, @picture_at(at))
+      @picture_at(at + 1).leads_to_like(step.patch, @picture_at(at))
     } else {
-      @picture_at(at).leads_to_start(step.patch, @picture_at(at + 1))
+      @picture_at(at).leads_to_like(step.patch, @picture_at(at + 1))
     }
   }
 
   // Each block's count of holders is true, so none is charged twice, or left out for being shared.
   are_counted = every id: BlockId {
     in_steps = @steps.items().count(step => has_block(step.patch.tiles, id))
-    @blocks.holders(id) == in_steps + Int(has_block(@picture_at(@done).tiles, id))
+    @blocks.holders(id) == in_steps + Int(has_block(@current.tiles, id))
   }
 
-  are_compact and are_linked and are_counted and @keeps_pins()
+  is_current = @current.saved.is_empty() and @current.has_like_start(@picture_at(@done))
+  is_current and are_compact and are_linked and are_counted and @keeps_pins()
 }
 
 spec fn History.keeps_pins(self) -> Bool {
@@ -710,8 +820,8 @@ spec fn History.keeps(self, version: Version) -> Bool {
     every key: TileKey {
       if @is_near(position, version) and key.touches(picture.bounds) {
         identical(
-          @pins.tile(version.number, key) else @picture_at(position).start_tile(key),
-          picture.start_tile(key),
+          (@pins.tile(version.number, key) else @picture_at(position).start_tile(key)).unstamped(),
+          picture.start_tile(key).unstamped(),
         )
       }
     }
@@ -725,7 +835,7 @@ proof fn History.keeps_retained(self, version: Version) {
 
 // Whether it's sound, and the canvas without its open stroke is the current version's picture.
 pub spec fn History.matches(self, canvas: Canvas<T>) -> Bool {
-  @is_sound() and canvas.has_same_start(@picture_at(@done))
+  @is_sound() and canvas.has_same_start(@current)
 }
 
 // Whether it's sound, and the patch leads back from the canvas to the current version's picture.
@@ -733,7 +843,7 @@ pub spec fn History.is_followed_by(self, patch: Patch<T>, canvas: Canvas<T>) -> 
   @is_sound()
     and canvas.saved.is_empty()
     and canvas.is_compact()
-    and canvas.leads_to_start(patch, @picture_at(@done))
+    and canvas.leads_to_start(patch, @current)
 }
 
 // A cell as it was when a version was made, or none if the grid didn't have it.

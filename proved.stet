@@ -11,6 +11,7 @@ pub type Call =
   | resize(Area)
   | undo
   | redo
+  | join_steps
   | set_budget(Size)
   | pin(Version)
   | unpin(Version)
@@ -50,6 +51,7 @@ fn make_calls(edit grid: Grid<u32>, calls: [Call]) {
       :resize(area) => grid.resize(area)
       :undo => grid.undo()
       :redo => grid.redo()
+      :join_steps => grid.join_steps()
       :set_budget(bytes) => grid.set_budget(bytes)
       :pin(version) => grid.pin(version) catch _ { continue }
       :unpin(version) => grid.unpin(version)
@@ -140,6 +142,38 @@ pub fn come_back(edit grid: Grid<u32>, calls: [Call]) {
   }
 
   make_calls(edit grid, calls)
+}
+
+// After a join, one undo gives the bounds and cells that two would have, and one redo brings back
+// those that the grid had. Returns the three grids, or none if there's no joined step.
+pub fn join_undo_and_redo(grid: Grid<u32>) -> (Grid<u32>, Grid<u32>, Grid<u32>)? {
+  proved require grid.is_between_strokes()
+  claim if result is some((once, twice, redone)) {
+    once.has_same_cells(twice)
+      and once.version() == twice.version()
+      and redone.has_same_cells(grid)
+      and redone.version() == grid.version()
+  }
+
+  var once = copy grid, twice = copy grid
+  if not once.join_steps() or once.undo() is none { return none }
+  twice.undo()
+  twice.undo()
+  var redone = copy once
+  redone.redo()
+  prove once.version() == twice.version() and redone.version() == grid.version()
+  proof once.shows_its_version()
+  proof twice.shows_its_version()
+  proof redone.shows_its_version()
+  proof grid.shows_its_version()
+  prove once.remembers(grid) and twice.remembers(grid) and redone.remembers(grid)
+  prove once.shows(twice.version()) and redone.shows(grid.version())
+  prove every x: Int, y: Int {
+    once.get_in(twice.version(), x, y) == twice.get_in(twice.version(), x, y)
+  }
+
+  prove once.has_same_cells(twice)
+  (once, twice, redone)
 }
 
 pub type Step = stroke(List<Edit>) | resize(Area) | revert(Version)

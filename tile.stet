@@ -275,6 +275,8 @@ pub fn Tile.differences(self, other: Tile<T>, part: Area) -> Area? {
 // Whether either tile could stand in for the other. Cells that are out of bounds count, since an
 // undo or a redo may uncover them.
 pub fn Tile.is_like(self, other: Tile<T>) -> Bool {
+  claim result == identical(@unstamped(), other.unstamped())
+
   match self {
     :uniform(mine) => other is :uniform(theirs) and mine.is_same(theirs)
     :mixed(mine) => other is :mixed(theirs) and mine.cells.is_same(theirs.cells)
@@ -331,6 +333,12 @@ pub spec fn is_near(part: Area, x: Int, y: Int) -> Bool {
   x.floor_div(side) == part.left.floor_div(side) and y.floor_div(side) == part.top.floor_div(side)
 }
 
+// The tile without its block's origin, which is all that sets apart two tiles with the same cells.
+pub spec fn Tile.unstamped(self) -> Tile<T> {
+  :mixed(block) = self else return self
+  :mixed(Frozen.of(Block { cells: block.cells, origin: none }))
+}
+
 pub spec fn Tile.differs(self, other: Tile<T>, part: Area) -> Bool {
   any x: Int, y: Int {
     part.has(x, y) and not identical(@cell(x, y), other.cell(x, y))
@@ -340,6 +348,13 @@ pub spec fn Tile.differs(self, other: Tile<T>, part: Area) -> Bool {
 // Whether it's one value, unless two of the visible cells are different.
 pub spec fn Tile.is_compact(self, visible: Area) -> Bool {
   self is :uniform(_) or @differs(:uniform(@cell(visible.left, visible.top)), visible)
+}
+
+pub proof fn like_tiles_are_as_compact<T: Cell>(tile: Tile<T>, other: Tile<T>, visible: Area) {
+  require identical(tile.unstamped(), other.unstamped())
+  claim tile.is_compact(visible) == other.is_compact(visible)
+
+  prove every x: Int, y: Int { identical(tile.cell(x, y), other.cell(x, y)) }
 }
 
 pub spec fn TileKey.touches(self, area: Area) -> Bool { @area().overlap(area) is not none }

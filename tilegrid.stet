@@ -280,7 +280,8 @@ pub fn Grid.revert(edit self, version: Version) -> ignorable List<Area> fails No
 
   // The patch still leads to the version's picture.
   spec picture = @history.pictures[version.number]
-  prove @canvas.reaches(picture, target, target.bounds) and @canvas.is_compact_across(target)
+  prove @canvas.reaches(picture, target, target.bounds)
+  proof @canvas.is_as_compact_across(target, picture)
   prove every x: Int, y: Int {
     identical(@canvas.get_across(target, x, y), picture.get(x, y))
       and identical(@get_in(version, x, y), picture.get(x, y))
@@ -346,7 +347,14 @@ pub fn Grid.undo(edit self) -> ignorable List<Area>? uses Random {
     }
   }
 
-  @history.undo(edit @canvas)
+  spec ended = self
+  changes = @history.undo(edit @canvas)
+  prove if ended.undo_count() > 0 {
+    changes is not none
+      and every x: Int, y: Int { identical(@get(x, y), ended.get_after_undo(x, y)) }
+  }
+
+  changes
 }
 
 // Ends any open stroke, and repeats the step that was last undone. Returns none if there isn't one.
@@ -362,6 +370,10 @@ pub fn Grid.redo(edit self) -> ignorable List<Area>? uses Random {
     }
   }
 
+  claim if (old self).is_between_strokes() and result is not none {
+    @undo_count() == (old self).undo_count() + 1
+  }
+
   @end_stroke()
   @history.redo(edit @canvas)
 }
@@ -370,7 +382,22 @@ pub fn Grid.redo(edit self) -> ignorable List<Area>? uses Random {
 // listed. It can't be taken back, and leaves the cells, an open stroke and the steps to redo alone.
 // Returns false, and changes nothing, if there aren't two, or if the joined step wouldn't fit the
 // budget even as the only one to undo.
-pub fn Grid.join_steps(edit self) -> ignorable Bool { @history.join(@canvas) }
+pub fn Grid.join_steps(edit self) -> ignorable Bool {
+  claim identical(@canvas, old @canvas) and @version() == (old self).version()
+  claim result or identical(self, old self)
+  claim if (old self).undo_count() < 2 {
+    not result
+  } else {
+    patch = (old @history).joined_patch(@canvas)
+    if result {
+      @history.is_joined_from(old @history, patch)
+    } else {
+      not @history.has_room_for(patch)
+    }
+  }
+
+  @history.join(@canvas)
+}
 
 // The version that the grid is at, without any open stroke.
 pub fn Grid.version(self) -> Version { @history.version() }
@@ -526,6 +553,12 @@ pub spec fn Grid.get_in(self, version: Version, x: Int, y: Int) -> T? {
 
 // The bounds that the grid had when a version was made.
 pub spec fn Grid.bounds_in(self, version: Version) -> Area? { @history.bounds_in(version) }
+
+// Between strokes, the grid has the bounds and cells that its version was made with.
+pub proof fn Grid.shows_its_version(self) {
+  require @is_between_strokes()
+  claim @shows(@version())
+}
 
 // Whether the grid has a version's bounds and cells.
 pub spec fn Grid.shows(self, version: Version) -> Bool {
