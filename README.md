@@ -98,7 +98,7 @@ The budget covers what the history adds to the newest version's cells, so undo a
 
 When you lower the budget, as many steps to redo are kept as would fit by themselves, and then as many of the newest steps to undo as fit beside them.
 
-A joined step is counted in place of its two, and stores no copy of a tile that the second put back as it was. But memory comes in rounded sizes, so joining steps of many tiles can add a little, and the oldest steps are then dropped as usual. If the joined step itself would have to go, `join_steps` returns false and changes nothing.
+A joined step is counted in place of its two, and stores no copy of a tile that the second put back as it was, unless it's on the grid's edge and differs in cells that are out of bounds. But memory comes in rounded sizes, so joining steps of many tiles can add a little, and the oldest steps are then dropped as usual. If the joined step itself would have to go, `join_steps` returns false and changes nothing.
 
 Pins are outside the budget, and don't change which steps are kept. A pin holds no tiles while the steps still lead to its version. As those go, it takes the tiles that they changed, each once and at about 160 bytes beside its cells. A tile that several pins share is counted once, and its cells aren't counted while the grid or a step has them. But a uniform tile is just a value, so a restore or a revert copies it, as does a join for a pin between its steps, and the pin goes on counting its own. That one is freed some time after the step that brought it back has been dropped, unless a later pin has another tile in that place.
 
@@ -115,8 +115,9 @@ Each tile that isn't background takes memory, so a grid can have any size, but a
 | A stroke of 50 dabs, each 16 x 16 | 50 µs |
 | Restore a dab of 32 x 32 from 2,600 steps ago | 20 µs |
 | Visit every cell of a pinned 6,000 x 6,000 picture, or revert to it | 0.1 s |
+| Join two steps that each changed every cell of an 8,000 x 8,000 picture | 50 ms |
 
-A restore, a revert or a look at a version may have to go through every step since it, which takes about 5 ms for 120,000 of them. So `each_from` is much faster than a `get_from` for each cell. `unpin` and `pin_bytes` go through all the tiles that the pins hold, at about 30 ms for a million. If 1,000 pins all differ in one tile, a stroke there or an `unpin` can take half a millisecond more, and that grows with the square of their number.
+A restore, a revert or a look at a version may have to go through every step since it, which takes about 5 ms for 120,000 of them. So `each_from` is much faster than a `get_from` for each cell. A join goes through all the tiles of both its steps, at about 50 ms for a million uniform ones. `unpin` and `pin_bytes` go through all the tiles that the pins hold, at about 30 ms for a million. If 1,000 pins all differ in one tile, a stroke there or an `unpin` can take half a millisecond more, and that grows with the square of their number.
 
 ## What's proved
 
@@ -128,6 +129,8 @@ These are proved for grids of u32, for calls that return. Brushes and masks can 
 - Whatever calls come in between, short of unpinning it, those two give a pinned version's bounds and every cell exactly (proved.stet). Only `pin` and `unpin` change which versions are pinned, and only for the one that they're given. They leave the cells, an open stroke, the steps and `history_bytes` as they were, and the rules below on which steps are dropped hold whatever is pinned.
 - Whatever calls come in between, a revert gives the grid that version's bounds and every cell (proved.stet). Between strokes, it makes a step exactly when those differ. If it makes one and the budget keeps it, undo gives back the bounds and every cell, including an open stroke's.
 - After any strokes, resizes and reverts, undoing them all gives back the bounds and every cell exactly, unless the history runs out of steps first. So does any mixture of calls that leads back to a version (proved.stet). Redo takes back an undo exactly, and undo takes back an open stroke whatever the budget.
+- Between strokes, if the budget keeps a joined step, one undo gives the bounds and every cell that two would have, and one redo brings back those that the grid had (proved.stet). A join leaves the cells, an open stroke, the current version, the steps to redo and the pinned versions as they were. It takes just the version between its steps out of `versions()`, apart from the oldest that no longer fit. The joined step is recorded at its own size, without the tiles that the second step put back as they were.
+- With fewer than two steps to undo, a join is refused. Otherwise it's only refused if there's no room for its step beside all that the history has, and that step is only dropped if there's no room for it beside the steps to redo. A refusal changes nothing.
 - `end_stroke` makes a step exactly when a cell differs, and the step has no tile whose cells are as they were. Apart from an open stroke, a tile whose cells are all the same is stored as one value.
 - `history_bytes` is never over the budget. It's the sizes recorded for the steps, less the repeats of each tile that's shared, and the count of a shared tile's holders is always right.
 - `end_stroke`, `set_budget` and a resize between strokes drop steps to undo oldest first, and the last to go wouldn't fit beside those that are kept. A new step replaces those that were undone. `set_budget` drops those from the far end, and no more of them would fit even if there were none to undo. Edits drop nothing, and nor do undo and redo between strokes.
@@ -136,6 +139,7 @@ These are proved for grids of u32, for calls that return. Brushes and masks can 
 ## What's only tested
 
 - **That the recorded sizes are real memory,** and that tiles which are counted as shared really are. test/memory.stet and test/cell_memory.sh compare `history_bytes` with the heap, the first with `pin_bytes` too, and fail if the heap has grown by a tenth of the budget more. That also covers giving back the memory of tiles that have gone. Generated tests recount the history's and the pins' shared tiles from scratch. Nothing about `pin_bytes` is proved.
+- **That a join never loses its own step,** and in a history that's nearly full, is refused only if it would.
 - **That an edit of a whole tile stores it as one value at once,** if it leaves the cells all the same, while the stroke is still open.
 - **The bound on an open stroke's tiles.** A generated test counts them after each kind of edit, in drawn orders, and another checks that areas and sizes don't depend on when tiles become one value. test/peak.sh covers large grids by rows, columns and single cells, and fails if the whole program reaches 64 MiB.
 - **That another grid's version is refused.** It isn't retained unless its random tag matches, which has a chance of 1 in 2^63.
