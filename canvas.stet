@@ -3,7 +3,7 @@
 import ./area { Area, is_in_any }
 import ./cells { Cell }
 import ./drafts { Drafts }
-import ./tile { Tile, TileKey, keys_among, keys_in, like_tiles_are_as_compact }
+import ./tile { Tile, TileKey, keys_among, keys_in }
 import ./trim { trimmed }
 
 pub type Tiles<T: Cell> = Map<TileKey, Tile<T>>
@@ -716,32 +716,15 @@ pub spec fn Canvas.reaches(self, other: Canvas<T>, patch: Patch<T>, area: Area) 
   }
 }
 
+// These two say that whether a tile is compact doesn't depend on its block's origin.
 pub proof fn Canvas.is_as_compact(self, other: Canvas<T>) {
   require @has_like_start(other), other.is_compact()
   claim @is_compact()
-
-  prove every key: TileKey {
-    if key.area().overlap(@bounds) is some(visible) { @start_tile(key).is_compact(visible) }
-  } by {
-    if key.area().overlap(@bounds) is some(visible) {
-      like_tiles_are_as_compact(@start_tile(key), other.start_tile(key), visible)
-    }
-  }
 }
 
 pub proof fn Canvas.is_as_compact_across(self, patch: Patch<T>, other: Canvas<T>) {
   require @reaches(other, patch, patch.bounds), other.is_compact()
   claim @is_compact_across(patch)
-
-  prove every key: TileKey {
-    if key.area().overlap(patch.bounds) is some(visible) {
-      @tile_across(patch, key).is_compact(visible)
-    }
-  } by {
-    if key.area().overlap(patch.bounds) is some(visible) {
-      like_tiles_are_as_compact(@tile_across(patch, key), other.start_tile(key), visible)
-    }
-  }
 }
 
 pub spec fn Canvas.get_across(self, patch: Patch<T>, x: Int, y: Int) -> T? {

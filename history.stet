@@ -506,6 +506,8 @@ fn History.position_near(self, version: Version) -> Int {
   while low < high {
     // The answer is always in `low..=high`.
     invariant low == 0 or @steps[low - 1].first_number <= version.number
+
+    // The steps from `high` on all come after the version.
     invariant high == @steps.size or version.number < @steps[high].first_number
 
     middle = (low + high) / 2

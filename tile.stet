@@ -350,13 +350,6 @@ pub spec fn Tile.is_compact(self, visible: Area) -> Bool {
   self is :uniform(_) or @differs(:uniform(@cell(visible.left, visible.top)), visible)
 }
 
-pub proof fn like_tiles_are_as_compact<T: Cell>(tile: Tile<T>, other: Tile<T>, visible: Area) {
-  require identical(tile.unstamped(), other.unstamped())
-  claim tile.is_compact(visible) == other.is_compact(visible)
-
-  prove every x: Int, y: Int { identical(tile.cell(x, y), other.cell(x, y)) }
-}
-
 pub spec fn TileKey.touches(self, area: Area) -> Bool { @area().overlap(area) is not none }
 
 spec fn TileKey.comes_before(self, column: Int, row: Int) -> Bool {
