@@ -491,7 +491,14 @@ pub fn History.unpin(edit self, version: Version) -> Bool {
     @is_pinned(other) == (other != version and (old self).is_pinned(other))
   }
 
-  @pins.remove(version)
+  was_pinned = @pins.remove(version)
+
+  // This makes the proof quicker and steadier.
+  prove every pin in @pins.list {
+    if (old self).is_sound() { @keeps(pin.version) }
+  }
+
+  was_pinned
 }
 
 pub fn History.pinned(self) -> List<Version> { @pins.list.map(pin => pin.version) }
