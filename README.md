@@ -117,7 +117,7 @@ Each tile that isn't background takes memory, so a grid can have any size, but a
 | Visit every cell of a pinned 6,000 x 6,000 picture, or revert to it | 0.1 s |
 | Join two steps that each changed every cell of an 8,000 x 8,000 picture | 50 ms |
 
-A restore, a revert or a look at a version may have to go through every step since it, which takes about 5 ms for 120,000 of them. So `each_from` is much faster than a `get_from` for each cell. A join goes through all the tiles of both its steps, at about 50 ms for a million uniform ones. `unpin` and `pin_bytes` go through all the tiles that the pins hold, at about 30 ms for a million. If 1,000 pins all differ in one tile, a stroke there or an `unpin` can take half a millisecond more, and that grows with the square of their number.
+A restore, a revert or a look at a version may have to go through every step since it, which takes about 5 ms for 120,000 of them. So `each_from` is much faster than a `get_from` for each cell. A join goes through all the tiles of both its steps, at about 50 ms for a million uniform ones, and through their cells if those can own memory. `unpin` and `pin_bytes` go through all the tiles that the pins hold, at about 30 ms for a million. If 1,000 pins all differ in one tile, a stroke there or an `unpin` can take half a millisecond more, and that grows with the square of their number.
 
 ## What's proved
 

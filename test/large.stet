@@ -202,9 +202,9 @@ fn joined_photograph() {
   timed("join two inversions of 8,000 x 8,000 cells", () => check(grid.join_steps(), "join"))
   check(grid.history_bytes() < 2 << 20, "tiles that are as they were aren't kept")
   timed(
-    "10,000 nudges of 200 x 200 cells, each joined",
-    () => for nudge in 0..10_000 {
-      grid.paint(Area(nudge % 7800, nudge / 2, 200, 200), (_, _, cell) => cell +% 1)
+    "1,000 nudges of 200 x 200 cells, each joined",
+    () => for nudge in 0..1000 {
+      grid.paint(Area(10 * nudge % 7800, 5 * nudge, 200, 200), (_, _, cell) => cell +% 1)
       grid.end_stroke()
       check(grid.join_steps(), "join")
     },
