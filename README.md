@@ -94,7 +94,7 @@ If many cells have the same large value, put its index in the cell, and not a `F
 
 ## Memory and time
 
-The budget covers what the history adds to the newest version's cells, so undo and redo never drop a step. What's kept for redo counts as those cells, so a large picture that was painted and then undone is kept even on a small budget. The budget doesn't limit an open stroke, which is counted when it ends. A step that's larger than the whole budget is dropped as it ends, with all before it. A tile that a restore brings back whole is shared with the version that it came from, so it's counted once, and not at all while the newest version has it.
+The budget covers what the history adds to the newest version's cells, so undo and redo drop no step, unless they end an open stroke that needs the room. What's kept for redo counts as those cells, so a large picture that was painted and then undone is kept even on a small budget. The budget doesn't limit an open stroke, which is counted when it ends. A step that's larger than the whole budget is dropped as it ends, with all before it. A tile that a restore brings back whole is shared with the version that it came from, so it's counted once, and not at all while the newest version has it.
 
 When you lower the budget, as many steps to redo are kept as would fit by themselves, and then as many of the newest steps to undo as fit beside them.
 
@@ -121,20 +121,38 @@ A restore, a revert or a look at a version may have to go through every step sin
 
 ## What's proved
 
-These are proved for grids of u32, for calls that return. Brushes and masks can be any table of answers. The cells are those that `get` gives.
+These rules are proved for grids of u32, and for brushes and masks whose answers depend only on their arguments. It isn't proved that a call never panics, or how long it takes. "Between strokes" means that no stroke is open.
 
+Edits:
 - A new grid is all background. `set`, `fill` and `paint` give each cell in their area its new value, and change no other. A resize keeps the cells that are still in bounds, and makes new ones background.
-- Whatever calls come in between, a restore gives each cell in its area and its mask the value that it had in that version (proved.stet). It changes no other cell, nor one that the version didn't have, and is undone like any other edit.
-- A restore, a revert, `pin`, `bounds_of` and `get_from` are refused exactly when their version is neither in `versions()` nor in `pins()`. A restore or a revert then changes nothing. `bounds_of` and `get_from` give the bounds and cells that the version had.
-- Whatever calls come in between, short of unpinning it, those two give a pinned version's bounds and every cell exactly (proved.stet). Only `pin` and `unpin` change which versions are pinned, and only for the one that they're given. They leave the cells, an open stroke, the steps and `history_bytes` as they were, and the rules below on which steps are dropped hold whatever is pinned.
-- Whatever calls come in between, a revert gives the grid that version's bounds and every cell (proved.stet). Between strokes, it makes a step exactly when those differ. If it makes one and the budget keeps it, undo gives back the bounds and every cell, including an open stroke's.
-- After any strokes, resizes and reverts, undoing them all gives back the bounds and every cell exactly, unless the history runs out of steps first. So does any mixture of calls that leads back to a version (proved.stet). Redo takes back an undo exactly, and undo takes back an open stroke whatever the budget.
-- Between strokes, if the budget keeps a joined step, one undo gives the bounds and every cell that two would have, and one redo brings back those that the grid had (proved.stet). A join leaves the cells, an open stroke, the current version, the steps to redo and the pinned versions as they were. It takes just the version between its steps out of `versions()`, apart from the oldest that no longer fit. The joined step is recorded at its own size, without the tiles that the second step put back as they were.
-- With fewer than two steps to undo, a join is refused. Otherwise it's only refused if there's no room for its step beside all that the history has, and that step is only dropped if there's no room for it beside the steps to redo. A refusal changes nothing.
-- `end_stroke` makes a step exactly when a cell differs, and the step has no tile whose cells are as they were. Apart from an open stroke, a tile whose cells are all the same is stored as one value.
-- `history_bytes` is never over the budget. It's the sizes recorded for the steps, less the repeats of each tile that's shared, and the count of a shared tile's holders is always right.
-- `end_stroke`, `set_budget` and a resize between strokes drop steps to undo oldest first, and the last to go wouldn't fit beside those that are kept. A new step replaces those that were undone. `set_budget` drops those from the far end, and no more of them would fit even if there were none to undo. Edits drop nothing, and nor do undo and redo between strokes.
 - Every cell that a call changes is in an area that it returns.
+- `end_stroke` makes a step exactly when a cell differs, and saves no tile whose cells are as they were. Apart from an open stroke, a tile whose cells are all the same is stored as one value.
+
+Undo and redo:
+- Undoing any run of strokes, resizes and reverts gives back the bounds and every cell exactly, unless the history runs out of steps first. So does any other mixture of calls that leads back to a version.
+- Redo takes back an undo exactly, if that undo was made between strokes.
+- Undo takes back an open stroke, whatever the budget. That redo then brings it back is only tested, and it can't if the stroke is larger than the whole budget.
+
+Versions and pins, whatever calls have been made since the version:
+- A restore gives each cell in its area and its mask the value that it had in that version. It changes no other cell, nor one that the version didn't have, and is undone like any other edit.
+- A revert gives the grid that version's bounds and every cell. Between strokes, it makes a step exactly when those differ. If its step is kept, undo gives back the bounds and every cell, including an open stroke's.
+- `bounds_of` and `get_from` give the bounds and cells that the version had.
+- Those calls and `pin` are refused exactly when the version is in neither `versions()` nor `pins()`. A restore or a revert that's refused changes nothing.
+- A version stays pinned, and so stays exact, until you unpin it. `pin` and `unpin` leave the other pins, the cells, an open stroke, the steps and `history_bytes` as they were.
+
+Joins:
+- Between strokes, if the joined step is kept, one undo gives the bounds and every cell that two would have, and one redo brings them all back.
+- A join leaves the cells, an open stroke, the current version, the steps to redo and the pinned versions as they were. The only versions that leave `versions()` are the one between its steps, and the oldest that no longer fit.
+- The joined step is counted in place of its two. It saves no tile that the second step put back as it was, including any cells out of bounds.
+- With fewer than two steps to undo, a join is refused. With two or more, it goes ahead if the budget has room to spare for the joined step, and that step is kept if it fits beside the steps to redo. What happens in a fuller history, as is usual in a long session, is only tested. A refusal changes nothing.
+
+The budget, whatever is pinned. These go by the package's own estimate of each step's size, and it's only tested that the estimate follows real memory:
+- `history_bytes` is never over the budget. It's the sum of the steps' sizes, less the repeats of each tile that's shared.
+- `end_stroke` and `set_budget` drop steps to undo oldest first, and the last to go wouldn't fit beside those that are kept. So does a resize between strokes. Which steps a revert drops is only tested, even whether it keeps its own.
+- A stroke or a resize that makes a step replaces those that were undone. `set_budget` drops undone steps from the far end, and only those that wouldn't fit even if there were none to undo.
+- Edits drop no step, and nor do undo and redo between strokes.
+
+The claims for single calls are in tilegrid.stet, and those about several calls are in proved.stet.
 
 ## What's only tested
 
