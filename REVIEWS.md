@@ -65,3 +65,77 @@ README.md or NOTES.md allows each of these, but they could hurt a user.
 5. **A join can say no with two steps to undo.** This is the open question in NOTES.md. On 65,536 x 128 u32 cells, fill the top half, dab (0, 64), and set the budget to `history_bytes()`. The join is refused, and nothing is lost.
 
 I also saw two limits that the owner has already settled, and they're as described. A crop that's over the budget leaves nothing to undo, and so does a dab among cells that share a `Frozen` of 16 KB, with a budget of 50 MB.
+
+## 2027-01-07, at 8c9c869
+
+A second review of the same code, which looks where the first didn't. The first one's bug is still open.
+
+### What I tried
+Apart from the package's own tests, all of it was from separate programs that add the package.
+
+- 10,700 random sessions of 200 calls each, against a plain model of my own, with optional cells. The grids had up to 376 tiles, so that an open stroke passes the 64 full tiles at which it starts making them one value again. They were 12,000 x 6, 6 x 12,000 and 830 x 830 at their largest. Cells, versions, pins, refusals and reported areas all agreed, the bytes went back to 0 with the last step or pin, and nothing panicked.
+- Undo and `get_from` for 26 kinds of cell, including nested optionals, generic types inside themselves, records with a `where`, a variant of 300 cases and a `Cell` written by hand. All came back exactly.
+- The counted bytes against memory, for those kinds, for cells of up to 1,800 bytes, and for cells that own up to 4 MB.
+- Growing a grid by one row 100,000 times, which took 13 s against 9 s at a fixed size, and `stet release` of an importer.
+- The other targets. The package's tests pass with `--js` and `--wasm`, and a page from `stet new DIR web` builds with a grid in it.
+
+I found no wrong cell or area, and no bug in a native or a Wasm build. There are two in a JavaScript build, which is what a Stet page is by default. SPEC.md, README.md and NOTES.md don't rule that target out. I saw both with `stet run src/main.stet --js`, and didn't try a browser. Both programs begin:
+
+```stet
+import local/tilegrid { Area, Grid }
+
+data Rgba { r: u8, g: u8, b: u8, a: u8 }
+
+fn color(n: Int) -> Rgba { Rgba { r: u8.wrap(n), g: u8.wrap(n >> 8), b: 0, a: 255 } }
+```
+
+### Bug 1: in JavaScript, a history of records takes many times its budget, and the program dies
+**Input.**
+
+```stet
+fn main() {
+  var grid = Grid(Area(0, 0, 1024, 1024), color(0), 256 << 20)
+  for n in 1..=20_000 {
+    grid.set(n % 1024, n / 1024, color(n))
+    grid.end_stroke()
+  }
+}
+```
+
+**The right answer.** It should finish in about 256 MiB, by dropping the oldest steps. That's what SPEC.md and rule 5 in NOTES.md say, and README.md says that `data` records work as they are.
+
+**What it did.** It died with "JavaScript heap out of memory", so an editor would lose the picture. `history_bytes()` never said more than 256 MiB.
+
+| Build | Cell | Budget | Peak resident memory | End |
+|-|-|-|-|-|
+| Native | Rgba | 256 MiB | 255 MiB | finished |
+| Wasm | Rgba | 256 MiB | 345 MiB | finished |
+| JavaScript | u32 | 256 MiB | 409 MiB | finished |
+| JavaScript | Rgba | 64 MiB | 2.6 GiB | finished |
+| JavaScript | Rgba | 256 MiB | 4.1 GiB | died, after more than 16,000 dabs |
+
+A few large steps go the same way. Painting every cell of 2,048 x 2,048 fourteen times took 4 GiB, with 211 MiB counted. I stopped that run at 200 s, where Wasm made twenty such steps in 6 s.
+
+### Bug 2: in JavaScript, setting a picture's records one at a time takes minutes
+**Input.** A flood fill or a file's decoder would do the same.
+
+```stet
+fn main() {
+  var grid = Grid(Area(0, 0, 1024, 1024), color(0), 256 << 20)
+  grid.paint(grid.bounds(), (x, y, _) => color(x + y + 1))
+  grid.end_stroke()
+  for y in 0..1024 {
+    for x in 0..1024 { grid.set(x, y, color(x + y)) }
+  }
+}
+```
+
+**The right answer.** The loop should take a few seconds at most. It's one stroke, which has to save each of its 256 tiles only once.
+
+**What it did.** The loop took 111 s. In the same JavaScript run, the `paint` of those cells took 2 s, the same loop over a plain List took 0.3 s, and over a grid of u32, 5 s. It took 0.03 s natively, and 0.3 s as Wasm.
+
+### For the owner to decide
+1. **Is JavaScript a target?** If it isn't, README.md should say so, and the two bugs go away. A page can run a module as Wasm (`stet doc BROWSER`).
+2. **A thin grid takes up to 64 times its cells' memory.** Painting 4,000,000 x 1 cells of u32 with x took 989 MiB, for 15 MiB of cells. It follows from tiles of 64 x 64, but README.md says that a grid can have any size, and doesn't warn of it.
+3. **A brush can't read other cells of its own grid,** as a blur or a smudge has to. The compiler refuses it, and suggests a copy, which copies the list of steps too. With 10,000 steps, 1,000 such dabs of 16 x 16 took 0.7 s, against under 1 ms for plain ones. Reading the area first with `each` avoids that, but README.md doesn't say so.
+4. **The heap can be 24% over the count, where README.md's worst is 11%.** That's for blocks of some sizes over 1 MiB, such as tiles of `[Int; 66]`, or a cell's List of 2,160,000 bytes, with a budget of 400 MB. Resident memory was within 4% of the count in those runs, so it only matters under a limit that goes by the heap.
