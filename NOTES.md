@@ -1,7 +1,7 @@
 # Notes
 
 ## Open questions
-- Should a join go ahead if the budget would then drop the joined step itself? Memory comes in rounded sizes, so one step can take a little more than the two did. Dropping it would break rule 11, so for now the call says no and changes nothing.
+None.
 
 ## Rules that must always hold
 1. Undo gives me back every cell exactly, even those that a resize cut off.
@@ -36,4 +36,4 @@
 - A join makes one step of the two newest steps to undo, even if they cancel each other. With fewer than two it says no. It isn't a step, can't be taken back, and leaves the current version, an open stroke and the steps to redo alone.
 - The version between two joined steps is no longer listed, so it stays retained only if it's pinned.
 - A joined step stores no copy of a tile that its second step put back as it was. On the grid's edge, that includes the tile's cells that are out of bounds.
-- If a joined step takes more than the two did, the oldest steps are dropped until the rest fit, as after any step.
+- If a joined step takes more than the two did, the oldest steps are dropped until the rest fit, as after any step. If the budget would drop the joined step itself, the call says no and changes nothing.

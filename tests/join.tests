@@ -158,6 +158,15 @@ test "a join is refused, and loses nothing, just when the budget would drop the 
   expect grid.join_steps() and grid.versions() == roomy.versions()
 }
 
+test "a join says no if its two steps fill the budget, and one would take more" {
+  var grid = Grid<u32>.new(Area(0, 0, 65_536, 128), 0, 64 * mib)
+  grid.fill(Area(0, 0, 65_536, 64), 1)
+  grid.end_stroke()
+  dab(edit grid, 0, 64, 2)
+  grid.set_budget(grid.history_bytes())
+  expect not grid.join_steps() and grid.undo_count() == 2
+}
+
 type Afterward = nothing | undo | replace_step | drop_steps | join_again
 
 test "a pin between the two steps stays exact, and so does one that was undone from there" {
