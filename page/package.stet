@@ -1,0 +1,7 @@
+stet 55
+
+// The sites that the page may load from or send to.
+limits site
+  may connect to self
+
+ui site/
