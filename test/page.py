@@ -48,6 +48,17 @@ def copy_example(folder):
         settings.write("  may use Random\n")
 
 
+def check_limits():
+    subprocess.run(["stet", "build"], check=True)
+    app = Path("site/src/app.stet")
+    source = app.read_text()
+    leak = 'task leak { _ = await web.get_text("https://elsewhere.example/") }'
+    app.write_text(f"import web\n{source}\n{leak}\n")
+    build = subprocess.run(["stet", "build"], capture_output=True, text=True)
+    check("over-limits" in build.stdout + build.stderr, "the page may connect only to its own site")
+    app.write_text(source)
+
+
 def check_large_jobs():
     for name in ["app.stet", "app.tests"]:
         shutil.copy(package / "test/page" / name, "site/src")
@@ -56,12 +67,15 @@ def check_large_jobs():
     seconds, _ = run_job("cells")
     check(seconds < 3, "setting each cell takes under 3 s")
 
-    # The lower limit shows that it's the page's memory that was seen.
+    # The lower limits show that it's the page's memory that was seen.
     _, peak = run_job("dabs")
     check(200 < peak < 400, "a page with a budget of 256 MiB takes under 400")
+    _, peak = run_job("pictures")
+    check(64 < peak < 208, "a page with a budget of 64 MiB takes no more beside it")
 
 
 with tempfile.TemporaryDirectory() as temporary:
     copy_example(Path(temporary) / "app")
     subprocess.run(["stet", "test"], check=True)
+    check_limits()
     check_large_jobs()

@@ -55,10 +55,18 @@ fn set_cells() {
   picture.restore(other.mark()) catch _ { @lines.push("refused") }
 }
 
+// Each of these steps takes 4 MiB.
+fn paint_pictures() {
+  var picture = blank(64 << 20)
+  for n in 1..=30 { paint_diagonals(edit picture, n) }
+  @lines.push("{picture.undo_count()} steps to undo")
+}
+
 view Page() {
   <main>
     <button on.click={make_dabs()}>"Make dabs"</button>
     <button on.click={set_cells()}>"Set cells"</button>
+    <button on.click={paint_pictures()}>"Paint pictures"</button>
     for at, line in @lines key at {
       <p>{line}</p>
     }

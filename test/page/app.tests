@@ -22,3 +22,8 @@ test "dabs" {
 test "cells" {
   expect lines_after("Set cells") == ["(1023, 1023) has red 254 and green 7", "refused"]
 }
+
+test "pictures" {
+  set_time_limit(120s)
+  expect lines_after("Paint pictures") == ["15 steps to undo"]
+}

@@ -25,3 +25,15 @@ test "restoring the mark is a step of its own" {
   expect is_inked(tab, 0, 0) and not is_inked(tab, 1, 0) and tab.count(role(:alert)) == 0
   expect tab.texts(role(:status)) == ["Steps to undo: 3"]
 }
+
+test "another picture's mark is refused, even if both were made in the same way" {
+  tab = open_tab("/")
+  dabs = each(0..3)
+  for x in 0..dabs { tab.click("Cell {x}, 0") }
+  tab.click("Mark")
+  tab.click("New picture")
+  for x in 0..=dabs { tab.click("Cell {x}, 0") }
+  tab.click("Restore the mark")
+  expect tab.texts(role(:alert)) == ["The mark isn't in this picture's history."]
+  expect is_inked(tab, dabs, 0)
+}
