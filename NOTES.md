@@ -8,7 +8,7 @@ None.
 2. Restoring through a mask changes nothing outside it, and I can undo it.
 3. A version that I restore from gives me the cells as they were then. If it's no longer retained, or is another grid's, I'm refused, and never given another.
 4. A stroke that leaves a tile as it was stores no copy of that tile, and a uniform tile is stored as one value.
-5. The history stays within my budget, and loses no more steps than it must: no step to undo is lost if it would fit beside those that are kept. A tile that several versions share is counted once.
+5. In a native or a Wasm build, the history stays within my budget, and loses no more steps than it must: no step to undo is lost if it would fit beside those that are kept. A tile that several versions share is counted once.
 6. If I redraw the areas that are reported, my screen matches the grid.
 7. Covering an area in one color takes little memory, however small the edits that I do it with.
 8. A pinned version gives me its bounds and every cell exactly as they were, whatever I do, until I unpin it.
@@ -16,6 +16,7 @@ None.
 10. Reverting gives me exactly that version, and undoing it gives me exactly what I had.
 11. After a join, one undo gives me exactly what two would have, and one redo brings it all back.
 12. Joining changes no cell of the grid.
+13. In a page that's made as README.md shows, the history stays within my budget.
 
 ## Other rules
 - Edits ignore cells that are out of bounds, and a cell that is given the value it has doesn't count as changed.

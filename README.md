@@ -4,6 +4,8 @@ Undo for very large grids of any cell type, for painting programs and map editor
 
 A grid is divided into tiles of 64 x 64 cells. A stroke saves a tile only when it first changes it, a uniform tile is stored as one value, and background takes no memory. You can undo strokes and resizes, or brush an earlier version back through a mask. The oldest steps are dropped to stay within a memory budget, but a version that you pin stays until you unpin it.
 
+**The budget and the times hold for native and Wasm builds, so a web page should keep its grid in Wasm.** Copy [the example page](#in-a-web-page), which does. A page is JavaScript by default, where only the browser knows what a cell takes. With records as cells, the history there takes many times its budget, though `history_bytes` never says so, until the page dies and loses the picture. Setting cells one at a time takes minutes too.
+
 Add it to your project with `stet add PATH/TO/THIS/FOLDER local/tilegrid`, and write `may use Random` below its entry in your package.stet. It draws a random tag for each version, so that it can refuse another grid's.
 
 ```stet
@@ -60,6 +62,14 @@ fn main() {
 ```
 
 demo/main.stet shows a map editor's session. Build it with `stet build demo/main.stet -o tmp/demo`, and run `tmp/demo`.
+
+## In a web page
+
+page/ is a small painting page. Copy that folder, and in the copy run `stet add PATH/TO/THIS/FOLDER local/tilegrid`, write `may use Random` below the new entry in package.stet, and try it with `stet test` or `stet run --watch`. As you change it, keep these:
+
+- **Every call on the grid is in wasm/picture.stet,** which site/src/app.stet names in its `site.Config`. Without that line the page still works, but as JavaScript. The page holds a handle to the grid, and one to each version that it keeps. Arguments and results are copied, so pass many cells in one call where you can.
+- **That module provides its own `Random`,** since Wasm is refused the browser's. The page draws a new seed for each picture, and two with the same seed would accept each other's versions. `stet release` lists the provider as a risk, but it only makes versions' tags, which aren't secrets.
+- **That module is outside site/,** on the `shared` line of package.stet. Inside site/ it would be refused for the page's limits, which can't be checked in such a module. The page keeps its `may connect to self`, and Wasm can't use a port, so the module can't connect to anything.
 
 ## Calls
 
@@ -157,6 +167,7 @@ The claims for single calls are in tilegrid.stet, and those about several calls 
 ## What's only tested
 
 - **That the recorded sizes are real memory,** and that tiles which are counted as shared really are. test/memory.stet and test/cell_memory.sh compare `history_bytes` with the heap, the first with `pin_bytes` too, and fail if the heap has grown by a tenth of the budget more. That also covers giving back the memory of tiles that have gone. Generated tests recount the history's and the pins' shared tiles from scratch. Nothing about `pin_bytes` is proved.
+- **The example page.** test/page.py copies it and runs its tests, which include refusing another picture's version, and checks that its limits still refuse another site. It fails if 20,000 dabs on a budget of 256 MiB take 400 MiB, or if setting 1,024 x 1,024 cells one at a time takes 3 s. That's in Stet's simulated browser, which runs the page's real JavaScript and Wasm. It hasn't been tried in a real one.
 - **That a join never loses its own step,** and in a history that's nearly full, is refused only if it would.
 - **That an edit of a whole tile stores it as one value at once,** if it leaves the cells all the same, while the stroke is still open.
 - **The bound on an open stroke's tiles.** A generated test counts them after each kind of edit, in drawn orders, and another checks that areas and sizes don't depend on when tiles become one value. test/peak.sh covers large grids by rows, columns and single cells, and fails if the whole program reaches 64 MiB.

@@ -60,8 +60,11 @@ def check_limits():
 
 
 def check_large_jobs():
+    config = re.findall(r"^const config = .*\n", Path("site/src/app.stet").read_text(), re.M)
     for name in ["app.stet", "app.tests"]:
         shutil.copy(package / "test/page" / name, "site/src")
+    with open("site/src/app.stet", "a") as app:
+        app.writelines(config)
 
     run_job("idle")  # This builds the page, so that the others don't measure the compiler.
     seconds, _ = run_job("cells")

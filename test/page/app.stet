@@ -1,8 +1,9 @@
 // Takes the example's Picture through large jobs. test/page.py puts this in place of the example's
-// own site/src/app.stet.
+// own site/src/app.stet, and keeps that one's settings.
 
+import site
 import local/tilegrid { Area }
-import ./picture { Color, Picture }
+import /wasm/picture { Color, Picture }
 
 const side = 1024
 
@@ -12,7 +13,9 @@ fn color(n: Int) -> Color {
   Color { red: u8.wrap(n), green: u8.wrap(n >> 8), blue: 0, alpha: 255 }
 }
 
-fn blank(budget: Size = 256 << 20) -> Picture { Picture(Area(0, 0, side, side), color(0), budget) }
+fn blank(budget: Size = 256 << 20) -> Picture {
+  Picture(Area(0, 0, side, side), color(0), budget, seed: Random.bytes(8).load_le64(0))
+}
 
 fn show_cell(picture: Picture, x: Int, y: Int) {
   cell = picture.colors(Area(x, y, 1, 1))[0]

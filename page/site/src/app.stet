@@ -1,7 +1,11 @@
-// Paints a corner of a large picture.
+// Paints a corner of a large picture, which is kept in Wasm.
 
+import site
 import local/tilegrid { Area }
-import ./picture { Color, Picture }
+import /wasm/picture { Color, Picture }
+
+// Without this line the grid would run as JavaScript, where its budget doesn't hold.
+const config = site.Config { wasm: ["wasm/picture"] }
 
 const paper = Color { red: 255, green: 255, blue: 255, alpha: 255 }
 const ink = Color { red: 32, green: 78, blue: 160, alpha: 255 }
@@ -14,10 +18,11 @@ var corner: List<Color> = []
 var undo_count = 0
 var is_refused = false
 
-fn new_picture() -> Picture { Picture(Area(0, 0, 1024, 1024), paper, budget: 256 << 20) }
+fn new_picture() -> Picture {
+  Picture(Area(0, 0, 1024, 1024), paper, budget: 256 << 20, seed: Random.bytes(8).load_le64(0))
+}
 
-// A var can't hold a unique value, so this task owns the picture, and handlers leave commands for
-// it.
+// A var can't hold a handle, so this task owns the picture, and handlers leave commands for it.
 task keep_picture {
   var picture = new_picture()
   var mark = picture.mark()
