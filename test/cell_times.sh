@@ -76,7 +76,61 @@ fn edit_flat_spots() {
   grid.undo()
 }
 
+data Stacked { look: Look, item: Item? = none, stack: List<FlatSpot> }
+
+// Each way in which a type can hold its own kind, and then its like, which takes the same memory.
+data Boxed { look: Look, item: Item? = none, next: Box<Boxed>? = none }
+data FlatBoxed { look: Look, item: Item? = none, next: Box<Look>? = none }
+
+data Shared { look: Look, item: Item? = none, next: Frozen<Shared>? = none }
+data FlatShared { look: Look, item: Item? = none, next: Frozen<Look>? = none }
+
+data Keyed { look: Look, item: Item? = none, slots: Map<u8, Keyed> = Map() }
+data FlatKeyed { look: Look, item: Item? = none, slots: Map<u8, Look> = Map() }
+
+data Linked { look: Look, item: Item? = none, next: Linked? = none }  // This is kept in a box.
+
+data Pile<T> { top: T, item: Item? = none, rest: List<Pile<T>> = [] }
+
+type Layer = ground(Look, Item?) | over(Look, Layer) | fork([Layer; 2]) | all(List<Layer>)
+type FlatLayer = ground(Look, Item?) | over(Look, Box<Look>) | all(List<Look>)
+
+data Room { look: Look, content: Content }
+type Content = loot(Item?) | rooms(List<Room>)
+data FlatRoom { look: Look, content: FlatContent }
+type FlatContent = loot(Item?) | rooms(List<Look>)
+
+fn compare_kinds<Nested: Cell, Flat: Cell>(
+  name: Str,
+  nested: fn(Look) -> Nested,
+  flat: fn(Look) -> Flat,
+) {
+  compare(
+    name,
+    () => _ = edited_map(640, n => nested(look(n))),
+    () => _ = edited_map(640, n => flat(look(n))),
+  )
+}
+
 fn main() {
+  compare_kinds("records with a Box", top => Boxed { look: top }, top => FlatBoxed { look: top })
+  compare_kinds("records with a Frozen", top => Shared { look: top }, top => FlatShared { look: top })
+  compare_kinds("records with a Map", top => Keyed { look: top }, top => FlatKeyed { look: top })
+  compare_kinds("linked records", top => Linked { look: top }, top => Box.of(FlatBoxed { look: top }))
+  compare_kinds("generic records", top => Pile { top }, top => FlatSpot { look: top })
+  compare_kinds("variants", top => Layer.ground(top, none), top => FlatLayer.ground(top, none))
+  compare_kinds(
+    "a record and a variant",
+    top => Room { look: top, content: :loot(none) },
+    top => FlatRoom { look: top, content: :loot(none) },
+  )
+
+  compare_kinds(
+    "spots with stacks",
+    top => Spot { look: top, stack: [Spot { look: top }] },
+    top => Stacked { look: top, stack: [FlatSpot { look: top }] },
+  )
+
   compare("spots", edit_spots, edit_flat_spots)
 }
 END
