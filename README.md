@@ -96,7 +96,7 @@ A call that changes cells returns the areas to redraw: for each tile, the smalle
 
 ## Cell types
 
-Numbers, Bools, Chars, Texts, Durations, Moments and MonotonicTimes work as they are, and so do variants, `data` records, tuples, optionals, arrays, Lists, Maps and Sets of them. Floats are compared by their bits, so -0.0 and NaN come back exactly. For a record with private fields, import `Cell` and write `Pixel is Cell { may read }`. For anything else, wrap it in a type of your own, and give that the members of `Cell` in cells.stet.
+Numbers, Bools, Chars, Texts, Durations, Moments and MonotonicTimes work as they are, and so do variants, `data` records, tuples, optionals, arrays, Lists, Maps and Sets of them, including types that hold their own kind. Floats are compared by their bits, so -0.0 and NaN come back exactly. For a record with private fields, import `Cell` and write `Pixel is Cell { may read }`. For anything else, wrap it in a type of your own, and give that the members of `Cell` in cells.stet.
 
 A Map or a Set keeps room for all the entries that it has had. The grid frees that as it stores a cell, but it can't reach into a private field, or a refined or distinct type. If one of those holds a Map or a Set, import `Trimmable` and write `Chest is Trimmable { may read, edit }`, or give the type its own `trim_room`. Otherwise that room isn't counted.
 
@@ -172,7 +172,7 @@ The claims for single calls are in tilegrid.stet, and those about several calls 
 - **That an edit of a whole tile stores it as one value at once,** if it leaves the cells all the same, while the stroke is still open.
 - **The bound on an open stroke's tiles.** A generated test counts them after each kind of edit, in drawn orders, and another checks that areas and sizes don't depend on when tiles become one value. test/peak.sh covers large grids by rows, columns and single cells, and fails if the whole program reaches 64 MiB.
 - **That another grid's version is refused.** It isn't retained unless its random tag matches, which has a chance of 1 in 2^63.
-- **Other cell types,** including when two of their values count as the same. test/importer.sh also builds and proves a new program with a type of its own.
+- **Other cell types,** including when two of their values count as the same. test/importer.sh also builds and proves a new program with a type of its own, and test/cell_times.sh fails if a cell that can hold its own kind takes over twice as long as its like that can't.
 - **The rest of the calls' behavior.** tests/model.tests compares the grid with a plain model that keeps a whole picture for each step, where tiles meet and over a whole tile. That covers `each` and `each_from`, the order of `pins()`, that the reported areas are as small as can be, what an open stroke does to redo, and which steps are dropped by a revert, or when a resize, an undo or a redo ends a stroke. Plain tests check that a revert stores no tile that it leaves as it was.
 
 Indexes and sums that aren't proved are checked at run time, as are the `panic` in canvas.stet and the one in history.stet.

@@ -16,7 +16,7 @@ pub trait Cell: Copy + Owned + Trimmable reads {
   heap_bytes(self) -> Int uses nothing { 0 }
 
   // Whether this is the named type, or has it among its parts with no List, Map or Box between.
-  // `path` names the types that the search is already inside.
+  // `path` names the types that the search is already inside. It's slow, so only constants ask it.
   internal embeds(_name: Str, _path: [Str]) -> Bool uses nothing { false }
 }
 
@@ -254,11 +254,11 @@ every record of Cell is Cell {
   }
 
   fn slot() -> Slot {
-    if is_boxed() { pointer_slot } else { fields_slot() }
+    if is_boxed { pointer_slot } else { fields_slot() }
   }
 
   fn heap_bytes(self) -> Int {
-    var total = if is_boxed() { allocated(fields_slot().bytes) } else { 0 }
+    var total = if is_boxed { allocated(fields_slot().bytes) } else { 0 }
     for part in Self { total += self[part].heap_bytes() }
     total
   }
@@ -276,9 +276,8 @@ every record of Cell is Cell {
     false
   }
 
-  fn is_boxed() -> Bool {
+  const is_boxed: Bool =
     Self.facts.nests and not Self.facts.is_tuple and has_in_fields(Self.facts.full_name, [])
-  }
 
   fn fields_slot() -> Slot {
     var fields = no_fields
@@ -336,7 +335,7 @@ every variant of Cell is Cell {
     for case in Self {
       var fields = no_fields
       for part<F> in case {
-        fields = fields.followed_by(if is_link<F>() { pointer_slot } else { F.slot() })
+        fields = fields.followed_by(if is_link<F, Self> { pointer_slot } else { F.slot() })
       }
 
       largest.bytes = max(largest.bytes, fields.bytes)
@@ -351,7 +350,11 @@ every variant of Cell is Cell {
     var total = 0
     match self {
       for case(values) => for part<F> in case {
-        total += if is_link<F>() { boxed_bytes(values[part]) } else { values[part].heap_bytes() }
+        total += if is_link<F, Self> {
+          boxed_bytes(values[part])
+        } else {
+          values[part].heap_bytes()
+        }
       }
     }
 
@@ -370,6 +373,7 @@ every variant of Cell is Cell {
 
     false
   }
-
-  fn is_link<F: Cell>() -> Bool { Self.facts.nests and F.embeds(Self.facts.full_name, []) }
 }
+
+// Whether a variant's part of type F leads back to it.
+const is_link<F: Cell, V: variant of Cell>: Bool = V.facts.nests and F.embeds(V.facts.full_name, [])
