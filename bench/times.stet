@@ -68,4 +68,68 @@ fn unpin_fills() {
   check(right == 2048 * 2048 and grid.pin_bytes() == 163_984, "the last pin has just its own tiles")
 }
 
-fn main() { unpin_fills() }
+// The ways in which pins come to lie off the steps. Each leaves their tiles in another arrangement.
+type Fate =
+  | dropped
+  | replaced
+  | replaced_over_a_pin
+  | half_replaced
+  | revisited
+  | joined_at_once
+  | joined_later
+  | cropped
+
+fn pinned_by(fate: Fate) -> Grid<u32> {
+  whole = Area(0, 0, 1024, 1024)
+  var grid = Grid<u32>.new(whole, 0, 1 << 30)
+  if fate is not :replaced { fill_and_pin(edit grid, 1) }
+  for n in 2..=(if fate is :revisited { pin_count / 2 } else { pin_count }) {
+    if fate is :cropped {
+      grid.resize(if n % 2 == 0 { Area(0, 0, 1, 1) } else { whole })
+    }
+
+    fill_and_pin(edit grid, n)
+    if fate is :replaced | :replaced_over_a_pin { grid.undo() }
+    if fate is :half_replaced and n % 2 == 0 { grid.undo() }
+    if fate is :joined_at_once { grid.join_steps() }
+  }
+
+  while fate is :joined_later and grid.join_steps() {}
+
+  // Each of these pins shares all but one tile with an earlier one.
+  while fate is :revisited and grid.undo_count() > 0 {
+    grid.set(0, 0, 0)
+    grid.pin(grid.end_stroke()) catch e { panic("{e}") }
+    for _ in 0..2 { grid.undo() }
+  }
+
+  grid.fill(whole, 0)
+  grid.end_stroke()
+  grid.set_budget(0)
+  grid
+}
+
+// A step that's dropped has to ask which tiles the pins need, as an unpin does.
+fn use_pins(fate: Fate) {
+  var pinned = pinned_by(fate)
+  timed(
+    "20 fills beside pins that were {fate.name}",
+    500ms,
+    () => for color in 1..=20 {
+      pinned.fill(pinned.bounds(), u32(color))
+      pinned.end_stroke()
+    },
+  )
+
+  pins = pinned.pins()
+  for (name, order) in [("oldest", pins), ("newest", pins.reversed()), ("any", scattered(pins))] {
+    var grid = copy pinned
+    unpin_each("them, {name} first", edit grid, order)
+    check(grid.pin_bytes() == 0, "the pins' tiles go")
+  }
+}
+
+fn main() {
+  unpin_fills()
+  for fate in Fate.all { use_pins(fate) }
+}
