@@ -17,6 +17,7 @@ None.
 11. After a join, one undo gives me exactly what two would have, and one redo brings it all back.
 12. Joining changes no cell of the grid.
 13. In a page that's made as README.md shows, the history stays within my budget.
+14. Unpinning one version leaves every other pinned version exact, and frees what only that one held.
 
 ## Other rules
 - Edits ignore cells that are out of bounds, and a cell that is given the value it has doesn't count as changed.

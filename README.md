@@ -116,7 +116,7 @@ Sizes are estimated from the cell type, including what each cell owns. In test/m
 
 An open stroke keeps the tiles that it has changed as they were before it. As for the new tiles, one that small edits have left in one color may keep all its cells for a while. If at most n of them have held differing cells at any one time, at most 2n + 64 have all their cells, at 16 KiB each for u32, and the rest are one value each. So filling 16,000 x 16,000 cells a row at a time has at most 564 full tiles, or 9 MiB. Expanding a tile and making it one value again takes a few microseconds, which shows if a stroke keeps flipping cells back and forth in more than 64 flat tiles.
 
-Each tile that isn't background takes memory, so a grid can have any size, but a fill with another color takes about 60 bytes for each tile that it covers, and as much again in the history. test/large.stet gave these times on one core, with u32 cells:
+Each tile that isn't background takes memory, so a grid can have any size, but a fill with another color takes about 60 bytes for each tile that it covers, and as much again in the history. test/large.stet and test/times.sh gave these times on one core, with u32 cells:
 
 | Work | Time |
 |-|-|
@@ -125,9 +125,11 @@ Each tile that isn't background takes memory, so a grid can have any size, but a
 | A stroke of 50 dabs, each 16 x 16 | 50 µs |
 | Restore a dab of 32 x 32 from 2,600 steps ago | 20 µs |
 | Visit every cell of a pinned 6,000 x 6,000 picture, or revert to it | 0.1 s |
+| Unpin one of 1,000 pins that differ in all of 2,048 x 2,048 cells | 3 ms |
+| Unpin all of those, in any order | 1.5 s |
 | Join two steps that each changed every cell of an 8,000 x 8,000 picture | 50 ms |
 
-A restore, a revert or a look at a version may have to go through every step since it, which takes about 5 ms for 120,000 of them. So `each_from` is much faster than a `get_from` for each cell. A join goes through all the tiles of both its steps, at about 50 ms for a million uniform ones, and through their cells if those can own memory. `unpin` and `pin_bytes` go through all the tiles that the pins hold, at about 30 ms for a million. If 1,000 pins all differ in one tile, a stroke there or an `unpin` can take half a millisecond more, and that grows with the square of their number.
+A restore, a revert or a look at a version may have to go through every step since it, which takes about 5 ms for 120,000 of them. So `each_from` is much faster than a `get_from` for each cell. A join goes through all the tiles of both its steps, at about 50 ms for a million uniform ones, and through their cells if those can own memory. `unpin` and `pin_bytes` go through all the tiles that the pins hold, at up to 30 ms for a million. If 1,000 pins all differ in one tile, a stroke there or an `unpin` takes a few microseconds more.
 
 ## What's proved
 
@@ -149,6 +151,7 @@ Versions and pins, whatever calls have been made since the version:
 - `bounds_of` and `get_from` give the bounds and cells that the version had.
 - Those calls and `pin` are refused exactly when the version is in neither `versions()` nor `pins()`. A restore or a revert that's refused changes nothing.
 - A version stays pinned, and so stays exact, until you unpin it. `pin` and `unpin` leave the other pins, the cells, an open stroke, the steps and `history_bytes` as they were.
+- `unpin` drops each tile that the pins held only for that version, and no other. That `pin_bytes` and the heap follow is only tested.
 
 Joins:
 - Between strokes, if the joined step is kept, one undo gives the bounds and every cell that two would have, and one redo brings them all back.

@@ -81,14 +81,29 @@ pub fn Pins.remove(edit self, version: Version) -> Bool {
     }
   }
 
+  claim if result {
+    every key: TileKey {
+      @count_at(key) == (old self).count_without(version, key, @list)
+    }
+  }
+
   if @find(version) is none { return false }
   @list.remove(@count_before(version.number))
   @list.shrink_to_fit()
   for index in 0..@places.size {
+    invariant every other: TileKey {
+      if @places.position(other) is some(position) and position < index {
+        @count_at(other) == (old self).count_without(version, other, @list)
+      } else {
+        identical(@places.get(other), (old @places).get(other))
+      }
+    }
+
     key = @places.key_at(index)
     edit held = @places.value_at(index)
     at = position_for(held, version.number) else continue
-    if not @list.any(pin => pin.shows(key) and position_for(held, pin.version.number) == at) {
+    heirs = numbered_from(numbered_to(@list, held[at].last), held[at].first)
+    if heirs.is_empty() or not is_needed(key, held[..at], heirs) {
       held.remove(at)
       held.shrink_to_fit()
     }
@@ -100,6 +115,7 @@ pub fn Pins.remove(edit self, version: Version) -> Bool {
 
 fn Pins.free_empty_places(edit self) {
   claim identical(@list, old @list) and @has_same_tiles(old self)
+  claim every key: TileKey { @count_at(key) == (old self).count_at(key) }
 
   @places.retain((_, held) => not held.is_empty())
   @places.shrink_to_fit()
@@ -150,19 +166,88 @@ pub fn Pins.inherit(edit self, tiles: Tiles<T>, step_bytes: Size, from: Int, to:
   }
 }
 
+fn numbered_from(pins: [Pin], first: Int) -> [Pin] {
+  pins[pins.partition_point(pin => pin.version.number < first)..]
+}
+
+fn numbered_to(pins: [Pin], last: Int) -> [Pin] {
+  pins[..pins.partition_point(pin => pin.version.number <= last)]
+}
+
+// This many searches of a place's tiles take about as long as sorting them.
+const searches_before_sorting = 8
+
 // Whether any of a run of pins shows a place, and has no tile for it yet.
 fn is_needed<T: Cell>(key: TileKey, held: [Held<T>], heirs: [Pin]) -> Bool {
   require not heirs.is_empty()
+  claim if are_in_order(heirs) {
+    result == any pin in heirs { pin.lacks(key, held) }
+  }
 
-  // This and trying the newest pin first keep a stroke quick when there are many pins.
+  // This keeps a stroke quick when there are many pins.
   if held.last() is some(latest)
       and latest.covers(heirs[0].version.number)
       and latest.covers(heirs[heirs.size - 1].version.number) {
     return false
   }
 
-  heirs.last_where(pin => pin.shows(key) and position_for(held, pin.version.number) is none)
-    is not none
+  // Later tiles cover longer runs of pins, so a few of them usually cover all that have one.
+  var left = heirs
+  for _ in 0..searches_before_sorting {
+    invariant left.size <= heirs.size and identical(left, heirs[..left.size])
+    invariant if are_in_order(heirs) {
+      every at in left.size..heirs.size { not heirs[at].lacks(key, held) }
+    }
+
+    newest = left.last_where(pin => pin.shows(key)) else return false
+    latest = held.last_where(each => each.covers(newest.version.number)) else return true
+    left = numbered_to(left, latest.first - 1)
+  }
+
+  has_gap(key, held, left)
+}
+
+// As `is_needed`, in one pass over the pins however many tiles they have between them.
+fn has_gap<T: Cell>(key: TileKey, held: [Held<T>], pins: [Pin]) -> Bool {
+  claim if are_in_order(pins) {
+    result == any pin in pins { pin.lacks(key, held) }
+  }
+
+  var runs = held.map(each => (each.first, each.last))
+  runs.sort_by_int(run => run.0)
+  var begun = 0, covered_to: Int? = none
+  for at, pin in pins {
+    invariant 0 <= begun <= runs.size
+    invariant every run in runs[..begun] { covered_to is some(last) and run.1 <= last }
+    invariant if covered_to is some(last) {
+      any run in runs[..begun] { run.1 == last }
+    }
+
+    invariant if are_in_order(pins) {
+      (every done in 0..at { not pins[done].lacks(key, held) })
+        and every run in runs[..begun] { at > 0 and run.0 <= pins[at - 1].version.number }
+    }
+
+    number = pin.version.number
+    while begun < runs.size and runs[begun].0 <= number {
+      invariant 0 <= begun <= runs.size
+      invariant every run in runs[..begun] { covered_to is some(last) and run.1 <= last }
+      invariant if covered_to is some(last) {
+        any run in runs[..begun] { run.1 == last }
+      }
+
+      invariant if are_in_order(pins) {
+        every run in runs[..begun] { run.0 <= number }
+      }
+
+      covered_to = max(covered_to else runs[begun].1, runs[begun].1)
+      begun += 1
+    }
+
+    if not (covered_to is some(last) and number <= last) and pin.shows(key) { return true }
+  }
+
+  false
 }
 
 // A sweep looks at every step and place, so it waits until about as much has been dropped.
@@ -259,6 +344,30 @@ pub fn Pins.bytes(self, in_history: Blocks) -> Size {
 }
 
 // The claims above are written in these terms, which are never compiled.
+
+spec fn are_in_order(pins: [Pin]) -> Bool {
+  every later in 0..pins.size {
+    every at in 0..later { pins[at].version.number < pins[later].version.number }
+  }
+}
+
+// Whether a pin shows a place, and has none of these tiles for it.
+spec fn Pin.lacks<T: Cell>(self, key: TileKey, held: [Held<T>]) -> Bool {
+  @shows(key) and every each in held { not each.covers(@version.number) }
+}
+
+spec fn Pins.count_at(self, key: TileKey) -> Int { @places.get(key)?.size else 0 }
+
+// How many tiles a place should hold once a version has gone, and only the other pins are left.
+spec fn Pins.count_without(self, version: Version, key: TileKey, others: [Pin]) -> Int {
+  held = @places.get(key) else return 0
+  at = position_for(held, version.number) else return held.size
+  is_shared = any pin in others {
+    pin.shows(key) and position_for(held, pin.version.number) == at
+  }
+
+  if is_shared { held.size } else { held.size - 1 }
+}
 
 pub spec fn Pins.has(self, version: Version) -> Bool {
   any pin in @list { pin.version == version }
