@@ -129,7 +129,43 @@ fn use_pins(fate: Fate) {
   }
 }
 
+const script_steps = 40_000
+
+fn tile_area(n: Int) -> Area { Area(64 * (n % 1000), 64 * (n / 1000), 64, 64) }
+fn wide_map() -> Grid<u32> { Grid<u32>.new(Area(0, 0, 65_000, 65_000), 0, 256 << 20) }
+
+fn fill_tile(edit grid: Grid<u32>, n: Int, color: u32) {
+  grid.fill(tile_area(n), color)
+  grid.end_stroke()
+}
+
+fn check_joined_script(edit grid: Grid<u32>) {
+  check(grid.undo_count() == 1 and grid.history_bytes() >> 10 == 3439, "the joined step's bytes")
+  areas = grid.undo() else []
+  check(Set.of(areas) == Set.of(List.filled_by(script_steps, tile_area)), "undo's areas")
+  check(areas.size == script_steps and grid.fill(grid.bounds(), 0).is_empty(), "undo")
+}
+
+fn join_script() {
+  var later = wide_map(), at_once = wide_map()
+  for n in 0..script_steps { fill_tile(edit later, n, 1) }
+  timed("join 40,000 steps", 3s, () => while later.join_steps() {})
+  check_joined_script(edit later)
+
+  timed(
+    "make 40,000 steps, and join each",
+    3s,
+    () => for n in 0..script_steps {
+      fill_tile(edit at_once, n, 1)
+      at_once.join_steps()
+    },
+  )
+
+  check_joined_script(edit at_once)
+}
+
 fn main() {
+  join_script()
   unpin_fills()
   for fate in Fate.all { use_pins(fate) }
 }
