@@ -164,8 +164,72 @@ fn join_script() {
   check_joined_script(edit at_once)
 }
 
+const small_strokes = 10_000
+const large_area = Area(0, 0, 64_000, 6400)  // It has the first 100,000 tiles.
+
+type Order = large_first | large_last
+type SmallStroke = elsewhere | inside | putting_back | to_and_fro
+type Setting = plain | painted | pinned | full
+
+fn make_small_stroke(edit grid: Grid<u32>, stroke: SmallStroke, order: Order, n: Int) {
+  match stroke {
+    :elsewhere => fill_tile(edit grid, 100_000 + n, 1)
+    :inside => fill_tile(edit grid, n, 1)
+    :putting_back => fill_tile(edit grid, n, if order is :large_first { 0 } else { 1 })
+    :to_and_fro => fill_tile(edit grid, 100_000, u32(1 - n % 2))
+  }
+}
+
+fn make_large_step(edit grid: Grid<u32>, setting: Setting) {
+  grid.fill(large_area, 7)
+  if setting is :painted {
+    grid.paint(Area(0, 6400 - 128, 64_000, 128), (x, _, _) => u32(x))
+  }
+
+  grid.end_stroke()
+}
+
+// The limit is far less than it would take to go through the large step, or the history, each time.
+fn join_to_large_step(order: Order, stroke: SmallStroke, setting: Setting) {
+  var grid = wide_map()
+  if setting is :full {
+    for n in 0..100_000 { fill_tile(edit grid, 500_000, u32(n + 1)) }
+  }
+
+  if order is :large_first { make_large_step(edit grid, setting) }
+  if order is :large_last and stroke is :putting_back {
+    grid.fill(Area(0, 0, 64_000, 640), 7)
+    grid.end_stroke()
+  }
+
+  if setting is :pinned {
+    grid.pin(grid.version()) catch e { panic("{e}") }
+  }
+
+  if order is :large_last {
+    for n in 0..small_strokes { make_small_stroke(edit grid, stroke, order, n) }
+    make_large_step(edit grid, setting)
+  }
+
+  if setting is :full { grid.set_budget(grid.history_bytes()) }
+  timed(
+    "join {order.name}, {stroke.name}, {setting.name}",
+    500ms,
+    () => for n in 0..small_strokes {
+      if order is :large_first { make_small_stroke(edit grid, stroke, order, n) }
+      check(grid.join_steps(), "join")
+    },
+  )
+}
+
 fn main() {
   join_script()
+  for order in Order.all {
+    for stroke in SmallStroke.all {
+      for setting in Setting.all { join_to_large_step(order, stroke, setting) }
+    }
+  }
+
   unpin_fills()
   for fate in Fate.all { use_pins(fate) }
 }

@@ -64,6 +64,17 @@ fn values_of_round_sizes<T: Cell + Key>(name: Str, value: fn(Int) -> T) {
   measure_painted("{name} in a Set", n => Set.of([value(n)]))
 }
 
+// Each step is joined from strokes of one tile, and then from others that put some of those back.
+fn measure_joined(tiles: Int, put_back: Int) {
+  measure("1 KiB in {tiles} joined tiles, less {put_back}", [0; 128], (edit grid, stroke) => {
+    for n in 0..tiles + put_back {
+      grid.fill(Area(64 * (n % tiles), 0, 64, 64), [if n < tiles { stroke } else { 0 }; 128])
+      grid.end_stroke()
+      if n > 0 { grid.join_steps() }
+    }
+  })
+}
+
 type Wide = [Int; 32]
 type Chain = end | link(Wide, Chain)
 type Group = single(Wide) | many(List<Group>)
@@ -150,6 +161,10 @@ fn main() {
   values_of_round_sizes("128 bytes", n => [n; 16])
   values_of_round_sizes("1 KiB", n => [n; 128])
   types_that_hold_themselves()
+
+  // The table of 124 such tiles is just under one of the allocator's sizes.
+  for tiles in [9, 124, 129, 1025] { measure_joined(tiles, 0) }
+  measure_joined(1025, 512)
 }
 END
 stet build

@@ -205,3 +205,51 @@ test "a pin between the two steps takes only the tiles that the second one chang
   grid.set_budget(0)
   expect grid.pin_bytes() < kib and grid.get_from(flat, 0, 0) == 7
 }
+
+// Strokes of one tile and of very many, which often put tiles back as they were.
+type Column = Int where 0 <= it < 200
+type Color = u32 where it <= 2
+type Change = fill(Column, Column, Color) | fill_one(Column, Color) | dab(Column, Color) | join
+
+// A tile's first cell is the only one that's ever set by itself.
+fn cells_of(grid: Grid<u32>) -> List<(u32?, u32?)> {
+  List.filled_by(200, column => (grid.get(64 * column, 0), grid.get(64 * column + 1, 0)))
+}
+
+// The bytes of a step that makes the same change in one stroke.
+fn bytes_as_one_stroke(before: Grid<u32>, after: Grid<u32>) -> Size {
+  var grid = copy before
+  grid.set_budget(0)
+  grid.set_budget(64 * mib)
+  grid.paint(grid.bounds(), (x, y, _) => after.get(x, y) else panic("they have the same bounds"))
+  grid.end_stroke()
+  if grid.undo_count() == 0 { 320 } else { grid.history_bytes() }
+}
+
+test "steps of any sizes, joined in any order, are undone and counted as single strokes are" (
+  changes: List<Change>,
+) {
+  var grid = Grid<u32>.new(Area(0, 0, 64 * 200, 1), 0, 64 * mib)
+  var listed: List<Grid<u32>> = [grid]
+  for change in changes {
+    match change {
+      :fill(left, width, color) => grid.fill(Area(64 * left, 0, 64 * width, 1), color)
+      :fill_one(column, color) => grid.fill(Area(64 * column, 0, 64, 1), color)
+      :dab(column, color) => grid.set(64 * column, 0, color)
+      :join => if grid.join_steps() { listed.remove(listed.size - 2) }
+    }
+
+    if grid.end_stroke() != listed[listed.size - 1].version() { listed.push(grid) }
+  }
+
+  var bytes = 0
+  for at in reverse 1..listed.size {
+    bytes += bytes_as_one_stroke(listed[at - 1], listed[at])
+    expect grid.undo() is not none and cells_of(grid) == cells_of(listed[at - 1])
+  }
+
+  expect grid.history_bytes() == bytes
+  for after in listed[1..] {
+    expect grid.redo() is not none and cells_of(grid) == cells_of(after)
+  }
+}
