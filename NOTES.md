@@ -1,7 +1,7 @@
 # Notes
 
 ## Open questions
-None.
+- Does the order of a call's areas matter? It's taken not to. A joined step lists its older step's areas first, unless the newer one has over 64 tiles more, and then it lists the newer one's first, since that's what makes the join quick. The areas themselves are the same.
 
 ## Rules that must always hold
 1. Undo gives me back every cell exactly, even those that a resize cut off.
@@ -14,7 +14,7 @@ None.
 8. A pinned version gives me its bounds and every cell exactly as they were, whatever I do, until I unpin it.
 9. A pin never costs me a step to undo or redo.
 10. Reverting gives me exactly that version, and undoing it gives me exactly what I had.
-11. After a join, one undo gives me exactly what two would have, and one redo brings it all back.
+11. After a join, one undo gives me exactly what two would have, however many joins came before, and one redo brings it all back.
 12. Joining changes no cell of the grid.
 13. In a page that's made as README.md shows, the history stays within my budget.
 14. Unpinning one version leaves every other pinned version exact, and frees what only that one held.

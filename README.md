@@ -92,7 +92,7 @@ page/ is a small painting page. Copy that folder, and in the copy run `stet add 
 
 A version is *retained* if it's in `versions()` or is pinned. Each call that takes a version, apart from `unpin`, fails with `NotRetained` for any other, including another grid's.
 
-A call that changes cells returns the areas to redraw: for each tile, the smallest one around its changed cells, and for a resize or a revert, the strips that were cut off or added. `set` just returns whether its cell changed. A brush takes a cell's x, y and value, and returns its new value. A mask takes x and y, returns whether to restore that cell, and can't have effects.
+A call that changes cells returns the areas to redraw: for each tile, the smallest one around its changed cells, and for a resize or a revert, the strips that were cut off or added. They come in no set order. `set` just returns whether its cell changed. A brush takes a cell's x, y and value, and returns its new value. A mask takes x and y, returns whether to restore that cell, and can't have effects.
 
 ## Cell types
 
@@ -108,11 +108,11 @@ The budget covers what the history adds to the newest version's cells, so undo a
 
 When you lower the budget, as many steps to redo are kept as would fit by themselves, and then as many of the newest steps to undo as fit beside them.
 
-A joined step is counted in place of its two, and stores no copy of a tile that the second put back as it was, unless it's on the grid's edge and differs in cells that are out of bounds. But memory comes in rounded sizes, so joining steps of many tiles can add a little, and the oldest steps are then dropped as usual. If the joined step itself would have to go, `join_steps` returns false and changes nothing.
+A joined step is counted in place of its two, and stores no copy of a tile that the second put back as it was, unless it's on the grid's edge and differs in cells that are out of bounds. But memory comes in rounded sizes, so joining steps of many tiles can add a little, and the oldest steps are then dropped as usual. If the joined step itself would have to go, `join_steps` returns false and changes nothing. A large step that small ones are joined to keeps room for a few more tiles, which isn't counted. That's up to 3% of its table of tiles, or one of the allocator's sizes if it has just shrunk past one. A copy of the grid loses that room, so joining to that step in the copy can double its table, until the step outgrows the room or is dropped.
 
 Pins are outside the budget, and don't change which steps are kept. A pin holds no tiles while the steps still lead to its version. As those go, it takes the tiles that they changed, each once and at about 160 bytes beside its cells. A tile that several pins share is counted once, and its cells aren't counted while the grid or a step has them. But a uniform tile is just a value, so a restore or a revert copies it, as does a join for a pin between its steps, and the pin goes on counting its own. That one is freed some time after the step that brought it back has been dropped, unless a later pin has another tile in that place.
 
-Sizes are estimated from the cell type, including what each cell owns. In test/memory.stet and test/cell_memory.sh the heap is at most about 5% over the count. The worst that was seen is 11%, when large steps slowly pushed out very many small ones and left the allocator's pages partly empty. Steps that save just a few uniform tiles, and a cell's small Map or Set, are counted at up to three times their size, and a pin's uniform tiles at up to twice.
+Sizes are estimated from the cell type, including what each cell owns. In test/memory.stet and test/cell_memory.sh the heap is at most about 5% over the count. The worst that was seen is 11%, when large steps slowly pushed out very many small ones and left the allocator's pages partly empty. A block over 1 MiB, such as a large step's table of tiles, is counted by the pages that it uses, and the heap may reserve up to a quarter more for it. Steps that save just a few uniform tiles, and a cell's small Map or Set, are counted at up to three times their size, and a pin's uniform tiles at up to twice.
 
 An open stroke keeps the tiles that it has changed as they were before it. As for the new tiles, one that small edits have left in one color may keep all its cells for a while. If at most n of them have held differing cells at any one time, at most 2n + 64 have all their cells, at 16 KiB each for u32, and the rest are one value each. So filling 16,000 x 16,000 cells a row at a time has at most 564 full tiles, or 9 MiB. Expanding a tile and making it one value again takes a few microseconds, which shows if a stroke keeps flipping cells back and forth in more than 64 flat tiles.
 
@@ -128,12 +128,14 @@ Each tile that isn't background takes memory, so a grid can have any size, but a
 | Unpin one of 1,000 pins that differ in all of 2,048 x 2,048 cells | 3 ms |
 | Unpin all of those, in any order | 1.5 s |
 | Join two steps that each changed every cell of an 8,000 x 8,000 picture | 50 ms |
+| Join 40,000 steps that each filled another tile, as they're made or afterward | 30 ms |
+| Join a dab to a step of 100,000 tiles, whichever came first | 2 µs on average |
 
-A restore, a revert or a look at a version may have to go through every step since it, which takes about 5 ms for 120,000 of them. So `each_from` is much faster than a `get_from` for each cell. A join goes through all the tiles of both its steps, at about 50 ms for a million uniform ones, and through their cells if those can own memory. `unpin` and `pin_bytes` go through all the tiles that the pins hold, at up to 30 ms for a million. If 1,000 pins all differ in one tile, a stroke there or an `unpin` takes a few microseconds more.
+A restore, a revert or a look at a version may have to go through every step since it, which takes about 5 ms for 120,000 of them. So `each_from` is much faster than a `get_from` for each cell. A join takes time in proportion to the smaller of its steps, on average, at up to 0.2 s for a million uniform tiles. Now and then one has to make more room in the larger step, which takes about 50 ms for a million. A pin between the two adds a pass over the newer step, and steps to redo add about 5 µs for each thousand. `unpin` and `pin_bytes` go through all the tiles that the pins hold, at up to 30 ms for a million. If 1,000 pins all differ in one tile, a stroke there or an `unpin` takes a few microseconds more.
 
 ## What's proved
 
-These rules are proved for grids of u32, and for brushes and masks whose answers depend only on their arguments. It isn't proved that a call never panics, or how long it takes. "Between strokes" means that no stroke is open.
+These rules are proved for grids of u32, and for brushes and masks whose answers depend only on their arguments. It isn't proved that a call never panics, or how long it takes, and the proofs assume that adding up a step's size doesn't overflow. "Between strokes" means that no stroke is open.
 
 Edits:
 - A new grid is all background. `set`, `fill` and `paint` give each cell in their area its new value, and change no other. A resize keeps the cells that are still in bounds, and makes new ones background.
@@ -156,7 +158,7 @@ Versions and pins, whatever calls have been made since the version:
 Joins:
 - Between strokes, if the joined step is kept, one undo gives the bounds and every cell that two would have, and one redo brings them all back.
 - A join leaves the cells, an open stroke, the current version, the steps to redo and the pinned versions as they were. The only versions that leave `versions()` are the one between its steps, and the oldest that no longer fit.
-- The joined step is counted in place of its two. It saves no tile that the second step put back as it was, including any cells out of bounds.
+- The joined step is counted in place of its two, at the size of the tiles that it saves, however many joins came before. It saves no tile that the second step put back as it was, including any cells out of bounds.
 - With fewer than two steps to undo, a join is refused. With two or more, it goes ahead if the budget has room to spare for the joined step, and that step is kept if it fits beside the steps to redo. What happens in a fuller history, as is usual in a long session, is only tested. A refusal changes nothing.
 
 The budget, whatever is pinned. These go by the package's own estimate of each step's size, and it's only tested that the estimate follows real memory:
@@ -171,6 +173,7 @@ The claims for single calls are in tilegrid.stet, and those about several calls 
 
 - **That the recorded sizes are real memory,** and that tiles which are counted as shared really are. test/memory.stet and test/cell_memory.sh compare `history_bytes` with the heap, the first with `pin_bytes` too, and fail if the heap has grown by a tenth of the budget more. That also covers giving back the memory of tiles that have gone. Generated tests recount the history's and the pins' shared tiles from scratch. Nothing about `pin_bytes` is proved.
 - **The example page.** test/page.py copies it and runs its tests, which include refusing another picture's version, and checks that its limits still refuse another site. It fails if 20,000 dabs on a budget of 256 MiB take 400 MiB, or if setting 1,024 x 1,024 cells one at a time takes 3 s. That's in Stet's simulated browser, which runs the page's real JavaScript and Wasm. It hasn't been tried in a real one.
+- **The times of joins and unpins.** test/times.sh joins small strokes of each kind to a large step, either way round, and unpins 1,000 pins of each arrangement in three orders. It fails if they take time with the square of their number.
 - **That a join never loses its own step,** and in a history that's nearly full, is refused only if it would.
 - **That an edit of a whole tile stores it as one value at once,** if it leaves the cells all the same, while the stroke is still open.
 - **The bound on an open stroke's tiles.** A generated test counts them after each kind of edit, in drawn orders, and another checks that areas and sizes don't depend on when tiles become one value. test/peak.sh covers large grids by rows, columns and single cells, and fails if the whole program reaches 64 MiB.

@@ -20,8 +20,8 @@ pub fn Blocks.new() -> Blocks { Blocks { shares: Map(), repeated_bytes: 0 } }
 
 pub fn Blocks.has(self, id: BlockId) -> Bool { @shares.has(id) }
 
-// Counts the tiles in a new step's places: the canvas's, where a step has saved the earlier ones,
-// or a joined step's own. Returns the bytes of the blocks that were held already.
+// Counts the canvas's tiles in the places where a new step has saved the earlier ones. Returns the
+// bytes of the blocks that were held already.
 pub fn Blocks.hold<T: Cell>(edit self, saved: Tiles<T>, current: Tiles<T>) -> Size {
   claim @repeated_bytes == old @repeated_bytes + result
   claim every id: BlockId {
@@ -92,6 +92,22 @@ pub fn Blocks.release<T: Cell>(edit self, tiles: Tiles<T>) -> Size {
   }
 
   before - @repeated_bytes
+}
+
+// Returns what `release` would, but only notes in `released` how many holders each block has lost.
+pub fn Blocks.try_release<T: Cell>(
+  self,
+  tiles: Tiles<T>,
+  edit released: Map<BlockId, Int>,
+) -> Size {
+  var still_held: Size = 0
+  for key, tile in tiles {
+    id = tile.block_id(key) else continue
+    released.increment(id)
+    if released[id] < @shares[id].holders { still_held += @shares[id].bytes }
+  }
+
+  still_held
 }
 
 // The claims above are written in these terms, which are never compiled.

@@ -30,10 +30,13 @@ const hash_table_slot = Slot { bytes: 56, alignment: 8 }
 // The least that's allowed for each block, beyond its contents.
 const block_overhead = 16
 
-// What the allocator takes for a block. Up to a megabyte, it has four sizes for each doubling.
+// Up to this, the allocator has four sizes for each doubling.
+const largest_rounded = 1 << 20
+
+// What the allocator takes for a block.
 pub fn allocated(bytes: Size) -> Int {
   if bytes == 0 { return 0 }
-  step = if bytes > 1 << 20 { 4096 } else { 1 << max((bytes - 1).bit_width() - 3, 0) }
+  step = if bytes > largest_rounded { 4096 } else { 1 << max((bytes - 1).bit_width() - 3, 0) }
   max(bytes.round_up(step), bytes + block_overhead)
 }
 
@@ -44,6 +47,19 @@ const hash_bytes = 8
 // The memory of a Map or a Set that has no spare room, apart from what its entries own.
 pub fn table_bytes(entries: Size, entry_bytes: Size) -> Int {
   allocated(entries * (entry_bytes.round_up(8) + hash_bytes)) + entries * index_overhead
+}
+
+pub const spare_share = 64
+
+// How many entries such a table can make room for at little cost: those that its block is rounded
+// up to, or one in `spare_share` more if it's too large for that.
+pub fn table_room(entries: Size, entry_bytes: Size) -> Size {
+  each = entry_bytes.round_up(8) + hash_bytes
+  if entries * each > largest_rounded {
+    entries + entries / spare_share
+  } else {
+    allocated(entries * each) / each
+  }
 }
 
 fn scalar(bytes: Int) -> Slot { Slot { bytes, alignment: bytes } }

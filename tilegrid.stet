@@ -387,13 +387,10 @@ pub fn Grid.join_steps(edit self) -> ignorable Bool {
   claim result or identical(self, old self)
   claim if (old self).undo_count() < 2 {
     not result
+  } else if result {
+    @history.is_joined_from(old @history, @canvas)
   } else {
-    patch = (old @history).joined_patch(@canvas)
-    if result {
-      @history.is_joined_from(old @history, patch)
-    } else {
-      not @history.has_room_for(patch)
-    }
+    @history.lacks_room_to_join(@history, @canvas)
   }
 
   @history.join(@canvas)
