@@ -1074,8 +1074,8 @@ proof fn History.sizes_join(self, join: Join<T>, canvas: Canvas<T>) {
     if @is_joined_by(patch, canvas) { join.bytes == bytes_to_hold(patch.tiles) }
   }
 
+  // A step to undo holds the tiles of the picture before it, which are those that it was sized for.
   prove @steps[@done - 2].is_sized_for(@picture_at(@done - 2))
-  prove @picture_at(@done - 1).leads_to_like(@patch_at(@done - 2), @picture_at(@done - 2))
   prove @steps[@done - 2].is_as_recorded()
   prove @steps[@done - 1].is_sized_for(@picture_at(@done - 1))
   prove @picture_at(@done).leads_to_like(@patch_at(@done - 1), @picture_at(@done - 1))

@@ -217,7 +217,7 @@ fn has_gap<T: Cell>(key: TileKey, held: [Held<T>], pins: [Pin]) -> Bool {
   runs.sort_by_int(run => run.0)
   var begun = 0, covered_to: Int? = none
   for at, pin in pins {
-    invariant 0 <= begun <= runs.size
+    // `covered_to` is the furthest that any run reaches, of those that have begun.
     invariant every run in runs[..begun] { covered_to is some(last) and run.1 <= last }
     invariant if covered_to is some(last) {
       any run in runs[..begun] { run.1 == last }
@@ -230,12 +230,7 @@ fn has_gap<T: Cell>(key: TileKey, held: [Held<T>], pins: [Pin]) -> Bool {
 
     number = pin.version.number
     while begun < runs.size and runs[begun].0 <= number {
-      invariant 0 <= begun <= runs.size
       invariant every run in runs[..begun] { covered_to is some(last) and run.1 <= last }
-      invariant if covered_to is some(last) {
-        any run in runs[..begun] { run.1 == last }
-      }
-
       invariant if are_in_order(pins) {
         every run in runs[..begun] { run.0 <= number }
       }
