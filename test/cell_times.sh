@@ -51,10 +51,10 @@ fn edited_map<T: Cell>(side: Int, cell: fn(Int) -> T) -> Grid<T> {
   grid
 }
 
-// Takes the best of three turns, and fails if the first kind takes over twice as long.
+// Takes the best of five turns, and fails if the first kind takes over twice as long.
 fn compare(name: Str, nested: fn(), flat: fn()) {
   var slow = Int.max_value(), quick = Int.max_value()
-  for _ in 0..3 {
+  for _ in 0..5 {
     slow = min(slow, milliseconds(nested))
     quick = min(quick, milliseconds(flat))
   }
@@ -107,8 +107,8 @@ fn compare_kinds<Nested: Cell, Flat: Cell>(
 ) {
   compare(
     name,
-    () => _ = edited_map(640, n => nested(look(n))),
-    () => _ = edited_map(640, n => flat(look(n))),
+    () => _ = edited_map(1000, n => nested(look(n))),
+    () => _ = edited_map(1000, n => flat(look(n))),
   )
 }
 

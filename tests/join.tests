@@ -158,6 +158,52 @@ test "a join is refused, and loses nothing, just when the budget would drop the 
   expect grid.join_steps() and grid.versions() == roomy.versions()
 }
 
+// Restores make these steps share their blocks, so that dropping one may free little.
+type Touch = dab(Color) | clear | restore(u8)
+type Touches = List<Touch> where it.size <= 4
+type Slack = Int where 0 <= it <= 10_000
+
+fn touch_up(edit grid: Grid<u32>, touches: [Touch]) {
+  tile = Area(64, 64, 64, 64)
+  for touch in touches {
+    match touch {
+      :dab(color) => grid.set(64, 64, color)
+      :clear => grid.fill(tile, 0)
+      :restore(pick) => grid.restore(grid.versions()[Int(pick) % grid.versions().size], tile)
+    }
+
+    grid.end_stroke()
+  }
+}
+
+test "a join in a full history keeps the steps that a roomy one would, cut down to that budget" (
+  before: Touches,
+  last: Touch,
+  undone: Touches,
+  kept: u8,
+  slack: Slack,
+) {
+  var grid = Grid<u32>.new(Area(0, 0, 64 * 1024, 128), 0, 64 * mib)
+  touch_up(edit grid, before)
+  grid.fill(Area(0, 0, 64 * 1024, 64), 7)
+  grid.end_stroke()
+  touch_up(edit grid, [last])
+  version = grid.version()
+  touch_up(edit grid, undone)
+  while grid.version() != version { grid.undo() }
+  while grid.undo_count() > 2 + kept % 4 { grid.set_budget(grid.history_bytes() - 1) }
+
+  budget = grid.history_bytes() + slack
+  var roomy = copy grid
+  roomy.set_budget(64 * mib)
+  has_two = roomy.join_steps()
+  roomy.set_budget(budget)
+  grid.set_budget(budget)
+  expected = if has_two and roomy.undo_count() > 0 { copy roomy } else { copy grid }
+  expect grid.join_steps() == (has_two and roomy.undo_count() > 0)
+  expect grid.versions() == expected.versions() and grid.history_bytes() == expected.history_bytes()
+}
+
 test "a join says no if its two steps fill the budget, and one would take more" {
   var grid = Grid<u32>.new(Area(0, 0, 65_536, 128), 0, 64 * mib)
   grid.fill(Area(0, 0, 65_536, 64), 1)
