@@ -1,6 +1,6 @@
 // Lowers the budget while some steps are undone.
 
-import ../tilegrid { Grid, NotRetained }
+import ../tilegrid { Area, Grid, NotRetained }
 import ./photo { dab, invert, mib, photo, whole }
 
 // Its 101 steps take 1.7 MB.
@@ -66,4 +66,22 @@ test "a step to undo has to fit with the tiles that a dropped version shared" {
   for _ in 0..2 { grid.undo() }
   grid.set_budget(3 * mib)
   expect grid.undo_count() == 0 and grid.redo_count() == 1
+}
+
+test "undoing an open stroke makes room for it as a step, and cancelling it doesn't" {
+  var grid = Grid<u32>.new(whole, 0, mib)
+  grid.paint(whole, (x, y, _) => u32(x + y))
+  grid.end_stroke()
+  for n in 1..=50 { dab(edit grid, n, 0, 9999) }
+  expect grid.undo_count() == 51
+  grid.fill(Area(0, 0, 640, 384), 7)
+
+  var undone = copy grid
+  undone.undo()
+  expect undone.undo_count() == 2 and undone.redo_count() == 1
+  expect undone.get(50, 0) == 9999 and undone.get(51, 0) == 51
+
+  grid.cancel_stroke()
+  expect grid.undo_count() == 51 and grid.redo_count() == 0
+  expect grid.get(50, 0) == 9999 and grid.get(51, 0) == 51
 }

@@ -299,3 +299,20 @@ test "steps of any sizes, joined in any order, are undone and counted as single 
     expect grid.redo() is not none and cells_of(grid) == cells_of(after)
   }
 }
+
+test "a join in a copy of a grid leaves the original its steps and versions" {
+  var grid = Grid<u32>.new(Area(0, 0, 6400, 128), 0, 64 * mib)
+  between = dab(edit grid, 0, 64, 5)
+  grid.fill(Area(0, 0, 6400, 64), 7)
+  grid.end_stroke()
+  var twin = copy grid
+  expect twin.join_steps() and twin.undo_count() == 1 and twin.history_bytes() == 9264
+  expect grid.undo_count() == 2 and grid.history_bytes() == 9640
+
+  expect twin.bounds_of(between) fails NotRetained {}
+  expect "{NotRetained {}}" == "that version of the grid is no longer in its history"
+  expect grid.get_from(between, 0, 64) == 5
+
+  expect twin.undo()?.size == 101 and twin.get(0, 64) == 0
+  expect grid.undo()?.size == 100 and grid.get(0, 64) == 5
+}

@@ -37,3 +37,15 @@ test "another picture's mark is refused, even if both were made in the same way"
   expect tab.texts(role(:alert)) == ["The mark isn't in this picture's history."]
   expect is_inked(tab, dabs, 0)
 }
+
+test "a mark that was undone and replaced is refused, and the next command clears the message" {
+  tab = open_tab("/")
+  for target in ["Cell 1, 1", "Mark", "Undo", "Cell 2, 2", "Restore the mark"] { tab.click(target) }
+  expect tab.texts(role(:alert)) == ["The mark isn't in this picture's history."]
+  expect tab.texts(role(:status)) == ["Steps to undo: 1"]
+  expect is_inked(tab, 2, 2) and not is_inked(tab, 1, 1)
+
+  tab.click("Undo")
+  expect tab.count(role(:alert)) == 0 and tab.texts(role(:status)) == ["Steps to undo: 0"]
+  expect not is_inked(tab, 2, 2) and not is_inked(tab, 1, 1)
+}
