@@ -6,14 +6,7 @@ import ./canvas { Canvas, Patch, Redundant, Tiles, earliest }
 import ./cells { Cell, spare_share, table_bytes, table_room }
 import ./pins { Pin, Pins }
 import ./tile { BlockId, Tile, TileKey, has_every_key, keys_among, tile_count }
-
-// A moment between two steps. A grid never uses a number twice, so a version that it has dropped
-// can't be taken for another. Other grids use the same numbers, so a random tag tells theirs apart.
-// Each version has its own tag, since a copy of a grid goes on to make different versions.
-pub type Version { internal readonly number: Int, tag: Int }
-Version is Equal
-
-fn Version.issue(number: Int) -> Version { Version { number, tag: Random.below(Int.max_value()) } }
+import ./version { Version }
 
 // `bytes` is what the patch took when it was recorded or joined, as if it shared nothing. Undo and
 // redo only trade its tiles with the canvas, so the two together never take more than they did

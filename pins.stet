@@ -8,8 +8,8 @@ import ./area { Area }
 import ./blocks { Blocks }
 import ./canvas { Canvas, Patch, Tiles }
 import ./cells { Cell, allocated, table_bytes }
-import ./history { Version }
 import ./tile { BlockId, Tile, TileKey, keys_among }
+import ./version { Version }
 
 pub data Pin { version: Version, bounds: Area }
 

@@ -8,13 +8,14 @@ import ./cells
 import ./history { History }
 import ./tile { TileKey }
 import ./trim
+import ./version
 
 pub type Area = area.Area
 pub type Coordinate = area.Coordinate
 pub trait Cell = cells.Cell
 pub trait Trimmable = trim.Trimmable
 pub type Slot = cells.Slot
-pub type Version = history.Version
+pub type Version = version.Version
 
 // The version isn't pinned, and was dropped to keep the budget, was undone and then replaced by a
 // new step, lay between two steps that were joined, or is another grid's.
