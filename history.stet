@@ -1,5 +1,7 @@
 // The steps that can be undone and redone, within a budget of memory, and the pins outside it.
 
+part history/step
+
 import ./area { Area }
 import ./blocks { Blocks, has_block, repeats_follow_holders, trade_keeps_holders }
 import ./canvas { Canvas, Patch, Redundant, Tiles, earliest }
@@ -7,39 +9,6 @@ import ./cells { Cell, spare_share, table_bytes, table_room }
 import ./pins { Pin, Pins }
 import ./tile { BlockId, Tile, TileKey, has_every_key, keys_among, tile_count }
 import ./version { Version }
-
-// `bytes` is what the patch took when it was recorded or joined, as if it shared nothing. Undo and
-// redo only trade its tiles with the canvas, so the two together never take more than they did
-// then, and the figure isn't updated.
-//
-// The pins that are numbered from `first_number` up to the next step's lie on top of `leads_to`.
-// That's its own number, unless it was joined from several steps, and then it's the first one's.
-type Step<T: Cell> {
-  patch: Patch<T>,
-  room: Size,  // How many tiles the patch's map has room for.
-  bytes: Size,
-  first_number: Int,
-  leads_to: Version,
-  recorded: ProofOnly<Tiles<T>>,  // The tiles that `bytes` is for.
-}
-
-fn Step.new(take patch: Patch<T>, leads_to: Version) -> Step<T> {
-  claim result.patch.is_like(old patch) and result.bytes == step_bytes(old patch)
-  claim result.first_number == leads_to.number and result.leads_to == leads_to
-  claim result.is_as_recorded()
-
-  var step = Step {
-    room: patch.tiles.size,
-    bytes: step_bytes(patch),
-    recorded: proof_only(patch.tiles),
-    patch,
-    first_number: leads_to.number,
-    leads_to,
-  }
-
-  step.patch.tiles.shrink_to_fit()
-  step
-}
 
 // What joining two steps would come to.
 data Join<T: Cell> { redundant: Redundant<T>, tile_count: Size, bytes: Size }
@@ -68,8 +37,6 @@ fn Join.new(older: Step<T>, newer: Step<T>, canvas: Canvas<T>) -> Join<T> {
 
   Join { redundant, tile_count, bytes: bare_step_bytes<T>(tile_count) + owned }
 }
-
-fn Step.owned_bytes(self) -> Int { @bytes - bare_step_bytes<T>(@patch.tiles.size) }
 
 // The newer step's tiles go after the older one's, unless it has over this many more. So the areas
 // of small steps stay in the order in which they were drawn.
@@ -494,31 +461,6 @@ fn History.sweep_pins(edit self, canvas: Canvas<T>) {
   @pins.sweep(canvas, oldest, to: @steps.first()?.first_number else @next_number())
 }
 
-// A step's own record and blocks, and its share of the deque's spare room.
-const step_overhead = 320
-
-// What a tile takes in a map beside its value, or its pointer to a block.
-const key_and_tag_bytes = 24
-
-// What a step takes apart from the memory that its tiles own.
-fn bare_step_bytes<T: Cell>(tile_count: Size) -> Int {
-  step_overhead + table_bytes(tile_count, key_and_tag_bytes + T.slot().bytes)
-}
-
-fn owned_bytes<T: Cell>(tiles: Tiles<T>) -> Size {
-  claim result == total_owned(tiles)
-
-  var total: Size = 0
-  for _, tile in tiles { total += tile.owned_bytes() }
-  total
-}
-
-fn step_bytes<T: Cell>(patch: Patch<T>) -> Size {
-  claim result == bytes_to_hold(patch.tiles)
-
-  bare_step_bytes<T>(patch.tiles.size) + owned_bytes(patch.tiles)
-}
-
 pub fn History.undo(edit self, edit canvas: Canvas<T>) -> List<Area>? {
   claim if (old self).matches(old canvas) { @matches(canvas) }
   claim if (old self).matches(old canvas) and result is not none { canvas.is_compact() }
@@ -766,35 +708,6 @@ fn add_missing<T: Cell>(edit found: Tiles<T>, tiles: Tiles<T>, area: Area) {
 }
 
 // The claims above are written in these terms, which are never compiled.
-
-spec fn total_owned<T: Cell>(tiles: Tiles<T>) -> Int {
-  tiles.values().sum(tile => tile.owned_bytes())
-}
-
-spec fn bytes_to_hold<T: Cell>(tiles: Tiles<T>) -> Int {
-  bare_step_bytes<T>(tiles.size) + total_owned(tiles)
-}
-
-// Whether its bytes are those of the tiles that it has now, as they are until it's undone.
-spec fn Step.is_as_recorded(self) -> Bool {
-  @bytes == bytes_to_hold(@recorded)
-    and @recorded.size == @patch.tiles.size
-    and every key: TileKey {
-      identical(@recorded.get(key)?.unstamped(), @patch.tiles.get(key)?.unstamped())
-    }
-}
-
-// Whether its bytes are those of a picture's tiles, in the places that it changes.
-spec fn Step.is_sized_for(self, before: Canvas<T>) -> Bool {
-  @bytes == bytes_to_hold(@recorded)
-    and @recorded.size == @patch.tiles.size
-    and every key: TileKey {
-      identical(
-        @recorded.get(key)?.unstamped(),
-        if @patch.tiles.has(key) { some(before.start_tile(key).unstamped()) } else { none },
-      )
-    }
-}
 
 spec fn Join.is_of(self, older: Step<T>, newer: Step<T>, canvas: Canvas<T>) -> Bool {
   (every key: TileKey {
