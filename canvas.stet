@@ -26,10 +26,6 @@ pub type Canvas<T: Cell> {
 // different there.
 pub data Patch<T: Cell> { bounds: Area, tiles: Tiles<T> }
 
-// The tiles that two steps saved, and that they wouldn't need as one step. Where both changed a
-// tile, that's the newer one's, and the older one's too if the newer one put it back as it was.
-pub data Redundant<T: Cell> { between: Tiles<T>, put_back: Tiles<T> }
-
 pub fn Canvas.new(bounds: Area, background: T) -> Canvas<T> {
   Canvas { bounds, background: trimmed(background), tiles: Map(), saved: Map(), drafts: Drafts() }
 }
@@ -530,84 +526,6 @@ pub fn Canvas.patch_to_revert(self, target: Patch<T>) -> Patch<T>? {
   Patch { bounds: target.bounds, tiles }
 }
 
-// Takes the patches of the two steps before the open stroke, and goes through the smaller.
-pub fn Canvas.redundant_tiles(self, older: Patch<T>, newer: Patch<T>) -> Redundant<T> {
-  claim every key: TileKey { @notes_redundant(result, older, newer, key) }
-
-  var redundant = Redundant { between: Tiles<T>(), put_back: Tiles<T>() }
-  smaller = if older.tiles.size < newer.tiles.size { older } else { newer }
-  for key, _ in smaller.tiles {
-    invariant every other: TileKey {
-      if _rest.has(other) {
-        not redundant.between.has(other) and not redundant.put_back.has(other)
-      } else {
-        @notes_redundant(redundant, older, newer, other)
-      }
-    }
-
-    before = older.tiles.get(key) else continue
-    redundant.between[key] = newer.tiles.get(key) else continue
-    if before.is_like(@start_tile(key)) { redundant.put_back[key] = before }
-  }
-
-  redundant
-}
-
-// Makes this undo the step after its own too. It takes time in proportion to the newer patch.
-pub fn Patch.append(edit self, newer: Patch<T>, put_back: Tiles<T>) {
-  claim @bounds == old @bounds
-  claim every key: TileKey {
-    identical(@tiles.get(key), earliest(old self, newer, put_back, key))
-  }
-
-  for key, between in newer.tiles {
-    invariant every other: TileKey {
-      identical(
-        @tiles.get(other),
-        if _rest.has(other) {
-          (old @tiles).get(other)
-        } else {
-          earliest(old self, newer, put_back, other)
-        },
-      )
-    }
-
-    if not @tiles.has(key) {
-      @tiles[key] = between
-    } else if put_back.has(key) {
-      @tiles.swap_remove(key)
-    }
-  }
-}
-
-// Makes this undo the step before its own too. It takes time in proportion to the older patch.
-pub fn Patch.prepend(edit self, older: Patch<T>, put_back: Tiles<T>) {
-  claim @bounds == older.bounds
-  claim every key: TileKey {
-    identical(@tiles.get(key), earliest(older, old self, put_back, key))
-  }
-
-  @bounds = older.bounds
-  for key, before in older.tiles {
-    invariant every other: TileKey {
-      identical(
-        @tiles.get(other),
-        if _rest.has(other) {
-          (old @tiles).get(other)
-        } else {
-          earliest(older, old self, put_back, other)
-        },
-      )
-    }
-
-    if put_back.has(key) and @tiles.has(key) {
-      @tiles.swap_remove(key)
-    } else {
-      @tiles[key] = before
-    }
-  }
-}
-
 // Trades bounds and tiles with a patch, which then leads back again. Returns the areas that
 // changed.
 pub fn Canvas.exchange(edit self, edit patch: Patch<T>) -> List<Area> {
@@ -749,46 +667,6 @@ pub spec fn Canvas.leads_to_like(self, patch: Patch<T>, other: Canvas<T>) -> Boo
   patch.bounds == other.bounds and every key: TileKey {
     identical(@tile_across(patch, key).unstamped(), other.start_tile(key).unstamped())
   }
-}
-
-// Whether a patch undoes the two steps before the open stroke, without the tiles that the newer one
-// put back as they were.
-pub spec fn Canvas.undoes_both(self, patch: Patch<T>, older: Patch<T>, newer: Patch<T>) -> Bool {
-  patch.bounds == older.bounds and every key: TileKey {
-    identical(patch.tiles.get(key), @joined_tile(older, newer, key))
-  }
-}
-
-// The earliest tile that two steps saved, or none if they both changed it and it's as it was.
-spec fn Canvas.joined_tile(self, older: Patch<T>, newer: Patch<T>, key: TileKey) -> Tile<T>? {
-  before = older.tiles.get(key) else return newer.tiles.get(key)
-  is_back = newer.tiles.has(key) and identical(before.unstamped(), @start_tile(key).unstamped())
-  if is_back { none } else { before }
-}
-
-pub spec fn Canvas.notes_redundant(
-  self,
-  redundant: Redundant<T>,
-  older: Patch<T>,
-  newer: Patch<T>,
-  key: TileKey,
-) -> Bool {
-  is_back = @joined_tile(older, newer, key) is none
-  identical(
-    redundant.between.get(key),
-    if older.tiles.has(key) { newer.tiles.get(key) } else { none },
-  ) and identical(redundant.put_back.get(key), if is_back { older.tiles.get(key) } else { none })
-}
-
-// The earliest tile that two steps saved, or none if they both changed it and it was put back.
-pub spec fn earliest<T: Cell>(
-  older: Patch<T>,
-  newer: Patch<T>,
-  put_back: Tiles<T>,
-  key: TileKey,
-) -> Tile<T>? {
-  before = older.tiles.get(key) else return newer.tiles.get(key)
-  if newer.tiles.has(key) and put_back.has(key) { none } else { before }
 }
 
 // Whether a patch leads to another canvas's bounds, and to its tiles in an area, however the open

@@ -1,113 +1,14 @@
 // The steps that can be undone and redone, within a budget of memory, and the pins outside it.
 
-part history/step
+part history/join, history/step
 
 import ./area { Area }
 import ./blocks { Blocks, has_block, repeats_follow_holders, trade_keeps_holders }
-import ./canvas { Canvas, Patch, Redundant, Tiles, earliest }
+import ./canvas { Canvas, Patch, Tiles }
 import ./cells { Cell, spare_share, table_bytes, table_room }
 import ./pins { Pin, Pins }
 import ./tile { BlockId, Tile, TileKey, has_every_key, keys_among, tile_count }
 import ./version { Version }
-
-// What joining two steps would come to.
-data Join<T: Cell> { redundant: Redundant<T>, tile_count: Size, bytes: Size }
-
-fn Join.new(older: Step<T>, newer: Step<T>, canvas: Canvas<T>) -> Join<T> {
-  claim result.is_of(older, newer, canvas)
-
-  redundant = canvas.redundant_tiles(older.patch, newer.patch)
-  tile_count = older.patch.tiles.size
-    + newer.patch.tiles.size
-    - redundant.between.size
-    - redundant.put_back.size
-  owned = older.owned_bytes()
-    + newer.owned_bytes()
-    - owned_bytes(redundant.between)
-    - owned_bytes(redundant.put_back)
-  prove every patch: Patch<T> {
-    if older.is_as_recorded()
-        and newer.is_as_recorded()
-        and canvas.undoes_both(patch, older.patch, newer.patch) {
-      patch.tiles.size == tile_count and total_owned(patch.tiles) == owned
-    }
-  } by {
-    totals_add_up(patch.tiles, redundant, older.recorded, newer.recorded)
-  }
-
-  Join { redundant, tile_count, bytes: bare_step_bytes<T>(tile_count) + owned }
-}
-
-// The newer step's tiles go after the older one's, unless it has over this many more. So the areas
-// of small steps stay in the order in which they were drawn.
-const most_extra_appended = 64
-
-// Takes in the next step, in time that follows the smaller of the two.
-fn Step.join(edit self, take newer: Step<T>, join: Join<T>) {
-  claim @patch.bounds == old @patch.bounds and every key: TileKey {
-    identical(
-      @patch.tiles.get(key),
-      earliest(old @patch, old newer.patch, join.redundant.put_back, key),
-    )
-  }
-
-  claim @bytes == join.bytes and identical(@recorded, @patch.tiles)
-  claim @first_number == old @first_number and @leads_to == old newer.leads_to
-
-  smaller_size = min(@patch.tiles.size, newer.patch.tiles.size)
-  if newer.patch.tiles.size <= @patch.tiles.size + most_extra_appended {
-    @patch.append(newer.patch, join.redundant.put_back)
-  } else {
-    older = replace(edit @patch, take newer.patch)
-    @patch.prepend(older, join.redundant.put_back)
-    @room = newer.room
-  }
-
-  @bytes = join.bytes
-  @leads_to = newer.leads_to
-  @fit_room(most_tiles: join.tile_count + join.redundant.put_back.size, smaller_size)
-  @recorded = proof_only(@patch.tiles)
-}
-
-// A map that runs out of room doubles it, which nothing would count. Shrinking it goes through
-// every tile, so after a small join it's left a little room, for those that may follow.
-// `most_tiles` is the most that the map may have held during the join.
-fn Step.fit_room(edit self, most_tiles: Size, smaller_size: Size) {
-  claim @patch.is_like(old @patch)
-    and identical(self, Step { ..old self, patch: @patch, room: @room })
-
-  size = @patch.tiles.size
-  if most_tiles <= @room <= room_for<T>(size + size / spare_share) { return }
-  if smaller_size >= size / spare_share {
-    @patch.tiles.shrink_to_fit()
-    @room = size
-  } else {
-    @room = room_for<T>(size)
-    @patch.tiles = with_room(@patch.tiles, @room)
-  }
-}
-
-fn room_for<T: Cell>(tile_count: Size) -> Size {
-  table_room(tile_count, key_and_tag_bytes + T.slot().bytes)
-}
-
-// Only a new map reserves no more than it's asked for.
-fn with_room<T: Cell>(take tiles: Tiles<T>, room: Size) -> Tiles<T> {
-  claim every key: TileKey { identical(result.get(key), (old tiles).get(key)) }
-
-  var roomy = Tiles<T>()
-  roomy.reserve(room)
-  for at, (key, tile) in take tiles.into_list() {
-    invariant every other: TileKey {
-      is_done = (old tiles).position(other) is some(position) and position < at
-      identical(roomy.get(other), if is_done { (old tiles).get(other) } else { none })
-    }
-
-    roomy[key] = tile
-  }
-
-  roomy
-}
 
 // The steps are oldest first. The first `done` of them hold what undo needs, and the rest hold what
 // redo needs.
@@ -231,106 +132,6 @@ fn History.push(edit self, take patch: Patch<T>, canvas: Canvas<T>) {
   @done += 1
   prove every at in 0..@done { identical(@picture_at(at), (old self).picture_at(at)) }
   prove identical(@picture_at(@done), canvas)
-}
-
-// Makes one step of the two newest to undo, and drops the oldest until the rest fit. Returns false
-// if there aren't two, or the joined step would have to go too.
-pub fn History.join(edit self, canvas: Canvas<T>) -> Bool {
-  claim if (old self).matches(canvas) { @matches(canvas) }
-  claim @budget == old @budget and (not result or @bytes <= @budget)
-  claim if result { old @done >= 2 } else { identical(self, old self) }
-  claim if (old self).matches(canvas) and old @done >= 2 {
-    if result { @is_joined_from(old self, canvas) } else { @lacks_room_to_join(self, canvas) }
-  }
-
-  if @done < 2 { return false }
-  join = Join(@steps[@done - 2], @steps[@done - 1], canvas)
-  proof if @matches(canvas) { @sizes_join(join, canvas) }
-  if not @could_hold_joined(join) { return false }
-  @replace_last_two(join, canvas)
-  spec joined = self
-  @fit_budget()
-  prove every at in 0..=@steps.size {
-    @version_at(at) == joined.version_at(at + joined.done - @done)
-  }
-
-  prove if (old self).matches(canvas) { @is_joined_from(old self, canvas) }
-  @sweep_pins(canvas)
-  true
-}
-
-// Whether a joined step would fit beside the steps to redo. It has no tile that the two didn't, but
-// its map may be rounded up to more than both of theirs. This only looks at the steps that would
-// go.
-fn History.could_hold_joined(self, join: Join<T>) -> Bool {
-  require @done >= 2
-  claim result or @bytes + join.bytes > @budget
-
-  if @bytes + join.bytes <= @budget { return true }
-  var released = Map<BlockId, Int>()
-  var bytes = @bytes + join.bytes - @steps[@done - 2].bytes - @steps[@done - 1].bytes
-  bytes += @blocks.try_release(join.redundant.between, edit released)
-  bytes += @blocks.try_release(join.redundant.put_back, edit released)
-  for at in 0..@done - 2 {
-    if bytes <= @budget { break }
-    bytes -= @steps[at].bytes - @blocks.try_release(@steps[at].patch.tiles, edit released)
-  }
-
-  bytes <= @budget
-}
-
-fn History.replace_last_two(edit self, join: Join<T>, canvas: Canvas<T>) {
-  require @done >= 2
-  spec is_right = (old self).matches(canvas)
-    and join.is_of((old @steps)[old @done - 2], (old @steps)[old @done - 1], canvas)
-
-  claim if is_right { @matches(canvas) and @is_joined_from(old self, canvas) }
-
-  claim @budget == old @budget and @done == old @done - 1
-
-  @done -= 1
-  newer = @steps.remove(@done)
-  edit older = @steps[@done - 1]
-
-  // The pins that lay on the version between the two move onto the later one, so that they take
-  // only the tiles that have been changed since.
-  @pins.inherit(newer.patch.tiles, newer.bytes, from: older.first_number, to: newer.first_number)
-  still_held = @blocks.release(join.redundant.between) + @blocks.release(join.redundant.put_back)
-  @bytes += join.bytes - older.bytes - newer.bytes + still_held
-  older.join(newer, join)
-
-  spec joined = @steps[@done - 1]
-  spec rest = (old @steps).items().without(@done)
-  prove identical(@steps.items(), rest.with_item_at(@done - 1, joined))
-  proof sum_without((old @steps).items(), @done, each => each.bytes)
-  proof sum_with(rest, @done - 1, joined, each => each.bytes)
-  prove if is_right {
-    canvas.undoes_both(joined.patch, (old self).patch_at(@done - 1), (old self).patch_at(@done))
-  }
-
-  proof if is_right { (old self).sizes_join(join, canvas) }
-  prove every at in 0..@done - 1 { identical(@steps[at], (old @steps)[at]) }
-  prove every at in @done..@steps.size { identical(@steps[at], (old @steps)[at + 1]) }
-  prove every at in 0..@done { identical(@picture_at(at), (old self).picture_at(at)) }
-  prove every at in @done..=@steps.size {
-    identical(@picture_at(at), (old self).picture_at(at + 1))
-  }
-
-  prove if is_right {
-    @picture_at(@done).leads_to_like(@patch_at(@done - 1), @picture_at(@done - 1))
-  }
-
-  prove if is_right { @keeps_pins() }
-  prove if is_right { joined.is_sized_for(@picture_at(@done - 1)) }
-  prove if is_right {
-    every id: BlockId {
-      @steps.items().count(each => has_block(each.patch.tiles, id))
-        == (old @steps).items().count(each => has_block(each.patch.tiles, id))
-          + Int(has_block(joined.patch.tiles, id))
-          - Int(has_block((old @steps)[@done - 1].patch.tiles, id))
-          - Int(has_block((old @steps)[@done].patch.tiles, id))
-    }
-  }
 }
 
 // The undone steps are settled first, so that none to undo goes for one that's then dropped too.
@@ -709,67 +510,6 @@ fn add_missing<T: Cell>(edit found: Tiles<T>, tiles: Tiles<T>, area: Area) {
 
 // The claims above are written in these terms, which are never compiled.
 
-spec fn Join.is_of(self, older: Step<T>, newer: Step<T>, canvas: Canvas<T>) -> Bool {
-  (every key: TileKey {
-    canvas.notes_redundant(@redundant, older.patch, newer.patch, key)
-  })
-    and every patch: Patch<T> {
-      if older.is_as_recorded()
-          and newer.is_as_recorded()
-          and canvas.undoes_both(patch, older.patch, newer.patch) {
-        @bytes == bytes_to_hold(patch.tiles)
-      }
-    }
-}
-
-spec fn count_at<T: Cell>(tiles: Tiles<T>, key: TileKey) -> Int { Int(tiles.has(key)) }
-
-spec fn owned_at<T: Cell>(tiles: Tiles<T>, key: TileKey) -> Int {
-  tiles.get(key)?.owned_bytes() else 0
-}
-
-// If three maps have as much as two others in each place, then they have as much in all.
-proof fn totals_add_up<T: Cell>(
-  joined: Tiles<T>,
-  redundant: Redundant<T>,
-  older: Tiles<T>,
-  newer: Tiles<T>,
-) {
-  spec between = redundant.between
-  spec put_back = redundant.put_back
-
-  require every key: TileKey {
-    count_at(joined, key) + count_at(between, key) + count_at(put_back, key)
-        == count_at(older, key) + count_at(newer, key)
-      and owned_at(joined, key) + owned_at(between, key) + owned_at(put_back, key)
-        == owned_at(older, key) + owned_at(newer, key)
-  }
-
-  claim joined.size + between.size + put_back.size == older.size + newer.size
-  claim total_owned(joined) + total_owned(between) + total_owned(put_back)
-    == total_owned(older) + total_owned(newer)
-
-  decreases older.size + newer.size
-
-  if older.is_empty() and newer.is_empty() {
-    prove joined.is_empty() or count_at(joined, joined.key_at(0)) == 1
-    prove between.is_empty() or count_at(between, between.key_at(0)) == 1
-    prove put_back.is_empty() or count_at(put_back, put_back.key_at(0)) == 1
-  } else {
-    key = if older.is_empty() { newer.key_at(0) } else { older.key_at(0) }
-    rest = Redundant { between: without(between, key), put_back: without(put_back, key) }
-    totals_add_up(without(joined, key), rest, without(older, key), without(newer, key))
-  }
-}
-
-spec fn without<T: Cell>(tiles: Tiles<T>, key: TileKey) -> Tiles<T> {
-  claim total_owned(result) == total_owned(tiles) - owned_at(tiles, key)
-
-  var rest = tiles
-  rest.swap_remove(key)
-  rest
-}
-
 // Whether this is an unbroken run of an earlier history's steps, with no room for the one before.
 pub spec fn History.is_trimmed_from(self, earlier: History<T>) -> Bool {
   oldest_dropped = earlier.done - @done
@@ -811,41 +551,6 @@ pub spec fn History.is_extended_from(self, earlier: History<T>, patch: Patch<T>)
     and @shares_past(earlier, @done - 1, earlier.done)
     and (@done == earlier.done + 1
       or @bytes + @cost_of(earlier.steps[earlier.done - @done]) > @budget)
-}
-
-// Whether this is an earlier history with one step for its two newest to undo, and the same steps
-// on either side, less only what had to go to fit the budget.
-pub spec fn History.is_joined_from(self, earlier: History<T>, canvas: Canvas<T>) -> Bool {
-  dropped = earlier.done - 1 - @done
-  keeps_the_rest = dropped >= 0
-    and @redo_count() == earlier.redo_count()
-    and identical(@pictures, earlier.pictures)
-    and (every at in 0..@done - 1 { identical(@steps[at], earlier.steps[at + dropped]) })
-    and (every at in @done..@steps.size { identical(@steps[at], earlier.steps[at + dropped + 1]) })
-    and every at in 0..=@steps.size {
-      @version_at(at) == earlier.version_at(at + dropped + Int(at >= @done))
-    }
-
-  if @done == 0 {
-    return keeps_the_rest and @lacks_room_to_join(earlier, canvas)
-  }
-
-  keeps_the_rest
-    and earlier.is_joined_by(@patch_at(@done - 1), canvas)
-    and @steps[@done - 1].bytes == bytes_to_hold(@patch_at(@done - 1).tiles)
-    and (dropped == 0 or @bytes + @cost_of(earlier.steps[dropped - 1]) > @budget)
-}
-
-// Whether a patch is what a join would record.
-spec fn History.is_joined_by(self, patch: Patch<T>, canvas: Canvas<T>) -> Bool {
-  @done >= 2 and canvas.undoes_both(patch, @patch_at(@done - 2), @patch_at(@done - 1))
-}
-
-// Whether another history's joined step wouldn't fit beside these steps, if it shared nothing.
-pub spec fn History.lacks_room_to_join(self, other: History<T>, canvas: Canvas<T>) -> Bool {
-  every patch: Patch<T> {
-    if other.is_joined_by(patch, canvas) { @bytes + bytes_to_hold(patch.tiles) > @budget }
-  }
 }
 
 // What keeping a step that has been dropped would add.
@@ -972,20 +677,6 @@ spec fn History.keeps(self, version: Version) -> Bool {
       }
     }
   }
-}
-
-proof fn History.sizes_join(self, join: Join<T>, canvas: Canvas<T>) {
-  require @is_sound(), @done >= 2, join.is_of(@steps[@done - 2], @steps[@done - 1], canvas)
-  claim every patch: Patch<T> {
-    if @is_joined_by(patch, canvas) { join.bytes == bytes_to_hold(patch.tiles) }
-  }
-
-  // A step to undo holds the tiles of the picture before it, which are those that it was sized for.
-  prove @steps[@done - 2].is_sized_for(@picture_at(@done - 2))
-  prove @steps[@done - 2].is_as_recorded()
-  prove @steps[@done - 1].is_sized_for(@picture_at(@done - 1))
-  prove @picture_at(@done).leads_to_like(@patch_at(@done - 1), @picture_at(@done - 1))
-  prove @steps[@done - 1].is_as_recorded()
 }
 
 proof fn History.keeps_retained(self, version: Version) {
