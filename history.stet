@@ -1,6 +1,9 @@
 // The steps that can be undone and redone, within a budget of memory, and the pins outside it.
+//
+// This file records a step, moves through the steps, and says what makes a history sound. Each of
+// its other jobs has a part in history/.
 
-part history/budget, history/join, history/lookup, history/step
+part history/budget, history/join, history/lookup, history/pinning, history/step
 
 import ./area { Area }
 import ./blocks { Blocks, has_block, repeats_follow_holders, trade_keeps_holders }
@@ -132,15 +135,6 @@ fn History.push(edit self, take patch: Patch<T>, canvas: Canvas<T>) {
   prove identical(@picture_at(@done), canvas)
 }
 
-fn History.sweep_pins(edit self, canvas: Canvas<T>) {
-  claim if (old self).matches(canvas) { @matches(canvas) }
-  claim @differs_only_in_pins(old self)
-
-  if not @pins.needs_sweep(@bytes) { return }
-  oldest = @whole_patch_to(@oldest, canvas) else panic("the oldest version is retained")
-  @pins.sweep(canvas, oldest, to: @steps.first()?.first_number else @next_number())
-}
-
 pub fn History.undo(edit self, edit canvas: Canvas<T>) -> List<Area>? {
   claim if (old self).matches(old canvas) { @matches(canvas) }
   claim if (old self).matches(old canvas) and result is not none { canvas.is_compact() }
@@ -202,58 +196,6 @@ fn History.version_after(self, step_count: Int) -> Version {
   if step_count == 0 { @oldest } else { @steps[step_count - 1].leads_to }
 }
 
-// Returns false if the version isn't retained.
-pub fn History.pin(edit self, version: Version, canvas: Canvas<T>) -> Bool {
-  claim if (old self).matches(canvas) { @matches(canvas) }
-  claim @differs_only_in_pins(old self)
-  claim result == (old self).retains(version) and (result or identical(self, old self))
-  claim if result and (old self).matches(canvas) {
-    every other: Version {
-      @is_pinned(other) == (other == version or (old self).is_pinned(other))
-    }
-  }
-
-  bounds = @bounds_of(version, canvas) else return false
-  proof if @matches(canvas) { @keeps_retained(version) }
-  @pins.add(Pin { version, bounds })
-  prove every other: Version {
-    if (old self).keeps(other) { @keeps(other) }
-  }
-
-  prove if (old self).matches(canvas) {
-    every pin in @pins.list { (old self).keeps(pin.version) }
-  }
-
-  prove if (old self).matches(canvas) { @keeps_pins() }
-  true
-}
-
-pub fn History.unpin(edit self, version: Version) -> Bool {
-  claim @differs_only_in_pins(old self) and result == (old self).is_pinned(version)
-  claim every other: Version {
-    @is_pinned(other) == (other != version and (old self).is_pinned(other))
-  }
-
-  was_pinned = @pins.remove(version)
-
-  // These make the proof quicker and steadier.
-  prove every pin in @pins.list { (old @pins.list).has(pin) }
-  prove every pin in @pins.list {
-    if (old self).is_sound() {
-      (old self).keeps(pin.version) and @bounds_in(pin.version) == pin.bounds
-    }
-  }
-
-  prove every pin in @pins.list {
-    if (old self).is_sound() { @keeps(pin.version) }
-  }
-
-  was_pinned
-}
-
-pub fn History.pinned(self) -> List<Version> { @pins.list.map(pin => pin.version) }
-pub fn History.pin_bytes(self) -> Size { @pins.bytes(@blocks) }
-
 // The claims above are written in these terms, which are never compiled.
 
 // Whether this is an earlier history with a new step, less only what had to go to fit the budget.
@@ -300,12 +242,6 @@ pub spec fn History.lists(self, version: Version) -> Bool {
   any position in 0..=@steps.size { @version_at(position) == version }
 }
 
-pub spec fn History.is_pinned(self, version: Version) -> Bool { @pins.has(version) }
-
-pub spec fn History.differs_only_in_pins(self, other: History<T>) -> Bool {
-  identical(self, History { ..other, pins: @pins })
-}
-
 // The canvas as it was after this many of the steps.
 spec fn History.picture_at(self, position: Int) -> Canvas<T> {
   require 0 <= position <= @steps.size
@@ -338,46 +274,6 @@ pub spec fn History.is_sound(self) -> Bool {
 
   is_current = @current.saved.is_empty() and @current.has_like_start(@picture_at(@done))
   is_current and are_compact and are_linked and are_counted and are_sized and @keeps_pins()
-}
-
-spec fn History.keeps_pins(self) -> Bool {
-  // Each pin is of one of this grid's versions, and has its bounds.
-  are_known = every pin in @pins.list {
-    @bounds_in(pin.version) == pin.bounds and every position in 0..=@steps.size {
-      @version_at(position).number != pin.version.number or @version_at(position) == pin.version
-    }
-  }
-
-  // No tile is held for a version that's listed, or that hasn't been made yet.
-  spares_listed = every position in 0..=@steps.size {
-    every key: TileKey { @pins.tile(@version_at(position).number, key) is none }
-  }
-
-  spares_later = every number: Int, key: TileKey {
-    number <= @last_issued.number or @pins.tile(number, key) is none
-  }
-
-  are_known and spares_listed and spares_later and every pin in @pins.list { @keeps(pin.version) }
-}
-
-// Whether the tiles that are held for a version, on top of the nearest listed one, are its picture.
-spec fn History.keeps(self, version: Version) -> Bool {
-  picture = @pictures.get(version.number) else return false
-  every position in 0..=@steps.size {
-    every key: TileKey {
-      if @is_near(position, version) and key.touches(picture.bounds) {
-        identical(
-          (@pins.tile(version.number, key) else @picture_at(position).start_tile(key)).unstamped(),
-          picture.start_tile(key).unstamped(),
-        )
-      }
-    }
-  }
-}
-
-proof fn History.keeps_retained(self, version: Version) {
-  require @is_sound(), @retains(version)
-  claim @keeps(version)
 }
 
 // Whether it's sound, and the canvas without its open stroke is the current version's picture.
