@@ -56,6 +56,7 @@ pub type History<T: Cell> {
     replace_last_two,
     undo,
     redo,
+    move_to,
     set_budget,
     sweep_pins,
     pin,
@@ -145,17 +146,7 @@ pub fn History.undo(edit self, edit canvas: Canvas<T>) -> List<Area>? {
   }
 
   if @done == 0 { return none }
-  @done -= 1
-  changes = canvas.exchange(edit @steps[@done].patch)
-  @current = proof_only(canvas)
-  prove identical(@steps.items(), (old @steps).items().with_item_at(@done, @steps[@done]))
-  prove if (old self).matches(old canvas) { canvas.has_like_start(@picture_at(@done)) }
-  proof if (old self).matches(old canvas) {
-    canvas.is_as_compact(@picture_at(@done))
-    trade_keeps_holders(old @current, (old @steps)[@done].patch, @current, @steps[@done].patch)
-  }
-
-  changes
+  @move_to(@done - 1, edit canvas)
 }
 
 pub fn History.redo(edit self, edit canvas: Canvas<T>) -> List<Area>? {
@@ -166,19 +157,25 @@ pub fn History.redo(edit self, edit canvas: Canvas<T>) -> List<Area>? {
   claim if result is not none { @done == old @done + 1 }
 
   if @done == @steps.size { return none }
-  @done += 1
-  changes = canvas.exchange(edit @steps[@done - 1].patch)
+  @move_to(@done + 1, edit canvas)
+}
+
+// Crosses one step in either direction, so that `done` of the steps are done. The step trades its
+// tiles with the canvas, and then leads back again.
+fn History.move_to(edit self, done: Size, edit canvas: Canvas<T>) -> List<Area> {
+  require done <= @steps.size, done == @done - 1 or done == @done + 1
+  claim if (old self).matches(old canvas) { @matches(canvas) and canvas.is_compact() }
+  claim @done == done and @has_same_versions(old self)
+
+  at = min(@done, done)
+  @done = done
+  changes = canvas.exchange(edit @steps[at].patch)
   @current = proof_only(canvas)
-  prove identical(@steps.items(), (old @steps).items().with_item_at(@done - 1, @steps[@done - 1]))
+  prove identical(@steps.items(), (old @steps).items().with_item_at(at, @steps[at]))
   prove if (old self).matches(old canvas) { canvas.has_like_start(@picture_at(@done)) }
   proof if (old self).matches(old canvas) {
     canvas.is_as_compact(@picture_at(@done))
-    trade_keeps_holders(
-      old @current,
-      (old @steps)[@done - 1].patch,
-      @current,
-      @steps[@done - 1].patch,
-    )
+    trade_keeps_holders(old @current, (old @steps)[at].patch, @current, @steps[at].patch)
   }
 
   changes
