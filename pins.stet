@@ -36,19 +36,26 @@ pub type Pins<T: Cell> {
 
 pub fn Pins.new() -> Pins<T> { Pins { list: [], places: Map() } }
 
-// How many pins have a version with a lower number.
-fn Pins.count_before(self, number: Int) -> Int {
-  claim 0 <= result <= @list.size
-  claim every at, pin in @list { (at < result) == (pin.version.number < number) }
+// How many of these pins have a version with a lower number.
+fn count_before(pins: [Pin], number: Int) -> Int {
+  claim 0 <= result <= pins.size
+  claim if are_in_order(pins) {
+    every at, pin in pins { (at < result) == (pin.version.number < number) }
+  }
 
-  @list.partition_point(pin => pin.version.number < number)
+  pins.partition_point(pin => pin.version.number < number)
+}
+
+// The pins whose versions are numbered in `from..to`.
+fn numbered_in(pins: [Pin], from: Int, to: Int) -> [Pin] {
+  pins[count_before(pins, from)..count_before(pins, to)]
 }
 
 pub fn Pins.find(self, version: Version) -> Pin? {
   claim (result is not none) == @has(version)
   claim if result is some(pin) { pin.version == version and @list.has(pin) }
 
-  pin = try @list.get(@count_before(version.number))
+  pin = try @list.get(count_before(@list, version.number))
   if pin.version == version { pin } else { none }
 }
 
@@ -61,7 +68,7 @@ pub fn Pins.add(edit self, pin: Pin) {
 
   claim @has_same_tiles(old self)
 
-  at = @count_before(pin.version.number)
+  at = count_before(@list, pin.version.number)
   if @list.get(at)?.version.number != pin.version.number { @list.insert(at, pin) }
 }
 
@@ -88,7 +95,7 @@ pub fn Pins.remove(edit self, version: Version) -> Bool {
   }
 
   if @find(version) is none { return false }
-  @list.remove(@count_before(version.number))
+  @list.remove(count_before(@list, version.number))
   @list.shrink_to_fit()
   for index in 0..@places.size {
     invariant every other: TileKey {
@@ -102,7 +109,7 @@ pub fn Pins.remove(edit self, version: Version) -> Bool {
     key = @places.key_at(index)
     edit held = @places.value_at(index)
     at = position_for(held, version.number) else continue
-    heirs = numbered_from(numbered_to(@list, held[at].last), held[at].first)
+    heirs = numbered_in(@list, held[at].first, held[at].last + 1)
     if heirs.is_empty() or not is_needed(key, held[..at], heirs) {
       held.remove(at)
       held.shrink_to_fit()
@@ -138,7 +145,7 @@ pub fn Pins.inherit(edit self, tiles: Tiles<T>, step_bytes: Size, from: Int, to:
     }
   }
 
-  heirs = @list[@count_before(from)..@count_before(to)]
+  heirs = numbered_in(@list, from, to)
   if heirs.is_empty() { return }
   @unswept_bytes += step_bytes
   first = heirs[0].version.number
@@ -164,14 +171,6 @@ pub fn Pins.inherit(edit self, tiles: Tiles<T>, step_bytes: Size, from: Int, to:
       held.shrink_to_fit()
     }
   }
-}
-
-fn numbered_from(pins: [Pin], first: Int) -> [Pin] {
-  pins[pins.partition_point(pin => pin.version.number < first)..]
-}
-
-fn numbered_to(pins: [Pin], last: Int) -> [Pin] {
-  pins[..pins.partition_point(pin => pin.version.number <= last)]
 }
 
 // This many searches of a place's tiles take about as long as sorting them.
@@ -201,7 +200,7 @@ fn is_needed<T: Cell>(key: TileKey, held: [Held<T>], heirs: [Pin]) -> Bool {
 
     newest = left.last_where(pin => pin.shows(key)) else return false
     latest = held.last_where(each => each.covers(newest.version.number)) else return true
-    left = numbered_to(left, latest.first - 1)
+    left = left[..count_before(left, latest.first)]
   }
 
   has_gap(key, held, left)
