@@ -2,6 +2,7 @@
 
 import ./canvas { Canvas, Patch, Tiles }
 import ./cells { Cell }
+import ./high_water { HighWater }
 import ./tile { BlockId, Tile, TileKey }
 
 // How many tiles hold a block, and what one copy of it takes.
@@ -11,7 +12,7 @@ data Share { holders: Size, bytes: Size } where holders >= 1
 // and redo only trade tiles between those, so they change nothing here.
 pub type Blocks {
   shares: Map<BlockId, Share>,
-  most_shares: Size = 0,  // Since the map was last shrunk.
+  high_water: HighWater = HighWater(),  // Of `shares`.
   pub readonly repeated_bytes: Size,
 }
   claim @repeated_bytes == @shares.values().sum(share => (share.holders - 1) * share.bytes)
@@ -58,7 +59,7 @@ pub fn Blocks.release<T: Cell>(edit self, tiles: Tiles<T>) -> Size {
 
   claim result == @held_bytes(tiles) and @is_part_of(old self)
 
-  @most_shares = max(@most_shares, @shares.size)
+  @high_water.note(@shares.size)
   before = @repeated_bytes
   for at in 0..tiles.size {
     invariant every id: BlockId {
@@ -82,10 +83,7 @@ pub fn Blocks.release<T: Cell>(edit self, tiles: Tiles<T>) -> Size {
     }
   }
 
-  if 2 * @shares.size < @most_shares {
-    @shares.shrink_to_fit()
-    @most_shares = @shares.size
-  }
+  if @high_water.has_fallen(@shares.size, one_in: 2) { @shares.shrink_to_fit() }
 
   prove every entry in tiles.entry_list() {
     @bytes_if_held(entry.key, entry.value, 1) == (old self).bytes_if_held(entry.key, entry.value, 2)

@@ -3,6 +3,7 @@
 import ./area { Area, is_in_any }
 import ./cells { Cell }
 import ./drafts { Drafts }
+import ./high_water { HighWater }
 import ./tile { Tile, TileKey, keys_among, keys_in }
 import ./trim { trimmed }
 
@@ -14,7 +15,7 @@ pub type Canvas<T: Cell> {
   pub readonly bounds: Area,
   pub readonly background: T,
   pub readonly tiles: Tiles<T>,
-  most_tiles: Size = 0,  // Since the map was last shrunk.
+  high_water: HighWater = HighWater(),  // Of `tiles`.
 
   // The tiles that the open stroke has changed, as they were before it.
   pub readonly saved: Tiles<T>,
@@ -592,19 +593,11 @@ fn Canvas.put(edit self, key: TileKey, take tile: Tile<T>) -> ignorable Tile<T> 
     other == key or identical(@tile(other), (old self).tile(other))
   }
 
-  claim identical(self, Canvas { ..old self, tiles: @tiles, most_tiles: @most_tiles })
+  claim identical(self, Canvas { ..old self, tiles: @tiles, high_water: @high_water })
 
   is_blank = tile is :uniform(value) and value.is_same(@background)
   previous = if is_blank { @tiles.swap_remove(key) } else { @tiles.put(key, tile) }
-
-  // A map keeps the room of the tiles that have gone. Waiting for half of them to go makes freeing
-  // it take constant time for each.
-  @most_tiles = max(@most_tiles, @tiles.size)
-  if 2 * @tiles.size < @most_tiles {
-    @tiles.shrink_to_fit()
-    @most_tiles = @tiles.size
-  }
-
+  if @high_water.has_fallen(@tiles.size, one_in: 2) { @tiles.shrink_to_fit() }
   previous else :uniform(@background)
 }
 

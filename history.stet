@@ -9,6 +9,7 @@ import ./area { Area }
 import ./blocks { Blocks, has_block, repeats_follow_holders, trade_keeps_holders }
 import ./canvas { Canvas, Patch, Tiles }
 import ./cells { Cell, spare_share, table_bytes, table_room }
+import ./high_water { HighWater }
 import ./pins { Pin, Pins }
 import ./tile { BlockId, Tile, TileKey, has_every_key, keys_among, tile_count }
 import ./version { Version }
@@ -17,8 +18,8 @@ import ./version { Version }
 // redo needs.
 pub type History<T: Cell> {
   steps: Deque<Step<T>>,
+  high_water: HighWater = HighWater(),  // Of `steps`.
   done: Size,
-  most_steps: Size = 0,  // Since the deque was last shrunk.
   oldest: Version,
   last_issued: Version,
   blocks: Blocks,

@@ -65,17 +65,7 @@ fn History.fit_budget(edit self) {
   claim @is_trimmed_from(old self) and @redo_count() == (old self).redo_count()
 
   while @bytes > @budget { @drop_oldest() }
-  @free_spare_room()
-}
-
-// A deque keeps the room of the steps that it has dropped, which nothing would count. This waits
-// for a quarter of them to go, so that it takes constant time for each.
-fn History.free_spare_room(edit self) {
-  @most_steps = max(@most_steps, @steps.size)
-  if 4 * @steps.size < 3 * @most_steps {
-    @steps.shrink_to_fit()
-    @most_steps = @steps.size
-  }
+  if @high_water.has_fallen(@steps.size, one_in: 4) { @steps.shrink_to_fit() }
 }
 
 // Redo has to start from the step that was last undone, so undone steps go from the far end.
