@@ -92,17 +92,43 @@ pub fn Blocks.release<T: Cell>(edit self, tiles: Tiles<T>) -> Size {
   before - @repeated_bytes
 }
 
-// Returns what `release` would, but only notes in `released` how many holders each block has lost.
-pub fn Blocks.try_release<T: Cell>(
-  self,
-  tiles: Tiles<T>,
-  edit released: Map<BlockId, Int>,
-) -> Size {
+// How many of each block's repeats would have gone, after some calls of `try_release`. Every holder
+// of a block but the last is a repeat.
+pub type Released = Map<BlockId, Size>
+
+// Returns what `release` would, but only notes the change in `released`. So asking what the history
+// would count without some steps takes time for just those, however many blocks there are.
+pub fn Blocks.try_release<T: Cell>(self, tiles: Tiles<T>, edit released: Released) -> Size {
+  claim @repeated_bytes_after(released) == @repeated_bytes_after(old released) - result
+  claim every id: BlockId {
+    @repeats_after(released, id)
+      == max(@repeats_after(old released, id) - Int(has_block(tiles, id)), 0)
+  }
+
   var still_held: Size = 0
   for key, tile in tiles {
+    invariant @repeated_bytes_after(released) == @repeated_bytes_after(old released) - still_held
+    invariant every id: BlockId {
+      is_done = has_block(tiles, id) and not _rest.has(id.key)
+      @repeats_after(released, id) == max(@repeats_after(old released, id) - Int(is_done), 0)
+    }
+
     id = tile.block_id(key) else continue
-    released.increment(id)
-    if released[id] < @shares[id].holders { still_held += @shares[id].bytes }
+    share = @shares[id]
+    if share.holders == 1 { continue }
+    spec before = released
+    edit gone = released.get_or_insert(id, 0)
+    if gone < share.holders - 1 {
+      gone += 1
+      still_held += share.bytes
+    }
+
+    proof change_one_block(
+      @shares,
+      id,
+      each => 1 + @repeats_after(before, each),
+      each => 1 + @repeats_after(released, each),
+    )
   }
 
   still_held
@@ -143,36 +169,36 @@ spec fn repeats(shares: Map<BlockId, Share>, holders: fn(BlockId) -> Int) -> Int
   shares.entry_list().sum(entry => max(holders(entry.key) - 1, 0) * entry.value.bytes)
 }
 
-// What's repeated depends only on the holders that are left, and not on how the others went.
-pub proof fn repeats_follow_holders(left: Blocks, all: Blocks, holders: fn(BlockId) -> Int) {
-  require left.is_part_of(all), every id: BlockId { left.holders(id) == holders(id) }
-  claim left.repeated_bytes == all.repeated_bytes_if(holders)
-
-  unheld_blocks_add_nothing(left.shares, all.shares, holders)
-  prove every entry in left.shares.entry_list() { holders(entry.key) == entry.value.holders }
-  prove left.repeated_bytes == repeats(left.shares, holders)
+pub spec fn Blocks.repeats_after(self, released: Released, id: BlockId) -> Int {
+  max(@holders(id) - 1 - (released.get(id) else 0), 0)
 }
 
-proof fn unheld_blocks_add_nothing(
-  left: Map<BlockId, Share>,
-  all: Map<BlockId, Share>,
-  holders: fn(BlockId) -> Int,
+// What `repeated_bytes` would be once those repeats had gone.
+pub spec fn Blocks.repeated_bytes_after(self, released: Released) -> Int {
+  claim result >= 0
+
+  @repeated_bytes_if(id => 1 + @repeats_after(released, id))
+}
+
+// What's repeated depends only on the holders that are left, and not on how the others went.
+pub proof fn Blocks.repeats_follow_holders(self, released: Released, holders: fn(BlockId) -> Int) {
+  require every id: BlockId { @repeats_after(released, id) == max(holders(id) - 1, 0) }
+  claim @repeated_bytes_after(released) == @repeated_bytes_if(holders)
+}
+
+// If only one block's holders change, then the sum changes by just that block's repeats.
+proof fn change_one_block(
+  shares: Map<BlockId, Share>,
+  id: BlockId,
+  before: fn(BlockId) -> Int,
+  after: fn(BlockId) -> Int,
 ) {
-  require every id: BlockId {
-    if left.get(id) is some(share) {
-      all.get(id)?.bytes == share.bytes
-    } else {
-      not all.has(id) or holders(id) == 0
-    }
-  }
+  require shares.has(id), before(id) >= 1, after(id) >= 1
+  require every other: BlockId { other == id or before(other) == after(other) }
+  claim repeats(shares, before) - repeats(shares, after)
+    == (before(id) - after(id)) * shares[id].bytes
 
-  claim repeats(left, holders) == repeats(all, holders)
-  decreases all.size
-
-  if not all.is_empty() {
-    id = all.key_at(0)
-    unheld_blocks_add_nothing(without(left, id), without(all, id), holders)
-  }
+  prove repeats(without(shares, id), before) == repeats(without(shares, id), after)
 }
 
 spec fn without(shares: Map<BlockId, Share>, id: BlockId) -> Map<BlockId, Share> {

@@ -6,7 +6,7 @@
 part history/budget, history/join, history/lookup, history/pinning, history/step
 
 import ./area { Area }
-import ./blocks { Blocks, has_block, repeats_follow_holders, trade_keeps_holders }
+import ./blocks { Blocks, Released, has_block, trade_keeps_holders }
 import ./canvas { Canvas, Patch, Tiles }
 import ./cells { Cell, spare_share, table_bytes, table_room }
 import ./high_water { HighWater }

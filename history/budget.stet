@@ -24,19 +24,21 @@ pub fn History.set_budget(edit self, budget: Size, canvas: Canvas<T>) {
 }
 
 // The most steps to redo that would fit a budget if there were none to undo. Their size depends on
-// what they share, so this tries dropping steps on a copy of the counts.
+// what they share, so this tries dropping the steps to undo, and then the others from the far end.
 fn History.redo_count_within(self, budget: Size) -> Size {
   claim result <= @redo_count()
   claim if @is_sound() { @fits_no_more_redo(result, budget) }
 
   if @bytes <= budget or @redo_count() == 0 { return @redo_count() }
-  var blocks = copy @blocks, bytes: Int = @bytes, first = 0, end = @steps.size
+  var released = Released(), bytes: Int = @bytes, first = 0, end = @steps.size
   while bytes > budget {
-    invariant 0 <= first <= @done <= end <= @steps.size and blocks.is_part_of(@blocks)
-    invariant bytes == @steps.items()[first..end].sum(step => step.bytes) - blocks.repeated_bytes
+    invariant 0 <= first <= @done <= end <= @steps.size
+    invariant bytes
+      == @steps.items()[first..end].sum(step => step.bytes) - @blocks.repeated_bytes_after(released)
     invariant if @is_sound() {
       every id: BlockId {
-        blocks.holders(id) == @holders_among(@steps.items()[first..end], id)
+        @blocks.repeats_after(released, id)
+          == max(@holders_among(@steps.items()[first..end], id) - 1, 0)
       }
     }
 
@@ -44,19 +46,24 @@ fn History.redo_count_within(self, budget: Size) -> Size {
 
     spec kept = @steps.items()[first..end]
     prove if @is_sound() { bytes == @bytes_of(kept) } by {
-      repeats_follow_holders(blocks, @blocks, id => @holders_among(kept, id))
+      @blocks.repeats_follow_holders(released, id => @holders_among(kept, id))
     }
 
     if first < @done {
-      bytes -= @steps[first].bytes - blocks.release(@steps[first].patch.tiles)
+      bytes -= @try_drop(first, edit released)
       first += 1
     } else {
       end -= 1
-      bytes -= @steps[end].bytes - blocks.release(@steps[end].patch.tiles)
+      bytes -= @try_drop(end, edit released)
     }
   }
 
   end - @done
+}
+
+// Returns what dropping a step would take off `bytes`, if those in `released` had gone before it.
+fn History.try_drop(self, at: Int, edit released: Released) -> Int {
+  @steps[at].bytes - @blocks.try_release(@steps[at].patch.tiles, edit released)
 }
 
 // Any steps to redo have to fit by themselves.

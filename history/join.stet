@@ -94,13 +94,13 @@ fn History.could_hold_joined(self, join: Join<T>) -> Bool {
   claim result or @bytes + join.bytes > @budget
 
   if @bytes + join.bytes <= @budget { return true }
-  var released = Map<BlockId, Int>()
+  var released = Released()
   var bytes = @bytes + join.bytes - @steps[@done - 2].bytes - @steps[@done - 1].bytes
   bytes += @blocks.try_release(join.redundant.between, edit released)
   bytes += @blocks.try_release(join.redundant.put_back, edit released)
   for at in 0..@done - 2 {
     if bytes <= @budget { break }
-    bytes -= @steps[at].bytes - @blocks.try_release(@steps[at].patch.tiles, edit released)
+    bytes -= @try_drop(at, edit released)
   }
 
   bytes <= @budget
