@@ -688,8 +688,9 @@ pub spec fn Canvas.get_across(self, patch: Patch<T>, x: Int, y: Int) -> T? {
   if patch.bounds.has(x, y) { @tile_across(patch, TileKey.at(x, y)).cell(x, y) } else { none }
 }
 
-// Whether two patches are the same, apart from their maps' spare room.
-pub spec fn Patch.is_like(self, other: Patch<T>) -> Bool {
+// Whether two patches have the same bounds and tiles, down to their blocks' origins. Only their
+// maps' order and spare room may differ.
+pub spec fn Patch.is_same(self, other: Patch<T>) -> Bool {
   @bounds == other.bounds
     and every key: TileKey { identical(@tiles.get(key), other.tiles.get(key)) }
 }

@@ -122,7 +122,7 @@ fn History.push(edit self, take patch: Patch<T>, canvas: Canvas<T>) {
   claim identical(@pictures, old @pictures + [canvas])
   claim @budget == old @budget and @done == old @done + 1 and @done == @steps.size
   claim every at in 0..old @done { identical(@steps[at], (old @steps)[at]) }
-  claim @steps[old @done].patch.is_like(old patch)
+  claim @steps[old @done].patch.is_same(old patch)
     and @steps[old @done].bytes == step_bytes(old patch)
   claim @version().number > old @last_issued.number
 
@@ -205,7 +205,7 @@ pub spec fn History.is_extended_from(self, earlier: History<T>, patch: Patch<T>)
   // If any older step was dropped, the newest of those didn't fit.
   is_new
     and @done > 0
-    and @patch_at(@done - 1).is_like(patch)
+    and @patch_at(@done - 1).is_same(patch)
     and @shares_past(earlier, @done - 1, earlier.done)
     and (@done == earlier.done + 1
       or @bytes + @cost_of(earlier.steps[earlier.done - @done]) > @budget)

@@ -86,13 +86,13 @@ pub fn Tile.cell(self, x: Int, y: Int) -> read T {
 pub fn Tile.paint(edit self, part: Area, brush: nonblocking fn(Int, Int, T) -> T) -> Area? {
   require is_in_one_tile(part)
   claim every x: Int, y: Int {
-    if is_near(part, x, y) and not (result is some(changed) and changed.has(x, y)) {
+    if is_in_tile_of(part, x, y) and not (result is some(changed) and changed.has(x, y)) {
       identical(@cell(x, y), (old self).cell(x, y))
     }
   }
 
   claim every x: Int, y: Int {
-    if is_near(part, x, y) {
+    if is_in_tile_of(part, x, y) {
       before = (old self).cell(x, y)
       identical(@cell(x, y), if part.has(x, y) { brush(x, y, before) } else { before })
     }
@@ -108,7 +108,7 @@ pub fn Tile.paint(edit self, part: Area, brush: nonblocking fn(Int, Int, T) -> T
     }
 
     invariant every x: Int, row: Int {
-      if is_near(part, x, row) and not (changed is some(so_far) and so_far.has(x, row)) {
+      if is_in_tile_of(part, x, row) and not (changed is some(so_far) and so_far.has(x, row)) {
         identical(@cell(x, row), (old self).cell(x, row))
       }
     }
@@ -272,8 +272,9 @@ pub fn Tile.differences(self, other: Tile<T>, part: Area) -> Area? {
   found
 }
 
-// Whether either tile could stand in for the other. Cells that are out of bounds count, since an
-// undo or a redo may uncover them.
+// Whether either tile could stand in for the other. Here and in the claims, "like" means the same
+// apart from blocks' origins. Cells that are out of bounds count, since an undo or a redo may
+// uncover them.
 pub fn Tile.is_like(self, other: Tile<T>) -> Bool {
   claim result == identical(@unstamped(), other.unstamped())
 
@@ -329,7 +330,7 @@ fn is_in_one_tile(area: Area) -> Bool {
 // The claims above are written in these terms, which are never compiled.
 
 // Whether (x, y) is in the same tile as the part's first cell.
-pub spec fn is_near(part: Area, x: Int, y: Int) -> Bool {
+pub spec fn is_in_tile_of(part: Area, x: Int, y: Int) -> Bool {
   x.floor_div(side) == part.left.floor_div(side) and y.floor_div(side) == part.top.floor_div(side)
 }
 

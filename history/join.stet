@@ -250,7 +250,7 @@ fn prepend<T: Cell>(edit patch: Patch<T>, older: Patch<T>, put_back: Tiles<T>) {
 // every tile, so after a small join it's left a little room, for those that may follow.
 // `most_tiles` is the most that the map may have held during the join.
 fn Step.fit_room(edit self, most_tiles: Size, smaller_size: Size) {
-  claim @patch.is_like(old @patch)
+  claim @patch.is_same(old @patch)
     and identical(self, Step { ..old self, patch: @patch, room: @room })
 
   size = @patch.tiles.size

@@ -9,10 +9,11 @@ pub fn History.bounds_of(self, version: Version, canvas: Canvas<T>) -> Area? {
     bounds == @pictures[version.number].bounds
   }
 
-  @bounds_near(@position_near(version), version, canvas)
+  @bounds_above(@position_beneath(version), version, canvas)
 }
 
-fn History.bounds_near(self, position: Int, version: Version, canvas: Canvas<T>) -> Area? {
+// As `bounds_of`, given the position that's beneath the version.
+fn History.bounds_above(self, position: Int, version: Version, canvas: Canvas<T>) -> Area? {
   if @version_after(position) != version { return @pins.find(version)?.bounds }
   if position == @done { canvas.bounds } else { @patch_on_way(position, 0).bounds }
 }
@@ -24,7 +25,7 @@ pub fn History.cell_of(self, version: Version, canvas: Canvas<T>, x: Int, y: Int
   }
 
   key = TileKey.at(x, y)
-  position = @position_near(version)
+  position = @position_beneath(version)
   proof if @matches(canvas) and @retains(version) { @keeps_retained(version) }
   if @pins.tile(version.number, key) is some(tile) { return tile.cell(x, y) }
   for distance in 0..(position - @done).abs() {
@@ -49,8 +50,8 @@ pub fn History.patch_to(self, version: Version, canvas: Canvas<T>, area: Area) -
     canvas.reaches(@pictures[version.number], patch, area)
   }
 
-  position = @position_near(version)
-  bounds = try @bounds_near(position, version, canvas)
+  position = @position_beneath(version)
+  bounds = try @bounds_above(position, version, canvas)
 
   // A pin holds no tiles for a version that's still listed, and there may be many to look through.
   is_listed = @version_after(position) == version
@@ -111,8 +112,8 @@ fn add_missing<T: Cell>(edit found: Tiles<T>, tiles: Tiles<T>, area: Area) {
 
 // How many steps come before a version, or before the listed one that it lies on top of. A step is
 // only replaced by a newer one, so that's the last whose first number isn't higher, if any is.
-fn History.position_near(self, version: Version) -> Int {
-  claim @is_near(result, version)
+fn History.position_beneath(self, version: Version) -> Int {
+  claim @is_beneath(result, version)
 
   var low = 0, high = @steps.size
   while low < high {
@@ -150,7 +151,8 @@ pub spec fn History.bounds_in(self, version: Version) -> Area? {
   @pictures.get(version.number)?.bounds
 }
 
-spec fn History.is_near(self, position: Int, version: Version) -> Bool {
+// Whether a version is the one that's listed at this position, or lies on top of that one.
+spec fn History.is_beneath(self, position: Int, version: Version) -> Bool {
   0 <= position <= @steps.size
     and (position == 0 or @steps[position - 1].first_number <= version.number)
     and (position == @steps.size or version.number < @steps[position].first_number)

@@ -96,7 +96,7 @@ spec fn History.keeps(self, version: Version) -> Bool {
   picture = @pictures.get(version.number) else return false
   every position in 0..=@steps.size {
     every key: TileKey {
-      if @is_near(position, version) and key.touches(picture.bounds) {
+      if @is_beneath(position, version) and key.touches(picture.bounds) {
         identical(
           (@pins.tile(version.number, key) else @picture_at(position).start_tile(key)).unstamped(),
           picture.start_tile(key).unstamped(),

@@ -18,7 +18,7 @@ type Step<T: Cell> {
 }
 
 fn Step.new(take patch: Patch<T>, leads_to: Version) -> Step<T> {
-  claim result.patch.is_like(old patch) and result.bytes == step_bytes(old patch)
+  claim result.patch.is_same(old patch) and result.bytes == step_bytes(old patch)
   claim result.first_number == leads_to.number and result.leads_to == leads_to
   claim result.is_as_recorded()
 
