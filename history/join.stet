@@ -106,6 +106,7 @@ fn History.could_hold_joined(self, join: Join<T>) -> Bool {
   bytes <= @budget
 }
 
+// Puts the joined step in place of the two, whether or not it fits the budget.
 fn History.replace_last_two(edit self, join: Join<T>, canvas: Canvas<T>) {
   require @done >= 2
   spec is_right = (old self).matches(canvas)
@@ -126,16 +127,21 @@ fn History.replace_last_two(edit self, join: Join<T>, canvas: Canvas<T>) {
   @bytes += join.bytes - older.bytes - newer.bytes + still_held
   older.join(newer, join)
 
+  // The rest is proof. First, `bytes` is still the sum of the steps' sizes, less the repeats.
   spec joined = @steps[@done - 1]
   spec rest = (old @steps).items().without(@done)
   prove identical(@steps.items(), rest.with_item_at(@done - 1, joined))
   proof sum_without((old @steps).items(), @done, each => each.bytes)
   proof sum_with(rest, @done - 1, joined, each => each.bytes)
+
+  // The joined step undoes both of the old ones, and is counted at the size of its tiles.
   prove if is_right {
     undoes_both(joined.patch, (old self).patch_at(@done - 1), (old self).patch_at(@done), canvas)
   }
 
   proof if is_right { (old self).sizes_join(join, canvas) }
+
+  // The other steps and pictures are as they were, but the later ones have moved down a place.
   prove every at in 0..@done - 1 { identical(@steps[at], (old @steps)[at]) }
   prove every at in @done..@steps.size { identical(@steps[at], (old @steps)[at + 1]) }
   prove every at in 0..@done { identical(@picture_at(at), (old self).picture_at(at)) }
@@ -143,12 +149,16 @@ fn History.replace_last_two(edit self, join: Join<T>, canvas: Canvas<T>) {
     identical(@picture_at(at), (old self).picture_at(at + 1))
   }
 
+  // So the history is still sound. The joined step links the pictures on either side of it, each
+  // pin has its picture, and the step's size is that of the tiles in the picture before it.
   prove if is_right {
     @picture_at(@done).leads_to_like(@patch_at(@done - 1), @picture_at(@done - 1))
   }
 
   prove if is_right { @keeps_pins() }
   prove if is_right { joined.is_sized_for(@picture_at(@done - 1)) }
+
+  // Among each block's holders, the joined step has taken the place of the two.
   prove if is_right {
     every id: BlockId {
       @steps.items().count(each => has_block(each.patch.tiles, id))
@@ -169,7 +179,7 @@ fn Step.join(edit self, take newer: Step<T>, join: Join<T>) {
   claim @patch.bounds == old @patch.bounds and every key: TileKey {
     identical(
       @patch.tiles.get(key),
-      earliest(old @patch, old newer.patch, join.redundant.put_back, key),
+      merged_tile(old @patch, old newer.patch, join.redundant.put_back, key),
     )
   }
 
@@ -195,7 +205,7 @@ fn Step.join(edit self, take newer: Step<T>, join: Join<T>) {
 fn append<T: Cell>(edit patch: Patch<T>, newer: Patch<T>, put_back: Tiles<T>) {
   claim patch.bounds == old patch.bounds
   claim every key: TileKey {
-    identical(patch.tiles.get(key), earliest(old patch, newer, put_back, key))
+    identical(patch.tiles.get(key), merged_tile(old patch, newer, put_back, key))
   }
 
   for key, between in newer.tiles {
@@ -205,7 +215,7 @@ fn append<T: Cell>(edit patch: Patch<T>, newer: Patch<T>, put_back: Tiles<T>) {
         if _rest.has(other) {
           (old patch.tiles).get(other)
         } else {
-          earliest(old patch, newer, put_back, other)
+          merged_tile(old patch, newer, put_back, other)
         },
       )
     }
@@ -222,7 +232,7 @@ fn append<T: Cell>(edit patch: Patch<T>, newer: Patch<T>, put_back: Tiles<T>) {
 fn prepend<T: Cell>(edit patch: Patch<T>, older: Patch<T>, put_back: Tiles<T>) {
   claim patch.bounds == older.bounds
   claim every key: TileKey {
-    identical(patch.tiles.get(key), earliest(older, old patch, put_back, key))
+    identical(patch.tiles.get(key), merged_tile(older, old patch, put_back, key))
   }
 
   patch.bounds = older.bounds
@@ -233,7 +243,7 @@ fn prepend<T: Cell>(edit patch: Patch<T>, older: Patch<T>, put_back: Tiles<T>) {
         if _rest.has(other) {
           (old patch.tiles).get(other)
         } else {
-          earliest(older, old patch, put_back, other)
+          merged_tile(older, old patch, put_back, other)
         },
       )
     }
@@ -336,7 +346,8 @@ spec fn undoes_both<T: Cell>(
   }
 }
 
-// The earliest tile that two steps saved, or none if they both changed it and it's as it was.
+// The rule for what a joined step holds in one place: the earlier of the tiles that its two steps
+// saved, or none if they both changed it and the canvas has it as it was.
 spec fn joined_tile<T: Cell>(
   older: Patch<T>,
   newer: Patch<T>,
@@ -349,6 +360,7 @@ spec fn joined_tile<T: Cell>(
   if is_back { none } else { before }
 }
 
+// Whether it has just the tiles that `joined_tile` leaves out in one place.
 spec fn Redundant.is_right_at(
   self,
   key: TileKey,
@@ -361,8 +373,9 @@ spec fn Redundant.is_right_at(
     and identical(@put_back.get(key), if is_back { older.tiles.get(key) } else { none })
 }
 
-// The earliest tile that two steps saved, or none if they both changed it and it was put back.
-spec fn earliest<T: Cell>(
+// What `append` and `prepend` leave in one place. They don't see the canvas, so they take the word
+// of `put_back` for which tiles are as they were. If that's right, this is `joined_tile`.
+spec fn merged_tile<T: Cell>(
   older: Patch<T>,
   newer: Patch<T>,
   put_back: Tiles<T>,
@@ -372,6 +385,7 @@ spec fn earliest<T: Cell>(
   if newer.tiles.has(key) and put_back.has(key) { none } else { before }
 }
 
+// Whether it has these two steps' redundant tiles, and the size of the step that joins them.
 spec fn Join.is_of(self, older: Step<T>, newer: Step<T>, canvas: Canvas<T>) -> Bool {
   (every key: TileKey {
     @redundant.is_right_at(key, older.patch, newer.patch, canvas)
@@ -385,6 +399,7 @@ spec fn Join.is_of(self, older: Step<T>, newer: Step<T>, canvas: Canvas<T>) -> B
     }
 }
 
+// In a sound history, a Join has the size of the step that it would make.
 proof fn History.sizes_join(self, join: Join<T>, canvas: Canvas<T>) {
   require @is_sound(), @done >= 2, join.is_of(@steps[@done - 2], @steps[@done - 1], canvas)
   claim every patch: Patch<T> {
