@@ -49,14 +49,16 @@ pub fn table_bytes(entries: Size, entry_bytes: Size) -> Int {
   allocated(entries * (entry_bytes.round_up(8) + hash_bytes)) + entries * index_overhead
 }
 
-pub const spare_share = 64
+// A large table that grows a little at a time gets one spare entry for each this many. So it wastes
+// under 2%, and is only rebuilt once it has grown by that much.
+pub const entries_per_spare = 64
 
 // How many entries such a table can make room for at little cost: those that its block is rounded
-// up to, or one in `spare_share` more if it's too large for that.
+// up to, or a few spare ones if it's too large for that.
 pub fn table_room(entries: Size, entry_bytes: Size) -> Size {
   each = entry_bytes.round_up(8) + hash_bytes
   if entries * each > largest_rounded {
-    entries + entries / spare_share
+    entries + entries / entries_per_spare
   } else {
     allocated(entries * each) / each
   }

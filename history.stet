@@ -8,7 +8,7 @@ part history/budget, history/join, history/lookup, history/pinning, history/step
 import ./area { Area }
 import ./blocks { Blocks, Released, has_block, trade_keeps_holders }
 import ./canvas { Canvas, Patch, Tiles }
-import ./cells { Cell, spare_share, table_bytes, table_room }
+import ./cells { Cell, entries_per_spare, table_bytes, table_room }
 import ./high_water { HighWater }
 import ./pins { Pin, Pins }
 import ./tile { BlockId, Tile, TileKey, has_every_key, keys_among, tile_count }

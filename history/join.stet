@@ -192,12 +192,12 @@ fn Step.join(edit self, take newer: Step<T>, join: Join<T>) {
   } else {
     older = replace(edit @patch, take newer.patch)
     prepend(edit @patch, older, join.redundant.put_back)
-    @room = newer.room
+    @reserved = newer.reserved
   }
 
   @bytes = join.bytes
   @leads_to = newer.leads_to
-  @fit_room(most_tiles: join.tile_count + join.redundant.put_back.size, smaller_size)
+  @fit_room(peak_size: join.tile_count + join.redundant.put_back.size, smaller_size)
   @recorded = proof_only(@patch.tiles)
 }
 
@@ -256,24 +256,31 @@ fn prepend<T: Cell>(edit patch: Patch<T>, older: Patch<T>, put_back: Tiles<T>) {
   }
 }
 
-// A map that runs out of room doubles it, which nothing would count. Shrinking it goes through
-// every tile, so after a small join it's left a little room, for those that may follow.
-// `most_tiles` is the most that the map may have held during the join.
-fn Step.fit_room(edit self, most_tiles: Size, smaller_size: Size) {
+// Keeps the map's spare room small after a join, since nothing counts it. `peak_size` is the most
+// tiles that the map may have held during the join, and `smaller_size` is the smaller step's.
+fn Step.fit_room(edit self, peak_size: Size, smaller_size: Size) {
   claim @patch.is_same(old @patch)
-    and identical(self, Step { ..old self, patch: @patch, room: @room })
+    and identical(self, Step { ..old self, patch: @patch, reserved: @reserved })
 
   size = @patch.tiles.size
-  if most_tiles <= @room <= room_for<T>(size + size / spare_share) { return }
-  if smaller_size >= size / spare_share {
+  few = size / entries_per_spare
+
+  // A map that outgrows its room doubles it, and one that loses tiles keeps their room.
+  may_have_doubled = peak_size > @reserved
+  if not may_have_doubled and @reserved <= room_for<T>(size + few) { return }
+
+  // Either way of refitting goes through every tile. That's in proportion to a large join, but a
+  // small one has to leave room for those that may follow, or each would pay for it again.
+  if smaller_size >= few {
     @patch.tiles.shrink_to_fit()
-    @room = size
+    @reserved = size
   } else {
-    @room = room_for<T>(size)
-    @patch.tiles = with_room(@patch.tiles, @room)
+    @reserved = room_for<T>(size)
+    @patch.tiles = with_room(@patch.tiles, @reserved)
   }
 }
 
+// The room to reserve for a map of this many tiles, which is a little more than they need.
 fn room_for<T: Cell>(tile_count: Size) -> Size {
   table_room(tile_count, key_and_tag_bytes + T.slot().bytes)
 }

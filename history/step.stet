@@ -10,7 +10,11 @@ part of history
 // That's its own number, unless it was joined from several steps, and then it's the first one's.
 type Step<T: Cell> {
   patch: Patch<T>,
-  room: Size,  // How many tiles the patch's map has room for.
+
+  // How many tiles the patch's map was last given room for. A copy of a map has no spare room, so
+  // in a copy of a grid this can be too high, and a join may then double the map unnoticed.
+  reserved: Size,
+
   bytes: Size,
   first_number: Int,
   leads_to: Version,
@@ -23,7 +27,7 @@ fn Step.new(take patch: Patch<T>, leads_to: Version) -> Step<T> {
   claim result.is_as_recorded()
 
   var step = Step {
-    room: patch.tiles.size,
+    reserved: patch.tiles.size,
     bytes: step_bytes(patch),
     recorded: proof_only(patch.tiles),
     patch,
