@@ -49,8 +49,8 @@ pub fn Blocks.hold<T: Cell>(edit self, saved: Tiles<T>, current: Tiles<T>) -> Si
   @repeated_bytes - before
 }
 
-// Stops counting the tiles of a step that's dropped. Returns the bytes of the blocks that are still
-// held.
+// Stops counting the tiles of a step that's dropped, or those that a join has made redundant.
+// Returns the bytes of the blocks that are still held.
 pub fn Blocks.release<T: Cell>(edit self, tiles: Tiles<T>) -> Size {
   claim @repeated_bytes == old @repeated_bytes - result
   claim every id: BlockId {

@@ -128,7 +128,8 @@ fn Pins.free_empty_places(edit self) {
   @places.shrink_to_fit()
 }
 
-// Takes what's needed of a dropped step's tiles, for the pins that are numbered in `from..to`.
+// Takes what's needed of a step's tiles, for the pins that are numbered in `from..to`. The step no
+// longer leads to those pins, because it's being dropped, or joined to the one before.
 pub fn Pins.inherit(edit self, tiles: Tiles<T>, step_bytes: Size, from: Int, to: Int) {
   require from <= to
   claim identical(@list, old @list)
@@ -244,7 +245,8 @@ fn has_gap<T: Cell>(key: TileKey, held: [Held<T>], pins: [Pin]) -> Bool {
   false
 }
 
-// A sweep looks at every step and place, so it waits until about as much has been dropped.
+// A sweep looks at every step and place, so it waits until about as much has been dropped or
+// joined.
 pub fn Pins.needs_sweep(self, history_bytes: Size) -> Bool {
   not @places.is_empty() and @unswept_bytes > history_bytes + @places.size * place_bytes
 }
