@@ -173,7 +173,15 @@ fn History.move_to(edit self, done: Size, edit canvas: Canvas<T>) -> List<Area> 
   changes = canvas.exchange(edit @steps[at].patch)
   @current = proof_only(canvas)
   prove identical(@steps.items(), (old @steps).items().with_item_at(at, @steps[at]))
+  prove every position in 0..=@steps.size {
+    identical(@picture_at(position), (old self).picture_at(position))
+  }
+
   prove if (old self).matches(old canvas) { canvas.has_like_start(@picture_at(@done)) }
+  prove if (old self).matches(old canvas) {
+    @picture_at(@done).leads_to_like(@patch_at(at), @picture_at(old @done))
+  }
+
   proof if (old self).matches(old canvas) {
     canvas.is_as_compact(@picture_at(@done))
     trade_keeps_holders(old @current, (old @steps)[at].patch, @current, @steps[at].patch)
