@@ -57,7 +57,7 @@ pub fn Blocks.release<T: Cell>(edit self, tiles: Tiles<T>) -> Size {
     @holders(id) == (old self).holders(id) - Int(has_block(tiles, id))
   }
 
-  claim result == @held_bytes(tiles) and @is_part_of(old self)
+  claim result == @held_bytes(tiles) and (old self).has_sizes_of(@shares)
 
   @high_water.note(@shares.size)
   before = @repeated_bytes
@@ -92,14 +92,18 @@ pub fn Blocks.release<T: Cell>(edit self, tiles: Tiles<T>) -> Size {
   before - @repeated_bytes
 }
 
-// How many of each block's repeats would have gone, after some calls of `try_release`. Every holder
-// of a block but the last is a repeat.
-pub type Released = Map<BlockId, Size>
+// The counts that some calls of `try_release` would have changed. A block keeps its last holder
+// here, since losing that one changes nothing that's repeated.
+pub type Released = Map<BlockId, Share>
 
 // Returns what `release` would, but only notes the change in `released`. So asking what the history
 // would count without some steps takes time for just those, however many blocks there are.
 pub fn Blocks.try_release<T: Cell>(self, tiles: Tiles<T>, edit released: Released) -> Size {
-  claim @repeated_bytes_after(released) == @repeated_bytes_after(old released) - result
+  claim if @has_sizes_of(old released) {
+    @has_sizes_of(released)
+      and @repeated_bytes_after(released) == @repeated_bytes_after(old released) - result
+  }
+
   claim every id: BlockId {
     @repeats_after(released, id)
       == max(@repeats_after(old released, id) - Int(has_block(tiles, id)), 0)
@@ -107,28 +111,37 @@ pub fn Blocks.try_release<T: Cell>(self, tiles: Tiles<T>, edit released: Release
 
   var still_held: Size = 0
   for key, tile in tiles {
-    invariant @repeated_bytes_after(released) == @repeated_bytes_after(old released) - still_held
+    invariant if @has_sizes_of(old released) {
+      @has_sizes_of(released)
+        and @repeated_bytes_after(released) == @repeated_bytes_after(old released) - still_held
+    }
+
     invariant every id: BlockId {
       is_done = has_block(tiles, id) and not _rest.has(id.key)
       @repeats_after(released, id) == max(@repeats_after(old released, id) - Int(is_done), 0)
     }
 
     id = tile.block_id(key) else continue
-    share = @shares[id]
-    if share.holders == 1 { continue }
     spec before = released
-    edit gone = released.get_or_insert(id, 0)
-    if gone < share.holders - 1 {
-      gone += 1
+    if edit released.get(id) is some(share) {
+      if share.holders == 1 { continue }
+      share.holders -= 1
+      still_held += share.bytes
+    } else {
+      share = @shares[id]
+      if share.holders == 1 { continue }
+      released[id] = Share { ..share, holders: share.holders - 1 }
       still_held += share.bytes
     }
 
-    proof change_one_block(
-      @shares,
-      id,
-      each => 1 + @repeats_after(before, each),
-      each => 1 + @repeats_after(released, each),
-    )
+    proof if @has_sizes_of(before) {
+      change_one_block(
+        @shares,
+        id,
+        each => 1 + @repeats_after(before, each),
+        each => 1 + @repeats_after(released, each),
+      )
+    }
   }
 
   still_held
@@ -155,11 +168,6 @@ spec fn Blocks.bytes_if_held<T: Cell>(self, key: TileKey, tile: Tile<T>, holders
   if share.holders >= holders { share.bytes } else { 0 }
 }
 
-// Whether each of these blocks is one of the other's, with the same size.
-pub spec fn Blocks.is_part_of(self, other: Blocks) -> Bool {
-  every id, share in @shares { other.shares.get(id)?.bytes == share.bytes }
-}
-
 // What `repeated_bytes` would be if each block had this many holders.
 pub spec fn Blocks.repeated_bytes_if(self, holders: fn(BlockId) -> Int) -> Int {
   repeats(@shares, holders)
@@ -169,8 +177,14 @@ spec fn repeats(shares: Map<BlockId, Share>, holders: fn(BlockId) -> Int) -> Int
   shares.entry_list().sum(entry => max(holders(entry.key) - 1, 0) * entry.value.bytes)
 }
 
+// Whether each of some blocks is one of these, with the same size.
+pub spec fn Blocks.has_sizes_of(self, shares: Map<BlockId, Share>) -> Bool {
+  every id, share in shares { @shares.get(id)?.bytes == share.bytes }
+}
+
+// How many holders a block would have left, apart from its last.
 pub spec fn Blocks.repeats_after(self, released: Released, id: BlockId) -> Int {
-  max(@holders(id) - 1 - (released.get(id) else 0), 0)
+  max((released.get(id)?.holders else @holders(id)) - 1, 0)
 }
 
 // What `repeated_bytes` would be once those repeats had gone.

@@ -32,7 +32,7 @@ fn History.redo_count_within(self, budget: Size) -> Size {
   if @bytes <= budget or @redo_count() == 0 { return @redo_count() }
   var released = Released(), bytes: Int = @bytes, first = 0, end = @steps.size
   while bytes > budget {
-    invariant 0 <= first <= @done <= end <= @steps.size
+    invariant 0 <= first <= @done <= end <= @steps.size and @blocks.has_sizes_of(released)
     invariant bytes
       == @steps.items()[first..end].sum(step => step.bytes) - @blocks.repeated_bytes_after(released)
     invariant if @is_sound() {
