@@ -1,7 +1,8 @@
+import ./tests/helpers {
+  Color, Column, Edit, block, block_overhead, empty_step_bytes, everywhere, make_edit, noisy,
+  plenty, scribbled,
+}
 import ./tile { BlockId, Tile, keys_in }
-
-const everywhere = Area(-(1 << 61), -(1 << 61), 1 << 62, 1 << 62)
-const plenty = 1 << 30
 
 test "edits are clipped to the grid, and report what they changed in each tile" {
   var grid = Grid<Text>.new(Area(0, 0, 100, 10), "sea", plenty)
@@ -75,17 +76,6 @@ test "a grid can shrink to nothing from the largest size" {
   expect grid.resize(Area(0, 0, 0, 0)) == [everywhere]
   expect grid.fill(everywhere, 2).is_empty()
   expect grid.undo() == [everywhere] and grid.get(-7, 1 << 60) == 1
-}
-
-// Each stroke after the first saves one tile of 16 KiB.
-fn scribbled(strokes: Int, budget: Size) -> Grid<u32> {
-  var grid = Grid<u32>.new(Area(0, 0, 640, 640), 0, budget)
-  for stroke in 1..=strokes {
-    grid.set(0, 0, u32(stroke))
-    grid.end_stroke()
-  }
-
-  grid
 }
 
 test "the oldest steps are dropped to stay within the budget" {
@@ -246,16 +236,6 @@ test "looking at another grid's version is refused, even out of bounds" {
   expect grid.each_from(foreign, Area(0, 0, 0, 0), (_, _, _) => {}) fails NotRetained {}
 }
 
-const block = 64 * 64 * 4
-
-// Ten tiles, in which no two neighbors are alike.
-fn noisy(budget: Size) -> Grid<u32> {
-  var grid = Grid<u32>.new(Area(0, 0, 640, 64), 0, budget)
-  grid.paint(everywhere, (x, y, _) => u32(x + 640 * y))
-  grid.end_stroke()
-  grid
-}
-
 fn clear_and_restore(edit grid: Grid<u32>) {
   picture = grid.version()
   grid.fill(everywhere, 0)
@@ -321,8 +301,6 @@ test "redo loses every step that's over the budget once the newest has gone" {
   expect grid.redo_count() == 0 and grid.history_bytes() == 0 and grid.get(9, 0) == 9
 }
 
-type Column = Int where 0 <= it <= 4  // In half tiles.
-
 type Change =
   | set(Column, Bool)
   | fill(Column, Column)
@@ -366,6 +344,9 @@ fn make_changes(edit grid: Grid<u32>, stroke: Stroke) {
   grid.end_stroke()
 }
 
+// The most that a step or a pin takes for itself and one or two tiles, apart from their blocks.
+const most_record_bytes = 512
+
 test "the history counts each block once that the newest version doesn't have" (
   strokes: List<Stroke>,
 ) {
@@ -387,10 +368,9 @@ test "the history counts each block once that the newest version doesn't have" (
       }
     }
 
-    // Beside those, a step takes a few hundred bytes for itself and its one or two tiles.
     steps = grid.versions().size - 1
-    overhead = grid.history_bytes() - (blocks.size - in_newest) * (block + 208)
-    expect 320 * steps <= overhead <= 512 * steps
+    overhead = grid.history_bytes() - (blocks.size - in_newest) * (block + block_overhead)
+    expect empty_step_bytes * steps <= overhead <= most_record_bytes * steps
   }
 }
 
@@ -419,10 +399,9 @@ test "the pins count each block once that no listed version has, and keep no oth
     if drops_steps { grid.set_budget(0) }
     grid.set_budget(plenty)
 
-    // Beside those, a pin takes a few hundred bytes for itself and its one or two tiles.
     own = blocks_of(grid, grid.pins()).difference(blocks_of(grid, grid.versions()))
     bytes = grid.pin_bytes()
-    expect 0 <= bytes - own.size * (block + 208) <= 512 * grid.pins().size
+    expect 0 <= bytes - own.size * (block + block_overhead) <= most_record_bytes * grid.pins().size
 
     grid.fill(everywhere, 9)
     for version in grid.pins() { grid.restore(version, everywhere) }
@@ -443,10 +422,12 @@ test "a cell of a variant that holds itself takes the room of its largest case" 
   expect grid.history_bytes() > 64 * 64 * 32 * 8
 }
 
+const ints_in_4_kib = 4096 / 8
+
 test "a step is counted at what the allocator takes for its tiles, and for each cell's blocks" {
   // Eight tiles of one 4 KiB value are just over 32 KiB with their keys, and so take 40.
-  var arrays = Grid(Area(0, 0, 8 * 64, 64), [0; 512], plenty)
-  arrays.fill(everywhere, [1; 512])
+  var arrays = Grid(Area(0, 0, 8 * 64, 64), [0; ints_in_4_kib], plenty)
+  arrays.fill(everywhere, [1; ints_in_4_kib])
   arrays.end_stroke()
   expect arrays.history_bytes() > 40 * 1024
 
@@ -471,25 +452,6 @@ test "a mask over a flat area keeps its tiles as one value, even while the strok
   expect grid.canvas.tiles.count((_, tile) => tile is :mixed(_)) == 10
 }
 
-type Color = u32 where it <= 2
-type Edit = fill(Color) | paint(Color, Column) | restore | restore_through(Column)
-
-// A brush or a mask starts at its column, and its pattern repeats every three tiles.
-fn make_edit(
-  edit grid: Grid<u32>,
-  change: Edit,
-  area: Area,
-  earlier: Version,
-) -> ignorable List<Area> {
-  match change {
-    :fill(color) => grid.fill(area, color)
-    :paint(color, from) =>
-      grid.paint(area, (x, _, cell) => if x % 192 >= 32 * from { color } else { cell })
-    :restore => grid.restore(earlier, area)
-    :restore_through(from) => grid.restore_through(earlier, area, (x, _) => x % 192 >= 32 * from)
-  }
-}
-
 test "strokes that are joined cost what they would as one stroke" (
   edits: List<(Edit, Column, Column)>,
 ) {
@@ -508,7 +470,7 @@ test "strokes that are joined cost what they would as one stroke" (
   // Strokes that cancel each other still leave a step, with no tiles.
   single.end_stroke()
   expect joined.history_bytes()
-    == single.history_bytes() + 320 * (joined.undo_count() - single.undo_count())
+    == single.history_bytes() + empty_step_bytes * (joined.undo_count() - single.undo_count())
 }
 
 test "an edit of a whole tile that leaves it one color stores it as one value at once" (

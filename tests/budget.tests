@@ -1,7 +1,7 @@
 // Lowers the budget while some steps are undone.
 
 import ../tilegrid { Area, Grid, NotRetained }
-import ./photo { dab, invert, mib, photo, whole }
+import ./helpers { dab, invert, mib, photo, whole }
 
 // Its 101 steps take 1.7 MB.
 fn retouched_photo() -> Grid<u32> {

@@ -1,7 +1,7 @@
 // Joins the two newest steps to undo into one.
 
 import ../tilegrid { Area, Grid, NotRetained }
-import ./photo { blank, dab, invert, kib, mib, photo, photo_cell, whole }
+import ./helpers { Color, blank, dab, empty_step_bytes, invert, kib, mib, photo, photo_cell, whole }
 
 fn counts(grid: Grid<u32>) -> (Int, Int) { (grid.undo_count(), grid.redo_count()) }
 
@@ -254,7 +254,6 @@ test "a pin between the two steps takes only the tiles that the second one chang
 
 // Strokes of one tile and of very many, which often put tiles back as they were.
 type Column = Int where 0 <= it < 200
-type Color = u32 where it <= 2
 type Change = fill(Column, Column, Color) | fill_one(Column, Color) | dab(Column, Color) | join
 
 // A tile's first cell is the only one that's ever set by itself.
@@ -269,7 +268,7 @@ fn bytes_as_one_stroke(before: Grid<u32>, after: Grid<u32>) -> Size {
   grid.set_budget(64 * mib)
   grid.paint(grid.bounds(), (x, y, _) => after.get(x, y) else panic("they have the same bounds"))
   grid.end_stroke()
-  if grid.undo_count() == 0 { 320 } else { grid.history_bytes() }
+  if grid.undo_count() == 0 { empty_step_bytes } else { grid.history_bytes() }
 }
 
 test "steps of any sizes, joined in any order, are undone and counted as single strokes are" (

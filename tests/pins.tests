@@ -1,7 +1,7 @@
 // Pins versions, and then loses the steps that led to them.
 
 import ../tilegrid { Area, Grid, NotRetained, Version }
-import ./photo { blank, dab, invert, kib, mib, photo, photo_cell, whole }
+import ./helpers { blank, dab, invert, kib, mib, photo, photo_cell, whole }
 
 test "a pinned version outlasts the budget, until it's unpinned" {
   var grid = photo(mib)

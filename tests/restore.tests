@@ -1,7 +1,7 @@
 // Brushes a version's cells back.
 
 import ../tilegrid { Area, Grid }
-import ./photo { blank, dab, mib }
+import ./helpers { blank, dab, mib }
 
 test "a restore changes nothing if the grid has moved clear of the version's bounds" {
   var grid = blank()

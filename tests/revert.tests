@@ -1,7 +1,7 @@
 // Goes back to a version as a step of its own.
 
 import ../tilegrid { Area, Grid, NotRetained }
-import ./photo { blank, dab, invert, kib, mib, photo, photo_cell, whole }
+import ./helpers { blank, dab, invert, kib, mib, photo, photo_cell, whole }
 
 test "a revert ends an open stroke unless it's refused, and works even if that drops its version" {
   var grid = blank()

@@ -1,7 +1,7 @@
 // Checks how many bytes a step is counted at.
 
 import ../tilegrid { Area, Cell, Grid }
-import ./photo { mib }
+import ./helpers { mib }
 
 test "a tile with differing cells costs as much if only one of its rows is in bounds" {
   var grid = Grid<u32>.new(Area(0, 0, 6400, each(1, 64)), 0, 64 * mib)
