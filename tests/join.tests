@@ -119,15 +119,21 @@ test "a crop and a resize back to the same bounds report just the cells that wer
   expect grid.undo() == [Area(70, 3, 1, 1)] and grid.get(70, 3) == 5
 }
 
-// The first step's map of 1,024 tiles has no room to spare, so with one more it's a size larger.
-fn fill_and_dab(edit grid: Grid<u32>) {
+fn two_rows_of_tiles() -> Grid<u32> { Grid<u32>.new(Area(0, 0, 64 * 1024, 128), 0, 64 * mib) }
+
+// This step's map of 1,024 tiles has no room to spare, so with one more it's a size larger.
+fn fill_top_row(edit grid: Grid<u32>) {
   grid.fill(Area(0, 0, 64 * 1024, 64), 7)
   grid.end_stroke()
+}
+
+fn fill_and_dab(edit grid: Grid<u32>) {
+  fill_top_row(edit grid)
   dab(edit grid, 0, 64)
 }
 
 test "a joined step that takes more than the two did pushes out the oldest steps, and no more" {
-  var grid = Grid<u32>.new(Area(0, 0, 64 * 1024, 128), 0, 64 * mib)
+  var grid = two_rows_of_tiles()
   for value in 1..=3 { dab(edit grid, 64, 64, u32(value)) }
   grid.pin(grid.versions()[1])
   fill_and_dab(edit grid)
@@ -144,7 +150,7 @@ test "a joined step that takes more than the two did pushes out the oldest steps
 }
 
 test "a join is refused, and loses nothing, just when the budget would drop the joined step" {
-  var grid = Grid<u32>.new(Area(0, 0, 64 * 1024, 128), 0, 64 * mib)
+  var grid = two_rows_of_tiles()
   fill_and_dab(edit grid)
   for value in 0..each(0, 2) { dab(edit grid, 0, 64, u32(value + 2)) }
   while grid.undo_count() > 2 { grid.undo() }
@@ -183,10 +189,9 @@ test "a join in a full history keeps the steps that a roomy one would, cut down 
   kept: u8,
   slack: Slack,
 ) {
-  var grid = Grid<u32>.new(Area(0, 0, 64 * 1024, 128), 0, 64 * mib)
+  var grid = two_rows_of_tiles()
   touch_up(edit grid, before)
-  grid.fill(Area(0, 0, 64 * 1024, 64), 7)
-  grid.end_stroke()
+  fill_top_row(edit grid)
   touch_up(edit grid, [last])
   version = grid.version()
   touch_up(edit grid, undone)
@@ -205,10 +210,8 @@ test "a join in a full history keeps the steps that a roomy one would, cut down 
 }
 
 test "a join says no if its two steps fill the budget, and one would take more" {
-  var grid = Grid<u32>.new(Area(0, 0, 65_536, 128), 0, 64 * mib)
-  grid.fill(Area(0, 0, 65_536, 64), 1)
-  grid.end_stroke()
-  dab(edit grid, 0, 64, 2)
+  var grid = two_rows_of_tiles()
+  fill_and_dab(edit grid)
   grid.set_budget(grid.history_bytes())
   expect not grid.join_steps() and grid.undo_count() == 2
 }
