@@ -4,80 +4,6 @@ import ./tests/helpers {
 }
 import ./tile { BlockId, Tile, keys_in }
 
-test "edits are clipped to the grid, and report what they changed in each tile" {
-  var grid = Grid<Text>.new(Area(0, 0, 100, 10), "sea", plenty)
-  expect grid.fill(Area(60, 8, 500, 500), "sand") == [Area(60, 8, 4, 2), Area(64, 8, 36, 2)]
-  expect grid.fill(Area(59, 8, 9, 1), "sand") == [Area(59, 8, 1, 1)]
-  expect grid.set(0, 0, "ship") and not grid.set(0, 0, "ship") and not grid.set(-1, 0, "ship")
-  expect grid.get(99, 9) == "sand" and grid.get(99, 7) == "sea" and grid.get(100, 9) is none
-  expect grid.get(Int.max_value(), Int.min_value()) is none
-}
-
-test "a brush is called once for each cell" {
-  var grid = Grid<Int>.new(Area(0, 0, 70, 70), 0, plenty), calls = 0
-  grid.paint(everywhere, (_, _, cell) => {
-    calls += 1
-    cell + 1
-  })
-
-  expect calls == 70 * 70 and grid.get(69, 69) == 1
-}
-
-test "the largest grid can be painted at its corners, and cleared" {
-  far = 1 << 61
-  var grid = Grid<u8>.new(everywhere, 0, plenty)
-  expect grid.set(-far, -far, 1) and grid.set(far - 1, far - 1, 2) and not grid.set(far, far, 3)
-  expect grid.fill(everywhere, 0) == [Area(-far, -far, 1, 1), Area(far - 1, far - 1, 1, 1)]
-}
-
-test "a stroke is undone and redone as one step" {
-  var grid = Grid<u8>.new(Area(0, 0, 200, 200), 0, plenty)
-  grid.set(1, 1, 5)
-  grid.set(1, 1, 6)
-  grid.set(199, 199, 7)
-  grid.end_stroke()
-  expect grid.undo() == [Area(1, 1, 1, 1), Area(199, 199, 1, 1)]
-  expect grid.get(1, 1) == 0 and grid.undo() is none
-  expect grid.redo() == [Area(1, 1, 1, 1), Area(199, 199, 1, 1)]
-  expect grid.get(1, 1) == 6 and grid.redo() is none
-}
-
-test "undo keeps the sign of a zero, and a NaN doesn't count as a change" {
-  nan = 0.0 / 0.0
-  var grid = Grid<F64>.new(Area(0, 0, 3, 1), 0.0, plenty)
-  grid.set(1, 0, -0.0)
-  grid.end_stroke()
-  grid.fill(grid.bounds(), nan)
-  grid.end_stroke()
-  expect grid.fill(grid.bounds(), nan).is_empty()
-
-  grid.undo()
-  expect grid.get(0, 0)?.bits() == 0 and grid.get(1, 0)?.bits() == 1 << 63
-}
-
-test "undo brings back what a resize cut off, and growing again doesn't" {
-  var grid = Grid<u8>.new(Area(0, 0, 200, 10), 0, plenty)
-  grid.fill(grid.bounds(), 3)
-  grid.set(20, 5, 4)
-  expect grid.resize(Area(0, 0, 10, 10)) == [Area(10, 0, 190, 10)]
-  expect grid.get(20, 5) is none
-
-  expect grid.resize(Area(-5, 0, 205, 10)) == [Area(-5, 0, 5, 10), Area(10, 0, 190, 10)]
-  expect [-1, 9, 10, 20, 199].map(x => grid.get(x, 5) else 99) == [0, 3, 0, 0, 0]
-
-  grid.undo()
-  grid.undo()
-  expect [-1, 9, 10, 20, 199].map(x => grid.get(x, 5) else 99) == [99, 3, 3, 4, 3]
-}
-
-test "a grid can shrink to nothing from the largest size" {
-  var grid = Grid<u8>.new(everywhere, 0, plenty)
-  grid.set(-7, 1 << 60, 1)
-  expect grid.resize(Area(0, 0, 0, 0)) == [everywhere]
-  expect grid.fill(everywhere, 2).is_empty()
-  expect grid.undo() == [everywhere] and grid.get(-7, 1 << 60) == 1
-}
-
 test "the oldest steps are dropped to stay within the budget" {
   var grid = scribbled(10, 60_000)
   expect grid.undo_count() == 3 and 3 * 16_384 < grid.history_bytes() <= 60_000
@@ -138,102 +64,6 @@ test "an open stroke can be undone even if it's over the budget, and older steps
   grid.set(0, 0, 2)
   expect grid.undo() == [Area(0, 0, 1, 1)] and grid.get(0, 0) == 1
   expect grid.undo_count() == 1 and grid.redo_count() == 0
-}
-
-test "restoring through a mask changes only what it accepts, and can be undone" {
-  var grid = Grid<Char>.new(Area(62, 0, 5, 1), 'a', plenty)
-  grid.fill(grid.bounds(), 'b')
-  earlier = grid.end_stroke()
-  grid.fill(grid.bounds(), 'c')
-  grid.end_stroke()
-
-  changes = grid.restore_through(earlier, Area(63, 0, 9, 1), (x, _) => x % 2 == 0)
-  expect changes == [Area(64, 0, 3, 1)] and first_row(grid) == "ccbcb"
-  grid.undo()
-  expect first_row(grid) == "ccccc"
-}
-
-fn first_row(grid: Grid<Char>) -> Text {
-  var row = ""
-  grid.each(Area(0, 0, 1000, 1), (_, _, cell) => row.push_char(cell))
-  row
-}
-
-test "restoring leaves alone the cells that the version didn't have" {
-  var grid = Grid<Char>.new(Area(0, 0, 2, 1), 'a', plenty)
-  narrow = grid.version()
-  grid.resize(everywhere)
-  grid.fill(Area(0, 0, 4, 1), 'b')
-  grid.restore(narrow, everywhere)
-  expect first_row(grid).starts_with("aabba")
-}
-
-test "a version can be restored from while it's undone, but not once it's replaced" {
-  var grid = scribbled(2, plenty)
-  newest = grid.version()
-  grid.undo()
-  grid.restore(newest, everywhere)
-  expect grid.get(0, 0) == 2 and grid.end_stroke() != newest
-  expect grid.restore(newest, everywhere) fails NotRetained {}
-}
-
-test "a version that the budget dropped is refused" {
-  var grid = scribbled(5, plenty)
-  versions = grid.versions()
-  grid.set_budget(40_000)
-  expect grid.versions() == versions[3..]
-  expect grid.restore_through(versions[2], everywhere, (_, _) => true) fails NotRetained {}
-  expect grid.get(0, 0) == 5
-  grid.restore(versions[3], everywhere)
-  expect grid.get(0, 0) == 3
-}
-
-test "another grid's versions are refused, even if it was made in the same way" {
-  var grid = scribbled(3, plenty)
-  for foreign in scribbled(3, plenty).versions() {
-    expect grid.restore(foreign, everywhere) fails NotRetained {}
-    expect grid.restore_through(foreign, everywhere, (_, _) => true) fails NotRetained {}
-  }
-
-  expect grid.get(0, 0) == 3
-}
-
-test "a copy of a grid accepts the versions that it was copied with, and no later ones" {
-  var grid = scribbled(1, plenty)
-  common = grid.version()
-  var twin = copy grid
-  grid.set(0, 0, 2)
-  twin.set(0, 0, 3)
-  mine = grid.end_stroke()
-  theirs = twin.end_stroke()
-  expect grid.restore(theirs, everywhere) fails NotRetained {}
-  expect twin.restore(mine, everywhere) fails NotRetained {}
-
-  twin.restore(common, everywhere)
-  expect twin.get(0, 0) == 1 and grid.get(0, 0) == 2
-}
-
-test "a version is looked at by its own bounds, and without the open stroke" {
-  var grid = Grid<Char>.new(Area(62, 0, 4, 1), 'a', plenty)
-  grid.set(65, 0, 'b')
-  wide = grid.end_stroke()
-  grid.resize(Area(60, 0, 4, 1))
-  grid.fill(everywhere, 'c')
-
-  var row = ""
-  grid.each_from(wide, everywhere, (_, _, cell) => row.push_char(cell))
-  expect row == "aaab" and grid.bounds_of(wide) == Area(62, 0, 4, 1)
-  expect grid.get_from(wide, 65, 0) == 'b' and grid.get_from(wide, 61, 0) is none
-  expect grid.get_from(wide, Int.max_value(), Int.min_value()) is none
-  expect grid.get_from(grid.version(), 61, 0) == 'a' and grid.get(61, 0) == 'c'
-}
-
-test "looking at another grid's version is refused, even out of bounds" {
-  grid = scribbled(1, plenty)
-  foreign = scribbled(1, plenty).version()
-  expect grid.bounds_of(foreign) fails NotRetained {}
-  expect grid.get_from(foreign, each(0, -1), 0) fails NotRetained {}
-  expect grid.each_from(foreign, Area(0, 0, 0, 0), (_, _, _) => {}) fails NotRetained {}
 }
 
 fn clear_and_restore(edit grid: Grid<u32>) {

@@ -1,7 +1,7 @@
 // Brushes a version's cells back.
 
 import ../tilegrid { Area, Grid }
-import ./helpers { blank, dab, mib }
+import ./helpers { blank, dab, everywhere, mib, plenty }
 
 test "a restore changes nothing if the grid has moved clear of the version's bounds" {
   var grid = blank()
@@ -30,4 +30,32 @@ test "the whole of the largest grid can be restored through a mask, and that can
   expect grid.get(-8, y) == 0 and grid.get(-7, y) == 1
   expect grid.cancel_stroke() == [Area(-8, y, 1, 1)]
   expect grid.get(-8, y) == 2 and grid.undo_count() == 1
+}
+
+fn first_row(grid: Grid<Char>) -> Text {
+  var row = ""
+  grid.each(Area(0, 0, 1000, 1), (_, _, cell) => row.push_char(cell))
+  row
+}
+
+test "restoring through a mask changes only what it accepts, and can be undone" {
+  var grid = Grid<Char>.new(Area(62, 0, 5, 1), 'a', plenty)
+  grid.fill(grid.bounds(), 'b')
+  earlier = grid.end_stroke()
+  grid.fill(grid.bounds(), 'c')
+  grid.end_stroke()
+
+  changes = grid.restore_through(earlier, Area(63, 0, 9, 1), (x, _) => x % 2 == 0)
+  expect changes == [Area(64, 0, 3, 1)] and first_row(grid) == "ccbcb"
+  grid.undo()
+  expect first_row(grid) == "ccccc"
+}
+
+test "restoring leaves alone the cells that the version didn't have" {
+  var grid = Grid<Char>.new(Area(0, 0, 2, 1), 'a', plenty)
+  narrow = grid.version()
+  grid.resize(everywhere)
+  grid.fill(Area(0, 0, 4, 1), 'b')
+  grid.restore(narrow, everywhere)
+  expect first_row(grid).starts_with("aabba")
 }
