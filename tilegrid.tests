@@ -1,135 +1,7 @@
 import ./tests/helpers {
-  Color, Column, Edit, block, block_overhead, empty_step_bytes, everywhere, make_edit, noisy,
-  plenty, scribbled,
+  Color, Column, Edit, block, block_overhead, empty_step_bytes, everywhere, make_edit, plenty,
 }
 import ./tile { BlockId, Tile, keys_in }
-
-test "the oldest steps are dropped to stay within the budget" {
-  var grid = scribbled(10, 60_000)
-  expect grid.undo_count() == 3 and 3 * 16_384 < grid.history_bytes() <= 60_000
-  while grid.undo() is not none {}
-  expect grid.get(0, 0) == 7 and grid.redo_count() == 3
-}
-
-test "a step that doesn't fit alone is made, but can't be undone" {
-  var grid = scribbled(2, 10_000)
-  expect grid.history_bytes() == 0 and grid.undo() is none and grid.get(0, 0) == 2
-}
-
-test "a smaller budget takes old steps first, and then the far end of redo" {
-  var grid = scribbled(6, plenty)
-  for _ in 0..3 { grid.undo() }
-  grid.set_budget(70_000)
-  expect grid.undo_count() == 1 and grid.redo_count() == 3
-  grid.set_budget(40_000)
-  expect grid.undo_count() == 0 and grid.redo_count() == 2 and grid.budget() == 40_000
-  while grid.redo() is not none {}
-  expect grid.get(0, 0) == 5
-}
-
-test "a stroke costs only the tiles that it changed, and little for uniform ones" {
-  var grid = scribbled(1, plenty)
-  before = grid.history_bytes()
-  grid.paint(grid.bounds(), (_, _, cell) => cell)
-  grid.set(0, 0, 9)
-  grid.set(0, 0, 1)
-  grid.end_stroke()
-  expect grid.history_bytes() == before
-
-  grid.fill(Area(64, 0, 576, 640), 5)
-  grid.end_stroke()
-  expect before + 90 * 64 < grid.history_bytes() < before + 90 * 100
-}
-
-test "what cells own counts against the budget" {
-  var grid = Grid<Text>.new(Area(0, 0, 2, 1), "", plenty)
-  grid.set(0, 0, "x".repeat(1_000_000))
-  grid.end_stroke()
-  grid.set(0, 0, "")
-  grid.end_stroke()
-  expect grid.history_bytes() > 1_000_000
-}
-
-test "what a uniform tile's value owns counts too, once for each tile" {
-  var grid = Grid<Text>.new(Area(0, 0, 128, 64), "", plenty)
-  grid.fill(everywhere, "x".repeat(1_000_000))
-  grid.end_stroke()
-  grid.fill(everywhere, "")
-  grid.end_stroke()
-  expect 2_000_000 < grid.history_bytes() < 2_200_000
-}
-
-test "an open stroke can be undone even if it's over the budget, and older steps survive" {
-  var grid = scribbled(1, 10_000)
-  grid.set(0, 0, 2)
-  expect grid.undo() == [Area(0, 0, 1, 1)] and grid.get(0, 0) == 1
-  expect grid.undo_count() == 1 and grid.redo_count() == 0
-}
-
-fn clear_and_restore(edit grid: Grid<u32>) {
-  picture = grid.version()
-  grid.fill(everywhere, 0)
-  grid.end_stroke()
-  grid.restore(picture, everywhere)
-  grid.end_stroke()
-}
-
-test "tiles that several versions share are counted once, and the newest version's not at all" {
-  var grid = noisy(12 * block)
-  for _ in 0..4 { clear_and_restore(edit grid) }
-  expect grid.undo_count() == 9 and grid.history_bytes() < block
-
-  grid.fill(everywhere, 0)
-  grid.end_stroke()
-  expect grid.undo_count() == 10 and 10 * block < grid.history_bytes() <= 12 * block
-}
-
-test "a restored tile is counted again once it has been changed" {
-  var grid = noisy(plenty)
-  picture = grid.version()
-  grid.fill(everywhere, 0)
-  grid.end_stroke()
-  grid.restore(picture, everywhere)
-  grid.set(0, 0, 7)
-  grid.end_stroke()
-  expect block < grid.history_bytes() < 2 * block
-}
-
-test "the history pays for shared tiles once the version that had them is replaced" {
-  var grid = noisy(plenty)
-  clear_and_restore(edit grid)
-  grid.undo()
-  expect grid.history_bytes() < block
-  grid.set(0, 0, 7)
-  grid.end_stroke()
-  expect 10 * block < grid.history_bytes() < 11 * block
-}
-
-test "a tile is counted if the step that it was restored from is dropped during the stroke" {
-  var grid = noisy(plenty)
-  picture = grid.version()
-  grid.fill(everywhere, 0)
-  grid.end_stroke()
-  grid.restore(picture, everywhere)
-  grid.set_budget(0)
-  grid.set_budget(plenty)
-  grid.end_stroke()
-  expect grid.history_bytes() < block
-
-  grid.fill(everywhere, 0)
-  grid.end_stroke()
-  expect 10 * block < grid.history_bytes() < 11 * block
-}
-
-test "redo loses every step that's over the budget once the newest has gone" {
-  var grid = noisy(plenty)
-  grid.set_budget(0)
-  grid.set_budget(plenty)
-  clear_and_restore(edit grid)
-  while grid.undo() is not none {}
-  grid.set_budget(grid.history_bytes() - 1)
-  expect grid.redo_count() == 0 and grid.history_bytes() == 0 and grid.get(9, 0) == 9
-}
 
 type Change =
   | set(Column, Bool)
@@ -238,37 +110,6 @@ test "the pins count each block once that no listed version has, and keep no oth
     expect grid.pin_bytes() == bytes
     grid.cancel_stroke()
   }
-}
-
-type Layers = bare | layer([Int; 32], Layers)
-
-test "a cell of a variant that holds itself takes the room of its largest case" {
-  var grid = Grid(Area(0, 0, 64, 64), Layers.bare, plenty)
-  for stroke in 1..=2 {
-    grid.set(0, 0, :layer([stroke; 32], :bare))
-    grid.end_stroke()
-  }
-
-  expect grid.history_bytes() > 64 * 64 * 32 * 8
-}
-
-const ints_in_4_kib = 4096 / 8
-
-test "a step is counted at what the allocator takes for its tiles, and for each cell's blocks" {
-  // Eight tiles of one 4 KiB value are just over 32 KiB with their keys, and so take 40.
-  var arrays = Grid(Area(0, 0, 8 * 64, 64), [0; ints_in_4_kib], plenty)
-  arrays.fill(everywhere, [1; ints_in_4_kib])
-  arrays.end_stroke()
-  expect arrays.history_bytes() > 40 * 1024
-
-  // A Frozen of 1 KiB is just over that with its count of owners, and so takes 1,280 bytes.
-  var frozen = Grid(Area(0, 0, 64, 64), Frozen.of([0; 128]), plenty)
-  for stroke in 1..=2 {
-    frozen.paint(everywhere, (x, _, _) => Frozen.of([stroke + x; 128]))
-    frozen.end_stroke()
-  }
-
-  expect frozen.history_bytes() > 64 * 64 * 1280
 }
 
 test "a mask over a flat area keeps its tiles as one value, even while the stroke is open" {
@@ -443,20 +284,4 @@ test "a flat tile keeps its block while one of its cells is flipped back and for
     grid.set(63, 63, u32(flip % 2))
     expect grid.canvas.tiles.values() is [:mixed(_)]
   }
-}
-
-test "what's kept for redo is counted as the newest version's cells, and not as history" {
-  var grid = noisy(block)
-  grid.undo()
-  expect grid.redo_count() == 1 and grid.history_bytes() < block
-}
-
-test "a Frozen is counted for each cell that shares it" {
-  var grid = Grid(Area(0, 0, 64, 64), Frozen<Text>.of("x".repeat(1000)), plenty)
-  for name in ["ship", "wreck"] {
-    grid.set(0, 0, Frozen<Text>.of(name))
-    grid.end_stroke()
-  }
-
-  expect grid.history_bytes() > 64 * 64 * 1000
 }

@@ -1,7 +1,7 @@
-// Lowers the budget while some steps are undone.
+// Checks which steps the budget keeps, as steps are made and as it's lowered.
 
 import ../tilegrid { Area, Grid, NotRetained }
-import ./helpers { dab, invert, mib, photo, whole }
+import ./helpers { dab, invert, mib, photo, plenty, scribbled, whole }
 
 // Its 101 steps take 1.7 MB.
 fn retouched_photo() -> Grid<u32> {
@@ -84,4 +84,34 @@ test "undoing an open stroke makes room for it as a step, and cancelling it does
   grid.cancel_stroke()
   expect grid.undo_count() == 51 and grid.redo_count() == 0
   expect grid.get(50, 0) == 9999 and grid.get(51, 0) == 51
+}
+
+test "the oldest steps are dropped to stay within the budget" {
+  var grid = scribbled(10, 60_000)
+  expect grid.undo_count() == 3 and 3 * 16_384 < grid.history_bytes() <= 60_000
+  while grid.undo() is not none {}
+  expect grid.get(0, 0) == 7 and grid.redo_count() == 3
+}
+
+test "a step that doesn't fit alone is made, but can't be undone" {
+  var grid = scribbled(2, 10_000)
+  expect grid.history_bytes() == 0 and grid.undo() is none and grid.get(0, 0) == 2
+}
+
+test "a smaller budget takes old steps first, and then the far end of redo" {
+  var grid = scribbled(6, plenty)
+  for _ in 0..3 { grid.undo() }
+  grid.set_budget(70_000)
+  expect grid.undo_count() == 1 and grid.redo_count() == 3
+  grid.set_budget(40_000)
+  expect grid.undo_count() == 0 and grid.redo_count() == 2 and grid.budget() == 40_000
+  while grid.redo() is not none {}
+  expect grid.get(0, 0) == 5
+}
+
+test "an open stroke can be undone even if it's over the budget, and older steps survive" {
+  var grid = scribbled(1, 10_000)
+  grid.set(0, 0, 2)
+  expect grid.undo() == [Area(0, 0, 1, 1)] and grid.get(0, 0) == 1
+  expect grid.undo_count() == 1 and grid.redo_count() == 0
 }
