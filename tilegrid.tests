@@ -1,7 +1,12 @@
+// Looks at how a grid stores its tiles, which only this file can see. The tests that need nothing
+// but a grid's public calls are in tests/, by subject.
+
 import ./tests/helpers {
   Color, Column, Edit, block, block_overhead, empty_step_bytes, everywhere, make_edit, plenty,
 }
 import ./tile { BlockId, Tile, keys_in }
+
+// The blocks that the history and the pins count, against a recount from scratch.
 
 type Change =
   | set(Column, Bool)
@@ -112,6 +117,8 @@ test "the pins count each block once that no listed version has, and keep no oth
   }
 }
 
+// Which of an open stroke's tiles are stored as one value.
+
 test "a mask over a flat area keeps its tiles as one value, even while the stroke is open" {
   var grid = Grid<u32>.new(Area(0, 0, 640, 640), 0, plenty)
   grid.fill(everywhere, 1)
@@ -121,27 +128,6 @@ test "a mask over a flat area keeps its tiles as one value, even while the strok
 
   // Only those on the mask's edge have two colors.
   expect grid.canvas.tiles.count((_, tile) => tile is :mixed(_)) == 10
-}
-
-test "strokes that are joined cost what they would as one stroke" (
-  edits: List<(Edit, Column, Column)>,
-) {
-  var joined = Grid<u32>.new(Area(0, 0, 192, 64), 0, plenty)
-  joined.paint(everywhere, (x, _, _) => u32(x >= 96))
-  earlier = joined.end_stroke()
-  var single = copy joined
-  for (change, left, width) in edits {
-    area = Area(32 * left, 0, 32 * width, 64)
-    make_edit(edit single, change, area, earlier)
-    make_edit(edit joined, change, area, earlier)
-    joined.end_stroke()
-    if joined.undo_count() == 3 { expect joined.join_steps() }
-  }
-
-  // Strokes that cancel each other still leave a step, with no tiles.
-  single.end_stroke()
-  expect joined.history_bytes()
-    == single.history_bytes() + empty_step_bytes * (joined.undo_count() - single.undo_count())
 }
 
 test "an edit of a whole tile that leaves it one color stores it as one value at once" (
@@ -225,57 +211,6 @@ test "an open stroke's blocks follow the most tiles that have held differing cel
       })
     }
   }
-}
-
-// Expands enough flat tiles below the first row that every draft is looked at.
-fn crowd(edit grid: Grid<u32>) {
-  for row in 1..=70 {
-    grid.set(0, 64 * row, 1)
-    grid.set(0, 64 * row, 0)
-  }
-}
-
-// The first tile only has two rows in bounds.
-const crowded_bounds = Area(0, 62, 64, 71 * 64)
-
-type TileEdit = top(Edit) | bottom(Edit) | both(Edit) | whole(Edit) | end_stroke
-type TileEdits = List<TileEdit> where it.size <= 8
-
-// Returns the areas that are reported and the history's sizes, as the tile is edited and uncovered.
-fn edit_edge_tile(edits: TileEdits, is_crowded: Bool) -> (List<Area>, List<Int>) {
-  var grid = Grid<u32>.new(crowded_bounds, 0, plenty), areas = List<Area>(), sizes = List<Int>()
-  grid.set(0, 62, 1)
-  earlier = grid.end_stroke()
-  (top, bottom) = (Area(0, 62, 64, 1), Area(0, 63, 64, 1))
-  for tile_edit in edits {
-    match tile_edit {
-      :top(change) => areas += make_edit(edit grid, change, top, earlier)
-      :bottom(change) => areas += make_edit(edit grid, change, bottom, earlier)
-      :both(change) => for row in [top, bottom] {
-        areas += make_edit(edit grid, change, row, earlier)
-      }
-      :whole(change) => areas += make_edit(edit grid, change, Area(0, 62, 64, 2), earlier)
-      :end_stroke => grid.end_stroke()
-    }
-
-    if is_crowded { crowd(edit grid) }
-    sizes.push(grid.history_bytes())
-  }
-
-  areas += grid.resize(everywhere)
-  sizes.push(grid.history_bytes())
-  (areas, sizes)
-}
-
-test "a tile on the edge that's compacted and expanded again makes steps of the same sizes" {
-  edits: TileEdits = [:both(:fill(1)), :top(:fill(2))]
-  expect edit_edge_tile(edits, true) == edit_edge_tile(edits, false)
-}
-
-test "areas and sizes don't depend on when an open stroke's tiles are compacted" (
-  edits: TileEdits,
-) {
-  expect edit_edge_tile(edits, true) == edit_edge_tile(edits, false)
 }
 
 test "a flat tile keeps its block while one of its cells is flipped back and forth" {

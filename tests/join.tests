@@ -1,7 +1,10 @@
 // Joins the two newest steps to undo into one.
 
 import ../tilegrid { Area, Grid, NotRetained }
-import ./helpers { Color, blank, dab, empty_step_bytes, invert, kib, mib, photo, photo_cell, whole }
+import ./helpers {
+  Color, Column, Edit, blank, dab, empty_step_bytes, everywhere, invert, kib, make_edit, mib, photo,
+  photo_cell, plenty, whole,
+}
 
 fn counts(grid: Grid<u32>) -> (Int, Int) { (grid.undo_count(), grid.redo_count()) }
 
@@ -256,8 +259,8 @@ test "a pin between the two steps takes only the tiles that the second one chang
 }
 
 // Strokes of one tile and of very many, which often put tiles back as they were.
-type Column = Int where 0 <= it < 200
-type Change = fill(Column, Column, Color) | fill_one(Column, Color) | dab(Column, Color) | join
+type Place = Int where 0 <= it < 200  // In tiles.
+type Change = fill(Place, Place, Color) | fill_one(Place, Color) | dab(Place, Color) | join
 
 // A tile's first cell is the only one that's ever set by itself.
 fn cells_of(grid: Grid<u32>) -> List<(u32?, u32?)> {
@@ -317,4 +320,25 @@ test "a join in a copy of a grid leaves the original its steps and versions" {
 
   expect twin.undo()?.size == 101 and twin.get(0, 64) == 0
   expect grid.undo()?.size == 100 and grid.get(0, 64) == 5
+}
+
+test "strokes that are joined cost what they would as one stroke" (
+  edits: List<(Edit, Column, Column)>,
+) {
+  var joined = Grid<u32>.new(Area(0, 0, 192, 64), 0, plenty)
+  joined.paint(everywhere, (x, _, _) => u32(x >= 96))
+  earlier = joined.end_stroke()
+  var single = copy joined
+  for (change, left, width) in edits {
+    area = Area(32 * left, 0, 32 * width, 64)
+    make_edit(edit single, change, area, earlier)
+    make_edit(edit joined, change, area, earlier)
+    joined.end_stroke()
+    if joined.undo_count() == 3 { expect joined.join_steps() }
+  }
+
+  // Strokes that cancel each other still leave a step, with no tiles.
+  single.end_stroke()
+  expect joined.history_bytes()
+    == single.history_bytes() + empty_step_bytes * (joined.undo_count() - single.undo_count())
 }
