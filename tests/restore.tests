@@ -19,7 +19,7 @@ test "a restore changes nothing if the grid has moved clear of the version's bou
 }
 
 test "the whole of the largest grid can be restored through a mask, and that can be cancelled" {
-  var grid = Grid<u32>.new(Area(-(1 << 61), -(1 << 61), 1 << 62, 1 << 62), 0, 64 * mib)
+  var grid = Grid<u32>.new(everywhere, 0, 64 * mib)
   first = grid.version()
   y = 1 << 60
   grid.set(-7, y, 1)
