@@ -116,7 +116,7 @@ Sizes are estimated from the cell type, including what each cell owns. In test/m
 
 An open stroke keeps the tiles that it has changed as they were before it. As for the new tiles, one that small edits have left in one color may keep all its cells for a while. If at most n of them have held differing cells at any one time, at most 2n + 64 have all their cells, at 16 KiB each for u32, and the rest are one value each. So filling 16,000 x 16,000 cells a row at a time has at most 564 full tiles, or 9 MiB. Expanding a tile and making it one value again takes a few microseconds, which shows if a stroke keeps flipping cells back and forth in more than 64 flat tiles.
 
-Each tile that isn't background takes memory, so a grid can have any size, but a fill with another color takes about 60 bytes for each tile that it covers, and as much again in the history. test/large.stet and test/times.sh gave these times on one core, with u32 cells:
+Each tile that isn't background takes memory, so a grid can have any size, but a fill with another color takes about 60 bytes for each tile that it covers, and as much again in the history. test/large.stet and test/optimized/times.stet gave these times on one core, with u32 cells:
 
 | Work | Time |
 |-|-|
@@ -173,10 +173,10 @@ The claims for single calls are in tilegrid.stet, and those about several calls 
 
 - **That the recorded sizes are real memory,** and that tiles which are counted as shared really are. test/memory.stet and test/cell_memory.sh compare `history_bytes` with the heap, the first with `pin_bytes` too, and fail if the heap has grown by a tenth of the budget more. That also covers giving back the memory of tiles that have gone. Generated tests recount the history's and the pins' shared tiles from scratch. Nothing about `pin_bytes` is proved.
 - **The example page.** test/page.py copies it and runs its tests, which include refusing another picture's version, and checks that its limits still refuse another site. It fails if 20,000 dabs on a budget of 256 MiB take 400 MiB, or if setting 1,024 x 1,024 cells one at a time takes 3 s. That's in Stet's simulated browser, which runs the page's real JavaScript and Wasm. It hasn't been tried in a real one.
-- **The times of joins and unpins.** test/times.sh joins small strokes of each kind to a large step, either way round, and unpins 1,000 pins of each arrangement in three orders. It fails if they take time with the square of their number.
+- **The times of joins and unpins.** test/optimized/times.stet joins small strokes of each kind to a large step, either way round, and unpins 1,000 pins of each arrangement in three orders. It fails if they take time with the square of their number.
 - **That a join never loses its own step,** and in a history that's nearly full, is refused only if it would.
 - **That an edit of a whole tile stores it as one value at once,** if it leaves the cells all the same, while the stroke is still open.
-- **The bound on an open stroke's tiles.** A generated test counts them after each kind of edit, in drawn orders, and another checks that areas and sizes don't depend on when tiles become one value. test/peak.sh covers large grids by rows, columns and single cells, and fails if the whole program reaches 64 MiB.
+- **The bound on an open stroke's tiles.** A generated test counts them after each kind of edit, in drawn orders, and another checks that areas and sizes don't depend on when tiles become one value. test/optimized/peak.stet covers large grids by rows, columns and single cells, and fails if the whole program reaches 64 MiB.
 - **That another grid's version is refused.** It isn't retained unless its random tag matches, which has a chance of 1 in 2^63.
 - **Other cell types,** including when two of their values count as the same. test/importer.sh also builds and proves a new program with a type of its own, and test/cell_times.sh fails if a cell that can hold its own kind takes over twice as long as its like that can't.
 - **The rest of the calls' behavior.** tests/model.tests compares the grid with a plain model that keeps a whole picture for each step, where tiles meet and over a whole tile. That covers `each` and `each_from`, the order of `pins()`, that the reported areas are as small as can be, what an open stroke does to redo, and which steps are dropped by a revert, or when a resize, an undo or a redo ends a stroke. Plain tests check that a revert stores no tile that it leaves as it was.
