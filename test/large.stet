@@ -1,16 +1,7 @@
 // Takes large grids through each call, checks their cells, and prints how long each part took.
 
 import tilegrid { Area, Grid }
-
-fn timed<E>(name: Str, work: fn() fails E) fails E {
-  start = Clock.monotonic()
-  work()
-  Console.print("{name.pad_end(52)} {Clock.monotonic() - start}")
-}
-
-fn check(holds: Bool, rule: Str) {
-  if not holds { panic("broken: {rule}") }
-}
+import ./support/checks { check, timed }
 
 fn noise(x: Int, y: Int) -> u32 { u32.wrap(x * 7919 + y * 104_729) }
 

@@ -1,17 +1,12 @@
 // Compares the bytes that the history and the pins count with what the process's heap really holds.
 
-import runtime
 import tilegrid { Area, Cell, Grid }
+import ./support/checks { check_heap, heap_bytes }
 
 const budget = 50_000_000
 
 // The heap is measured in whole pages, and some of those are partly empty.
 const tolerance = budget / 10
-
-fn heap_bytes() -> Int {
-  _ = Timer.sleep(30ms)  // The runtime's figure is a sample, which is up to 10 ms old.
-  runtime.read(:memory) else panic("a native program knows its memory")
-}
 
 // Runs a session on a new grid, whose own cells have to end up taking next to nothing. The heap
 // mustn't grow by more than was counted, or by less than `least_percent` of that.
@@ -21,9 +16,8 @@ fn measure<T: Cell>(name: Str, take background: T, least_percent: Int, session: 
   session(edit grid)
   real = heap_bytes() - before
   counted = grid.history_bytes() + grid.pin_bytes()
-  Console.print("{name.pad_end(44)} {counted.with_commas()} counted, {real.with_commas()} real")
-  if real > counted + tolerance { panic("{name}: the history takes more than it counts") }
-  if real < counted * least_percent / 100 - tolerance { panic("{name}: it counts far too much") }
+  least = counted * least_percent / 100 - tolerance
+  check_heap(name, counted, real, least, most: counted + tolerance)
 }
 
 // Each stroke saves one whole tile.

@@ -2,15 +2,12 @@
 
 import runtime
 import tilegrid { Area, Grid }
+import ../support/checks { check, print_result }
 
 const budget = 64 << 20
 const most_memory = 64 << 20
 const side = 16_000
 const whole = Area(0, 0, side, side)
-
-fn check(holds: Bool, rule: Str) {
-  if not holds { panic("broken: {rule}") }
-}
 
 // Edits each of `count` rows or columns in turn.
 fn watch(name: Str, count: Int, edit_line: fn(Int)) {
@@ -22,7 +19,7 @@ fn watch(name: Str, count: Int, edit_line: fn(Int)) {
     peak = max(peak, runtime.read(:resident) else panic("a native program knows its memory"))
   }
 
-  Console.print("{name.pad_end(28)} {peak >> 20} MiB")
+  print_result(name, "{peak >> 20} MiB")
   check(peak < most_memory, "{name} take little memory")
 }
 

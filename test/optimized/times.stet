@@ -1,24 +1,7 @@
 // Times the jobs that call the grid thousands of times, where one slow call freezes an editor.
 
 import tilegrid { Area, Grid, Version }
-import unix
-
-fn check(holds: Bool, rule: Str) {
-  if not holds { panic("broken: {rule}") }
-}
-
-// The processor's time, which other scripts disturb less than the clock's.
-fn time_of(work: fn()) -> Duration {
-  start = unix.Process.read_clock(:thread)
-  work()
-  Duration.from_ms((unix.Process.read_clock(:thread) - start) / 1_000_000)
-}
-
-fn timed(name: Str, limit: Duration, work: fn()) {
-  time = time_of(work)
-  Console.print("{name.pad_end(60)} {time}")
-  check(time < limit, "the job takes less than its limit")
-}
+import ../support/checks { check, print_result, time_of, timed }
 
 const pin_count = 1000
 
@@ -37,11 +20,11 @@ fn unpin_each(name: Str, edit grid: Grid<u32>, versions: [Version]) {
   var slowest = 0s
   timed(
     "unpin {name}",
-    10s,
     () => for version in versions { slowest = max(slowest, time_of(() => grid.unpin(version))) },
+    limit: 10s,
   )
 
-  Console.print("{"  the slowest call".pad_end(60)} {slowest}")
+  print_result("  the slowest call", "{slowest}")
   check(slowest < 50ms, "no one unpin takes 50 ms")
 }
 
@@ -114,11 +97,11 @@ fn use_pins(fate: Fate) {
   var pinned = pinned_by(fate)
   timed(
     "20 fills beside pins that were {fate.name}",
-    500ms,
     () => for color in 1..=20 {
       pinned.fill(pinned.bounds(), u32(color))
       pinned.end_stroke()
     },
+    limit: 500ms,
   )
 
   pins = pinned.pins()
@@ -149,16 +132,16 @@ fn check_joined_script(edit grid: Grid<u32>) {
 fn join_script() {
   var later = wide_map(), at_once = wide_map()
   for n in 0..script_steps { fill_tile(edit later, n, 1) }
-  timed("join 40,000 steps", 3s, () => while later.join_steps() {})
+  timed("join 40,000 steps", () => while later.join_steps() {}, limit: 3s)
   check_joined_script(edit later)
 
   timed(
     "make 40,000 steps, and join each",
-    3s,
     () => for n in 0..script_steps {
       fill_tile(edit at_once, n, 1)
       at_once.join_steps()
     },
+    limit: 3s,
   )
 
   check_joined_script(edit at_once)
@@ -214,11 +197,11 @@ fn join_to_large_step(order: Order, stroke: SmallStroke, setting: Setting) {
   if setting is :full { grid.set_budget(grid.history_bytes()) }
   timed(
     "join {order.name}, {stroke.name}, {setting.name}",
-    500ms,
     () => for n in 0..small_strokes {
       if order is :large_first { make_small_stroke(edit grid, stroke, order, n) }
       check(grid.join_steps(), "join")
     },
+    limit: 500ms,
   )
 }
 
