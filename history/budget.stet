@@ -72,6 +72,11 @@ fn History.fit_budget(edit self) {
   claim @is_trimmed_from(old self) and @redo_count() == (old self).redo_count()
 
   while @bytes > @budget { @drop_oldest() }
+  @free_spare_room()
+}
+
+// As a method of its own, this is proved to keep the history sound apart from the loop above.
+fn History.free_spare_room(edit self) {
   if @high_water.has_fallen(@steps.size, one_in: 4) { @steps.shrink_to_fit() }
 }
 
