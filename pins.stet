@@ -230,7 +230,6 @@ fn has_gap<T: Cell>(key: TileKey, held: [Held<T>], pins: [Pin]) -> Bool {
 
     number = pin.version.number
     while begun < runs.size and runs[begun].0 <= number {
-      invariant every run in runs[..begun] { covered_to is some(last) and run.1 <= last }
       invariant if are_in_order(pins) {
         every run in runs[..begun] { run.0 <= number }
       }

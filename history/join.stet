@@ -418,6 +418,8 @@ proof fn History.sizes_join(self, join: Join<T>, canvas: Canvas<T>) {
   prove @steps[@done - 2].is_as_recorded()
   prove @steps[@done - 1].is_sized_for(@picture_at(@done - 1))
   prove @picture_at(@done).leads_to_like(@patch_at(@done - 1), @picture_at(@done - 1))
+
+  // So the newer step is as it was recorded too, which is what a Join's size relies on.
   prove @steps[@done - 1].is_as_recorded()
 }
 
